@@ -1,0 +1,14 @@
+test "a confidence level gives half of the chi-squared quantile" {
+  (level, quantile) = each(
+    (0.6826894921370859, 1.0),
+    (0.95, 3.841458820694124),
+    (0.99, 6.634896601021213),
+    (0.999, 10.827566170662733),
+  )
+  expect Threshold.confidence(level).required_drop() is some(drop)
+    and drop.is_near(quantile / 2.0, 1e-10)
+}
+
+expect Threshold.drop(0.5).required_drop() == 0.5
+expect Threshold.confidence(each(0.0, 1.0, 95.0, F64.nan())).required_drop() is none
+expect Threshold.drop(each(0.0, -1.0, F64.infinity(), F64.nan())).required_drop() is none

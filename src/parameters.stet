@@ -1,0 +1,36 @@
+// What the caller says about a model's parameters, and the values that this allows.
+
+pub data Parameter {
+  name: Text,
+  // Its value in the fit that the search starts from.
+  start: F64,
+  lower: F64 = -F64.infinity(),
+  upper: F64 = F64.infinity(),
+  // A fixed parameter keeps its start in every call of the model.
+  is_fixed: Bool = false,
+}
+
+// This is false if the start or either bound is NaN.
+pub fn Parameter.has_valid_start(self) -> Bool { @start.is_finite() and @lower <= @start <= @upper }
+
+// The values that a parameter may take. They're all the same if it can't move.
+pub data Range { low: F64, high: F64 }
+
+internal fn Parameter.range(self) -> Range {
+  if @is_fixed { Range { low: @start, high: @start } } else { Range { low: @lower, high: @upper } }
+}
+
+pub fn Range.is_free(self) -> Bool { @low < @high }
+
+// Returns the nearest value in the range.
+pub fn Range.confine(self, value: F64) -> F64 {
+  if @is_free() { value.clamp(@low, @high) } else { @low }
+}
+
+// Returns the nearest values that are in their ranges, or none if one of them has overflowed.
+pub fn confine(ranges: [Range], values: [F64]) -> List<F64>? {
+  require values.size == ranges.size
+
+  confined = List.filled_by(ranges.size, i => ranges[i].confine(values[i]))
+  if confined.all(value => value.is_finite()) { confined } else { none }
+}
