@@ -1,0 +1,145 @@
+// Where a search may go, and the best point that it has found there.
+import ./parameters { Range, confine }
+import ./vectors { Vector, moved }
+
+// Some parameters and their score, which is minus infinity if they have none.
+pub data Trial { values: Vector, score: F64 }
+
+pub data Region {
+  ranges: List<Range>,
+  // For each parameter, about how far it has to move by itself for the score to notice.
+  scales: Vector,
+}
+
+// Returns the score at the nearest point that the ranges allow.
+pub fn score_at<E>(ranges: [Range], values: [F64], objective: fn([F64]) -> F64 fails E) -> Trial {
+  confined = confine(ranges, values) else return Trial { values, score: -F64.infinity() }
+  score = objective(confined)
+  Trial { values: confined, score: if score.is_finite() { score } else { -F64.infinity() } }
+}
+
+pub fn Region.around<E>(
+  ranges: [Range],
+  center: Trial,
+  objective: fn([F64]) -> F64 fails E,
+) -> Region {
+  var scales = List.filled(ranges.size, 0.0)
+  for index, range in ranges {
+    if range.is_free() { scales[index] = find_scale(ranges, center, index, objective) }
+  }
+
+  Region { ranges, scales }
+}
+
+// The change in a log-likelihood at one standard error.
+const noticeable_change = 0.5
+
+// A scale is looked for among this many powers of 4 on each side of the parameter's own size.
+const scale_powers = 50
+
+// Finds a scale to within a factor of 2. If the score ignores the parameter, it's the parameter's
+// own size.
+fn find_scale<E>(
+  ranges: [Range],
+  center: Trial,
+  index: Size,
+  objective: fn([F64]) -> F64 fails E,
+) -> F64 {
+  size = if center.values[index] == 0.0 { 1.0 } else { center.values[index].abs() }
+  is_too_far = is_noticed(ranges, center, index, size, objective)
+  factor = if is_too_far { 0.25 } else { 4.0 }
+  var distance = size
+  for _ in 0..scale_powers {
+    next = distance * factor
+    if is_noticed(ranges, center, index, next, objective) != is_too_far {
+      return distance * factor.sqrt()
+    }
+
+    distance = next
+  }
+
+  size
+}
+
+fn is_noticed<E>(
+  ranges: [Range],
+  center: Trial,
+  index: Size,
+  distance: F64,
+  objective: fn([F64]) -> F64 fails E,
+) -> Bool {
+  for side in [-1.0, 1.0] {
+    score = score_at(ranges, nudged(center.values, index, side * distance), objective).score
+    if score.is_finite() and (score - center.score).abs() > noticeable_change { return true }
+  }
+
+  false
+}
+
+// Returns the values, with one of them moved.
+pub fn nudged(values: [F64], index: Size, distance: F64) -> Vector {
+  var changed = copy values
+  changed[index] += distance
+  changed
+}
+
+// Returns a direction along each free parameter's axis, as long as that fraction of its scale.
+pub fn Region.axes(self, fraction: F64) -> List<Vector> {
+  origin = List.filled(@ranges.size, 0.0)
+  var axes = List<Vector>()
+  for index, range in @ranges {
+    if range.is_free() { axes.push(nudged(origin, index, fraction * @scales[index])) }
+  }
+
+  axes
+}
+
+// Returns how many steps can be taken forward, and how many back, before a bound is met.
+pub fn Region.room(self, from: [F64], step: [F64]) -> (F64, F64) {
+  var forward = F64.infinity(), back = F64.infinity()
+  for i, range in @ranges {
+    if step[i] == 0.0 { continue }
+    up = (range.high - from[i]) / step[i].abs()
+    down = (from[i] - range.low) / step[i].abs()
+    forward = min(forward, if step[i] > 0.0 { up } else { down })
+    back = min(back, if step[i] > 0.0 { down } else { up })
+  }
+
+  (forward, back)
+}
+
+// Returns the factor that would make a step as large as the parameters themselves.
+pub fn Region.steps_across(self, from: [F64], step: [F64]) -> F64 {
+  var steps = F64.infinity()
+  for i, scale in @scales {
+    if step[i] != 0.0 {
+      steps = min(steps, max(from[i].abs(), scale) / step[i].abs())
+    }
+  }
+
+  steps
+}
+
+// A search for the highest score. Each trial goes through it, so no good one is ever lost.
+pub data Search { region: Region, best: Trial }
+
+// Returns the score at `from + factor * step`.
+pub fn Search.try_step<E>(
+  edit self,
+  from: [F64],
+  step: [F64],
+  factor: F64,
+  objective: fn([F64]) -> F64 fails E,
+) -> F64 {
+  @try_at(moved(from, step, factor), objective)
+}
+
+pub fn Search.try_at<E>(edit self, values: [F64], objective: fn([F64]) -> F64 fails E) -> F64 {
+  trial = score_at(@region.ranges, values, objective)
+  score = trial.score
+  if score > @best.score { @best = trial }
+  score
+}
+
+// Returns the largest difference between scores of this size that may be only rounding.
+pub fn rounding_of(score: F64) -> F64 { 16.0 * F64.epsilon() * score.abs() }
