@@ -1,0 +1,126 @@
+// Measures the slope and curvature of a score by finite differences.
+//
+// A probe's step is resized until the score bends by a set amount over it. So it suits parameters
+// in any units, and it's large enough that a little noise in the score doesn't matter.
+import ./region { Region, Search, Trial, rounding_of }
+import ./vectors { Vector, moved, scaled }
+
+// The rise in the score at two multiples of a step: 1, and `second`.
+pub data Probe {
+  step: Vector,
+  // This is -1, or 2 if something is in the way on that side.
+  second: F64,
+  first_rise: F64,
+  second_rise: F64,
+}
+
+// The first derivative, for one step.
+pub fn Probe.slope(self) -> F64 { @first_rise + @bend() / 2.0 }
+
+// The second derivative, for one step, and negated so that it's positive at a maximum.
+pub fn Probe.bend(self) -> F64 {
+  2.0 * (@first_rise - @second_rise / @second) / (@second - 1.0)
+}
+
+// The length of a probe, in standard errors.
+pub const probe_length = 0.01
+
+// Returns the bend that a probe aims for, which has to stand well clear of the score's rounding.
+pub fn ideal_bend(score: F64) -> F64 { max(probe_length * probe_length, 1e3 * rounding_of(score)) }
+
+// Returns how many times longer a step may become. Without a limit, one along which the score is
+// flat would grow until it overflowed.
+pub fn growth_limit(region: Region, from: [F64], step: [F64]) -> F64 {
+  (forward, back) = region.room(from, step)
+  max(1.0, min(100.0 * region.steps_across(from, step), max(forward, back) / 16.0))
+}
+
+const max_resizes = 20
+
+// Probes along a direction, starting with its own length. Returns none if no step has a score.
+pub fn measure<E>(
+  edit search: Search,
+  center: Trial,
+  direction: [F64],
+  objective: fn([F64]) -> F64 fails E,
+) -> Probe? {
+  ideal = ideal_bend(center.score)
+  (forward, back) = search.region.room(center.values, direction)
+
+  // A probe uses at most half of the room, so that any two of them can be added.
+  longest = min(growth_limit(search.region, center.values, direction), max(forward, back) / 4.0)
+  var length = min(1.0, longest), too_short = 0.0, too_long = F64.infinity()
+  var latest: Probe? = none
+  for _ in 0..max_resizes {
+    var factor = 0.1
+    if take_probe(edit search, center, scaled(direction, length), objective) is some(probe) {
+      latest = probe
+      factor = (ideal / probe.bend().abs()).sqrt().clamp(1e-3, 30.0)
+
+      // Where the score is steep but straight, a longer step would only be less local.
+      is_steep = probe.slope().abs() > 1e4 * ideal
+      if factor > 1.0 / 3.0 and (factor < 3.0 or is_steep or length >= longest) { break }
+    }
+
+    if factor > 1.0 { too_short = length } else { too_long = length }
+    if too_long < 1.5 * too_short { break }
+    length = min(length * factor, longest)
+    if not (too_short < length < too_long) { length = too_short.sqrt() * too_long.sqrt() }
+  }
+
+  latest
+}
+
+// Probes both sides if it can, and otherwise one side twice.
+fn take_probe<E>(
+  edit search: Search,
+  center: Trial,
+  step: [F64],
+  objective: fn([F64]) -> F64 fails E,
+) -> Probe? {
+  (forward, back) = search.region.room(center.values, step)
+  ahead = if forward >= 2.0 { rise(edit search, center, step, 1.0, objective) } else { none }
+  behind = if back >= 2.0 { rise(edit search, center, step, -1.0, objective) } else { none }
+  (side, first_rise) = match (ahead, behind) {
+    (some(first_rise), some(second_rise)) => return Probe {
+      step,
+      second: -1.0,
+      first_rise,
+      second_rise,
+    }
+    (some(first_rise), none) if forward >= 3.0 => (1.0, first_rise)
+    (none, some(first_rise)) if back >= 3.0 => (-1.0, first_rise)
+    else => return none
+  }
+
+  second_rise = try rise(edit search, center, step, 2.0 * side, objective)
+  Probe { step: scaled(step, side), second: 2.0, first_rise, second_rise }
+}
+
+fn rise<E>(
+  edit search: Search,
+  center: Trial,
+  step: [F64],
+  factor: F64,
+  objective: fn([F64]) -> F64 fails E,
+) -> F64? {
+  change = search.try_step(center.values, step, factor, objective) - center.score
+  if change.is_finite() { change } else { none }
+}
+
+// Returns the negated mixed derivative along two probes, or none if it couldn't be measured. It's
+// the mean of two estimates, whose errors cancel along the floor of a curved valley.
+pub fn cross_bend<E>(
+  edit search: Search,
+  center: Trial,
+  a: Probe,
+  b: Probe,
+  objective: fn([F64]) -> F64 fails E,
+) -> F64? {
+  first = try rise(edit search, center, moved(a.step, b.step, 1.0), 1.0, objective)
+  second =
+    try rise(edit search, center, moved(a.step, b.step, b.second / a.second), a.second, objective)
+  first_estimate = a.first_rise + b.first_rise - first
+  second_estimate = (a.second_rise + b.second_rise - second) / (a.second * b.second)
+  (first_estimate + second_estimate) / 2.0
+}
