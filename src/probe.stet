@@ -49,6 +49,10 @@ pub fn measure<E>(
 
   // A probe uses at most half of the room, so that any two of them can be added.
   longest = min(growth_limit(search.region, center.values, direction), max(forward, back) / 4.0)
+
+  // At the very edge of a cliff every step is too long, and the direction mustn't shrink to
+  // nothing.
+  shortest = 1e-120 * search.region.steps_across(center.values, direction)
   var length = min(1.0, longest), too_short = 0.0, too_long = F64.infinity()
   var latest: Probe? = none
   for _ in 0..max_resizes {
@@ -65,6 +69,7 @@ pub fn measure<E>(
     if factor > 1.0 { too_short = length } else { too_long = length }
     if too_long < 1.5 * too_short { break }
     length = min(length * factor, longest)
+    if length < shortest { break }
     if not (too_short < length < too_long) { length = too_short.sqrt() * too_long.sqrt() }
   }
 

@@ -23,6 +23,13 @@ pub fn combined(vectors: [Vector], weights: [F64], size: Size) -> Vector {
   total
 }
 
+// Returns the root of the sum of the squares of what the vectors have at `index`.
+pub fn spread(vectors: [Vector], index: Size) -> F64 {
+  var total = 0.0
+  for vector in vectors { total = total.hypot(vector[index]) }
+  total
+}
+
 // Rotates the vectors among themselves, so that only the first has anything at `index`.
 pub fn isolate(edit vectors: [Vector], index: Size) {
   for k in 1..vectors.size {

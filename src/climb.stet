@@ -1,0 +1,96 @@
+// Climbs to the nearest maximum of a score, without leaving the bounds.
+import ./newton { Plan, overshoot, plan }
+import ./region { Region, Search, Trial, rounding_of }
+import ./vectors { Vector, moved, spread }
+
+pub data Fit {
+  best: Trial,
+  // What was learned of the score's shape, which makes a climb from nearby much shorter.
+  directions: List<Vector>,
+  // False if the score was still rising when the climb ran out of iterations, or of numbers.
+  is_settled: Bool,
+}
+
+pub data Effort {
+  // The error in the score that the caller can accept.
+  tolerance: F64,
+  max_iterations: Int,
+}
+
+// The climb gives up on improving its directions after this many iterations that gain nothing.
+const max_idle = 6
+
+// The start has to have a score, and there has to be a direction for each free parameter.
+pub fn climb<E>(
+  take region: Region,
+  take start: Trial,
+  take directions: List<Vector>,
+  effort: Effort,
+  objective: fn([F64]) -> F64 fails E,
+) -> Fit {
+  origin = copy start.values
+  var search = Search { region, best: start }, turned = take directions, idle = 0
+  for _ in 0..effort.max_iterations {
+    center = copy search.best
+
+    // A slow climb has many gains to come, so each has to be well under the tolerance.
+    negligible = max(effort.tolerance / 1000.0, rounding_of(center.score))
+    next = plan(edit search, edit turned, objective)
+    follow(edit search, center, next, negligible, objective)
+    idle = if search.best.score - center.score > negligible { 0 } else { idle + 1 }
+    if has_run_off(search.region, origin, search.best.values, turned) { break }
+
+    is_summit = next.is_reliable and next.gain <= negligible and idle > 0
+    if is_summit or idle >= max_idle {
+      return Fit { best: search.best, directions: turned, is_settled: true }
+    }
+  }
+
+  Fit { best: search.best, directions: turned, is_settled: false }
+}
+
+// A score with no maximum would seem to have one where the floats end. So a climb is abandoned once
+// it has multiplied or divided a parameter, and the detail that matters in it, by this much.
+const runaway = 1e100
+
+fn has_run_off(region: Region, origin: [F64], values: [F64], directions: [Vector]) -> Bool {
+  for i, range in region.ranges {
+    if values[i] == range.low or values[i] == range.high or values[i] == 0.0 { continue }
+    size = max(origin[i].abs(), region.scales[i])
+    if values[i].abs() > size * runaway { return true }
+    if max(values[i].abs(), spread(directions, i)) < size / runaway { return true }
+  }
+
+  false
+}
+
+const max_halvings = 40
+const max_doublings = 20
+
+// Takes as much of the planned step as helps, and goes further if that helps more than expected.
+fn follow<E>(
+  edit search: Search,
+  center: Trial,
+  next: Plan,
+  negligible: F64,
+  objective: fn([F64]) -> F64 fails E,
+) {
+  var length = min(1.0, search.region.room(center.values, next.step).0 * overshoot)
+  for _ in 0..max_halvings {
+    if next.gain == 0.0 { break }
+    score = search.try_step(center.values, next.step, length, objective)
+    length /= 2.0
+    if score > center.score or length * next.gain <= negligible { break }
+  }
+
+  // The best point may be a probe, as it is at a saddle, where the plan is to stay put.
+  if search.best.score - center.score <= max(1.1 * next.gain, negligible) { return }
+  for _ in 0..max_doublings {
+    reached = copy search.best
+    step = moved(reached.values, center.values, -1.0)
+    length = min(1.0, search.region.room(reached.values, step).0 * overshoot)
+    if search.try_step(reached.values, step, length, objective) <= reached.score + negligible {
+      break
+    }
+  }
+}

@@ -1,0 +1,157 @@
+// Plans one step of Newton's method inside the bounds.
+//
+// Derivatives are taken along a set of directions, which each plan turns toward the score's own
+// axes. A long, thin ridge then looks round, and isn't mistaken for a summit.
+import math
+import ./probe { Probe, cross_bend, growth_limit, ideal_bend, measure }
+import ./region { Region, Search, Trial, rounding_of }
+import ./vectors { Eigenpair, Vector, combined, eigenpairs, isolate, moved, scaled, spread }
+
+pub data Plan {
+  step: Vector,
+  // How much higher the score should be after the step.
+  gain: F64,
+  // True if the directions already suited the score, so that a small gain means a summit.
+  is_reliable: Bool,
+}
+
+// A bound is near if it's within this many probes.
+const near = 4.0
+
+// A direction that bends this many times less than the ideal hasn't been measured well.
+const shallow = 64.0
+
+// Measures the score around the search's best point, and improves the directions. There's one of
+// them for each free parameter.
+pub fn plan<E>(
+  edit search: Search,
+  edit directions: List<Vector>,
+  objective: fn([F64]) -> F64 fails E,
+) -> Plan {
+  center = copy search.best
+  region = copy search.region
+  edge_count = separate_edges(edit directions, region, center.values)
+  least_bend = ideal_bend(center.score) / shallow
+  var outcome = Plan { step: List.filled(center.values.size, 0.0), gain: 0.0, is_reliable: true }
+  var unturned = List<Vector>(), probes = List<Probe>()
+  for k, direction in directions {
+    probe = measure(edit search, center, direction, objective) else {
+      unturned.push(direction)
+      outcome.is_reliable = false
+      continue
+    }
+
+    // A parameter that's pressed against a bound goes there, and takes no other part in the step.
+    room = room_toward(region, center.values, probe.step, probe.slope())
+    if k < edge_count
+        and room < near
+        and room * max(probe.bend(), least_bend) <= probe.slope().abs() {
+      outcome.step = moved(outcome.step, probe.step, room.copysign(probe.slope()) * overshoot)
+      outcome.gain += room * probe.slope().abs()
+      unturned.push(probe.step)
+    } else {
+      probes.push(probe)
+    }
+  }
+
+  var bends = measure_bends(edit search, center, probes, objective)
+  var axes = eigenpairs(bends, rounding_of(center.score))
+  while find_blocked(region, center, probes, axes) is some(k) {
+    unturned.push(probes.remove(k).step)
+    _ = bends.remove(k)
+    for edit row in bends { _ = row.remove(k) }
+    axes = eigenpairs(bends, rounding_of(center.score))
+  }
+
+  steps = probes.map(probe => probe.step)
+  weights = newton_weights(probes, axes, center.score)
+  outcome.step = moved(outcome.step, combined(steps, weights, center.values.size), 1.0)
+  outcome.gain += math.dot(weights, probes.map(probe => probe.slope())) / 2.0
+
+  directions = unturned
+  for axis in axes {
+    direction = combined(steps, axis.vector, center.values.size)
+    limit = growth_limit(region, center.values, direction)
+    stretch = min((ideal_bend(center.score) / axis.value.abs()).sqrt(), min(limit, 100.0))
+    if axis.value < -least_bend or (axis.value < least_bend and limit > 2.0) {
+      outcome.is_reliable = false
+    }
+
+    directions.push(scaled(direction, stretch))
+  }
+
+  outcome
+}
+
+// A step to a bound goes a little too far, so that it's confined to exactly the bound.
+pub const overshoot = 1.0 + 1e-9
+
+fn room_toward(region: Region, from: [F64], step: [F64], sign: F64) -> F64 {
+  (forward, back) = region.room(from, step)
+  if sign > 0.0 { forward } else { back }
+}
+
+// Gives each parameter that's near a bound one direction, which alone moves it. Those directions
+// come first, and this returns how many there are.
+fn separate_edges(edit directions: [Vector], region: Region, from: [F64]) -> Size {
+  var edges = List<Size>()
+  for i, range in region.ranges {
+    if min(from[i] - range.low, range.high - from[i]) < near * spread(directions, i) {
+      edges.push(i)
+    }
+  }
+
+  for k, edge in edges {
+    isolate(edit directions[k..], edge)
+    for edit earlier in directions[..k] { earlier[edge] = 0.0 }
+  }
+
+  edges.size
+}
+
+// Returns the negated matrix of second derivatives. A pair that can't be measured, because the
+// model has no score there, is taken to be independent. That only makes for a poorer step.
+fn measure_bends<E>(
+  edit search: Search,
+  center: Trial,
+  probes: [Probe],
+  objective: fn([F64]) -> F64 fails E,
+) -> List<Vector> {
+  var bends = List.filled(probes.size, List.filled(probes.size, 0.0))
+  for i, probe in probes {
+    bends[i][i] = probe.bend()
+    for j in 0..i {
+      bend = cross_bend(edit search, center, probe, probes[j], objective) else 0.0
+      (bends[i][j], bends[j][i]) = (bend, bend)
+    }
+  }
+
+  bends
+}
+
+// Returns how many of each probe's steps lead to the top. It goes uphill even where the score
+// curves upward, and it's cautious where the score hardly curves.
+fn newton_weights(probes: [Probe], axes: [Eigenpair], score: F64) -> Vector {
+  slopes = probes.map(probe => probe.slope())
+  distances = axes.map(axis => {
+    slope = math.dot(axis.vector, slopes)
+    if slope.abs() <= rounding_of(score) {
+      0.0
+    } else {
+      slope / max(axis.value.abs(), ideal_bend(score) / shallow)
+    }
+  })
+
+  combined(axes.map(axis => axis.vector), distances, probes.size)
+}
+
+// Finds a probe that the step would push through a bound that it's already on.
+fn find_blocked(region: Region, center: Trial, probes: [Probe], axes: [Eigenpair]) -> Size? {
+  for k, weight in newton_weights(probes, axes, center.score) {
+    if room_toward(region, center.values, probes[k].step, weight) < min(weight.abs(), 0.01) {
+      return k
+    }
+  }
+
+  none
+}
