@@ -1,7 +1,9 @@
 // Climbs to the nearest maximum of a score, without leaving the bounds.
 import ./newton { Plan, overshoot, plan }
 import ./region { Region, Search, Trial, rounding_of }
-import ./vectors { Vector, moved, spread }
+import ./probe { is_smooth, probe_length }
+import ./simplex { crawl }
+import ./vectors { Vector, moved, scaled, spread }
 
 pub data Fit {
   best: Trial,
@@ -40,13 +42,42 @@ pub fn climb<E>(
     idle = if search.best.score - center.score > negligible { 0 } else { idle + 1 }
     if has_run_off(search.region, origin, search.best.values, turned) { break }
 
-    is_summit = next.is_reliable and next.gain <= negligible and idle > 0
-    if is_summit or idle >= max_idle {
+    // Newton's method is done if it sees nothing more to gain, or can't get what it sees.
+    is_summit = next.is_reliable and next.gain <= negligible
+    patience = if is_summit { 1 } else if next.gain > negligible { 2 } else { max_idle }
+    if idle < patience { continue }
+
+    is_certain = is_summit and is_smooth(edit search, turned, objective)
+    if is_certain or not crawl_higher(edit search, turned, negligible, objective) {
       return Fit { best: search.best, directions: turned, is_settled: true }
     }
+
+    idle = 0
   }
 
   Fit { best: search.best, directions: turned, is_settled: false }
+}
+
+// Tries a simplex along the directions, and then along the axes, since a kink or a cliff may have
+// spoiled the directions. Returns whether that gained anything that matters.
+fn crawl_higher<E>(
+  edit search: Search,
+  directions: [Vector],
+  negligible: F64,
+  objective: fn([F64]) -> F64 fails E,
+) -> Bool {
+  start = copy search.best
+  edges = directions.map(direction => {
+    scaled(direction, min(0.3 / probe_length, search.region.steps_across(start.values, direction)))
+  })
+
+  for simplex in [edges, search.region.axes(0.3)] {
+    // Against a wall, a simplex has to become very thin before it finds the way along.
+    crawl(edit search, simplex, max(negligible / 100.0, rounding_of(start.score)), objective)
+    if search.best.score - start.score > 10.0 * negligible { return true }
+  }
+
+  false
 }
 
 // A score with no maximum would seem to have one where the floats end. So a climb is abandoned once

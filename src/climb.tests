@@ -87,3 +87,40 @@ test "it finds the maximum of a random quadratic in a box" {
 fn quadratic(rows: [Vector], peak: [F64], x: [F64]) -> F64 {
   -math.sum_of(rows, row => math.dot(row, moved(x, peak, -1.0)).powi(2))
 }
+
+// The best line by absolute errors passes through two of the points, so trying each pair finds it.
+test "it fits a line by absolute errors, where the score is all kinks" {
+  var rng = random.new(each(0..30))
+  points = List.filled_by(9, i => (F64(i) + 5.0, 2.0 * F64(i) + rng.normal()))
+  var best = -F64.infinity()
+  for i, (x, y) in points {
+    for (other_x, other_y) in points[..i] {
+      slope = (y - other_y) / (x - other_x)
+      best = max(best, line_score(points, [y - slope * x, slope]))
+    }
+  }
+
+  fit = climb_from([unbounded, unbounded], [0.0, 0.0], line => line_score(points, line))
+  expect fit.is_settled and fit.best.score.is_near(best, 1e-5)
+}
+
+fn line_score(points: [(F64, F64)], line: [F64]) -> F64 {
+  -math.sum_of(points, ((x, y)) => (y - line[0] - line[1] * x).abs())
+}
+
+test "it slides along a wall past which there's no score" {
+  fit = climb_from([unbounded, unbounded], [0.0, -3.0], x => {
+    if x[0] + x[1] > 1.0 { F64.nan() } else { -(x[0] - 2.0).powi(2) - (x[1] - 2.0).powi(2) }
+  })
+
+  expect fit.is_settled and fit.best.score.is_near(-4.5, 1e-5)
+}
+
+test "it settles on a noisy score" {
+  var rng = random.new(each(0..10))
+  fit = climb_from([unbounded, unbounded], [4.0, 4.0], x => {
+    -(x[0] - x[1]).powi(2) - 0.01 * x[1].powi(2) + 1e-6 * rng.normal()
+  })
+
+  expect fit.is_settled and fit.best.score > -1e-5
+}

@@ -129,3 +129,22 @@ pub fn cross_bend<E>(
   second_estimate = (a.second_rise + b.second_rise - second) / (a.second * b.second)
   (first_estimate + second_estimate) / 2.0
 }
+
+// Returns false if there may be a kink at the best point. Over a quarter of a step, a smooth score
+// bends a sixteenth as much, and a kinked one a quarter as much.
+pub fn is_smooth<E>(
+  edit search: Search,
+  directions: [Vector],
+  objective: fn([F64]) -> F64 fails E,
+) -> Bool {
+  center = copy search.best
+  for direction in directions {
+    whole = take_probe(edit search, center, direction, objective) else return false
+    quarter = take_probe(edit search, center, scaled(direction, 0.25), objective) else return false
+    if quarter.bend() > whole.bend().abs() / 10.0 + ideal_bend(center.score) / 100.0 {
+      return false
+    }
+  }
+
+  true
+}

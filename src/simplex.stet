@@ -1,0 +1,81 @@
+// The Nelder-Mead search, for scores whose derivatives mislead: those with kinks, walls or noise.
+import ./region { Search, Trial }
+import ./vectors { Vector, combined, moved }
+
+// A simplex that hasn't converged after this many moves for each vertex has probably gone flat, and
+// a fresh one does better.
+const moves_per_vertex = 100
+
+// Searches from a simplex that has the best point for a corner, and these edges from it. It stops
+// when all the vertices' scores are within `negligible` of each other.
+pub fn crawl<E>(
+  edit search: Search,
+  edges: [Vector],
+  negligible: F64,
+  objective: fn([F64]) -> F64 fails E,
+) {
+  if edges.is_empty() { return }
+  corner = copy search.best
+  var vertices: List<Trial> = [corner]
+  for edge in edges {
+    (forward, back) = search.region.room(corner.values, edge)
+    ahead = visit(edit search, moved(corner.values, edge, min(forward, 1.0)), objective)
+    if forward >= min(back, 1.0) and ahead.score.is_finite() {
+      vertices.push(ahead)
+    } else {
+      vertices.push(visit(edit search, moved(corner.values, edge, -min(back, 1.0)), objective))
+    }
+  }
+
+  for _ in 0..moves_per_vertex * vertices.size {
+    vertices.sort_by(vertex => -vertex.score)
+    if vertices[0].score - vertices[edges.size].score <= negligible { return }
+    if improve_worst(edit search, vertices, objective) is some(better) {
+      vertices[edges.size] = better
+    } else {
+      best = copy vertices[0].values
+      for edit vertex in vertices[1..] {
+        vertex = visit(edit search, toward(best, vertex.values, 0.5), objective)
+      }
+    }
+  }
+}
+
+// Looks for a vertex to replace the last one, on the line from it through the middle of the others.
+fn improve_worst<E>(
+  edit search: Search,
+  vertices: [Trial],
+  objective: fn([F64]) -> F64 fails E,
+) -> Trial? {
+  require vertices.size >= 2
+
+  count = vertices.size - 1
+  worst = vertices[count]
+  others = vertices[..count].map(vertex => vertex.values)
+  middle = combined(others, List.filled(count, 1.0 / F64(count)), worst.values.size)
+  reflected = visit(edit search, toward(middle, worst.values, -1.0), objective)
+  if reflected.score > vertices[0].score {
+    expanded = visit(edit search, toward(middle, worst.values, -2.0), objective)
+    return if expanded.score > reflected.score { expanded } else { reflected }
+  }
+
+  if reflected.score > vertices[count - 1].score { return reflected }
+  fraction = if reflected.score > worst.score { -0.5 } else { 0.5 }
+  contracted = visit(edit search, toward(middle, worst.values, fraction), objective)
+  if contracted.score > max(reflected.score, worst.score) { contracted } else { none }
+}
+
+fn toward(from: [F64], to: [F64], fraction: F64) -> Vector {
+  moved(from, moved(to, from, -1.0), fraction)
+}
+
+// A vertex may lie outside the bounds, with the score of the nearest point inside. Moving it there
+// would flatten the simplex against the bound.
+fn visit<E>(
+  edit search: Search,
+  take values: Vector,
+  objective: fn([F64]) -> F64 fails E,
+) -> Trial {
+  score = search.try_at(values, objective)
+  Trial { values, score }
+}
