@@ -1,5 +1,31 @@
 // How far the score has to drop, and how hard to search.
 
+pub data Options {
+  threshold: Threshold = :confidence(0.95),
+  // Log-likelihoods that differ by no more than this count as equal. Raise it for a noisy model.
+  tolerance: F64 = 1e-4,
+  // About how many points a curve has on each side of its estimate.
+  points_per_side: Int = 5,
+  // A walk ends this far from its estimate, as a multiple of the quantity's size. That's the larger
+  // of the estimate's magnitude, and about its standard error with the other parameters held still.
+  reach: F64 = 1e6,
+  // The most steps in the walk to one end.
+  max_steps: Int = 200,
+  // The most iterations in one fit.
+  max_iterations: Int = 500,
+}
+
+// Returns the name of an option that's out of range.
+internal fn Options.first_invalid(self) -> Text? {
+  drop = @threshold.required_drop() else return "threshold"
+  if not (0.0 < @tolerance < drop) { return "tolerance" }
+  if @points_per_side < 1 { return "points_per_side" }
+  if not (@reach > 0.0) { return "reach" }
+  if @max_steps < 1 { return "max_steps" }
+  if @max_iterations < 1 { return "max_iterations" }
+  none
+}
+
 pub type Threshold =
   // A confidence level between 0 and 1, for one quantity at a time.
   | confidence(F64)

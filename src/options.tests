@@ -12,3 +12,13 @@ test "a confidence level gives half of the chi-squared quantile" {
 expect Threshold.drop(0.5).required_drop() == 0.5
 expect Threshold.confidence(each(0.0, 1.0, 95.0, F64.nan())).required_drop() is none
 expect Threshold.drop(each(0.0, -1.0, F64.infinity(), F64.nan())).required_drop() is none
+
+test "an option that's out of range is named" {
+  expect Options {}.first_invalid() is none
+  expect Options { threshold: :confidence(95.0) }.first_invalid() == "threshold"
+  expect Options { tolerance: each(0.0, 2.0, F64.nan()) }.first_invalid() == "tolerance"
+  expect Options { points_per_side: 0 }.first_invalid() == "points_per_side"
+  expect Options { reach: each(0.0, F64.nan()) }.first_invalid() == "reach"
+  expect Options { max_steps: 0 }.first_invalid() == "max_steps"
+  expect Options { max_iterations: 0 }.first_invalid() == "max_iterations"
+}

@@ -1,0 +1,27 @@
+// Why there may be no report.
+
+pub type Problem =
+  // This parameter's start isn't a finite number within its bounds.
+  | bad_start(Text)
+  | repeated_name(Text)
+  // This field of Options is out of range.
+  | bad_option(Text)
+  // The log-likelihood at the start is NaN or infinite.
+  | no_score_at_start
+  // The log-likelihood was infinite or still rising at these parameters.
+  | no_maximum(List<F64>)
+  // The log-likelihood is so large that the required drop is lost in its rounding.
+  | score_too_large(F64)
+
+pub Problem is Shown {
+  fn text(self) -> Text {
+    match self {
+      :bad_start(name) => "the start of {name} isn't a finite number within its bounds"
+      :repeated_name(name) => "the name {name} is used twice"
+      :bad_option(name) => "the option {name} is out of range"
+      :no_score_at_start => "the log-likelihood at the start isn't finite"
+      :no_maximum(values) => "found no maximum: the log-likelihood was still rising at {values}"
+      :score_too_large(score) => "the required drop is lost in rounding a log-likelihood of {score}"
+    }
+  }
+}
