@@ -1,0 +1,81 @@
+// Finds one point of a profile, by holding a quantity at a value and refitting the rest.
+import ./climb { climb }
+import ./parameters { Range }
+import ./region { Region, Trial, nudged, score_at }
+import ./report { Point }
+import ./summit { Summit }
+import ./vectors { Vector, isolate }
+
+pub data Request {
+  value: F64,
+  // Guesses at the parameters. The refit starts from the best of them.
+  guesses: List<Vector>,
+  // The directions of a nearby refit of the same quantity.
+  directions: List<Vector>,
+}
+
+pub data Refit { point: Point, directions: List<Vector> }
+
+// Returns the summit's directions for the other parameters, while this one is held still.
+pub fn directions_without(summit: Summit, index: Size) -> List<Vector> {
+  var directions = copy summit.directions
+  isolate(edit directions, index)
+  directions.split_off(1)
+}
+
+// The point's log-likelihood is minus infinity if no parameters with a score were found.
+pub fn hold_parameter<E>(
+  summit: Summit,
+  index: Size,
+  request: Request,
+  objective: fn([F64]) -> F64 fails E,
+) -> Refit {
+  value = request.value
+  var region = copy summit.region
+  region.ranges[index] = Range { low: value, high: value }
+
+  start = find_start(region, request.guesses, objective)
+  if not start.score.is_finite() {
+    point = Point {
+      value,
+      log_likelihood: start.score,
+      parameters: start.values,
+      is_settled: false,
+    }
+
+    return Refit { point, directions: request.directions }
+  }
+
+  fit = climb(region, start, request.directions, summit.effort, objective)
+  Refit {
+    point: Point {
+      value,
+      log_likelihood: fit.best.score,
+      parameters: fit.best.values,
+      is_settled: fit.is_settled,
+    },
+    directions: fit.directions,
+  }
+}
+
+// Returns the best of the guesses. If none has a score, another parameter may just have to make
+// room, so it looks further and further along each axis.
+fn find_start<E>(region: Region, guesses: [Vector], objective: fn([F64]) -> F64 fails E) -> Trial {
+  trials = guesses.map(guess => score_at(region.ranges, guess, objective))
+  best = trials.max_by(trial => trial.score) else panic("a request has a guess")
+  if best.score.is_finite() { return best }
+
+  for distance in [1e-3, -1e-3, 0.1, -0.1, 1.0, -1.0, 10.0, -10.0] {
+    for index, range in region.ranges {
+      if not range.is_free() { continue }
+      trial = score_at(
+        region.ranges,
+        nudged(best.values, index, distance * region.scales[index]),
+        objective,
+      )
+      if trial.score.is_finite() { return trial }
+    }
+  }
+
+  best
+}
