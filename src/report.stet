@@ -9,3 +9,30 @@ pub data Point {
   // False if the fit ran out of iterations, so that the true profile may be higher here.
   is_settled: Bool,
 }
+
+// What ended an interval.
+pub type Label =
+  // The score drops by the required amount here, or jumps past it to another finite score.
+  | crossing
+  // A parameter's bound, or its being fixed, stopped the walk before the score had dropped enough.
+  | bound
+  // The search ended without finding a limit.
+  | open(Reason)
+
+pub table Reason | explanation: Str {
+  out_of_reach   | "the score hadn't dropped enough as far as the search reaches"
+  out_of_steps   | "the walk ran out of steps"
+  no_score       | "the model has no finite score any further"
+  unsettled      | "the score dropped, but the refit there ran out of iterations"
+}
+
+pub data End {
+  label: Label,
+  // Where the walk stopped. If the end is open this isn't a limit, but only how far the walk got.
+  reached: F64,
+}
+
+// Returns the interval's limit, or none if this end is open.
+pub fn End.limit(self) -> F64? {
+  if @label is :open(_) { none } else { @reached }
+}

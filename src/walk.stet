@@ -1,0 +1,215 @@
+// Walks one quantity away from the summit, until something ends its interval on that side.
+//
+// It strides outward until a refit falls below the cutoff, and then closes in on the crossing. A
+// refit that scores well proves its point, but one that scores badly may only have missed a better
+// fit. So a low score is always tried again, from other starts, before it ends an interval.
+import ./options { Options }
+import ./quantity { Quantity }
+import ./refit { Refit, Request }
+import ./report { End, Label, Point }
+import ./summit { Summit }
+import ./vectors { Vector, moved }
+
+pub type Walk {
+  pub readonly quantity: Quantity,
+  // This is 1 for the upper end, and -1 for the lower.
+  pub readonly side: F64,
+  // The summit, and then each point that's no lower than the cutoff, going outward.
+  pub readonly path: List<Point>,
+  // The nearest point past the path that's below the cutoff.
+  outside: Point? = none,
+  // The directions of the path's last refit.
+  directions: List<Vector>,
+  // The furthest value to try, which is a bound or the end of the search's reach.
+  furthest: F64,
+  stride: F64,
+  // How much deeper each point should be than the last.
+  pace: F64,
+  // How many steps in a row have missed the depth that interpolation led us to expect.
+  surprises: Int = 0,
+  steps_left: Int,
+}
+
+pub fn Walk.new(summit: Summit, take quantity: Quantity, side: F64, options: Options) -> Walk {
+  estimate = quantity.at(summit.best.values)
+  size = max(estimate.abs(), quantity.scale)
+  pace = summit.cutoff_depth() / F64(options.points_per_side)
+  top = Point {
+    value: estimate,
+    log_likelihood: summit.best.score,
+    parameters: summit.best.values,
+    is_settled: true,
+  }
+
+  Walk {
+    side,
+    path: [top],
+    directions: quantity.directions,
+    furthest: quantity.range.confine(estimate + side * options.reach * size)
+      .clamp(-F64.max_value(), F64.max_value()),
+    stride: min(quantity.standard_error(), size) * pace,
+    pace,
+    steps_left: options.max_steps,
+    quantity,
+  }
+}
+
+pub fn Walk.run<E>(edit self, summit: Summit, objective: fn([F64]) -> F64 fails E) -> End {
+  loop {
+    if @last().value == @bound() { return @end(:bound) }
+    if not @is_past(@furthest, @last().value) { return @end(:open(:out_of_reach)) }
+    if @steps_left <= 0 { return @end(:open(:out_of_steps)) }
+    @steps_left -= 1
+    if @step(summit, objective) is some(end) { return end }
+  }
+}
+
+fn Walk.last(self) -> read Point { @path[@path.size - 1] }
+
+fn Walk.bound(self) -> F64 {
+  if @side > 0.0 { @quantity.range.high } else { @quantity.range.low }
+}
+
+fn Walk.is_past(self, value: F64, other: F64) -> Bool { @side * value > @side * other }
+fn Walk.end(self, label: Label) -> End { End { label, reached: @last().value } }
+
+fn Walk.step<E>(edit self, summit: Summit, objective: fn([F64]) -> F64 fails E) -> End? {
+  is_cornered = @is_cornered(summit)
+  value = @next_value(summit, is_cornered)
+  var refit = @quantity.hold(summit, @request(summit, value), objective)
+  first_zone = summit.zone(refit.point.log_likelihood)
+  if first_zone == :on_cutoff or (first_zone == :outside and is_cornered) {
+    @challenge(summit, edit refit, objective)
+  }
+
+  @note_surprise(summit, refit.point)
+  match summit.zone(refit.point.log_likelihood) {
+    :inside => @advance(summit, refit)
+    :on_cutoff => {
+      label: Label = if refit.point.is_settled { :crossing } else { :open(:unsettled) }
+      @advance(summit, refit)
+      return @end(label)
+    }
+    :outside if is_cornered => return @end_at_cliff(refit.point)
+    :outside => @outside = refit.point
+  }
+
+  none
+}
+
+// Ends a walk whose score falls past the cutoff all at once.
+fn Walk.end_at_cliff(self, below: Point) -> End {
+  // Every value short of the bound fits, as with a rate that may be tiny but not zero.
+  if below.value == @bound() { return End { label: :bound, reached: below.value } }
+  if not below.log_likelihood.is_finite() { return @end(:open(:no_score)) }
+  @end(if below.is_settled { :crossing } else { :open(:unsettled) })
+}
+
+// A cliff is located to this fraction of its distance from the estimate.
+const resolution = 1e-9
+
+// Returns true if the path has come so close to the outside point that there must be a cliff.
+fn Walk.is_cornered(self, summit: Summit) -> Bool {
+  outside = @outside else return false
+  last = @last()
+  middle = last.value / 2.0 + outside.value / 2.0
+  if middle == last.value or middle == outside.value { return true }
+
+  gap = (outside.value - last.value).abs()
+  if gap > resolution * max((last.value - @path[0].value).abs(), @quantity.scale) { return false }
+
+  // On a logarithmic scale the score may still be falling smoothly, however small the gap is.
+  previous = @path.get(@path.size - 2) else return true
+  fall = (previous.log_likelihood - last.log_likelihood).abs()
+  fall * (gap / (last.value - previous.value).abs()) < summit.effort.tolerance
+}
+
+fn Walk.next_value(self, summit: Summit, is_cornered: Bool) -> F64 {
+  last = @last()
+  depth = summit.depth(last.log_likelihood)
+  outside = @outside else {
+    var distance = @stride
+    if @path.get(@path.size - 2) is some(previous) {
+      // If the cutoff is within a stride, aim for it.
+      deepening = depth - summit.depth(previous.log_likelihood)
+      to_cutoff = (last.value - previous.value).abs() * (summit.cutoff_depth() - depth) / deepening
+      if 0.0 < to_cutoff < 1.3 * distance { distance = to_cutoff }
+    }
+
+    value = last.value + @side * distance
+    if value == last.value { return value.nextafter(@furthest) }
+    return if @is_past(value, @furthest) { @furthest } else { value }
+  }
+
+  // The outside point may have been a poor refit from far away, so it's retried now and then.
+  if is_cornered or @surprises % 4 == 3 { return outside.value }
+
+  aim = min(depth + @pace, summit.cutoff_depth())
+  fraction = (aim - depth) / (summit.depth(outside.log_likelihood) - depth)
+  value = last.value + fraction * (outside.value - last.value)
+  is_between = @is_past(value, last.value) and @is_past(outside.value, value)
+  if @surprises == 0 and is_between { value } else { last.value / 2.0 + outside.value / 2.0 }
+}
+
+// Guesses that the parameters stay where they are, or else carry on the way they were going.
+fn Walk.request(self, summit: Summit, value: F64) -> Request {
+  last = @last()
+  distance = value - last.value
+  var guesses: List<Vector> = [last.parameters]
+  for neighbor in [@path.get(@path.size - 2), @outside] {
+    other = neighbor else continue
+    change = moved(other.parameters, last.parameters, -1.0)
+    guesses.push(moved(last.parameters, change, distance / (other.value - last.value)))
+  }
+
+  if @path.size == 1 {
+    guesses.push(moved(last.parameters, @quantity.tangent(summit), distance))
+  }
+
+  Request { value, guesses, directions: @directions }
+}
+
+// Refits the same value from the summit and from the path's last point, and keeps the best.
+fn Walk.challenge<E>(self, summit: Summit, edit refit: Refit, objective: fn([F64]) -> F64 fails E) {
+  for start in [@path[0].parameters, @last().parameters] {
+    request = Request {
+      value: refit.point.value,
+      guesses: [start],
+      directions: @quantity.directions,
+    }
+
+    rival = @quantity.hold(summit, request, objective)
+    if rival.point.log_likelihood > refit.point.log_likelihood { refit = rival }
+  }
+}
+
+fn Walk.note_surprise(edit self, summit: Summit, point: Point) {
+  outside = @outside else return
+  last = @last()
+  (near, far) = (summit.depth(last.log_likelihood), summit.depth(outside.log_likelihood))
+  expected = near + (far - near) * (point.value - last.value) / (outside.value - last.value)
+  miss = (summit.depth(point.log_likelihood) - expected).abs()
+  is_expected = far.is_finite() and miss <= min(expected - near, far - expected) / 2.0
+  @surprises = if is_expected { 0 } else { @surprises + 1 }
+}
+
+fn Walk.advance(edit self, summit: Summit, take refit: Refit) {
+  last = @last()
+  match @outside {
+    none => {
+      deepening =
+        (summit.depth(refit.point.log_likelihood) - summit.depth(last.log_likelihood)).abs()
+      paced = (refit.point.value - last.value).abs() * @pace / deepening
+      @stride = paced.clamp(@stride / 4.0, @stride * 3.0)
+    }
+    some(outside) if not @is_past(outside.value, refit.point.value) => {
+      @outside = none
+      @surprises = 0
+      @stride /= 2.0
+    }
+    some(_) => {}
+  }
+
+  @directions = refit.directions
+  @path.push(refit.point)
+}
