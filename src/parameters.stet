@@ -11,13 +11,19 @@ pub data Parameter {
 }
 
 // This is false if the start or either bound is NaN.
-pub fn Parameter.has_valid_start(self) -> Bool { @start.is_finite() and @lower <= @start <= @upper }
+internal fn Parameter.has_valid_start(self) -> Bool {
+  @start.is_finite() and @lower <= @start <= @upper
+}
 
 // The values that a parameter may take. They're all the same if it can't move.
 pub data Range { low: F64, high: F64 }
 
-internal fn Parameter.range(self) -> Range {
+fn Parameter.range(self) -> Range {
   if @is_fixed { Range { low: @start, high: @start } } else { Range { low: @lower, high: @upper } }
+}
+
+pub fn ranges_of(parameters: [Parameter]) -> List<Range> {
+  parameters.map(parameter => parameter.range())
 }
 
 pub fn Range.is_free(self) -> Bool { @low < @high }

@@ -1,4 +1,6 @@
 // Why there may be no report.
+import ./options { Options }
+import ./parameters { Parameter }
 
 pub type Problem =
   // This parameter's start isn't a finite number within its bounds.
@@ -23,5 +25,15 @@ pub Problem is Shown {
       :no_maximum(values) => "found no maximum: the log-likelihood was still rising at {values}"
       :score_too_large(score) => "the required drop is lost in rounding a log-likelihood of {score}"
     }
+  }
+}
+
+pub fn check_input(parameters: [Parameter], options: Options) {
+  if options.first_invalid() is some(name) { fail Problem.bad_option(name) }
+
+  var names = Set<Text>()
+  for parameter in parameters {
+    if not parameter.has_valid_start() { fail Problem.bad_start(parameter.name) }
+    if not names.add(parameter.name) { fail Problem.repeated_name(parameter.name) }
   }
 }

@@ -36,3 +36,29 @@ pub data End {
 pub fn End.limit(self) -> F64? {
   if @label is :open(_) { none } else { @reached }
 }
+
+pub data Interval {
+  name: Text,
+  // The quantity's value at the best fit.
+  estimate: F64,
+  lower: End,
+  upper: End,
+  // The traced profile from end to end, in order of value. It includes the best fit.
+  curve: List<Point>,
+}
+
+pub data Report {
+  // The best fit, which every interval is measured from.
+  parameters: List<F64>,
+  log_likelihood: F64,
+  // How far below that the log-likelihood is at a crossing.
+  required_drop: F64,
+  // The option of that name, or the log-likelihood's rounding error if that's larger.
+  tolerance: F64,
+  // One for each parameter, in the caller's order.
+  intervals: List<Interval>,
+}
+
+pub fn Report.interval(self, name: Str) -> read Interval? {
+  @intervals.first_where(interval => interval.name == name)
+}

@@ -5,6 +5,7 @@ import ./parameters { Range }
 import ./probe { probe_length }
 import ./problem { Problem }
 import ./region { Region, Trial, rounding_of }
+import ./report { Point }
 import ./vectors { Vector }
 
 pub data Summit {
@@ -43,6 +44,11 @@ pub fn Summit.find<E>(
     required_drop,
     effort,
   }
+}
+
+// Returns the summit as a point on the curve of a quantity that has this value there.
+pub fn Summit.point(self, value: F64) -> Point {
+  Point { value, log_likelihood: @best.score, parameters: @best.values, is_settled: true }
 }
 
 pub type Zone = inside | on_cutoff | outside

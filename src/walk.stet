@@ -34,16 +34,9 @@ pub fn Walk.new(summit: Summit, take quantity: Quantity, side: F64, options: Opt
   estimate = quantity.at(summit.best.values)
   size = max(estimate.abs(), quantity.scale)
   pace = summit.cutoff_depth() / F64(options.points_per_side)
-  top = Point {
-    value: estimate,
-    log_likelihood: summit.best.score,
-    parameters: summit.best.values,
-    is_settled: true,
-  }
-
   Walk {
     side,
-    path: [top],
+    path: [summit.point(estimate)],
     directions: quantity.directions,
     furthest: quantity.range.confine(estimate + side * options.reach * size)
       .clamp(-F64.max_value(), F64.max_value()),

@@ -1,0 +1,58 @@
+// Traces every interval around one summit.
+import ./options { Options }
+import ./parameters { Parameter }
+import ./quantity { Quantity }
+import ./report { End, Interval, Report }
+import ./summit { Summit }
+import ./walk { Walk }
+
+pub fn survey<E>(
+  summit: Summit,
+  parameters: [Parameter],
+  options: Options,
+  objective: fn([F64]) -> F64 fails E,
+) -> Report {
+  var intervals = List<Interval>()
+  for index, parameter in parameters {
+    if not summit.region.ranges[index].is_free() {
+      intervals.push(unmoving(summit, parameter.name, parameter.start))
+      continue
+    }
+
+    quantity = Quantity.of_parameter(summit, index)
+    intervals.push(trace_interval(summit, parameter.name, quantity, options, objective))
+  }
+
+  Report {
+    parameters: summit.best.values,
+    log_likelihood: summit.best.score,
+    required_drop: summit.required_drop,
+    tolerance: summit.effort.tolerance,
+    intervals,
+  }
+}
+
+fn trace_interval<E>(
+  summit: Summit,
+  name: Str,
+  quantity: Quantity,
+  options: Options,
+  objective: fn([F64]) -> F64 fails E,
+) -> Interval {
+  var down = Walk.new(summit, quantity, -1.0, options)
+  var up = Walk.new(summit, quantity, 1.0, options)
+  lower = down.run(summit, objective)
+  upper = up.run(summit, objective)
+  Interval {
+    name,
+    estimate: up.path[0].value,
+    lower,
+    upper,
+    curve: down.path.reversed() + up.path[1..],
+  }
+}
+
+fn unmoving(summit: Summit, name: Str, value: F64) -> Interval {
+  end = End { label: :bound, reached: value }
+  Interval { name, estimate: value, lower: end, upper: end, curve: [summit.point(value)] }
+}

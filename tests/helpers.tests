@@ -1,0 +1,65 @@
+import likelihood { Interval, Label, Parameter, Report }
+import math
+
+// Half of the chi-squared distribution's 95% point, and its root in standard errors.
+pub const drop = 1.920729410347062
+pub const z = 1.959963984540054
+
+pub fn free(name: Str, start: F64) -> Parameter { Parameter { name, start } }
+pub fn positive(name: Str, start: F64) -> Parameter { Parameter { name, start, lower: 0.0 } }
+
+// The log-likelihood of a standard normal error, less a constant.
+pub fn bell(error: F64) -> F64 { -error * error / 2.0 }
+
+pub fn normal_score(data: [F64], mean: F64, spread: F64) -> F64 {
+  math.sum_of(data, x => bell((x - mean) / spread) - spread.ln())
+}
+
+pub fn labels(interval: Interval) -> (Label, Label) { (interval.lower.label, interval.upper.label) }
+
+// Returns true if both ends are crossings, and right to a ten-thousandth of the interval's width.
+pub fn spans(interval: Interval, lower: F64, upper: F64) -> Bool {
+  margin = 1e-4 * (upper - lower)
+  labels(interval) == (:crossing, :crossing)
+    and interval.lower.reached.is_near(lower, margin)
+    and interval.upper.reached.is_near(upper, margin)
+}
+
+// Returns where a profile that's known in closed form falls to the cutoff, by bisection.
+pub fn solve(peak: F64, beyond: F64, curve: fn(F64) -> F64) -> F64 {
+  var inside = peak, outside = beyond
+  for _ in 0..200 {
+    middle = (inside + outside) / 2.0
+    if curve(middle) > curve(peak) - drop { inside = middle } else { outside = middle }
+  }
+
+  inside
+}
+
+// Checks what has to be true of any report on this model.
+pub fn expect_sound(report: Report, parameters: [Parameter], model: fn([F64]) -> F64) {
+  expect report.log_likelihood == model(report.parameters)
+  expect report.log_likelihood >= model(parameters.map(parameter => parameter.start))
+  for index, interval in report.intervals {
+    expect interval.lower.reached <= interval.estimate <= interval.upper.reached
+    expect interval.curve.any(point => point.parameters == report.parameters)
+    for at, point in interval.curve {
+      expect at == 0 or interval.curve[at - 1].value < point.value
+      expect index >= parameters.size or point.parameters[index] == point.value
+      expect is_allowed(parameters, point.parameters)
+      expect point.log_likelihood == model(point.parameters)
+      fall = report.log_likelihood - point.log_likelihood
+      expect -report.tolerance <= fall <= report.required_drop + report.tolerance
+    }
+  }
+}
+
+pub fn is_allowed(parameters: [Parameter], values: [F64]) -> Bool {
+  for index, parameter in parameters {
+    value = values[index]
+    if not (value.is_finite() and parameter.lower <= value <= parameter.upper) { return false }
+    if parameter.is_fixed and value.bits() != parameter.start.bits() { return false }
+  }
+
+  values.size == parameters.size
+}
