@@ -3,12 +3,10 @@
 pub module
 
 import ./src/options
-import ./src/parameters { ranges_of }
-import ./src/problem { check_input }
-import ./src/region { Trial }
+import ./src/parameters
+import ./src/problem
 import ./src/report
-import ./src/summit { Summit }
-import ./src/survey { survey }
+import ./src/restarts { survey_from_best }
 
 pub type Parameter = parameters.Parameter
 pub type Options = options.Options
@@ -30,11 +28,5 @@ pub fn profile<E>(
   log_likelihood: fn([F64]) -> F64 fails E,
   options: Options = Options {},
 ) -> Report fails E | Problem {
-  check_input(parameters, options)
-  values = parameters.map(parameter => parameter.start)
-  start = Trial { values, score: log_likelihood(values) }
-  if not start.score.is_finite() { fail Problem.no_score_at_start }
-
-  ranges = ranges_of(parameters)
-  survey(Summit.find(ranges, start, options, log_likelihood), parameters, options, log_likelihood)
+  survey_from_best(parameters, options, log_likelihood)
 }

@@ -13,6 +13,8 @@ pub data Options {
   max_steps: Int = 200,
   // The most iterations in one fit.
   max_iterations: Int = 500,
+  // The most times that a better fit may make the search start again.
+  max_restarts: Int = 50,
 }
 
 // Returns the name of an option that's out of range.
@@ -23,6 +25,7 @@ internal fn Options.first_invalid(self) -> Text? {
   if not (@reach > 0.0) { return "reach" }
   if @max_steps < 1 { return "max_steps" }
   if @max_iterations < 1 { return "max_iterations" }
+  if @max_restarts < 0 { return "max_restarts" }
   none
 }
 

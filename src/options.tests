@@ -21,4 +21,5 @@ test "an option that's out of range is named" {
   expect Options { reach: each(0.0, F64.nan()) }.first_invalid() == "reach"
   expect Options { max_steps: 0 }.first_invalid() == "max_steps"
   expect Options { max_iterations: 0 }.first_invalid() == "max_iterations"
+  expect Options { max_restarts: -1 }.first_invalid() == "max_restarts"
 }

@@ -10,7 +10,8 @@ pub type Problem =
   | bad_option(Text)
   // The log-likelihood at the start is NaN or infinite.
   | no_score_at_start
-  // The log-likelihood was infinite or still rising at these parameters.
+  // The log-likelihood was infinite at these parameters, or it was still rising there when the
+  // search ran out of iterations, restarts or numbers.
   | no_maximum(List<F64>)
   // The log-likelihood is so large that the required drop is lost in its rounding.
   | score_too_large(F64)

@@ -51,7 +51,11 @@ pub data Report {
   // The best fit, which every interval is measured from.
   parameters: List<F64>,
   log_likelihood: F64,
-  // How far below that the log-likelihood is at a crossing.
+  // True if that's a better fit than the caller's start.
+  is_improved: Bool,
+  // How many times a walk found a better fit, so that all the intervals were traced again.
+  restarts: Int,
+  // How far below the best fit the log-likelihood is at a crossing.
   required_drop: F64,
   // The option of that name, or the log-likelihood's rounding error if that's larger.
   tolerance: F64,

@@ -2,7 +2,7 @@
 import ./options { Options }
 import ./parameters { Parameter }
 import ./quantity { Quantity }
-import ./report { End, Interval, Report }
+import ./report { End, Interval }
 import ./summit { Summit }
 import ./walk { Walk }
 
@@ -11,7 +11,7 @@ pub fn survey<E>(
   parameters: [Parameter],
   options: Options,
   objective: fn([F64]) -> F64 fails E,
-) -> Report {
+) -> List<Interval> {
   var intervals = List<Interval>()
   for index, parameter in parameters {
     if not summit.region.ranges[index].is_free() {
@@ -23,13 +23,7 @@ pub fn survey<E>(
     intervals.push(trace_interval(summit, parameter.name, quantity, options, objective))
   }
 
-  Report {
-    parameters: summit.best.values,
-    log_likelihood: summit.best.score,
-    required_drop: summit.required_drop,
-    tolerance: summit.effort.tolerance,
-    intervals,
-  }
+  intervals
 }
 
 fn trace_interval<E>(

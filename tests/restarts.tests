@@ -1,0 +1,59 @@
+// What happens when the start isn't the best fit.
+import likelihood { Options, Problem, profile }
+import ./helpers { bell, expect_sound, free, normal_score, positive, spans, z }
+
+// The second parameter has a peak at 0, and one that's 10 higher at 3, across a shallow dip. The
+// first is centered on the peak's position, and is tighter at the higher peak.
+fn two_peaks(p: [F64]) -> F64 {
+  max(bell(p[0]) + bell(p[1]), 10.0 + bell((p[0] - 0.5) * 2.0) + bell((p[1] - 3.0) * 3.0))
+}
+
+test "a better fit that a later walk finds changes the earlier intervals too" {
+  parameters = [free("a", 0.0), free("b", 0.0)]
+  var highest = -F64.infinity()
+  report = profile(parameters, p => {
+    highest = max(highest, two_peaks(p))
+    two_peaks(p)
+  })
+
+  expect_sound(report, parameters, two_peaks)
+  expect report.is_improved and report.restarts == 1
+  expect highest <= report.log_likelihood + report.tolerance
+  expect spans(report.intervals[0], 0.5 - z / 2.0, 0.5 + z / 2.0)
+  expect spans(report.intervals[1], 3.0 - z / 3.0, 3.0 + z / 3.0)
+}
+
+test "a start that was never fitted is fitted first" {
+  report = profile([free("a", 40.0), free("b", -7.0)], p => bell(p[0] - 1.0) + bell(p[1] - p[0]))
+  expect report.is_improved and report.restarts == 0
+  expect spans(report.intervals[0], 1.0 - z, 1.0 + z)
+}
+
+test "a start that's the best fit comes back unchanged" {
+  report = profile([free("a", 1.001)], p => bell(p[0] - 1.0))
+  expect report.parameters == [1.001] and not report.is_improved and report.restarts == 0
+}
+
+test "running out of restarts fails with the best fit so far, and gives no stale intervals" {
+  options = Options { max_restarts: 0 }
+  expect profile(
+    [free("a", 0.0), free("b", 0.0)],
+    two_peaks,
+    options: options,
+  ) fails Problem.no_maximum(values) and two_peaks(values) > 0.0
+}
+
+test "a likelihood with no maximum fails" {
+  expect profile([free("a", 0.0)], p => p[0]) fails Problem.no_maximum(_)
+  expect profile([free("a", 0.0)], p => if p[0] > 1.5 {
+    F64.infinity()
+  } else {
+    bell(p[0])
+  }) fails Problem.no_maximum(_)
+
+  // One observation fits ever better as the spread shrinks.
+  expect profile(
+    [free("mean", 1.0), positive("spread", 1.0)],
+    p => normal_score([2.0], p[0], p[1]),
+  ) fails Problem.no_maximum(_)
+}
