@@ -1,7 +1,7 @@
 # Notes
 
 ## Open questions about the spec
-- **Is a score that falls straight to minus infinity a true crossing?** Here it isn't. It can't be told from an overflow, which is just what a plain logistic model does on data that leaves its slope unbounded. So the end stays open, with the reason `no_score`. A jump to a finite score below the cutoff is a crossing.
+- **Is a score that falls straight to minus infinity a true crossing?** Here it isn't. It can't be told from an overflow, which is just what a plain logistic model does on data that leaves its slope unbounded. So the end stays open, with the reason `no_score`. So does an end whose refit is pressed against such a wall, unless the best fit is against one too, or the wall is at zero. A jump to a finite score below the cutoff is a crossing.
 - **What's the label where a derived quantity just has no further values,** as `x * x` has none below 0? It's neither a crossing nor a parameter's bound, so it's open, with the reason `stalled`.
 
 ## Rules that must always hold

@@ -83,6 +83,20 @@ pub fn nudged(values: [F64], index: Size, distance: F64) -> Vector {
   changed
 }
 
+// Returns true if the model has no score just beside these values, inside the bounds. A wall at
+// zero doesn't count, since that's a bound that the caller left out, and never an overflow.
+pub fn Region.is_at_wall<E>(self, values: [F64], objective: fn([F64]) -> F64 fails E) -> Bool {
+  for index, range in @ranges {
+    for side in [-1.0, 1.0] {
+      beside = nudged(values, index, side * 1e-4 * min(@scales[index], values[index].abs()))
+      if not (range.low < beside[index] < range.high) { continue }
+      if not score_at(@ranges, beside, objective).score.is_finite() { return true }
+    }
+  }
+
+  false
+}
+
 // Returns a direction along each free parameter's axis, as long as that fraction of its scale.
 pub fn Region.axes(self, fraction: F64) -> List<Vector> {
   origin = List.filled(@ranges.size, 0.0)

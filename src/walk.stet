@@ -79,7 +79,7 @@ fn Walk.step<E>(edit self, summit: Summit, objective: fn([F64]) -> F64 fails E) 
   match summit.zone(refit.point.log_likelihood) {
     :inside => @advance(summit, refit)
     :on_cutoff => {
-      label: Label = if refit.point.is_settled { :crossing } else { :open(:unsettled) }
+      label = judge_drop(summit, refit.point, objective)
       @advance(summit, refit)
       return @end(label)
     }
@@ -88,6 +88,17 @@ fn Walk.step<E>(edit self, summit: Summit, objective: fn([F64]) -> F64 fails E) 
   }
 
   none
+}
+
+// Labels a point that's on the cutoff. It's a crossing unless something else held the refit back.
+fn judge_drop<E>(summit: Summit, point: Point, objective: fn([F64]) -> F64 fails E) -> Label {
+  if not point.is_settled { return :open(:unsettled) }
+
+  // A wall that the best fit leans on is part of the model. One that's only met on the way may be
+  // an overflow, which would keep the other parameters from compensating.
+  is_hemmed_in = summit.region.is_at_wall(point.parameters, objective)
+    and not summit.region.is_at_wall(summit.best.values, objective)
+  if is_hemmed_in { :open(:no_score) } else { :crossing }
 }
 
 // Ends a walk whose score falls past the cutoff all at once.
