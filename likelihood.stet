@@ -2,6 +2,7 @@
 
 pub module
 
+import ./src/derived
 import ./src/options
 import ./src/parameters
 import ./src/problem
@@ -9,6 +10,7 @@ import ./src/report
 import ./src/restarts { survey_from_best }
 
 pub type Parameter = parameters.Parameter
+pub type Derived = derived.Derived
 pub type Options = options.Options
 pub type Threshold = options.Threshold
 pub type Problem = problem.Problem
@@ -19,14 +21,15 @@ pub type Label = report.Label
 pub type Reason = report.Reason
 pub type Point = report.Point
 
-// Returns an interval for each parameter.
+// Returns an interval for each parameter and each derived quantity.
 //
 // `log_likelihood` is given the parameters' values in the same order. It may return NaN or minus
 // infinity where the model makes no sense. If it fails, so does the search, with the same failure.
 pub fn profile<E>(
   parameters: [Parameter],
   log_likelihood: fn([F64]) -> F64 fails E,
+  derived: [Derived] = [],
   options: Options = Options {},
 ) -> Report fails E | Problem {
-  survey_from_best(parameters, options, log_likelihood)
+  survey_from_best(parameters, derived, options, log_likelihood)
 }

@@ -5,6 +5,8 @@ import ./parameters { Parameter }
 pub type Problem =
   // This parameter's start isn't a finite number within its bounds.
   | bad_start(Text)
+  // This derived quantity isn't a finite number at the best fit.
+  | bad_derived(Text)
   | repeated_name(Text)
   // This field of Options is out of range.
   | bad_option(Text)
@@ -20,6 +22,7 @@ pub Problem is Shown {
   fn text(self) -> Text {
     match self {
       :bad_start(name) => "the start of {name} isn't a finite number within its bounds"
+      :bad_derived(name) => "{name} isn't a finite number at the best fit"
       :repeated_name(name) => "the name {name} is used twice"
       :bad_option(name) => "the option {name} is out of range"
       :no_score_at_start => "the log-likelihood at the start isn't finite"
@@ -29,12 +32,15 @@ pub Problem is Shown {
   }
 }
 
-pub fn check_input(parameters: [Parameter], options: Options) {
+pub fn check_input(parameters: [Parameter], derived_names: [Text], options: Options) {
   if options.first_invalid() is some(name) { fail Problem.bad_option(name) }
 
+  if parameters.first_where(parameter => not parameter.has_valid_start()) is some(parameter) {
+    fail Problem.bad_start(parameter.name)
+  }
+
   var names = Set<Text>()
-  for parameter in parameters {
-    if not parameter.has_valid_start() { fail Problem.bad_start(parameter.name) }
-    if not names.add(parameter.name) { fail Problem.repeated_name(parameter.name) }
+  for name in parameters.map(parameter => parameter.name) + derived_names {
+    if not names.add(name) { fail Problem.repeated_name(name) }
   }
 }

@@ -1,13 +1,16 @@
 // Something that has an interval, and how it behaves at the summit.
 import math
-import ./parameters { Range }
+import ./derived { Derived, hold_derived }
+import ./parameters { Range, confine }
 import ./probe { probe_length }
 import ./refit { Refit, Request, directions_without, hold_parameter }
 import ./summit { Summit }
-import ./vectors { Vector, combined }
+import ./vectors { Vector, combined, moved }
+
+pub type Source = parameter(Size) | derived(Derived)
 
 pub data Quantity {
-  index: Size,
+  source: Source,
   range: Range,
   // About its standard error with the other parameters held still.
   scale: F64,
@@ -20,7 +23,7 @@ pub data Quantity {
 // The parameter has to be free.
 pub fn Quantity.of_parameter(summit: Summit, index: Size) -> Quantity {
   Quantity {
-    index,
+    source: :parameter(index),
     range: summit.region.ranges[index],
     scale: summit.region.scales[index],
     slopes: summit.directions.map(direction => direction[index]),
@@ -28,7 +31,43 @@ pub fn Quantity.of_parameter(summit: Summit, index: Size) -> Quantity {
   }
 }
 
-pub fn Quantity.at(self, parameters: [F64]) -> F64 { parameters[@index] }
+pub fn Quantity.of_derived(summit: Summit, derived: Derived) -> Quantity {
+  estimate = derived.formula(summit.best.values)
+  var scale = 0.0
+  for axis in summit.region.axes(1.0) {
+    for side in [-1.0, 1.0] {
+      scale = max(scale, (change(summit, derived, axis, side) else 0.0).abs())
+    }
+  }
+
+  // It's not stirred by any one parameter, as a product of two zeros isn't.
+  if scale == 0.0 {
+    scale = if estimate == 0.0 { 1.0 } else { estimate.abs() }
+  }
+
+  Quantity {
+    source: :derived(derived),
+    range: Range { low: -F64.infinity(), high: F64.infinity() },
+    scale,
+    // These only guide the first step, so one that can't be measured can be left out.
+    slopes: summit.directions.map(direction => change(summit, derived, direction, 1.0) else 0.0),
+    directions: summit.directions,
+  }
+}
+
+// Returns how much a step from the summit changes a quantity, or none if it has no value there.
+fn change(summit: Summit, derived: Derived, step: [F64], factor: F64) -> F64? {
+  values = try confine(summit.region.ranges, moved(summit.best.values, step, factor))
+  difference = derived.formula(values) - derived.formula(summit.best.values)
+  if difference.is_finite() { difference } else { none }
+}
+
+pub fn Quantity.at(self, parameters: [F64]) -> F64 {
+  match @source {
+    :parameter(index) => parameters[index]
+    :derived(derived) => derived.formula(parameters)
+  }
+}
 
 pub fn Quantity.hold<E>(
   self,
@@ -36,7 +75,10 @@ pub fn Quantity.hold<E>(
   request: Request,
   objective: fn([F64]) -> F64 fails E,
 ) -> Refit {
-  hold_parameter(summit, @index, request, objective)
+  match @source {
+    :parameter(index) => hold_parameter(summit, index, request, objective)
+    :derived(derived) => hold_derived(summit, derived, request, objective)
+  }
 }
 
 // Returns the symmetric error bar that the summit's curvature suggests.

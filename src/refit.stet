@@ -8,13 +8,34 @@ import ./vectors { Vector, isolate }
 
 pub data Request {
   value: F64,
+  // This is 1 on the walk to the upper end, and -1 on the walk to the lower.
+  side: F64,
+  // About how far the quantity has to move, and by how much a derived one may miss the value.
+  span: F64,
+  slack: F64,
   // Guesses at the parameters. The refit starts from the best of them.
   guesses: List<Vector>,
   // The directions of a nearby refit of the same quantity.
   directions: List<Vector>,
 }
 
-pub data Refit { point: Point, directions: List<Vector> }
+pub data Refit {
+  point: Point,
+  directions: List<Vector>,
+  // False if a derived quantity stopped somewhere else than at the value that was asked for.
+  is_reached: Bool = true,
+}
+
+pub fn Refit.without_score(request: Request, trial: Trial) -> Refit {
+  point = Point {
+    value: request.value,
+    log_likelihood: trial.score,
+    parameters: trial.values,
+    is_settled: false,
+  }
+
+  Refit { point, directions: request.directions }
+}
 
 // Returns the summit's directions for the other parameters, while this one is held still.
 pub fn directions_without(summit: Summit, index: Size) -> List<Vector> {
@@ -35,16 +56,7 @@ pub fn hold_parameter<E>(
   region.ranges[index] = Range { low: value, high: value }
 
   start = find_start(region, request.guesses, objective)
-  if not start.score.is_finite() {
-    point = Point {
-      value,
-      log_likelihood: start.score,
-      parameters: start.values,
-      is_settled: false,
-    }
-
-    return Refit { point, directions: request.directions }
-  }
+  if not start.score.is_finite() { return Refit.without_score(request, start) }
 
   fit = climb(region, start, request.directions, summit.effort, objective)
   Refit {
@@ -60,7 +72,11 @@ pub fn hold_parameter<E>(
 
 // Returns the best of the guesses. If none has a score, another parameter may just have to make
 // room, so it looks further and further along each axis.
-fn find_start<E>(region: Region, guesses: [Vector], objective: fn([F64]) -> F64 fails E) -> Trial {
+pub fn find_start<E>(
+  region: Region,
+  guesses: [Vector],
+  objective: fn([F64]) -> F64 fails E,
+) -> Trial {
   trials = guesses.map(guess => score_at(region.ranges, guess, objective))
   best = trials.max_by(trial => trial.score) else panic("a request has a guess")
   if best.score.is_finite() { return best }

@@ -5,6 +5,9 @@ fn first_held_at(value: F64, objective: fn([F64]) -> F64) -> Point {
   summit = Summit.find(ranges, Trial { values: [0.0, 0.0], score: 0.0 }, Options {}, objective)
   request = Request {
     value,
+    side: 1.0,
+    span: value,
+    slack: 0.0,
     guesses: [summit.best.values],
     directions: directions_without(summit, 0),
   }

@@ -24,6 +24,7 @@ pub table Reason | explanation: Str {
   out_of_steps   | "the walk ran out of steps"
   no_score       | "the walk ran into parameters that have no finite score"
   unsettled      | "the score dropped, but the refit there ran out of iterations"
+  stalled        | "the derived quantity couldn't be pulled any further"
 }
 
 pub data End {
@@ -59,7 +60,7 @@ pub data Report {
   required_drop: F64,
   // The option of that name, or the log-likelihood's rounding error if that's larger.
   tolerance: F64,
-  // One for each parameter, in the caller's order.
+  // One for each parameter, and then one for each derived quantity, in the caller's order.
   intervals: List<Interval>,
 }
 

@@ -1,4 +1,5 @@
 // Starts everything again whenever a walk finds a better fit.
+import ./derived { Derived }
 import ./options { Options }
 import ./parameters { Parameter, ranges_of }
 import ./problem { Problem, check_input }
@@ -12,10 +13,11 @@ type BetterFit { trial: Trial }
 
 pub fn survey_from_best<E>(
   parameters: [Parameter],
+  derived: [Derived],
   options: Options,
   log_likelihood: fn([F64]) -> F64 fails E,
 ) -> Report {
-  check_input(parameters, options)
+  check_input(parameters, derived.map(quantity => quantity.name), options)
   values = parameters.map(parameter => parameter.start)
   first_score = log_likelihood(values)
   if not first_score.is_finite() { fail Problem.no_score_at_start }
@@ -28,6 +30,7 @@ pub fn survey_from_best<E>(
     intervals = survey(
       summit,
       parameters,
+      derived,
       options,
       trial => score_under(ceiling, trial, log_likelihood),
     ) catch BetterFit(found) {

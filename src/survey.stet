@@ -1,6 +1,8 @@
 // Traces every interval around one summit.
+import ./derived { Derived }
 import ./options { Options }
 import ./parameters { Parameter }
+import ./problem { Problem }
 import ./quantity { Quantity }
 import ./report { End, Interval }
 import ./summit { Summit }
@@ -9,6 +11,7 @@ import ./walk { Walk }
 pub fn survey<E>(
   summit: Summit,
   parameters: [Parameter],
+  derived: [Derived],
   options: Options,
   objective: fn([F64]) -> F64 fails E,
 ) -> List<Interval> {
@@ -21,6 +24,18 @@ pub fn survey<E>(
 
     quantity = Quantity.of_parameter(summit, index)
     intervals.push(trace_interval(summit, parameter.name, quantity, options, objective))
+  }
+
+  for each_derived in derived {
+    estimate = each_derived.formula(summit.best.values)
+    if not estimate.is_finite() { fail Problem.bad_derived(each_derived.name) }
+    if summit.directions.is_empty() {
+      intervals.push(unmoving(summit, each_derived.name, estimate))
+      continue
+    }
+
+    quantity = Quantity.of_derived(summit, each_derived)
+    intervals.push(trace_interval(summit, each_derived.name, quantity, options, objective))
   }
 
   intervals

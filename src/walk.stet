@@ -3,6 +3,7 @@
 // It strides outward until a refit falls below the cutoff, and then closes in on the crossing. A
 // refit that scores well proves its point, but one that scores badly may only have missed a better
 // fit. So a low score is always tried again, from other starts, before it ends an interval.
+import ./derived { judge_stall }
 import ./options { Options }
 import ./quantity { Quantity }
 import ./refit { Refit, Request }
@@ -69,18 +70,27 @@ fn Walk.end(self, label: Label) -> End { End { label, reached: @last().value } }
 fn Walk.step<E>(edit self, summit: Summit, objective: fn([F64]) -> F64 fails E) -> End? {
   is_cornered = @is_cornered(summit)
   value = @next_value(summit, is_cornered)
-  var refit = @quantity.hold(summit, @request(summit, value), objective)
+  request = @request(summit, value)
+  var refit = @quantity.hold(summit, request, objective)
   first_zone = summit.zone(refit.point.log_likelihood)
+  if @quantity.source is :derived(derived) {
+    progress = @side * (refit.point.value - @last().value)
+    if progress <= 0.0
+        or (first_zone == :inside and not refit.is_reached and progress <= request.slack) {
+      return @end(judge_stall(summit, derived, @side, @last(), objective))
+    }
+  }
+
   if first_zone == :on_cutoff or (first_zone == :outside and is_cornered) {
     @challenge(summit, edit refit, objective)
   }
 
   @note_surprise(summit, refit.point)
   match summit.zone(refit.point.log_likelihood) {
-    :inside => @advance(summit, refit)
+    :inside => @advance(summit, value, refit)
     :on_cutoff => {
       label = judge_drop(summit, refit.point, objective)
-      @advance(summit, refit)
+      @advance(summit, value, refit)
       return @end(label)
     }
     :outside if is_cornered => return @end_at_cliff(refit.point)
@@ -170,20 +180,41 @@ fn Walk.request(self, summit: Summit, value: F64) -> Request {
     guesses.push(moved(last.parameters, @quantity.tangent(summit), distance))
   }
 
-  Request { value, guesses, directions: @directions }
+  var gap = distance.abs()
+  if @outside is some(outside) and outside.value != value {
+    gap = min(gap, (outside.value - value).abs())
+  }
+
+  // Very short steps don't get a very short span, since a stiff spring makes for a slow refit.
+  span = max(distance.abs(), min(@stride, 1000.0 * distance.abs()))
+  Request { value, side: @side, span, slack: gap / 20.0, guesses, directions: @directions }
 }
 
 // Refits the same value from the summit and from the path's last point, and keeps the best.
 fn Walk.challenge<E>(self, summit: Summit, edit refit: Refit, objective: fn([F64]) -> F64 fails E) {
-  for start in [@path[0].parameters, @last().parameters] {
+  last = @last()
+  value = refit.point.value
+  tolerance = summit.effort.tolerance
+
+  // A rival mustn't win by stopping short, so its slack is worth much less than the tolerance.
+  fall = max(last.log_likelihood - refit.point.log_likelihood, tolerance)
+  slack = (value - last.value).abs() * min(tolerance / fall, 0.5) / 10.0
+  for start in [@path[0], last] {
+    span = max((value - start.value).abs(), @request(summit, value).span)
     request = Request {
-      value: refit.point.value,
-      guesses: [start],
+      value,
+      side: @side,
+      span,
+      slack,
+      guesses: [start.parameters],
       directions: @quantity.directions,
     }
 
     rival = @quantity.hold(summit, request, objective)
-    if rival.point.log_likelihood > refit.point.log_likelihood { refit = rival }
+    if rival.is_reached
+        and rival.point.log_likelihood > refit.point.log_likelihood + tolerance / 2.0 {
+      refit = rival
+    }
   }
 }
 
@@ -197,7 +228,12 @@ fn Walk.note_surprise(edit self, summit: Summit, point: Point) {
   @surprises = if is_expected { 0 } else { @surprises + 1 }
 }
 
-fn Walk.advance(edit self, summit: Summit, take refit: Refit) {
+// Adds a refit to the path. `asked` is the value that it was for, which it may have missed a
+// little.
+fn Walk.advance(edit self, summit: Summit, asked: F64, take refit: Refit) {
+  covered = if refit.is_reached { asked } else { refit.point.value }
+  if covered == @furthest { @furthest = refit.point.value }
+
   last = @last()
   match @outside {
     none => {
@@ -206,7 +242,9 @@ fn Walk.advance(edit self, summit: Summit, take refit: Refit) {
       paced = (refit.point.value - last.value).abs() * @pace / deepening
       @stride = paced.clamp(@stride / 4.0, @stride * 3.0)
     }
-    some(outside) if not @is_past(outside.value, refit.point.value) => {
+    some(outside)
+        if not @is_past(outside.value, covered)
+          or not @is_past(outside.value, refit.point.value) => {
       @outside = none
       @surprises = 0
       @stride /= 2.0

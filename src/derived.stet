@@ -1,0 +1,131 @@
+// Quantities that are worked out from the parameters, such as a ratio or a half-life.
+//
+// One is held at a value by a spring, which is a penalty on its distance from that value. Wherever
+// the spring settles, no other parameters with the same derived value score better. So the result
+// is a point of the profile even if it's a little off the value that was asked for.
+import ./climb { climb }
+import ./refit { Refit, Request, find_start }
+import ./region { nudged, score_at }
+import ./report { Label, Point }
+import ./summit { Summit }
+
+pub data Derived {
+  name: Text,
+  // It's given the parameters in the same order as the log-likelihood is.
+  formula: fn([F64]) -> F64,
+}
+
+// The penalty is half the square of the distance from `anchor`, in widths.
+data Spring { anchor: F64, width: F64 }
+
+// Returns the penalty at `value` less that at `base`. A hard pull has a huge penalty everywhere,
+// which would otherwise round the log-likelihood away.
+fn Spring.penalty(self, value: F64, base: F64) -> F64 {
+  (value - base) / @width * ((value - @anchor) + (base - @anchor)) / @width / 2.0
+}
+
+const max_rounds = 40
+
+// Holds a quantity at a value by the augmented Lagrangian method. Each round moves the anchor to
+// make up for the last one's miss, and stiffens the spring if the miss is shrinking slowly.
+pub fn hold_derived<E>(
+  summit: Summit,
+  derived: Derived,
+  request: Request,
+  objective: fn([F64]) -> F64 fails E,
+) -> Refit {
+  first = Spring { anchor: request.value, width: 0.03 * request.span }
+  var spring = first, refit = pull(summit, derived, first, request.value, request, objective)
+  var is_slow = false
+  for _ in 0..max_rounds {
+    point = copy refit.point
+    miss = request.value - point.value
+    if refit.is_reached or not point.log_likelihood.is_finite() { break }
+
+    // It's already below the cutoff, so there's nothing to learn by going further.
+    if miss * request.side > 0.0 and summit.zone(point.log_likelihood) == :outside { break }
+
+    stiffer = if is_slow { 10.0 } else { 1.0 }
+    spring = Spring {
+      anchor: request.value + (spring.anchor - point.value) / (stiffer * stiffer),
+      width: spring.width / stiffer,
+    }
+
+    again = Request { ..request, guesses: [point.parameters], directions: refit.directions }
+    refit = pull(summit, derived, spring, point.value, again, objective)
+
+    has_moved = (refit.point.value - point.value).abs() > 1e-3 * miss.abs()
+      or (refit.point.log_likelihood - point.log_likelihood).abs() > summit.effort.tolerance / 10.0
+    if is_slow and not has_moved { break }
+    is_slow = (request.value - refit.point.value).abs() > miss.abs() / 10.0
+  }
+
+  refit
+}
+
+// Fits all of the parameters against the spring. `base` is about where the quantity will end up.
+fn pull<E>(
+  summit: Summit,
+  derived: Derived,
+  spring: Spring,
+  base: F64,
+  request: Request,
+  objective: fn([F64]) -> F64 fails E,
+) -> Refit {
+  start = find_start(
+    summit.region,
+    request.guesses,
+    values => objective(values) - spring.penalty(derived.formula(values), base),
+  )
+  if not start.score.is_finite() { return Refit.without_score(request, start) }
+
+  fit = climb(
+    summit.region,
+    start,
+    request.directions,
+    summit.effort,
+    values => objective(values) - spring.penalty(derived.formula(values), base),
+  )
+  value = derived.formula(fit.best.values)
+  score = score_at(summit.region.ranges, fit.best.values, objective).score
+  Refit {
+    point: Point {
+      value,
+      log_likelihood: score,
+      parameters: fit.best.values,
+      is_settled: fit.is_settled,
+    },
+    directions: fit.directions,
+    is_reached: (value - request.value).abs() <= request.slack,
+  }
+}
+
+// Says why a quantity can't be pulled any further to one side, by nudging each parameter. It's a
+// bound if some parameter would take it further but for its bound, and no other nudge would.
+pub fn judge_stall<E>(
+  summit: Summit,
+  derived: Derived,
+  side: F64,
+  point: Point,
+  objective: fn([F64]) -> F64 fails E,
+) -> Label {
+  var blocked = 0.0, available = 0.0
+  for index, range in summit.region.ranges {
+    if not range.is_free() { continue }
+    for distance in [-1e-3 * summit.region.scales[index], 1e-3 * summit.region.scales[index]] {
+      trial = score_at(summit.region.ranges, nudged(point.parameters, index, distance), objective)
+      advance = side * (derived.formula(trial.values) - point.value)
+      if not advance.is_finite() or (advance > 0.0 and not trial.score.is_finite()) {
+        is_bound = trial.values[index] == range.low or trial.values[index] == range.high
+        if is_bound { continue }
+        return :open(:no_score)
+      }
+
+      available = max(available, advance)
+      behind = point.parameters[index] - distance / 100.0
+      if not (range.low <= behind <= range.high) { blocked = max(blocked, -advance) }
+    }
+  }
+
+  if blocked > 10.0 * available { :bound } else { :open(:stalled) }
+}
