@@ -10,4 +10,5 @@
 3. An end is only called a bound if a bound of mine stopped it.
 4. Every interval is measured from the best fit that was found, and that's never worse than my start.
 5. Every point on a curve is real: my model gives that score for those parameters.
-6. A search always ends, and says so when it ended without an answer.
+6. No interval rules out a fit that one of the curves shows to be good enough.
+7. A search always ends, and says so when it ended without an answer.

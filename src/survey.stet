@@ -4,9 +4,17 @@ import ./options { Options }
 import ./parameters { Parameter }
 import ./problem { Problem }
 import ./quantity { Quantity }
-import ./report { End, Interval }
+import ./report { End, Interval, Point }
 import ./summit { Summit }
 import ./walk { Walk }
+
+// A walk that has ended, and how.
+data Leg { walk: Walk, end: End }
+
+type Track =
+  | unmoving(F64)
+  // The legs to the lower end and the upper end.
+  | walked([Leg; 2])
 
 pub fn survey<E>(
   summit: Summit,
@@ -15,53 +23,80 @@ pub fn survey<E>(
   options: Options,
   objective: fn([F64]) -> F64 fails E,
 ) -> List<Interval> {
-  var intervals = List<Interval>()
-  for index, parameter in parameters {
-    if not summit.region.ranges[index].is_free() {
-      intervals.push(unmoving(summit, parameter.name, parameter.start))
-      continue
+  var tracks = List<Track>()
+  for index, range in summit.region.ranges {
+    if range.is_free() {
+      tracks.push(walk_both_ways(summit, Quantity.of_parameter(summit, index), options, objective))
+    } else {
+      tracks.push(:unmoving(summit.best.values[index]))
     }
-
-    quantity = Quantity.of_parameter(summit, index)
-    intervals.push(trace_interval(summit, parameter.name, quantity, options, objective))
   }
 
-  for each_derived in derived {
-    estimate = each_derived.formula(summit.best.values)
-    if not estimate.is_finite() { fail Problem.bad_derived(each_derived.name) }
+  for quantity in derived {
+    estimate = quantity.formula(summit.best.values)
+    if not estimate.is_finite() { fail Problem.bad_derived(quantity.name) }
     if summit.directions.is_empty() {
-      intervals.push(unmoving(summit, each_derived.name, estimate))
-      continue
+      tracks.push(:unmoving(estimate))
+    } else {
+      tracks.push(walk_both_ways(summit, Quantity.of_derived(summit, quantity), options, objective))
     }
-
-    quantity = Quantity.of_derived(summit, each_derived)
-    intervals.push(trace_interval(summit, each_derived.name, quantity, options, objective))
   }
 
-  intervals
+  while reopen_contradicted(summit, edit tracks, objective) {}
+
+  names = parameters.map(parameter => parameter.name) + derived.map(quantity => quantity.name)
+  List.filled_by(tracks.size, i => tracks[i].interval(summit, names[i]))
 }
 
-fn trace_interval<E>(
+fn walk_both_ways<E>(
   summit: Summit,
-  name: Str,
   quantity: Quantity,
   options: Options,
   objective: fn([F64]) -> F64 fails E,
-) -> Interval {
+) -> Track {
   var down = Walk.new(summit, quantity, -1.0, options)
   var up = Walk.new(summit, quantity, 1.0, options)
   lower = down.run(summit, objective)
   upper = up.run(summit, objective)
-  Interval {
-    name,
-    estimate: up.path[0].value,
-    lower,
-    upper,
-    curve: down.path.reversed() + up.path[1..],
+  :walked([Leg { walk: down, end: lower }, Leg { walk: up, end: upper }])
+}
+
+// One walk may find a good fit that lies past another's limit, on a ridge that the other never saw.
+// Each such limit is walked on from there. Returns whether there were any.
+fn reopen_contradicted<E>(
+  summit: Summit,
+  edit tracks: [Track],
+  objective: fn([F64]) -> F64 fails E,
+) -> Bool {
+  points = tracks.flat_map(track => track.curve(summit))
+  good_fits = points.filter(point => summit.zone(point.log_likelihood) == :inside)
+  var has_reopened = false
+  for edit track in tracks {
+    :walked(legs) = edit track else continue
+    for edit leg in legs {
+      if leg.end.limit() is not none and leg.walk.leap(summit, good_fits, objective) {
+        leg.end = leg.walk.run(summit, objective)
+        has_reopened = true
+      }
+    }
+  }
+
+  has_reopened
+}
+
+fn Track.curve(self, summit: Summit) -> List<Point> {
+  match self {
+    :unmoving(value) => [summit.point(value)]
+    :walked([down, up]) => down.walk.path.reversed() + up.walk.path[1..]
   }
 }
 
-fn unmoving(summit: Summit, name: Str, value: F64) -> Interval {
-  end = End { label: :bound, reached: value }
-  Interval { name, estimate: value, lower: end, upper: end, curve: [summit.point(value)] }
+fn Track.interval(self, summit: Summit, name: Str) -> Interval {
+  (estimate, lower, upper) = match self {
+    :unmoving(value) =>
+      (value, End { label: :bound, reached: value }, End { label: :bound, reached: value })
+    :walked([down, up]) => (up.walk.path[0].value, down.end, up.end)
+  }
+
+  Interval { name, estimate, lower, upper, curve: @curve(summit) }
 }

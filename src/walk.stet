@@ -58,6 +58,37 @@ pub fn Walk.run<E>(edit self, summit: Summit, objective: fn([F64]) -> F64 fails 
   }
 }
 
+// Moves on to the furthest of some points that are above the cutoff, if that's past the path's end.
+// Returns whether it did.
+pub fn Walk.leap<E>(
+  edit self,
+  summit: Summit,
+  good_fits: [Point],
+  objective: fn([F64]) -> F64 fails E,
+) -> Bool {
+  candidates =
+    good_fits.map(fit => Point { ..fit, value: @quantity.at(fit.parameters), is_settled: false })
+  landing = candidates.filter(point => point.value.is_finite()).max_by(point => @side * point.value)
+    else return false
+  if not @is_past(landing.value, @last().value) { return false }
+
+  request = Request {
+    ..@request(summit, landing.value),
+    guesses: [landing.parameters],
+    directions: @quantity.directions,
+  }
+
+  refit = @quantity.hold(summit, request, objective)
+  is_usable = @is_past(refit.point.value, @last().value)
+    and summit.zone(refit.point.log_likelihood) == :inside
+  @path.push(if is_usable { refit.point } else { landing })
+  @directions = refit.directions
+  @outside = none
+  @surprises = 0
+  @steps_left -= 1
+  true
+}
+
 fn Walk.last(self) -> read Point { @path[@path.size - 1] }
 
 fn Walk.bound(self) -> F64 {

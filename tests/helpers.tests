@@ -50,8 +50,18 @@ pub fn expect_sound(report: Report, parameters: [Parameter], model: fn([F64]) ->
       expect point.log_likelihood == model(point.parameters)
       fall = report.log_likelihood - point.log_likelihood
       expect -report.tolerance <= fall <= report.required_drop + report.tolerance
+
+      // No interval rules out a fit that one of the curves shows to be good.
+      if fall < report.required_drop - report.tolerance {
+        for i, value in point.parameters { expect admits(report.intervals[i], value) }
+      }
     }
   }
+}
+
+// Returns true if the value is within the interval's limits.
+fn admits(interval: Interval, value: F64) -> Bool {
+  (interval.lower.limit() else value) <= value <= (interval.upper.limit() else value)
 }
 
 pub fn is_allowed(parameters: [Parameter], values: [F64]) -> Bool {

@@ -92,3 +92,16 @@ test "a wall that's part of the model doesn't hide a crossing" {
   expect labels(high) == (:open(:no_score), :crossing) and high.lower.reached == 3.0
   expect high.upper.reached.is_near(1.0 + 2.0 * (z * z / 20.0).exp(), 1e-4)
 }
+
+test "an interval doesn't rule out a good fit that another parameter's walk found" {
+  // The ridge bends back on itself. Walking a follows its short arm, and walking b its long one.
+  parameters = [free("a", 0.0), free("b", 0.0)]
+  report = profile(parameters, hook)
+  expect_sound(report, parameters, hook)
+  expect labels(report.intervals[0]) == (:crossing, :crossing)
+  expect report.intervals[0].upper.reached > 2.0
+}
+
+fn hook(p: [F64]) -> F64 {
+  bell(p[1] / 2.0) + bell((p[0] - p[1] * (p[1] * p[1] - 3.0) / 10.0) * 20.0)
+}
