@@ -37,6 +37,7 @@ pub fn climb<E>(
 
     // A slow climb has many gains to come, so each has to be well under the tolerance.
     negligible = max(effort.tolerance / 1000.0, rounding_of(center.score))
+    search.margin = negligible / 100.0
     next = plan(edit search, edit turned, objective)
     follow(edit search, center, next, negligible, objective)
     idle = if search.best.score - center.score > negligible { 0 } else { idle + 1 }
@@ -77,6 +78,8 @@ fn crawl_higher<E>(
     if search.best.score - start.score > 10.0 * negligible { return true }
   }
 
+  // A simplex drifts wherever the score is flat, so a slight gain isn't worth it.
+  search.best = start
   false
 }
 

@@ -75,6 +75,7 @@ fn pull<E>(
   start = find_start(
     summit.region,
     request.guesses,
+    summit.effort.tolerance,
     values => objective(values) - spring.penalty(derived.formula(values), base),
   )
   if not start.score.is_finite() { return Refit.without_score(request, start) }

@@ -68,7 +68,7 @@ pub fn plan<E>(
   outcome.step = moved(outcome.step, combined(steps, weights, center.values.size), 1.0)
   outcome.gain += math.dot(weights, probes.map(probe => probe.slope())) / 2.0
 
-  directions = unturned
+  var curved = List<Vector>(), flat = List<Vector>()
   for axis in axes {
     direction = combined(steps, axis.vector, center.values.size)
     limit = growth_limit(region, center.values, direction)
@@ -77,10 +77,29 @@ pub fn plan<E>(
       outcome.is_reliable = false
     }
 
-    directions.push(scaled(direction, stretch))
+    if axis.value.abs() < least_bend / 1e4 and limit <= 2.0 {
+      flat.push(scaled(direction, stretch))
+    } else {
+      curved.push(scaled(direction, stretch))
+    }
   }
 
+  straighten(edit curved, flat, region, center.values)
+  directions = unturned + curved + flat
+
   outcome
+}
+
+// Takes the flat directions out of the others. The score can't tell the difference, but without it
+// a step would drag along parameters that have no reason to move.
+fn straighten(edit directions: [Vector], flat: [Vector], region: Region, from: [F64]) {
+  var done = List<Vector>()
+  for direction in flat {
+    var rest = copy direction
+    for earlier in done { rest = region.without(from, rest, earlier) }
+    for edit other in directions { other = region.without(from, other, rest) }
+    done.push(rest)
+  }
 }
 
 // A step to a bound goes a little too far, so that it's confined to exactly the bound.

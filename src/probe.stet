@@ -32,7 +32,7 @@ pub fn ideal_bend(score: F64) -> F64 { max(probe_length * probe_length, 1e3 * ro
 // flat would grow until it overflowed.
 pub fn growth_limit(region: Region, from: [F64], step: [F64]) -> F64 {
   (forward, back) = region.room(from, step)
-  max(1.0, min(100.0 * region.steps_across(from, step), max(forward, back) / 16.0))
+  max(1.0, min(region.steps_across(from, step), max(forward, back) / 16.0))
 }
 
 const max_resizes = 20

@@ -37,5 +37,5 @@ test "a side that has no score is left alone" {
 test "a step along a flat direction stops growing" {
   var search = search_from_origin(-F64.infinity(), F64.infinity())
   center = copy search.best
-  expect measure(edit search, center, [1.0, 0.0], _ => 0.0)?.step == [100.0, 0.0]
+  expect measure(edit search, center, [0.125, 0.0], _ => 0.0)?.step == [1.0, 0.0]
 }

@@ -13,7 +13,7 @@ pub data Request {
   // About how far the quantity has to move, and by how much a derived one may miss the value.
   span: F64,
   slack: F64,
-  // Guesses at the parameters. The refit starts from the best of them.
+  // Guesses at the parameters. The refit starts from the best of them, and prefers earlier ones.
   guesses: List<Vector>,
   // The directions of a nearby refit of the same quantity.
   directions: List<Vector>,
@@ -55,7 +55,7 @@ pub fn hold_parameter<E>(
   var region = copy summit.region
   region.ranges[index] = Range { low: value, high: value }
 
-  start = find_start(region, request.guesses, objective)
+  start = find_start(region, request.guesses, summit.effort.tolerance, objective)
   if not start.score.is_finite() { return Refit.without_score(request, start) }
 
   fit = climb(region, start, request.directions, summit.effort, objective)
@@ -70,15 +70,37 @@ pub fn hold_parameter<E>(
   }
 }
 
-// Returns the best of the guesses. If none has a score, another parameter may just have to make
-// room, so it looks further and further along each axis.
+// Returns guesses that make the largest part of a change, then the two largest, and so on. The
+// small parts may be only an earlier refit's error, which a long walk would magnify a millionfold.
+pub fn guesses_along(region: Region, from: [F64], change: [F64]) -> List<Vector> {
+  var order = List.filled_by(from.size, i => i).filter(i => change[i] != 0.0)
+  order.sort_by(i => -change[i].abs() / min(region.scales[i], from[i].abs()))
+
+  var guesses = List<Vector>(), guess = copy from
+  for i in order {
+    guess[i] += change[i]
+    guesses.push(guess)
+  }
+
+  guesses
+}
+
+// Returns the first guess that's about as good as any. If none has a score, another parameter may
+// just have to make room, so it looks further and further along each axis.
 pub fn find_start<E>(
   region: Region,
   guesses: [Vector],
+  tolerance: F64,
   objective: fn([F64]) -> F64 fails E,
 ) -> Trial {
-  trials = guesses.map(guess => score_at(region.ranges, guess, objective))
-  best = trials.max_by(trial => trial.score) else panic("a request has a guess")
+  require guesses.size > 0
+
+  var best = score_at(region.ranges, guesses[0], objective)
+  for guess in guesses[1..] {
+    trial = score_at(region.ranges, guess, objective)
+    if trial.score > best.score + tolerance / 100.0 { best = trial }
+  }
+
   if best.score.is_finite() { return best }
 
   for distance in [1e-3, -1e-3, 0.1, -0.1, 1.0, -1.0, 10.0, -10.0] {

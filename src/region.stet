@@ -134,8 +134,28 @@ pub fn Region.steps_across(self, from: [F64], step: [F64]) -> F64 {
   steps
 }
 
+// Returns the part of a step that's at right angles to another, with each parameter measured by its
+// size.
+pub fn Region.without(self, from: [F64], step: [F64], other: [F64]) -> Vector {
+  var overlap = 0.0, length = 0.0
+  for i, scale in @scales {
+    if other[i] == 0.0 { continue }
+    size = max(from[i].abs(), scale)
+    overlap += step[i] / size * (other[i] / size)
+    length += (other[i] / size).powi(2)
+  }
+
+  if length == 0.0 { step } else { moved(step, other, -overlap / length) }
+}
+
 // A search for the highest score. Each trial goes through it, so no good one is ever lost.
-pub data Search { region: Region, best: Trial }
+pub data Search {
+  region: Region,
+  best: Trial,
+  // A trial has to beat the best by more than this. Otherwise rounding would carry the search far
+  // along any direction that the score ignores.
+  margin: F64 = 0.0,
+}
 
 // Returns the score at `from + factor * step`.
 pub fn Search.try_step<E>(
@@ -151,7 +171,7 @@ pub fn Search.try_step<E>(
 pub fn Search.try_at<E>(edit self, values: [F64], objective: fn([F64]) -> F64 fails E) -> F64 {
   trial = score_at(@region.ranges, values, objective)
   score = trial.score
-  if score > @best.score { @best = trial }
+  if score > @best.score + @margin { @best = trial }
   score
 }
 

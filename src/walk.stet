@@ -6,10 +6,10 @@
 import ./derived { judge_stall }
 import ./options { Options }
 import ./quantity { Quantity }
-import ./refit { Refit, Request }
+import ./refit { Refit, Request, guesses_along }
 import ./report { End, Label, Point }
 import ./summit { Summit }
-import ./vectors { Vector, moved }
+import ./vectors { Vector, moved, scaled }
 
 pub type Walk {
   pub readonly quantity: Quantity,
@@ -187,7 +187,7 @@ fn Walk.next_value(self, summit: Summit, is_cornered: Bool) -> F64 {
   }
 
   // The outside point may have been a poor refit from far away, so it's retried now and then.
-  if is_cornered or @surprises % 4 == 3 { return outside.value }
+  if is_cornered or @surprises % 8 == 3 { return outside.value }
 
   aim = min(depth + @pace, summit.cutoff_depth())
   fraction = (aim - depth) / (summit.depth(outside.log_likelihood) - depth)
@@ -203,8 +203,9 @@ fn Walk.request(self, summit: Summit, value: F64) -> Request {
   var guesses: List<Vector> = [last.parameters]
   for neighbor in [@path.get(@path.size - 2), @outside] {
     other = neighbor else continue
-    change = moved(other.parameters, last.parameters, -1.0)
-    guesses.push(moved(last.parameters, change, distance / (other.value - last.value)))
+    change =
+      scaled(moved(other.parameters, last.parameters, -1.0), distance / (other.value - last.value))
+    guesses.append(guesses_along(summit.region, last.parameters, change))
   }
 
   if @path.size == 1 {
@@ -255,7 +256,7 @@ fn Walk.note_surprise(edit self, summit: Summit, point: Point) {
   (near, far) = (summit.depth(last.log_likelihood), summit.depth(outside.log_likelihood))
   expected = near + (far - near) * (point.value - last.value) / (outside.value - last.value)
   miss = (summit.depth(point.log_likelihood) - expected).abs()
-  is_expected = far.is_finite() and miss <= min(expected - near, far - expected) / 2.0
+  is_expected = far.is_finite() and miss < min(expected - near, far - expected) / 2.0
   @surprises = if is_expected { 0 } else { @surprises + 1 }
 }
 

@@ -105,3 +105,22 @@ test "an interval doesn't rule out a good fit that another parameter's walk foun
 fn hook(p: [F64]) -> F64 {
   bell(p[1] / 2.0) + bell((p[0] - p[1] * (p[1] * p[1] - 3.0) / 10.0) * 20.0)
 }
+
+test "unbounded parameters stay put while an unrelated one is walked" {
+  error = each(1.0, 0.2, 1e-3)
+  parameters = [
+    positive("a", 2.0),
+    positive("b", 3.0),
+    free("c", 1.0),
+    free("d", 1.0),
+    free("ignored", 1.0),
+  ]
+  report = profile(parameters, p => bell((p[0] * p[1] - 6.0) / error) + bell(p[2] + p[3] - 2.0))
+  for (walked, bystanders) in [(0, [2, 3, 4]), (2, [0, 1, 4]), (4, [0, 1, 2])] {
+    curve = report.intervals[walked].curve
+    expect curve.size < 70
+    for i in bystanders {
+      expect curve.all(point => point.parameters[i].is_near(parameters[i].start, error / 100.0))
+    }
+  }
+}
