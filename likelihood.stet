@@ -19,6 +19,7 @@ pub type Interval = report.Interval
 pub type End = report.End
 pub type Label = report.Label
 pub type Reason = report.Reason
+pub type Compensation = report.Compensation
 pub type Point = report.Point
 
 // Returns an interval for each parameter and each derived quantity.

@@ -6,6 +6,8 @@ pub data Options {
   tolerance: F64 = 1e-4,
   // About how many points a curve has on each side of its estimate.
   points_per_side: Int = 5,
+  // The weakest compensation that's reported.
+  least_strength: F64 = 0.05,
   // A walk ends this far from its estimate, as a multiple of the quantity's size. That's the larger
   // of the estimate's magnitude, and about its standard error with the other parameters held still.
   reach: F64 = 1e6,
@@ -22,6 +24,7 @@ internal fn Options.first_invalid(self) -> Text? {
   drop = @threshold.required_drop() else return "threshold"
   if not (0.0 < @tolerance < drop) { return "tolerance" }
   if @points_per_side < 1 { return "points_per_side" }
+  if not (@least_strength >= 0.0) { return "least_strength" }
   if not (@reach > 0.0) { return "reach" }
   if @max_steps < 1 { return "max_steps" }
   if @max_iterations < 1 { return "max_iterations" }

@@ -18,6 +18,7 @@ test "an option that's out of range is named" {
   expect Options { threshold: :confidence(95.0) }.first_invalid() == "threshold"
   expect Options { tolerance: each(0.0, 2.0, F64.nan()) }.first_invalid() == "tolerance"
   expect Options { points_per_side: 0 }.first_invalid() == "points_per_side"
+  expect Options { least_strength: each(-1.0, F64.nan()) }.first_invalid() == "least_strength"
   expect Options { reach: each(0.0, F64.nan()) }.first_invalid() == "reach"
   expect Options { max_steps: 0 }.first_invalid() == "max_steps"
   expect Options { max_iterations: 0 }.first_invalid() == "max_iterations"

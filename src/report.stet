@@ -27,10 +27,23 @@ pub table Reason | explanation: Str {
   stalled        | "the derived quantity couldn't be pulled any further"
 }
 
+// A parameter that moved to make up for the quantity that was being walked.
+pub data Compensation {
+  name: Text,
+  // The furthest that it got from its estimate, with its sign.
+  shift: F64,
+  // That as a fraction of its own error bar, which in a linear model is the size of the
+  // correlation. If it has no crossing, that's the error bar that it would have with the others
+  // held still.
+  strength: F64,
+}
+
 pub data End {
   label: Label,
   // Where the walk stopped. If the end is open this isn't a limit, but only how far the walk got.
   reached: F64,
+  // The other parameters that moved on the way here, strongest first.
+  compensations: List<Compensation> = [],
 }
 
 // Returns the interval's limit, or none if this end is open.

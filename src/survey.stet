@@ -1,4 +1,5 @@
 // Traces every interval around one summit.
+import ./compensation { add_compensations }
 import ./derived { Derived }
 import ./options { Options }
 import ./parameters { Parameter }
@@ -45,7 +46,9 @@ pub fn survey<E>(
   while reopen_contradicted(summit, edit tracks, objective) {}
 
   names = parameters.map(parameter => parameter.name) + derived.map(quantity => quantity.name)
-  List.filled_by(tracks.size, i => tracks[i].interval(summit, names[i]))
+  var intervals = List.filled_by(tracks.size, i => tracks[i].interval(summit, names[i]))
+  add_compensations(edit intervals, summit, options.least_strength)
+  intervals
 }
 
 fn walk_both_ways<E>(
