@@ -8,8 +8,9 @@ pub data Options {
   points_per_side: Int = 5,
   // The weakest compensation that's reported.
   least_strength: F64 = 0.05,
-  // A walk ends this far from its estimate, as a multiple of the quantity's size. That's the larger
-  // of the estimate's magnitude, and about its standard error with the other parameters held still.
+  // A walk gives up this far from its estimate, unless the score is still falling there. It's a
+  // multiple of the quantity's size, which is the larger of the estimate's magnitude, and about its
+  // standard error with the other parameters held still.
   reach: F64 = 1e6,
   // The most steps in the walk to one end.
   max_steps: Int = 200,

@@ -34,9 +34,9 @@ pub fn Quantity.of_parameter(summit: Summit, index: Size) -> Quantity {
 pub fn Quantity.of_derived(summit: Summit, derived: Derived) -> Quantity {
   estimate = derived.formula(summit.best.values)
   var scale = 0.0
-  for axis in summit.region.axes(1.0) {
+  for axis in summit.region.axes(probe_length) {
     for side in [-1.0, 1.0] {
-      scale = max(scale, (change(summit, derived, axis, side) else 0.0).abs())
+      scale = max(scale, (change(summit, derived, axis, side) else 0.0).abs() / probe_length)
     }
   }
 

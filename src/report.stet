@@ -20,7 +20,7 @@ pub type Label =
   | open(Reason)
 
 pub table Reason | explanation: Str {
-  out_of_reach   | "the score hadn't dropped enough as far as the search reaches"
+  out_of_reach   | "the score had leveled off as far as the search reaches"
   out_of_steps   | "the walk ran out of steps"
   no_score       | "the walk ran into parameters that have no finite score"
   unsettled      | "the score dropped, but the refit there ran out of iterations"

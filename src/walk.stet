@@ -21,8 +21,8 @@ pub type Walk {
   outside: Point? = none,
   // The directions of the path's last refit.
   directions: List<Vector>,
-  // The furthest value to try, which is a bound or the end of the search's reach.
-  furthest: F64,
+  // Past this value, the walk only goes on while the score is still falling.
+  horizon: F64,
   stride: F64,
   // How much deeper each point should be than the last.
   pace: F64,
@@ -39,8 +39,7 @@ pub fn Walk.new(summit: Summit, take quantity: Quantity, side: F64, options: Opt
     side,
     path: [summit.point(estimate)],
     directions: quantity.directions,
-    furthest: quantity.range.confine(estimate + side * options.reach * size)
-      .clamp(-F64.max_value(), F64.max_value()),
+    horizon: estimate + side * options.reach * size,
     stride: min(quantity.standard_error(), size) * pace,
     pace,
     steps_left: options.max_steps,
@@ -51,7 +50,7 @@ pub fn Walk.new(summit: Summit, take quantity: Quantity, side: F64, options: Opt
 pub fn Walk.run<E>(edit self, summit: Summit, objective: fn([F64]) -> F64 fails E) -> End {
   loop {
     if @last().value == @bound() { return @end(:bound) }
-    if not @is_past(@furthest, @last().value) { return @end(:open(:out_of_reach)) }
+    if @is_out_of_reach(summit) { return @end(:open(:out_of_reach)) }
     if @steps_left <= 0 { return @end(:open(:out_of_steps)) }
     @steps_left -= 1
     if @step(summit, objective) is some(end) { return end }
@@ -97,6 +96,19 @@ fn Walk.bound(self) -> F64 {
 
 fn Walk.is_past(self, value: F64, other: F64) -> Bool { @side * value > @side * other }
 fn Walk.end(self, label: Label) -> End { End { label, reached: @last().value } }
+
+fn Walk.is_out_of_reach(self, summit: Summit) -> Bool {
+  if @outside is not none { return false }
+  last = @last()
+  if not (last.value + @side * 2.0 * @stride).is_finite() and not @bound().is_finite() {
+    return true
+  }
+
+  previous = @path.get(@path.size - 2) else return false
+  depth = summit.depth(last.log_likelihood)
+  wanted = min(@pace, summit.cutoff_depth() - depth)
+  @is_past(last.value, @horizon) and depth - summit.depth(previous.log_likelihood) < wanted / 20.0
+}
 
 fn Walk.step<E>(edit self, summit: Summit, objective: fn([F64]) -> F64 fails E) -> End? {
   is_cornered = @is_cornered(summit)
@@ -181,9 +193,8 @@ fn Walk.next_value(self, summit: Summit, is_cornered: Bool) -> F64 {
       if 0.0 < to_cutoff < 1.3 * distance { distance = to_cutoff }
     }
 
-    value = last.value + @side * distance
-    if value == last.value { return value.nextafter(@furthest) }
-    return if @is_past(value, @furthest) { @furthest } else { value }
+    value = @quantity.range.confine(last.value + @side * distance)
+    return if value == last.value { value.nextafter(@bound()) } else { value }
   }
 
   // The outside point may have been a poor refit from far away, so it's retried now and then.
@@ -264,8 +275,6 @@ fn Walk.note_surprise(edit self, summit: Summit, point: Point) {
 // little.
 fn Walk.advance(edit self, summit: Summit, asked: F64, take refit: Refit) {
   covered = if refit.is_reached { asked } else { refit.point.value }
-  if covered == @furthest { @furthest = refit.point.value }
-
   last = @last()
   match @outside {
     none => {

@@ -59,7 +59,7 @@ test "a product may be well known although its factors aren't" {
 }
 
 test "transforming a parameter transforms its limits, however many powers of ten they span" {
-  rate = each(0.001, 1.0, 5.0, -5.0)
+  rate = each(0.001, 1.0, 5.0, -5.0, 15.0)
   interval = interval_of([free("a", 0.0)], growth(_, rate), p => bell(p[0]))
   expect labels(interval) == (:crossing, :crossing)
   expect (interval.lower.reached.ln() / rate.abs()).is_near(-z, 1e-4)

@@ -70,6 +70,7 @@ test "a limit that's many powers of ten from the estimate is still a crossing" {
   report = profile([positive("rate", 1.0)], p => bell(p[0].ln() / 15.0))
   rate = report.intervals[0]
   expect rate.lower.label == :crossing and rate.lower.reached.ln().is_near(-15.0 * z, 1e-2)
+  expect rate.upper.label == :crossing and rate.upper.reached.ln().is_near(15.0 * z, 1e-2)
 }
 
 test "a refit that's stuck on a lesser peak doesn't end the interval" {
