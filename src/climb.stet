@@ -17,6 +17,9 @@ pub data Effort {
   // The error in the score that the caller can accept.
   tolerance: F64,
   max_iterations: Int,
+  // Whether a summit has to be confirmed by a full set of second derivatives, even if quick plans
+  // reached it easily. That's needed where a low score would be taken as evidence.
+  is_thorough: Bool = true,
 }
 
 // The climb gives up on improving its directions after this many iterations that gain nothing.
@@ -32,19 +35,28 @@ pub fn climb<E>(
 ) -> Fit {
   origin = copy start.values
   var search = Search { region, best: start }, turned = take directions, idle = 0
+  var is_quick = true, last_gain = F64.infinity()
   for _ in 0..effort.max_iterations {
     center = copy search.best
 
     // A slow climb has many gains to come, so each has to be well under the tolerance.
     negligible = max(effort.tolerance / 1000.0, rounding_of(center.score))
     search.margin = negligible / 100.0
-    next = plan(edit search, edit turned, objective)
+    next = plan(edit search, edit turned, is_quick, objective)
     follow(edit search, center, next, negligible, objective)
     idle = if search.best.score - center.score > negligible { 0 } else { idle + 1 }
     if has_run_off(search.region, origin, search.best.values, turned) { break }
 
     // Newton's method is done if it sees nothing more to gain, or can't get what it sees.
     is_summit = next.is_reliable and next.gain <= negligible
+    if is_quick and (effort.is_thorough or not is_summit) {
+      // Quick plans go on for as long as they converge quickly.
+      is_quick = idle == 0 and next.gain < last_gain / 10.0
+      last_gain = next.gain
+      idle = 0
+      continue
+    }
+
     patience = if is_summit { 1 } else if next.gain > negligible { 2 } else { max_idle }
     if idle < patience { continue }
 

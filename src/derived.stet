@@ -84,7 +84,7 @@ fn pull<E>(
     summit.region,
     start,
     request.directions,
-    summit.effort,
+    request.effort(summit),
     values => objective(values) - spring.penalty(derived.formula(values), base),
   )
   value = derived.formula(fit.best.values)

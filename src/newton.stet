@@ -22,10 +22,12 @@ const near = 4.0
 const shallow = 64.0
 
 // Measures the score around the search's best point, and improves the directions. There's one of
-// them for each free parameter.
+// them for each free parameter. A quick plan trusts that they're still independent, and so takes a
+// number of trials that's linear in their count, and not quadratic.
 pub fn plan<E>(
   edit search: Search,
   edit directions: List<Vector>,
+  is_quick: Bool,
   objective: fn([F64]) -> F64 fails E,
 ) -> Plan {
   center = copy search.best
@@ -54,7 +56,7 @@ pub fn plan<E>(
     }
   }
 
-  var bends = measure_bends(edit search, center, probes, objective)
+  var bends = measure_bends(edit search, center, probes, is_quick, objective)
   var axes = eigenpairs(bends, rounding_of(center.score))
   while find_blocked(region, center, probes, axes) is some(k) {
     unturned.push(probes.remove(k).step)
@@ -134,11 +136,13 @@ fn measure_bends<E>(
   edit search: Search,
   center: Trial,
   probes: [Probe],
+  is_quick: Bool,
   objective: fn([F64]) -> F64 fails E,
 ) -> List<Vector> {
   var bends = List.filled(probes.size, List.filled(probes.size, 0.0))
   for i, probe in probes {
     bends[i][i] = probe.bend()
+    if is_quick { continue }
     for j in 0..i {
       bend = cross_bend(edit search, center, probe, probes[j], objective) else 0.0
       (bends[i][j], bends[j][i]) = (bend, bend)

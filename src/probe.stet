@@ -131,19 +131,20 @@ pub fn cross_bend<E>(
 }
 
 // Returns false if there may be a kink at the best point. Over a quarter of a step, a smooth score
-// bends a sixteenth as much, and a kinked one a quarter as much.
+// bends a sixteenth as much, and a kinked one a quarter as much. A kink that's a little to one side
+// changes the slope instead.
 pub fn is_smooth<E>(
   edit search: Search,
   directions: [Vector],
   objective: fn([F64]) -> F64 fails E,
 ) -> Bool {
   center = copy search.best
+  ideal = ideal_bend(center.score)
   for direction in directions {
     whole = take_probe(edit search, center, direction, objective) else return false
     quarter = take_probe(edit search, center, scaled(direction, 0.25), objective) else return false
-    if quarter.bend() > whole.bend().abs() / 10.0 + ideal_bend(center.score) / 100.0 {
-      return false
-    }
+    if quarter.bend() > whole.bend().abs() / 10.0 + ideal / 100.0 { return false }
+    if (quarter.slope().abs() * 4.0 - whole.slope().abs()).abs() > ideal / 20.0 { return false }
   }
 
   true

@@ -1,5 +1,5 @@
 // Finds one point of a profile, by holding a quantity at a value and refitting the rest.
-import ./climb { climb }
+import ./climb { Effort, climb }
 import ./parameters { Range }
 import ./region { Region, Trial, nudged, score_at }
 import ./report { Point }
@@ -13,10 +13,16 @@ pub data Request {
   // About how far the quantity has to move, and by how much a derived one may miss the value.
   span: F64,
   slack: F64,
+  // True if the refit may end an interval.
+  is_thorough: Bool = false,
   // Guesses at the parameters. The refit starts from the best of them, and prefers earlier ones.
   guesses: List<Vector>,
   // The directions of a nearby refit of the same quantity.
   directions: List<Vector>,
+}
+
+pub fn Request.effort(self, summit: Summit) -> Effort {
+  Effort { ..summit.effort, is_thorough: @is_thorough }
 }
 
 pub data Refit {
@@ -58,7 +64,7 @@ pub fn hold_parameter<E>(
   start = find_start(region, request.guesses, summit.effort.tolerance, objective)
   if not start.score.is_finite() { return Refit.without_score(request, start) }
 
-  fit = climb(region, start, request.directions, summit.effort, objective)
+  fit = climb(region, start, request.directions, request.effort(summit), objective)
   Refit {
     point: Point {
       value,

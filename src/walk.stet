@@ -233,7 +233,7 @@ fn Walk.request(self, summit: Summit, value: F64) -> Request {
   Request { value, side: @side, span, slack: gap / 20.0, guesses, directions: @directions }
 }
 
-// Refits the same value from the summit and from the path's last point, and keeps the best.
+// Refits the same value thoroughly, both from where it is and from the summit, and keeps the best.
 fn Walk.challenge<E>(self, summit: Summit, edit refit: Refit, objective: fn([F64]) -> F64 fails E) {
   last = @last()
   value = refit.point.value
@@ -242,22 +242,26 @@ fn Walk.challenge<E>(self, summit: Summit, edit refit: Refit, objective: fn([F64
   // A rival mustn't win by stopping short, so its slack is worth much less than the tolerance.
   fall = max(last.log_likelihood - refit.point.log_likelihood, tolerance)
   slack = (value - last.value).abs() * min(tolerance / fall, 0.5) / 10.0
-  for start in [@path[0], last] {
-    span = max((value - start.value).abs(), @request(summit, value).span)
-    request = Request {
-      value,
-      side: @side,
-      span,
-      slack,
-      guesses: [start.parameters],
-      directions: @quantity.directions,
-    }
+  in_place = Request {
+    ..@request(summit, value),
+    slack,
+    is_thorough: true,
+    guesses: [refit.point.parameters],
+    directions: refit.directions,
+  }
 
-    rival = @quantity.hold(summit, request, objective)
-    if rival.is_reached
-        and rival.point.log_likelihood > refit.point.log_likelihood + tolerance / 2.0 {
-      refit = rival
-    }
+  from_summit = Request {
+    ..in_place,
+    span: (value - @path[0].value).abs(),
+    guesses: [summit.best.values],
+    directions: @quantity.directions,
+  }
+
+  rivals = [in_place, from_summit].map(request => @quantity.hold(summit, request, objective))
+  refit.point.is_settled = rivals[0].point.is_settled
+  for rival in take rivals {
+    gain = rival.point.log_likelihood - refit.point.log_likelihood
+    if rival.is_reached and gain > tolerance / 2.0 { refit = rival }
   }
 }
 

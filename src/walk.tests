@@ -63,12 +63,11 @@ test "a walk that runs out of steps says so" {
 }
 
 test "a refit that runs out of iterations isn't evidence of a crossing" {
-  // The summit is a plain bowl, but further out the valley bends sharply.
-  end = walk_up(
-    2,
-    endless,
-    x => bell(x[0]) - (x[1] - 50.0 * max(x[0] - 1.0, 0.0).powi(3)).abs().pow(2.0),
-    Options { max_iterations: 1 },
-  )
-  expect end.label == :open(:unsettled)
+  expect walk_up(3, endless, bent_valley, Options { max_iterations: 5 }).label == :open(:unsettled)
+  expect walk_up(3, endless, bent_valley).is_at(:crossing, F64.sqrt(8.0))
+}
+
+// Refitting this means following a narrow, curved valley, which takes many iterations.
+fn bent_valley(x: [F64]) -> F64 {
+  bell(x[1]) + bell((x[2] - x[1] * x[1]) / 1e-3) + bell(x[0] - x[1])
 }

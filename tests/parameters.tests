@@ -91,3 +91,24 @@ test "the model's own failure ends the search" {
     bell(p[0])
   }) fails SolverBroke {}
 }
+
+test "every point of a curve is on the true profile, however the ridge bends" {
+  width = each(1.0, 1e-2, 1e-4)
+  report = profile([free("a", 0.0), free("b", 0.0), free("c", 0.0)], p => {
+    bell(p[0]) + bell((p[1] - p[0] * p[0]) / width) + bell(p[2] - p[0])
+  })
+
+  for point in report.intervals[2].curve {
+    expect point.is_settled and point.log_likelihood.is_near(bell(point.value) / 2.0, 1e-4)
+  }
+}
+
+test "twenty parameters don't take a full matrix of derivatives at every point" {
+  var calls = 0
+  report = profile(List.filled_by(20, i => free("p{i}", 0.0)), p => {
+    calls += 1
+    bell(p[0]) + math.sum_of_pairs(p[1..], p[..19], (x, before) => bell((x - 0.9 * before).sinh()))
+  })
+
+  expect spans(report.intervals[0], -z, z) and calls < 200_000
+}
