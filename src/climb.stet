@@ -99,7 +99,7 @@ fn crawl_higher<E>(
 // it has multiplied or divided a parameter, and the detail that matters in it, by this much.
 const runaway = 1e100
 
-fn has_run_off(region: Region, origin: [F64], values: [F64], directions: [Vector]) -> Bool {
+pub fn has_run_off(region: Region, origin: [F64], values: [F64], directions: [Vector]) -> Bool {
   for i, range in region.ranges {
     if values[i] == range.low or values[i] == range.high or values[i] == 0.0 { continue }
     size = max(origin[i].abs(), region.scales[i])

@@ -3,6 +3,7 @@
 // It strides outward until a refit falls below the cutoff, and then closes in on the crossing. A
 // refit that scores well proves its point, but one that scores badly may only have missed a better
 // fit. So a low score is always tried again, from other starts, before it ends an interval.
+import ./climb { has_run_off }
 import ./derived { judge_stall }
 import ./options { Options }
 import ./quantity { Quantity }
@@ -98,8 +99,11 @@ fn Walk.is_past(self, value: F64, other: F64) -> Bool { @side * value > @side * 
 fn Walk.end(self, label: Label) -> End { End { label, reached: @last().value } }
 
 fn Walk.is_out_of_reach(self, summit: Summit) -> Bool {
-  if @outside is not none { return false }
   last = @last()
+
+  // Another parameter is heading for the end of the floats, where it could no longer compensate.
+  if has_run_off(summit.region, summit.best.values, last.parameters, @directions) { return true }
+  if @outside is not none { return false }
   if not (last.value + @side * 2.0 * @stride).is_finite() and not @bound().is_finite() {
     return true
   }

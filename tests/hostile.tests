@@ -1,0 +1,65 @@
+// Whatever the model returns, the search keeps to the bounds and ends.
+import likelihood { Derived, Options, Parameter, Problem, profile }
+import random
+import ./helpers { expect_sound, is_allowed }
+
+const awkward: List<F64> = [
+  0.0,
+  -0.0,
+  1.0,
+  -3.0,
+  1e-320,
+  1e-9,
+  1e15,
+  -1e200,
+  F64.max_value(),
+  F64.min_value(),
+]
+
+fn awkward_parameter(edit rng: random.Rng, name: Str) -> Parameter {
+  ends = (rng.sample(awkward, 3)).sorted_by(value => value)
+  Parameter {
+    name,
+    start: ends[1],
+    lower: [-F64.infinity(), ends[0], ends[1]][rng.below(3)],
+    upper: [F64.infinity(), ends[2], ends[1]][rng.below(3)],
+    is_fixed: rng.chance(0.15),
+  }
+}
+
+// The same parameters always get the same answer, though it may be one that no real model gives.
+fn erratic(p: [F64], kind: Int) -> F64 {
+  var hash: u64 = 7
+  for value in p {
+    hash = (hash ^ value.bits() ^ (value.bits() >> 32)) *% 0x9E37_79B9_7F4A_7C15
+  }
+
+  dice = F64(hash >> 54) / 1024.0
+  match kind {
+    0 => -dice * 9.0
+    1 => if dice < 0.3 { F64.nan() } else { -p[0].abs() }
+    2 => -(p[0] * p[1]).powi(2)
+    3 => -(p[0] - p[2]).floor().abs()
+    4 => p[0].sin() + p[1].atan()
+    5 => -dice * 1e308
+    6 => p[0] / p[1]
+    else => 0.0
+  }
+}
+
+test "an erratic model on awkward parameters gets a sound report or an honest failure" {
+  var rng = random.new(each(0..600))
+  parameters = ["a", "b", "c"].map(name => awkward_parameter(edit rng, name))
+  kind = rng.below(8)
+  derived = Derived { name: "d", formula: erratic(_, rng.below(8)) }
+  options = Options { max_steps: 40, max_iterations: 20, max_restarts: 5 }
+  report = profile(parameters, p => {
+    expect is_allowed(parameters, p)
+    erratic(p, kind)
+  }, [derived], options) catch Problem(problem) {
+    expect problem is :no_score_at_start | :no_maximum(_) | :bad_derived(_) | :score_too_large(_)
+    return
+  }
+
+  expect_sound(report, parameters, p => erratic(p, kind))
+}
