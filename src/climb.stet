@@ -1,7 +1,7 @@
 // Climbs to the nearest maximum of a score, without leaving the bounds.
 import ./newton { Plan, overshoot, plan }
 import ./region { Region, Search, Trial, rounding_of }
-import ./probe { is_smooth, probe_length }
+import ./probe { is_smooth }
 import ./simplex { crawl }
 import ./vectors { Vector, moved, scaled, spread }
 
@@ -22,6 +22,9 @@ pub data Effort {
   is_thorough: Bool = true,
 }
 
+// A noisy score needs longer probes, so that its bend stands out.
+pub fn Effort.probe_length(self) -> F64 { max(0.01, @tolerance.sqrt()) }
+
 // The climb gives up on improving its directions after this many iterations that gain nothing.
 const max_idle = 6
 
@@ -34,7 +37,8 @@ pub fn climb<E>(
   objective: fn([F64]) -> F64 fails E,
 ) -> Fit {
   origin = copy start.values
-  var search = Search { region, best: start }, turned = take directions, idle = 0
+  var search = Search { region, best: start, probe_length: effort.probe_length() }
+  var turned = take directions, idle = 0
   var is_quick = true, last_gain = F64.infinity()
   for _ in 0..effort.max_iterations {
     center = copy search.best
@@ -81,7 +85,10 @@ fn crawl_higher<E>(
 ) -> Bool {
   start = copy search.best
   edges = directions.map(direction => {
-    scaled(direction, min(0.3 / probe_length, search.region.steps_across(start.values, direction)))
+    scaled(
+      direction,
+      min(0.3 / search.probe_length, search.region.steps_across(start.values, direction)),
+    )
   })
 
   for simplex in [edges, search.region.axes(0.3)] {

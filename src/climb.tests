@@ -1,7 +1,6 @@
 import math
 import random
 import ./parameters { Range }
-import ./probe { probe_length }
 
 const unbounded = Range { low: -F64.infinity(), high: F64.infinity() }
 const positive = Range { low: 0.0, high: F64.infinity() }
@@ -12,7 +11,7 @@ fn climb_from(ranges: [Range], values: [F64], objective: fn([F64]) -> F64) -> Fi
   climb(
     region,
     start,
-    region.axes(probe_length),
+    region.axes(0.01),
     Effort { tolerance: 1e-4, max_iterations: 200 },
     objective,
   )

@@ -33,7 +33,7 @@ pub fn plan<E>(
   center = copy search.best
   region = copy search.region
   edge_count = separate_edges(edit directions, region, center.values)
-  least_bend = ideal_bend(center.score) / shallow
+  ideal = ideal_bend(search, center.score)
   var outcome = Plan { step: List.filled(center.values.size, 0.0), gain: 0.0, is_reliable: true }
   var unturned = List<Vector>(), probes = List<Probe>()
   for k, direction in directions {
@@ -47,7 +47,7 @@ pub fn plan<E>(
     room = room_toward(region, center.values, probe.step, probe.slope())
     if k < edge_count
         and room < near
-        and room * max(probe.bend(), least_bend) <= probe.slope().abs() {
+        and room * max(probe.bend(), ideal / shallow) <= probe.slope().abs() {
       outcome.step = moved(outcome.step, probe.step, room.copysign(probe.slope()) * overshoot)
       outcome.gain += room * probe.slope().abs()
       unturned.push(probe.step)
@@ -58,7 +58,7 @@ pub fn plan<E>(
 
   var bends = measure_bends(edit search, center, probes, is_quick, objective)
   var axes = eigenpairs(bends, rounding_of(center.score))
-  while find_blocked(region, center, probes, axes) is some(k) {
+  while find_blocked(region, center, probes, axes, ideal) is some(k) {
     unturned.push(probes.remove(k).step)
     _ = bends.remove(k)
     for edit row in bends { _ = row.remove(k) }
@@ -66,30 +66,41 @@ pub fn plan<E>(
   }
 
   steps = probes.map(probe => probe.step)
-  weights = newton_weights(probes, axes, center.score)
+  weights = newton_weights(probes, axes, ideal, center.score)
   outcome.step = moved(outcome.step, combined(steps, weights, center.values.size), 1.0)
   outcome.gain += math.dot(weights, probes.map(probe => probe.slope())) / 2.0
 
-  var curved = List<Vector>(), flat = List<Vector>()
-  for axis in axes {
-    direction = combined(steps, axis.vector, center.values.size)
-    limit = growth_limit(region, center.values, direction)
-    stretch = min((ideal_bend(center.score) / axis.value.abs()).sqrt(), min(limit, 100.0))
-    if axis.value < -least_bend or (axis.value < least_bend and limit > 2.0) {
-      outcome.is_reliable = false
-    }
+  turned = axes.map(axis => Eigenpair {
+    value: axis.value,
+    vector: combined(steps, axis.vector, center.values.size),
+  })
 
-    if axis.value.abs() < least_bend / 1e4 and limit <= 2.0 {
-      flat.push(scaled(direction, stretch))
-    } else {
-      curved.push(scaled(direction, stretch))
-    }
+  if not turned.all(axis => is_well_measured(axis, ideal, region, center.values)) {
+    outcome.is_reliable = false
   }
 
-  straighten(edit curved, flat, region, center.values)
-  directions = unturned + curved + flat
-
+  directions = unturned + resized(turned, ideal, region, center.values)
   outcome
+}
+
+// An axis has to bend the right way and by enough, unless it's too long to be stretched any more.
+fn is_well_measured(axis: Eigenpair, ideal: F64, region: Region, from: [F64]) -> Bool {
+  axis.value >= ideal / shallow
+    or (axis.value >= -ideal / shallow and growth_limit(region, from, axis.vector) <= 2.0)
+}
+
+// Returns a direction along each axis, stretched toward the ideal bend.
+fn resized(axes: [Eigenpair], ideal: F64, region: Region, from: [F64]) -> List<Vector> {
+  var curved = List<Vector>(), flat = List<Vector>()
+  for axis in axes {
+    limit = growth_limit(region, from, axis.vector)
+    direction = scaled(axis.vector, min((ideal / axis.value.abs()).sqrt(), min(limit, 100.0)))
+    is_flat = axis.value.abs() < 1e-6 * ideal and limit <= 2.0
+    if is_flat { flat.push(direction) } else { curved.push(direction) }
+  }
+
+  straighten(edit curved, flat, region, from)
+  curved + flat
 }
 
 // Takes the flat directions out of the others. The score can't tell the difference, but without it
@@ -154,14 +165,14 @@ fn measure_bends<E>(
 
 // Returns how many of each probe's steps lead to the top. It goes uphill even where the score
 // curves upward, and it's cautious where the score hardly curves.
-fn newton_weights(probes: [Probe], axes: [Eigenpair], score: F64) -> Vector {
+fn newton_weights(probes: [Probe], axes: [Eigenpair], ideal: F64, score: F64) -> Vector {
   slopes = probes.map(probe => probe.slope())
   distances = axes.map(axis => {
     slope = math.dot(axis.vector, slopes)
     if slope.abs() <= rounding_of(score) {
       0.0
     } else {
-      slope / max(axis.value.abs(), ideal_bend(score) / shallow)
+      slope / max(axis.value.abs(), ideal / shallow)
     }
   })
 
@@ -169,8 +180,14 @@ fn newton_weights(probes: [Probe], axes: [Eigenpair], score: F64) -> Vector {
 }
 
 // Finds a probe that the step would push through a bound that it's already on.
-fn find_blocked(region: Region, center: Trial, probes: [Probe], axes: [Eigenpair]) -> Size? {
-  for k, weight in newton_weights(probes, axes, center.score) {
+fn find_blocked(
+  region: Region,
+  center: Trial,
+  probes: [Probe],
+  axes: [Eigenpair],
+  ideal: F64,
+) -> Size? {
+  for k, weight in newton_weights(probes, axes, ideal, center.score) {
     if room_toward(region, center.values, probes[k].step, weight) < min(weight.abs(), 0.01) {
       return k
     }

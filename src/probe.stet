@@ -22,11 +22,10 @@ pub fn Probe.bend(self) -> F64 {
   2.0 * (@first_rise - @second_rise / @second) / (@second - 1.0)
 }
 
-// The length of a probe, in standard errors.
-pub const probe_length = 0.01
-
 // Returns the bend that a probe aims for, which has to stand well clear of the score's rounding.
-pub fn ideal_bend(score: F64) -> F64 { max(probe_length * probe_length, 1e3 * rounding_of(score)) }
+pub fn ideal_bend(search: Search, score: F64) -> F64 {
+  max(search.probe_length.powi(2), 1e3 * rounding_of(score))
+}
 
 // Returns how many times longer a step may become. Without a limit, one along which the score is
 // flat would grow until it overflowed.
@@ -44,7 +43,7 @@ pub fn measure<E>(
   direction: [F64],
   objective: fn([F64]) -> F64 fails E,
 ) -> Probe? {
-  ideal = ideal_bend(center.score)
+  ideal = ideal_bend(search, center.score)
   (forward, back) = search.region.room(center.values, direction)
 
   // A probe uses at most half of the room, so that any two of them can be added.
@@ -139,7 +138,7 @@ pub fn is_smooth<E>(
   objective: fn([F64]) -> F64 fails E,
 ) -> Bool {
   center = copy search.best
-  ideal = ideal_bend(center.score)
+  ideal = ideal_bend(search, center.score)
   for direction in directions {
     whole = take_probe(edit search, center, direction, objective) else return false
     quarter = take_probe(edit search, center, scaled(direction, 0.25), objective) else return false

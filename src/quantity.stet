@@ -2,7 +2,6 @@
 import math
 import ./derived { Derived, hold_derived }
 import ./parameters { Range, confine }
-import ./probe { probe_length }
 import ./refit { Refit, Request, directions_without, hold_parameter }
 import ./summit { Summit }
 import ./vectors { Vector, combined, moved }
@@ -33,6 +32,7 @@ pub fn Quantity.of_parameter(summit: Summit, index: Size) -> Quantity {
 
 pub fn Quantity.of_derived(summit: Summit, derived: Derived) -> Quantity {
   estimate = derived.formula(summit.best.values)
+  probe_length = summit.effort.probe_length()
   var scale = 0.0
   for axis in summit.region.axes(probe_length) {
     for side in [-1.0, 1.0] {
@@ -82,8 +82,8 @@ pub fn Quantity.hold<E>(
 }
 
 // Returns the symmetric error bar that the summit's curvature suggests.
-pub fn Quantity.standard_error(self) -> F64 {
-  max(math.dot(@slopes, @slopes).sqrt() / probe_length, @scale / 2.0)
+pub fn Quantity.standard_error(self, summit: Summit) -> F64 {
+  max(math.dot(@slopes, @slopes).sqrt() / summit.effort.probe_length(), @scale / 2.0)
 }
 
 // Returns how the parameters first move as the quantity rises by 1.

@@ -155,6 +155,8 @@ pub data Search {
   // A trial has to beat the best by more than this. Otherwise rounding would carry the search far
   // along any direction that the score ignores.
   margin: F64 = 0.0,
+  // The length of a finite-difference probe, in standard errors.
+  probe_length: F64 = 0.01,
 }
 
 // Returns the score at `from + factor * step`.

@@ -2,7 +2,6 @@
 import ./climb { Effort, climb }
 import ./options { Options }
 import ./parameters { Range }
-import ./probe { probe_length }
 import ./problem { Problem }
 import ./region { Region, Trial, rounding_of }
 import ./report { Point }
@@ -28,7 +27,7 @@ pub fn Summit.find<E>(
   required_drop = options.threshold.required_drop() else fail Problem.bad_option("threshold")
   region = Region.around(ranges, start, objective)
   asked = Effort { tolerance: options.tolerance, max_iterations: options.max_iterations }
-  fit = climb(region, start, region.axes(probe_length), asked, objective)
+  fit = climb(region, start, region.axes(asked.probe_length()), asked, objective)
   if not fit.is_settled { fail Problem.no_maximum(fit.best.values) }
 
   effort = Effort { ..asked, tolerance: max(options.tolerance, 4.0 * rounding_of(fit.best.score)) }

@@ -41,7 +41,7 @@ pub fn Walk.new(summit: Summit, take quantity: Quantity, side: F64, options: Opt
     path: [summit.point(estimate)],
     directions: quantity.directions,
     horizon: estimate + side * options.reach * size,
-    stride: min(quantity.standard_error(), size) * pace,
+    stride: min(quantity.standard_error(summit), size) * pace,
     pace,
     steps_left: options.max_steps,
     quantity,

@@ -112,3 +112,21 @@ test "twenty parameters don't take a full matrix of derivatives at every point" 
 
   expect spans(report.intervals[0], -z, z) and calls < 200_000
 }
+
+test "a noisy model is profiled to within its tolerance" {
+  noise = each(1e-6, 1e-4, 1e-3)
+  report = profile(
+    [free("a", 0.0), free("b", 0.0), free("c", 0.0)],
+    p => {
+      bell(p[0]) + bell(p[1] - p[0]) + bell(p[2]) + noise * (1e9 * math.sum(p) + 3e8 * p[0]).sin()
+    },
+    options: Options { tolerance: 10.0 * noise },
+  )
+
+  for index, variance in [1.0, 2.0, 1.0] {
+    for end in [report.intervals[index].lower, report.intervals[index].upper] {
+      expect end.label == :crossing
+        and (bell(end.reached) / variance).is_near(bell(z), 20.0 * noise)
+    }
+  }
+}
