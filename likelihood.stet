@@ -8,6 +8,7 @@ import ./src/parameters
 import ./src/problem
 import ./src/report
 import ./src/restarts { survey_from_best }
+import ./src/summary as tables
 
 pub type Parameter = parameters.Parameter
 pub type Derived = derived.Derived
@@ -34,3 +35,6 @@ pub fn profile<E>(
 ) -> Report fails E | Problem {
   survey_from_best(parameters, derived, options, log_likelihood)
 }
+
+// Returns the intervals as a plain-text table.
+pub fn summary(report: Report) -> Text { tables.summary(report) }

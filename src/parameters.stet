@@ -15,6 +15,14 @@ internal fn Parameter.has_valid_start(self) -> Bool {
   @start.is_finite() and @lower <= @start <= @upper
 }
 
+// Returns true if each value is within its parameter's bounds, and each fixed one is at its start.
+pub fn are_allowed(parameters: [Parameter], values: [F64]) -> Bool {
+  values.size == parameters.size and every i, parameter in parameters {
+    parameter.lower <= values[i] <= parameter.upper
+      and (not parameter.is_fixed or values[i] == parameter.start)
+  }
+}
+
 // The values that a parameter may take. They're all the same if it can't move.
 pub data Range { low: F64, high: F64 }
 
@@ -39,4 +47,15 @@ pub fn confine(ranges: [Range], values: [F64]) -> List<F64>? {
 
   confined = List.filled_by(ranges.size, i => ranges[i].confine(values[i]))
   if confined.all(value => value.is_finite()) { confined } else { none }
+}
+
+// Whatever values a search comes up with, confining them moves no fixed parameter and breaks no
+// bound.
+pub proof fn confining_is_safe(parameters: [Parameter], values: [F64]) {
+  require values.size == parameters.size,
+    every parameter in parameters { parameter.has_valid_start() }
+
+  claim if confine(ranges_of(parameters), values) returns some(confined) {
+    are_allowed(parameters, confined)
+  }
 }

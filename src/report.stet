@@ -19,13 +19,17 @@ pub type Label =
   // The search ended without finding a limit.
   | open(Reason)
 
-pub table Reason | explanation: Str {
-  out_of_reach   | "the score had leveled off as far as the search reaches"
-  out_of_steps   | "the walk ran out of steps"
-  no_score       | "the walk ran into parameters that have no finite score"
-  unsettled      | "the score dropped, but the refit there ran out of iterations"
-  stalled        | "the derived quantity couldn't be pulled any further"
-}
+pub type Reason =
+  // The score had leveled off above the cutoff, as far out as the search reaches. This is what it
+  // looks like when the data leaves a quantity unbounded.
+  | out_of_reach
+  | out_of_steps
+  // The walk ran into parameters that have no finite score, which may only be an overflow.
+  | no_score
+  // The score dropped far enough, but the refit there ran out of iterations.
+  | unsettled
+  // A derived quantity couldn't be pulled any further, as a square can't below zero.
+  | stalled
 
 // A parameter that moved to make up for the quantity that was being walked.
 pub data Compensation {

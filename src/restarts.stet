@@ -1,7 +1,7 @@
 // Starts everything again whenever a walk finds a better fit.
 import ./derived { Derived }
 import ./options { Options }
-import ./parameters { Parameter, ranges_of }
+import ./parameters { Parameter, are_allowed, ranges_of }
 import ./problem { Problem, check_input }
 import ./region { Trial }
 import ./report { Report }
@@ -25,14 +25,14 @@ pub fn survey_from_best<E>(
   ranges = ranges_of(parameters)
   var start = Trial { values, score: first_score }
   for restarts in 0..=options.max_restarts {
-    summit = Summit.find(ranges, start, options, trial => score(trial, log_likelihood))
+    summit = Summit.find(ranges, start, options, trial => score(parameters, trial, log_likelihood))
     ceiling = summit.best.score + summit.effort.tolerance
     intervals = survey(
       summit,
       parameters,
       derived,
       options,
-      trial => score_under(ceiling, trial, log_likelihood),
+      trial => score_under(ceiling, parameters, trial, log_likelihood),
     ) catch BetterFit(found) {
       start = found.trial
       continue
@@ -53,13 +53,26 @@ pub fn survey_from_best<E>(
 }
 
 // Every call of the model is watched, so a better fit counts however a walk came across it.
-fn score_under<E>(ceiling: F64, values: [F64], log_likelihood: fn([F64]) -> F64 fails E) -> F64 {
-  found = score(values, log_likelihood)
+fn score_under<E>(
+  ceiling: F64,
+  parameters: [Parameter],
+  values: [F64],
+  log_likelihood: fn([F64]) -> F64 fails E,
+) -> F64 {
+  claim if succeeds { not (result > ceiling) }
+
+  found = score(parameters, values, log_likelihood)
   if found > ceiling { fail BetterFit { trial: Trial { values, score: found } } }
   found
 }
 
-fn score<E>(values: [F64], log_likelihood: fn([F64]) -> F64 fails E) -> F64 {
+fn score<E>(
+  parameters: [Parameter],
+  values: [F64],
+  log_likelihood: fn([F64]) -> F64 fails E,
+) -> F64 {
+  require are_allowed(parameters, values)
+
   found = log_likelihood(values)
   if found == F64.infinity() { fail Problem.no_maximum(values) }
   found

@@ -24,6 +24,8 @@ pub fn Summit.find<E>(
   options: Options,
   objective: fn([F64]) -> F64 fails E,
 ) -> Summit {
+  claim if succeeds and start.score.is_finite() { result.best.score >= start.score }
+
   required_drop = options.threshold.required_drop() else fail Problem.bad_option("threshold")
   region = Region.around(ranges, start, objective)
   asked = Effort { tolerance: options.tolerance, max_iterations: options.max_iterations }
@@ -32,7 +34,7 @@ pub fn Summit.find<E>(
 
   effort = Effort { ..asked, tolerance: max(options.tolerance, 4.0 * rounding_of(fit.best.score)) }
   if effort.tolerance >= required_drop { fail Problem.score_too_large(fit.best.score) }
-  if fit.best.score <= start.score + effort.tolerance {
+  if not (fit.best.score - start.score > effort.tolerance) {
     return Summit { region, best: start, directions: fit.directions, required_drop, effort }
   }
 

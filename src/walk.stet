@@ -30,7 +30,7 @@ pub type Walk {
   // How many steps in a row have missed the depth that interpolation led us to expect.
   surprises: Int = 0,
   steps_left: Int,
-}
+} where path.size > 0
 
 pub fn Walk.new(summit: Summit, take quantity: Quantity, side: F64, options: Options) -> Walk {
   estimate = quantity.at(summit.best.values)
@@ -49,13 +49,47 @@ pub fn Walk.new(summit: Summit, take quantity: Quantity, side: F64, options: Opt
 }
 
 pub fn Walk.run<E>(edit self, summit: Summit, objective: fn([F64]) -> F64 fails E) -> End {
+  claim if succeeds { @justifies(summit, result) }
+  claim identical(@quantity, old @quantity) and identical(@side, old @side)
+
   loop {
+    invariant identical(@quantity, old @quantity) and identical(@side, old @side)
+
     if @last().value == @bound() { return @end(:bound) }
     if @is_out_of_reach(summit) { return @end(:open(:out_of_reach)) }
     if @steps_left <= 0 { return @end(:open(:out_of_steps)) }
     @steps_left -= 1
     if @step(summit, objective) is some(end) { return end }
   }
+}
+
+// Says what has to be true of a walk for it to have ended in this way.
+spec fn Walk.justifies(self, summit: Summit, end: End) -> Bool {
+  last = @path.last() else return false
+  match end.label {
+    :crossing =>
+      identical(end.reached, last.value) and (is_at_cutoff(summit, last) or @has_cliff(summit))
+    :bound => @quantity.source is :derived(_)
+      or end.reached == if @side > 0.0 { @quantity.range.high } else { @quantity.range.low }
+    :open(_) => true
+  }
+}
+
+spec fn excess_drop(summit: Summit, point: Point) -> F64 {
+  summit.best.score - point.log_likelihood - summit.required_drop
+}
+
+spec fn is_at_cutoff(summit: Summit, point: Point) -> Bool {
+  point.is_settled
+    and not (excess_drop(summit, point) < -summit.effort.tolerance)
+    and excess_drop(summit, point) <= summit.effort.tolerance
+}
+
+spec fn Walk.has_cliff(self, summit: Summit) -> Bool {
+  below = @outside else return false
+  below.is_settled
+    and below.log_likelihood.is_finite()
+    and not (excess_drop(summit, below) <= summit.effort.tolerance)
 }
 
 // Moves on to the furthest of some points that are above the cutoff, if that's past the path's end.
@@ -115,6 +149,9 @@ fn Walk.is_out_of_reach(self, summit: Summit) -> Bool {
 }
 
 fn Walk.step<E>(edit self, summit: Summit, objective: fn([F64]) -> F64 fails E) -> End? {
+  claim if succeeds and result is some(end) { @justifies(summit, end) }
+  claim identical(@quantity, old @quantity) and identical(@side, old @side)
+
   is_cornered = @is_cornered(summit)
   value = @next_value(summit, is_cornered)
   request = @request(summit, value)
@@ -140,8 +177,10 @@ fn Walk.step<E>(edit self, summit: Summit, objective: fn([F64]) -> F64 fails E) 
       @advance(summit, value, refit)
       return @end(label)
     }
-    :outside if is_cornered => return @end_at_cliff(refit.point)
-    :outside => @outside = refit.point
+    :outside => {
+      @outside = refit.point
+      if is_cornered { return @end_at_cliff(refit.point) }
+    }
   }
 
   none
@@ -149,6 +188,10 @@ fn Walk.step<E>(edit self, summit: Summit, objective: fn([F64]) -> F64 fails E) 
 
 // Labels a point that's on the cutoff. It's a crossing unless something else held the refit back.
 fn judge_drop<E>(summit: Summit, point: Point, objective: fn([F64]) -> F64 fails E) -> Label {
+  claim if succeeds {
+    result is not :bound and (result is not :crossing or point.is_settled)
+  }
+
   if not point.is_settled { return :open(:unsettled) }
 
   // A wall that the best fit leans on is part of the model. One that's only met on the way may be

@@ -1,0 +1,48 @@
+// Writes a report as a table for people to read.
+import unicode
+import ./report { End, Interval, Report }
+
+// Returns a row for each end of each interval. An open end shows no limit, so that it can't be
+// mistaken for one.
+pub fn summary(report: Report) -> Text {
+  var rows: List<List<Text>> = [["", "estimate", "end", "limit", "ended by", "compensated by"]]
+  for interval in report.intervals {
+    digits = digits_for(interval)
+    rows.push(
+      [interval.name, "{rounded(interval.estimate, digits)}", "lower"]
+        + cells(interval.lower, digits)
+    )
+    rows.push(["", "", "upper"] + cells(interval.upper, digits))
+  }
+
+  unicode.format_table(rows, [])
+}
+
+fn cells(end: End, digits: Int) -> List<Text> {
+  reached = rounded(end.reached, digits)
+  movers = end.compensations
+    .map(mover => "{mover.name} {if mover.shift > 0.0 { "up" } else { "down" }}")
+    .join(", ")
+  match end.label {
+    :crossing => ["{reached}", "crossing", movers]
+    :bound => ["{reached}", "bound", movers]
+    :open(reason) => ["none", "open at {reached} ({reason.name.replace("_", " ")})", movers]
+  }
+}
+
+// Returns 4, or enough more to tell the ends of a narrow interval from its estimate.
+fn digits_for(interval: Interval) -> Int {
+  width = interval.upper.reached - interval.lower.reached
+  if width == 0.0 { return 17 }
+  4 + (interval.estimate.abs() / width).log10().to_int_clamped(0, 13)
+}
+
+// Rounds to that many significant digits.
+fn rounded(value: F64, digits: Int) -> F64 {
+  (all, exponent) = value.decimal_digits() else return value
+  excess = "{all.abs()}".size - digits
+  if excess <= 0 { return value }
+
+  unit = Int.pow(10, excess)
+  F64.from_decimal(all.sign() * ((all.abs() + unit / 2) / unit), exponent + excess)
+}
