@@ -3,7 +3,7 @@ import ./climb { Effort, climb }
 import ./options { Options }
 import ./parameters { Range }
 import ./problem { Problem }
-import ./region { Region, Trial, rounding_of }
+import ./region { Region, Trial, nudged, rounding_of, score_at }
 import ./report { Point }
 import ./vectors { Vector }
 
@@ -50,6 +50,29 @@ pub fn Summit.find<E>(
 // Returns the summit as a point on the curve of a quantity that has this value there.
 pub fn Summit.point(self, value: F64) -> Point {
   Point { value, log_likelihood: @best.score, parameters: @best.values, is_settled: true }
+}
+
+// Returns true if a parameter has grown so large that its last digit matters to the score. Going on
+// would bring a drop that's due to rounding alone.
+pub fn Summit.is_too_coarse<E>(self, point: Point, objective: fn([F64]) -> F64 fails E) -> Bool {
+  for index, value in point.parameters {
+    if value.abs() <= 100.0 * max(@best.values[index].abs(), @region.scales[index]) { continue }
+
+    var bend = 0.0
+    for side in [-1.0, 1.0] {
+      beside = nudged(point.parameters, index, side * F64.epsilon() * value)
+      if @region.ranges[index].confine(beside[index]) != beside[index] {
+        bend = 0.0
+        break
+      }
+
+      bend += point.log_likelihood - score_at(@region.ranges, beside, objective).score
+    }
+
+    if bend.is_finite() and bend > 100.0 * @effort.tolerance { return true }
+  }
+
+  false
 }
 
 pub type Zone = inside | on_cutoff | outside

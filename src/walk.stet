@@ -56,7 +56,10 @@ pub fn Walk.run<E>(edit self, summit: Summit, objective: fn([F64]) -> F64 fails 
     invariant identical(@quantity, old @quantity) and identical(@side, old @side)
 
     if @last().value == @bound() { return @end(:bound) }
-    if @is_out_of_reach(summit) { return @end(:open(:out_of_reach)) }
+    if @is_out_of_reach(summit) or summit.is_too_coarse(@last(), objective) {
+      return @end(:open(:out_of_reach))
+    }
+
     if @steps_left <= 0 { return @end(:open(:out_of_steps)) }
     @steps_left -= 1
     if @step(summit, objective) is some(end) { return end }

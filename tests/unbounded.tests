@@ -125,3 +125,10 @@ test "unbounded parameters stay put while an unrelated one is walked" {
     }
   }
 }
+
+test "rounding in two huge offsets isn't taken for a limit" {
+  (start, error) = each((1.7e9, 1e-3), (2.0, 1e-11))
+  report =
+    profile([free("a", start), free("b", 0.1)], p => bell((p[0] + p[1] - (start + 0.1)) / error))
+  for interval in report.intervals { expect labels(interval) == (endless, endless) }
+}
