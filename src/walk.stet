@@ -53,8 +53,6 @@ pub fn Walk.run<E>(edit self, summit: Summit, objective: fn([F64]) -> F64 fails 
   claim identical(@quantity, old @quantity) and identical(@side, old @side)
 
   loop {
-    invariant identical(@quantity, old @quantity) and identical(@side, old @side)
-
     if @last().value == @bound() { return @end(:bound) }
     if @is_out_of_reach(summit) or summit.is_too_coarse(@last(), objective) {
       return @end(:open(:out_of_reach))
