@@ -1,4 +1,4 @@
-import likelihood { Interval, Label, Parameter, Report }
+import likelihood { End, Interval, Label, Parameter, Report }
 import math
 
 // Half of the chi-squared distribution's 95% point, and its root in standard errors.
@@ -13,6 +13,23 @@ pub fn bell(error: F64) -> F64 { -error * error / 2.0 }
 
 pub fn normal_score(data: [F64], mean: F64, spread: F64) -> F64 {
   math.sum_of(data, x => bell((x - mean) / spread) - spread.ln())
+}
+
+// The log-likelihood of readings that scatter normally about a curve.
+pub fn curve_score(xs: [F64], ys: [F64], spread: F64, curve: fn(F64) -> F64) -> F64 {
+  math.sum_of_pairs(xs, ys, (x, y) => bell((y - curve(x)) / spread) - spread.ln())
+}
+
+// Returns true if an end is a crossing within 0.5% of the limit, or is open where that's infinite.
+pub fn ends_at(end: End, limit: F64) -> Bool {
+  if not limit.is_finite() { return end.limit() is none }
+  end.label == :crossing and end.reached.is_near(limit, 0.005 * limit.abs())
+}
+
+pub const no_limit = F64.infinity()
+
+pub fn runs(interval: Interval, lower: F64, upper: F64) -> Bool {
+  ends_at(interval.lower, lower) and ends_at(interval.upper, upper)
 }
 
 pub fn labels(interval: Interval) -> (Label, Label) { (interval.lower.label, interval.upper.label) }

@@ -1,0 +1,83 @@
+// Models whose best fit may lie ever further out along a ridge, where rounding swamps their score.
+import likelihood { Derived, End, Parameter, Report, profile }
+import ./helpers {
+  curve_score, ends_at, expect_sound, free, labels, no_limit, normal_score, positive, runs,
+}
+
+const times: List<F64> = List.filled_by(10, i => F64(i))
+const readings: List<F64> = [11.8, 10.2, 11.1, 10.8, 10.5, 9.8, 9.3, 9.2, 8.8, 7.9]
+
+fn decay_score(ys: [F64], p: [F64]) -> F64 {
+  curve_score(times, ys, p[3], t => p[2] + p[0] * (-p[1] * t).exp())
+}
+
+fn half_life(p: [F64]) -> F64 { F64.ln(2.0) / p[1] }
+
+fn noise(start: F64, is_fixed: Bool = false) -> Parameter {
+  Parameter { name: "s", start, lower: 0.0, is_fixed }
+}
+
+fn profile_decay(start: (F64, F64, F64), s: Parameter, model: fn([F64]) -> F64) -> Report {
+  parameters = [free("a", start.0), positive("k", start.1), free("c", start.2), s]
+  report = profile(parameters, model, [Derived { name: "half_life", formula: half_life }])
+  expect_sound(report, parameters, model)
+  report
+}
+
+fn admits_zero(end: End) -> Bool { end.label != :crossing and (end.limit() else 0.0) == 0.0 }
+
+fn expect_limits_of_readings(report: Report) {
+  [a, k, c, s, half] = report.intervals else panic("there are five")
+  expect report.log_likelihood.is_near(4.163, 0.005)
+  expect runs(a, 4.375, no_limit) and runs(c, -no_limit, 7.289)
+  expect admits_zero(k.lower) and ends_at(k.upper, 0.1298)
+  expect runs(s, 0.2728, 0.6679) and runs(half, 5.339, no_limit)
+}
+
+test "a decay that never flattens is only limited on one side" {
+  start = each((10.0, 0.05, 2.0), (400.0, 0.001, -388.5))
+  expect_limits_of_readings(profile_decay(start, noise(0.4), p => decay_score(readings, p)))
+}
+
+test "so is one whose noise is known" {
+  report = profile_decay((10.0, 0.05, 2.0), noise(0.4, true), p => decay_score(readings, p))
+  [a, k, c, _, half] = report.intervals else panic("there are five")
+  expect report.log_likelihood.is_near(4.163, 0.005)
+  expect runs(a, 4.863, no_limit) and runs(c, -no_limit, 6.802) and runs(half, 6.264, no_limit)
+  expect admits_zero(k.lower) and ends_at(k.upper, 0.1107)
+}
+
+const doses: List<F64> = [1.0, 3.0, 10.0, 30.0, 100.0, 300.0, 1000.0, 3000.0, 10000.0]
+const responses: List<F64> = [105.0, 102.0, 104.0, 99.0, 101.0, 94.0, 91.0, 79.0, 53.0]
+
+fn response_score(p: [F64]) -> F64 {
+  curve_score(
+    doses,
+    responses,
+    p[4],
+    dose => p[1] + (p[0] - p[1]) / (1.0 + (dose / p[2]).pow(p[3])),
+  )
+}
+
+test "a response with no lower plateau has no lowest bottom" {
+  // Each start meets different rounding errors on the way out.
+  top = free("top", 100.0 + F64(each(0..8)))
+  parameters = [top, free("bottom", 0.0), positive("ic50", 1e4), positive("h", 1.0), noise(2.0)]
+  report = profile(parameters, response_score)
+  expect_sound(report, parameters, response_score)
+
+  [_, bottom, ic50, h, _] = report.intervals else panic("there are five")
+  expect report.log_likelihood.is_near(-8.851, 0.005)
+  expect runs(bottom, -no_limit, -1.784)
+    and runs(ic50, 11829.0, no_limit)
+    and runs(h, 0.4678, 0.8487)
+}
+
+test "a real limit on a large number is a crossing" {
+  data = [0.01, -0.02, 0.005, 0.0].map(x => 1.7e9 + x)
+  mean =
+    profile([free("mean", 1.7e9), noise(0.01)], p => normal_score(data, p[0], p[1])).intervals[0]
+  expect labels(mean) == (:crossing, :crossing)
+  expect (mean.lower.reached - 1.7e9).is_near(-0.0157, 7e-5)
+  expect (mean.upper.reached - 1.7e9).is_near(0.0132, 6e-5)
+}
