@@ -1,8 +1,10 @@
 // Models whose best fit may lie ever further out along a ridge, where rounding swamps their score.
 import likelihood { Derived, End, Parameter, Report, profile }
+import random
 import ./helpers {
   curve_score, ends_at, expect_sound, free, labels, no_limit, normal_score, positive, runs,
 }
+import ./plain { GoodLines, fit_line, good_lines }
 
 const times: List<F64> = List.filled_by(10, i => F64(i))
 const readings: List<F64> = [11.8, 10.2, 11.1, 10.8, 10.5, 9.8, 9.3, 9.2, 8.8, 7.9]
@@ -80,4 +82,67 @@ test "a real limit on a large number is a crossing" {
   expect labels(mean) == (:crossing, :crossing)
   expect (mean.lower.reached - 1.7e9).is_near(-0.0157, 7e-5)
   expect (mean.upper.reached - 1.7e9).is_near(0.0132, 6e-5)
+}
+
+fn draw_readings(seed: Int) -> List<F64> {
+  var rng = random.new(seed)
+  times.map(t => 2.0 + 10.0 * (-0.05 * t).exp() + 0.4 * rng.normal())
+}
+
+// A decay this slow is as good as a straight line.
+const slowest = 1e-6
+
+// Each line's slope is the amplitude, and its intercept is the curve's first value.
+fn plain_decay(ys: [F64], s: Parameter) -> GoodLines {
+  rates = List.filled_by(7000, i => slowest * (0.002 * F64(i)).exp())
+  lines = rates.map(k => fit_line(k, times.map(t => (-k * t).expm1()), ys))
+  good_lines(lines, if s.is_fixed { s.start } else { none })
+}
+
+fn expect_plain_limits(report: Report, plain: GoodLines) {
+  [a, k, _, _, half] = report.intervals else panic("there are five")
+  (least_a, most_a) = plain.limits(0.0, 1.0)
+  (least_k, most_k) = plain.shapes()
+  expect report.log_likelihood.is_near(plain.best, 0.005)
+  expect ends_at(a.lower, least_a) and ends_at(k.upper, most_k)
+  expect ends_at(half.lower, F64.ln(2.0) / most_k)
+  if least_k == slowest {
+    expect a.upper.limit() is none and admits_zero(k.lower) and half.upper.limit() is none
+  } else {
+    expect ends_at(a.upper, most_a) and ends_at(k.lower, least_k)
+    expect ends_at(half.upper, F64.ln(2.0) / least_k)
+  }
+}
+
+test "a random decay has just the limits that the plain profile gives" {
+  ys = draw_readings(each(1..=30))
+  s = noise(0.4, each(false, true))
+  report = profile_decay((10.0, 0.05, 2.0), s, p => decay_score(ys, p))
+  expect_plain_limits(report, plain_decay(ys, s))
+}
+
+// Here no parameter's last digit matters. The rounding is all inside the model.
+fn fall_score(ys: [F64], p: [F64]) -> F64 {
+  curve_score(times, ys, p[3], t => p[2] - p[0] * (1.0 - (-p[1] * t).exp()))
+}
+
+test "so has one that's written as a fall from its first value" {
+  ys = draw_readings(each(1..=30))
+  report = profile_decay((10.0, 0.05, 12.0), noise(0.4), p => fall_score(ys, p))
+  expect_plain_limits(report, plain_decay(ys, noise(0.4)))
+}
+
+test "so has one that divides by its rate, and whose ridge runs into a bound" {
+  ys = draw_readings(each(1..=40))
+  plain = plain_decay(ys, noise(0.4))
+  report = profile_decay((0.5, 0.05, 12.0), noise(0.4), p => {
+    curve_score(times, ys, p[3], t => p[2] - p[0] * (1.0 - (-p[1] * t).exp()) / p[1])
+  })
+
+  [_, k, first, _, _] = report.intervals else panic("there are five")
+  (least_k, most_k) = plain.shapes()
+  (least_first, most_first) = plain.limits(1.0, 0.0)
+  expect report.log_likelihood.is_near(plain.best, 0.005)
+  expect if least_k == slowest { admits_zero(k.lower) } else { ends_at(k.lower, least_k) }
+  expect ends_at(k.upper, most_k) and runs(first, least_first, most_first)
 }
