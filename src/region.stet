@@ -25,7 +25,10 @@ pub fn Region.around<E>(
 ) -> Region {
   var scales = List.filled(ranges.size, 0.0)
   for index, range in ranges {
-    if range.is_free() { scales[index] = find_scale(ranges, center, index, objective) }
+    size = if center.values[index] == 0.0 { 1.0 } else { center.values[index].abs() }
+    if range.is_free() {
+      scales[index] = find_scale(ranges, center, index, size, objective)
+    }
   }
 
   Region { ranges, scales }
@@ -34,21 +37,20 @@ pub fn Region.around<E>(
 // The change in a log-likelihood at one standard error.
 const noticeable_change = 0.5
 
-// A scale is looked for among this many powers of 4 on each side of the parameter's own size.
+// A scale is looked for among this many powers of 4 on each side of a guess.
 const scale_powers = 50
 
-// Finds a scale to within a factor of 2. If the score ignores the parameter, it's the parameter's
-// own size.
-fn find_scale<E>(
+// Finds a scale to within a factor of 2. If the score ignores the parameter, it's the guess.
+pub fn find_scale<E>(
   ranges: [Range],
   center: Trial,
   index: Size,
+  guess: F64,
   objective: fn([F64]) -> F64 fails E,
 ) -> F64 {
-  size = if center.values[index] == 0.0 { 1.0 } else { center.values[index].abs() }
-  is_too_far = is_noticed(ranges, center, index, size, objective)
+  is_too_far = is_noticed(ranges, center, index, guess, objective)
   factor = if is_too_far { 0.25 } else { 4.0 }
-  var distance = size
+  var distance = guess
   for _ in 0..scale_powers {
     next = distance * factor
     if is_noticed(ranges, center, index, next, objective) != is_too_far {
@@ -58,10 +60,10 @@ fn find_scale<E>(
     distance = next
   }
 
-  size
+  guess
 }
 
-fn is_noticed<E>(
+pub fn is_noticed<E>(
   ranges: [Range],
   center: Trial,
   index: Size,

@@ -1,0 +1,120 @@
+// Measures the error that rounding inside a model adds to its score.
+//
+// Far out along a ridge, a model often takes the difference of two huge numbers. The error in that
+// grows without limit, until it can pass for a better fit or for a drop.
+import ./parameters { Range }
+import ./region { Region, Trial, find_scale, is_noticed, nudged, score_at }
+import ./vectors { moved }
+
+// Noise is sampled in steps of this many scales, over which a smooth score is a parabola.
+const fine = 5e-4
+
+// Returns about the standard deviation of the score's error near a trial.
+//
+// Coarse rounding turns the score into a staircase, but so does a model with a threshold. So stairs
+// don't count along a parameter in which the score is also flat at a `trusted` trial.
+pub fn noise_at<E>(
+  region: Region,
+  center: Trial,
+  trusted: Trial?,
+  objective: fn([F64]) -> F64 fails E,
+) -> F64 {
+  var step = List.filled(center.values.size, 0.0), noise = 0.0
+  for i, range in region.ranges {
+    value = center.values[i]
+    if clearance(range, value) == 0.0 { continue }
+
+    scale = find_scale(region.ranges, center, i, region.scales[i], objective)
+    if not is_noticed(region.ranges, center, i, 2.0 * scale, objective) { continue }
+
+    last_digit = F64.epsilon() * value.abs()
+    step[i] = max(fine * min(scale, clearance(range, value)), last_digit)
+    noise = max(noise, last_digit / scale)
+
+    if not is_flat(region, center, i, step[i], objective) { continue }
+    if trusted is some(other) and is_flat(region, other, i, fine * region.scales[i], objective) {
+      continue
+    }
+
+    for side in [-1.0, 1.0] {
+      noise = max(noise, first_jump(region, center, i, side * 2.0 * scale, objective))
+    }
+  }
+
+  max(noise, scatter(region, center, step, objective))
+}
+
+// Returns the distance to zero or to a bound, whichever is nearer. A model may be singular there.
+fn clearance(range: Range, value: F64) -> F64 {
+  min(value.abs(), min(value - range.low, range.high - value))
+}
+
+// Numbers of steps, with weights that cancel any parabola and whose squares add up to about 1.
+const stencil: List<(F64, F64)> = [(1.0, -0.1875), (3.0, 0.46875), (6.0, -0.75), (7.0, 0.46875)]
+
+// Returns how far the score strays from a parabola. That's measured in five places and the worst is
+// left out, since one kink or jump isn't noise.
+fn scatter<E>(
+  region: Region,
+  center: Trial,
+  step: [F64],
+  objective: fn([F64]) -> F64 fails E,
+) -> F64 {
+  var errors = List<F64>()
+  for place in 0..5 {
+    // Each place has its own step, so that they can't all keep in time with the rounding. It's a
+    // whole number of last digits, so that taking it adds no error.
+    stretched = moved(center.values, step, (F64(place) / 16.0).exp())
+    exact = moved(stretched, center.values, -1.0)
+    var error = 0.0
+    for (offset, weight) in stencil {
+      values = moved(center.values, exact, 8.0 * F64(place) + offset)
+      error += weight * (score_at(region.ranges, values, objective).score - center.score)
+    }
+
+    errors.push(if error.is_finite() { error.abs() } else { 0.0 })
+  }
+
+  errors.sorted_by(error => -error)[1]
+}
+
+fn is_flat<E>(
+  region: Region,
+  center: Trial,
+  index: Size,
+  step: F64,
+  objective: fn([F64]) -> F64 fails E,
+) -> Bool {
+  rise(region, center, index, step, objective) == 0.0
+    or rise(region, center, index, -step, objective) == 0.0
+}
+
+// Returns the size of the first change in a flat score, within that distance along one parameter.
+// It's next to nothing where a plateau slopes away.
+fn first_jump<E>(
+  region: Region,
+  center: Trial,
+  index: Size,
+  distance: F64,
+  objective: fn([F64]) -> F64 fails E,
+) -> F64 {
+  var before = 0.0, after = distance, jump = rise(region, center, index, distance, objective)
+  if jump == 0.0 { return 0.0 }
+  for _ in 0..30 {
+    middle = (before + after) / 2.0
+    change = rise(region, center, index, middle, objective)
+    if change == 0.0 { before = middle } else { (after, jump) = (middle, change) }
+  }
+
+  if jump.is_finite() { jump.abs() } else { 0.0 }
+}
+
+fn rise<E>(
+  region: Region,
+  center: Trial,
+  index: Size,
+  distance: F64,
+  objective: fn([F64]) -> F64 fails E,
+) -> F64 {
+  score_at(region.ranges, nudged(center.values, index, distance), objective).score - center.score
+}
