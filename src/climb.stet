@@ -61,6 +61,10 @@ pub fn climb<E>(
       continue
     }
 
+    // A full plan has just turned the directions, so a quick one can confirm that little is left.
+    is_quick =
+      not effort.is_thorough and idle == 0 and next.is_reliable and next.gain < effort.tolerance
+
     patience = if is_summit { 1 } else if next.gain > negligible { 2 } else { max_idle }
     if idle < patience { continue }
 
