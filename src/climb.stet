@@ -1,5 +1,6 @@
 // Climbs to the nearest maximum of a score, without leaving the bounds.
 import ./newton { Plan, overshoot, plan }
+import ./noise { Tether }
 import ./region { Region, Search, Trial, rounding_of }
 import ./probe { is_smooth }
 import ./simplex { crawl }
@@ -20,6 +21,8 @@ pub data Effort {
   // Whether a summit has to be confirmed by a full set of second derivatives, even if quick plans
   // reached it easily. That's needed where a low score would be taken as evidence.
   is_thorough: Bool = true,
+  // The noise that the score has anyway, without going out along a ridge.
+  usual_noise: F64 = 0.0,
 }
 
 // A noisy score needs longer probes, so that its bend stands out.
@@ -37,7 +40,13 @@ pub fn climb<E>(
   objective: fn([F64]) -> F64 fails E,
 ) -> Fit {
   origin = copy start.values
-  var search = Search { region, best: start, probe_length: effort.probe_length() }
+  tether = Tether {
+    anchor: start,
+    slight: effort.tolerance / 100.0,
+    usual_noise: effort.usual_noise,
+  }
+
+  var search = Search { region, best: start, probe_length: effort.probe_length(), tether }
   var turned = take directions, idle = 0
   var is_quick = true, last_gain = F64.infinity()
   for _ in 0..effort.max_iterations {

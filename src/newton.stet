@@ -4,7 +4,7 @@
 // axes. A long, thin ridge then looks round, and isn't mistaken for a summit.
 import math
 import ./probe { Probe, cross_bend, growth_limit, ideal_bend, measure }
-import ./region { Region, Search, Trial, rounding_of }
+import ./region { Region, Search, Trial, rounding_of, score_at }
 import ./vectors { Eigenpair, Vector, combined, eigenpairs, isolate, moved, scaled, spread }
 
 pub data Plan {
@@ -48,8 +48,9 @@ pub fn plan<E>(
     if k < edge_count
         and room < near
         and room * max(probe.bend(), ideal / shallow) <= probe.slope().abs() {
-      outcome.step = moved(outcome.step, probe.step, room.copysign(probe.slope()) * overshoot)
-      outcome.gain += room * probe.slope().abs()
+      length = approach(search, center, probe, room, objective)
+      outcome.step = moved(outcome.step, probe.step, length.copysign(probe.slope()) * overshoot)
+      outcome.gain += length * probe.slope().abs()
       unturned.push(probe.step)
     } else {
       probes.push(probe)
@@ -81,6 +82,26 @@ pub fn plan<E>(
 
   directions = unturned + resized(turned, ideal, region, center.values)
   outcome
+}
+
+// Returns how many steps to take uphill, toward a bound that's `room` steps away. Beside a bound
+// that has no score, the model may be dividing by almost nothing. So that one is approached by
+// halves, and only while there's something to gain.
+fn approach<E>(
+  search: Search,
+  center: Trial,
+  probe: Probe,
+  room: F64,
+  objective: fn([F64]) -> F64 fails E,
+) -> F64 {
+  if room == 0.0 { return 0.0 }
+  at_bound = moved(center.values, probe.step, room.copysign(probe.slope()) * overshoot)
+  if score_at(search.region.ranges, at_bound, objective).score.is_finite() { return room }
+  if room * probe.slope().abs() > ideal_bend(search, center.score) / 100.0 {
+    room / 2.0
+  } else {
+    0.0
+  }
 }
 
 // An axis has to bend the right way and by enough, unless it's too long to be stretched any more.

@@ -6,6 +6,49 @@ import ./parameters { Range }
 import ./region { Region, Trial, find_scale, is_noticed, nudged, score_at }
 import ./vectors { moved }
 
+// Returns true if the noise may be much larger at one place than at the other. That takes a long
+// move, or a close approach to zero or a bound.
+pub fn are_far_apart(region: Region, from: [F64], to: [F64]) -> Bool {
+  for i, range in region.ranges {
+    if (to[i] - from[i]).abs() > max(16.0 * region.scales[i], from[i].abs() / 16.0) { return true }
+    left = clearance(range, to[i])
+    if 0.0 < left < min(clearance(range, from[i]) / 4.0, 1e-3 * region.scales[i]) { return true }
+  }
+
+  false
+}
+
+// The margin is wide because noise is only measured roughly, and a search keeps its luckiest trial.
+pub fn is_real_gain(gain: F64, noise: F64) -> Bool { gain > 100.0 * noise }
+
+// Keeps a search from following a ridge out to where its gains are only noise.
+pub data Tether {
+  // A trial that's far from this one is checked before it becomes the best, and then replaces it.
+  anchor: Trial,
+  // A change in the score that's too small to go far for.
+  slight: F64,
+  // The noise that the score has anyway.
+  usual_noise: F64,
+}
+
+// Says whether to move to a distant trial, which beats the best one by `gain`.
+pub fn Tether.allows<E>(
+  self,
+  region: Region,
+  trial: Trial,
+  gain: F64,
+  objective: fn([F64]) -> F64 fails E,
+) -> Bool {
+  if trial.score - @anchor.score <= @slight { return false }
+
+  noise = noise_at(region, trial, @anchor, objective)
+  if noise <= 10.0 * @usual_noise { return true }
+  if not is_real_gain(gain, noise) { return false }
+
+  // A real gain in one parameter mustn't carry another deep into the noise. A shorter step will do.
+  noise <= @slight or noise <= 10.0 * noise_at(region, @anchor, @anchor, objective)
+}
+
 // Noise is sampled in steps of this many scales, over which a smooth score is a parabola.
 const fine = 5e-4
 

@@ -1,9 +1,15 @@
 // Where a search may go, and the best point that it has found there.
+import ./noise { Tether, are_far_apart }
 import ./parameters { Range, confine }
+import ./report { Point }
 import ./vectors { Vector, moved }
 
 // Some parameters and their score, which is minus infinity if they have none.
 pub data Trial { values: Vector, score: F64 }
+
+pub fn Trial.of(point: Point) -> Trial {
+  Trial { values: point.parameters, score: point.log_likelihood }
+}
 
 pub data Region {
   ranges: List<Range>,
@@ -159,6 +165,7 @@ pub data Search {
   margin: F64 = 0.0,
   // The length of a finite-difference probe, in standard errors.
   probe_length: F64 = 0.01,
+  tether: Tether? = none,
 }
 
 // Returns the score at `from + factor * step`.
@@ -172,10 +179,18 @@ pub fn Search.try_step<E>(
   @try_at(moved(from, step, factor), objective)
 }
 
+// Returns the score at these values, less any gain that the tether refuses.
 pub fn Search.try_at<E>(edit self, values: [F64], objective: fn([F64]) -> F64 fails E) -> F64 {
   trial = score_at(@region.ranges, values, objective)
   score = trial.score
-  if score > @best.score + @margin { @best = trial }
+  if not (score > @best.score + @margin) { return score }
+
+  if edit @tether is some(tether) and are_far_apart(@region, tether.anchor.values, trial.values) {
+    if not tether.allows(@region, trial, score - @best.score, objective) { return @best.score }
+    tether.anchor = trial
+  }
+
+  @best = trial
   score
 }
 

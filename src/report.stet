@@ -20,8 +20,8 @@ pub type Label =
   | open(Reason)
 
 pub type Reason =
-  // The score had leveled off above the cutoff, as far out as the search reaches. This is what it
-  // looks like when the data leaves a quantity unbounded.
+  // The score had leveled off above the cutoff, as far out as the search reaches or the model's
+  // rounding allows. This is what it looks like when the data leaves a quantity unbounded.
   | out_of_reach
   | out_of_steps
   // The walk ran into parameters that have no finite score, which may only be an overflow.

@@ -1,5 +1,6 @@
 // Starts everything again whenever a walk finds a better fit.
 import ./derived { Derived }
+import ./noise { is_real_gain }
 import ./options { Options }
 import ./parameters { Parameter, are_allowed, ranges_of }
 import ./problem { Problem, check_input }
@@ -26,13 +27,12 @@ pub fn survey_from_best<E>(
   var start = Trial { values, score: first_score }
   for restarts in 0..=options.max_restarts {
     summit = Summit.find(ranges, start, options, trial => score(parameters, trial, log_likelihood))
-    ceiling = summit.best.score + summit.effort.tolerance
     intervals = survey(
       summit,
       parameters,
       derived,
       options,
-      trial => score_under(ceiling, parameters, trial, log_likelihood),
+      trial => score_under(summit, parameters, trial, log_likelihood),
     ) catch BetterFit(found) {
       start = found.trial
       continue
@@ -52,18 +52,26 @@ pub fn survey_from_best<E>(
   fail Problem.no_maximum(start.values)
 }
 
-// Every call of the model is watched, so a better fit counts however a walk came across it.
+// Every call of the model is watched, so a better fit counts however a walk came across it. A
+// score that may only be better by noise counts as no score.
 fn score_under<E>(
-  ceiling: F64,
+  summit: Summit,
   parameters: [Parameter],
   values: [F64],
   log_likelihood: fn([F64]) -> F64 fails E,
 ) -> F64 {
-  claim if succeeds { not (result > ceiling) }
+  claim if succeeds { not (result > summit.best.score + summit.effort.tolerance) }
 
   found = score(parameters, values, log_likelihood)
-  if found > ceiling { fail BetterFit { trial: Trial { values, score: found } } }
-  found
+  if not (found > summit.best.score + summit.effort.tolerance) { return found }
+
+  trial = Trial { values, score: found }
+  noise = summit.distant_noise(trial, beside => score(parameters, beside, log_likelihood))
+  if noise is some(size) and not is_real_gain(found - summit.best.score, size) {
+    return -F64.infinity()
+  }
+
+  fail BetterFit { trial }
 }
 
 fn score<E>(

@@ -1,9 +1,10 @@
 // The best fit, which every walk starts from and is measured against.
 import ./climb { Effort, climb }
+import ./noise { are_far_apart, noise_at }
 import ./options { Options }
 import ./parameters { Range }
 import ./problem { Problem }
-import ./region { Region, Trial, nudged, rounding_of, score_at }
+import ./region { Region, Trial, rounding_of }
 import ./report { Point }
 import ./vectors { Vector }
 
@@ -28,23 +29,24 @@ pub fn Summit.find<E>(
 
   required_drop = options.threshold.required_drop() else fail Problem.bad_option("threshold")
   region = Region.around(ranges, start, objective)
-  asked = Effort { tolerance: options.tolerance, max_iterations: options.max_iterations }
+  asked = Effort {
+    tolerance: options.tolerance,
+    max_iterations: options.max_iterations,
+    // A poor start can be far noisier than the summit, so it only excuses what the tolerance does.
+    usual_noise: min(noise_at(region, start, start, objective), options.tolerance / 10.0),
+  }
+
   fit = climb(region, start, region.axes(asked.probe_length()), asked, objective)
   if not fit.is_settled { fail Problem.no_maximum(fit.best.values) }
 
-  effort = Effort { ..asked, tolerance: max(options.tolerance, 4.0 * rounding_of(fit.best.score)) }
-  if effort.tolerance >= required_drop { fail Problem.score_too_large(fit.best.score) }
-  if not (fit.best.score - start.score > effort.tolerance) {
-    return Summit { region, best: start, directions: fit.directions, required_drop, effort }
-  }
+  tolerance = max(options.tolerance, 4.0 * rounding_of(fit.best.score))
+  if tolerance >= required_drop { fail Problem.score_too_large(fit.best.score) }
 
-  Summit {
-    region: Region.around(ranges, fit.best, objective),
-    best: fit.best,
-    directions: fit.directions,
-    required_drop,
-    effort,
-  }
+  is_improved = fit.best.score - start.score > tolerance
+  best = if is_improved { fit.best } else { start }
+  around = if is_improved { Region.around(ranges, best, objective) } else { region }
+  effort = Effort { ..asked, tolerance, usual_noise: noise_at(around, best, best, objective) }
+  Summit { region: around, best, directions: fit.directions, required_drop, effort }
 }
 
 // Returns the summit as a point on the curve of a quantity that has this value there.
@@ -52,27 +54,17 @@ pub fn Summit.point(self, value: F64) -> Point {
   Point { value, log_likelihood: @best.score, parameters: @best.values, is_settled: true }
 }
 
-// Returns true if a parameter has grown so large that its last digit matters to the score. Going on
-// would bring a drop that's due to rounding alone.
-pub fn Summit.is_too_coarse<E>(self, point: Point, objective: fn([F64]) -> F64 fails E) -> Bool {
-  for index, value in point.parameters {
-    if value.abs() <= 100.0 * max(@best.values[index].abs(), @region.scales[index]) { continue }
+// Returns the noise at a trial, or none if it's so near that the noise is much like the summit's.
+pub fn Summit.distant_noise<E>(self, trial: Trial, objective: fn([F64]) -> F64 fails E) -> F64? {
+  if not are_far_apart(@region, @best.values, trial.values) { return none }
+  noise_at(@region, trial, @best, objective)
+}
 
-    var bend = 0.0
-    for side in [-1.0, 1.0] {
-      beside = nudged(point.parameters, index, side * F64.epsilon() * value)
-      if @region.ranges[index].confine(beside[index]) != beside[index] {
-        bend = 0.0
-        break
-      }
-
-      bend += point.log_likelihood - score_at(@region.ranges, beside, objective).score
-    }
-
-    if bend.is_finite() and bend > 100.0 * @effort.tolerance { return true }
-  }
-
-  false
+// Returns true if the noise has grown, on the way to this point, until refits can't be trusted.
+// Going on would bring a drop that's due to rounding alone.
+pub fn Summit.is_too_noisy<E>(self, point: Point, objective: fn([F64]) -> F64 fails E) -> Bool {
+  noise = @distant_noise(Trial.of(point), objective) else return false
+  noise > max(@effort.tolerance / 10.0, 30.0 * @effort.usual_noise)
 }
 
 pub type Zone = inside | on_cutoff | outside

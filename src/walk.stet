@@ -8,6 +8,7 @@ import ./derived { judge_stall }
 import ./options { Options }
 import ./quantity { Quantity }
 import ./refit { Refit, Request, guesses_along }
+import ./region { Trial }
 import ./report { End, Label, Point }
 import ./summit { Summit }
 import ./vectors { Vector, moved, scaled }
@@ -54,10 +55,7 @@ pub fn Walk.run<E>(edit self, summit: Summit, objective: fn([F64]) -> F64 fails 
 
   loop {
     if @last().value == @bound() { return @end(:bound) }
-    if @is_out_of_reach(summit) or summit.is_too_coarse(@last(), objective) {
-      return @end(:open(:out_of_reach))
-    }
-
+    if @is_out_of_reach(summit) { return @end(:open(:out_of_reach)) }
     if @steps_left <= 0 { return @end(:open(:out_of_steps)) }
     @steps_left -= 1
     if @step(summit, objective) is some(end) { return end }
@@ -144,9 +142,14 @@ fn Walk.is_out_of_reach(self, summit: Summit) -> Bool {
   }
 
   previous = @path.get(@path.size - 2) else return false
-  depth = summit.depth(last.log_likelihood)
+  @is_past(last.value, @horizon) and @is_level(summit, previous, last)
+}
+
+// Returns true if a step between these points made hardly any progress toward the cutoff.
+fn Walk.is_level(self, summit: Summit, from: Point, to: Point) -> Bool {
+  depth = summit.depth(to.log_likelihood)
   wanted = min(@pace, summit.cutoff_depth() - depth)
-  @is_past(last.value, @horizon) and depth - summit.depth(previous.log_likelihood) < wanted / 20.0
+  depth - summit.depth(from.log_likelihood) < wanted / 20.0
 }
 
 fn Walk.step<E>(edit self, summit: Summit, objective: fn([F64]) -> F64 fails E) -> End? {
@@ -170,6 +173,11 @@ fn Walk.step<E>(edit self, summit: Summit, objective: fn([F64]) -> F64 fails E) 
     @challenge(summit, edit refit, objective)
   }
 
+  if summit.zone(refit.point.log_likelihood) != :outside
+      and summit.is_too_noisy(refit.point, objective) {
+    refit = @second_opinion(summit, request, refit.point, objective) else return @end_in_noise()
+  }
+
   @note_surprise(summit, refit.point)
   match summit.zone(refit.point.log_likelihood) {
     :inside => @advance(summit, value, refit)
@@ -185,6 +193,39 @@ fn Walk.step<E>(edit self, summit: Summit, objective: fn([F64]) -> F64 fails E) 
   }
 
   none
+}
+
+// While the score is falling, the other parameters may only have drifted out along a ridge. So this
+// refits a noisy point from the summit. The result will do if it's quiet and about as good, or if
+// the two refits agree and the noise is too small to be the reason.
+fn Walk.second_opinion<E>(
+  self,
+  summit: Summit,
+  request: Request,
+  noisy: Point,
+  objective: fn([F64]) -> F64 fails E,
+) -> Refit? {
+  if @is_level(summit, @last(), noisy) { return none }
+
+  refit = @quantity.hold(summit, @from_summit(summit, request), objective)
+  if not (refit.is_reached and @is_past(refit.point.value, @last().value)) { return none }
+
+  margin = 10.0 * summit.effort.tolerance
+  loss = noisy.log_likelihood - refit.point.log_likelihood
+  is_usable = if summit.is_too_noisy(refit.point, objective) {
+    loss.abs() < margin
+      and (summit.distant_noise(Trial.of(refit.point), objective) else 0.0) < margin
+  } else {
+    loss < summit.required_drop / 100.0
+  }
+
+  if is_usable { refit } else { none }
+}
+
+// Ends a walk that rounding lets go no further. One that was closing in on its bound ends there.
+fn Walk.end_in_noise(self) -> End {
+  if @outside?.value == @bound() { return End { label: :bound, reached: @bound() } }
+  @end(:open(:out_of_reach))
 }
 
 // Labels a point that's on the cutoff. It's a crossing unless something else held the refit back.
@@ -281,6 +322,17 @@ fn Walk.request(self, summit: Summit, value: F64) -> Request {
   Request { value, side: @side, span, slack: gap / 20.0, guesses, directions: @directions }
 }
 
+// Returns a request for the same value that makes no use of the path so far.
+fn Walk.from_summit(self, summit: Summit, request: Request) -> Request {
+  Request {
+    ..request,
+    span: (request.value - @path[0].value).abs(),
+    is_thorough: true,
+    guesses: [summit.best.values],
+    directions: @quantity.directions,
+  }
+}
+
 // Refits the same value thoroughly, both from where it is and from the summit, and keeps the best.
 fn Walk.challenge<E>(self, summit: Summit, edit refit: Refit, objective: fn([F64]) -> F64 fails E) {
   last = @last()
@@ -298,13 +350,7 @@ fn Walk.challenge<E>(self, summit: Summit, edit refit: Refit, objective: fn([F64
     directions: refit.directions,
   }
 
-  from_summit = Request {
-    ..in_place,
-    span: (value - @path[0].value).abs(),
-    guesses: [summit.best.values],
-    directions: @quantity.directions,
-  }
-
+  from_summit = @from_summit(summit, in_place)
   rivals = [in_place, from_summit].map(request => @quantity.hold(summit, request, objective))
   refit.point.is_settled = rivals[0].point.is_settled
   for rival in take rivals {
