@@ -81,6 +81,9 @@ pub fn Summit.zone(self, score: F64) -> Zone {
   }
 }
 
+// Returns true if two scores differ by too little to matter to a limit.
+pub fn Summit.are_level(self, a: F64, b: F64) -> Bool { (a - b).abs() <= @required_drop / 100.0 }
+
 // Returns how many standard errors from the summit a score is. For most models this grows about
 // evenly along a walk, which the drop itself doesn't.
 pub fn Summit.depth(self, score: F64) -> F64 { (2.0 * max(@best.score - score, 0.0)).sqrt() }

@@ -77,14 +77,31 @@ fn reopen_contradicted<E>(
   for edit track in tracks {
     :walked(legs) = edit track else continue
     for edit leg in legs {
-      if leg.end.limit() is not none and leg.walk.leap(summit, good_fits, objective) {
-        leg.end = leg.walk.run(summit, objective)
-        has_reopened = true
-      }
+      if leg.reopen(summit, good_fits, objective) { has_reopened = true }
     }
   }
 
   has_reopened
+}
+
+// Walks on from the furthest of some good fits, if it contradicts this end. Returns whether it did.
+fn Leg.reopen<E>(
+  edit self,
+  summit: Summit,
+  good_fits: [Point],
+  objective: fn([F64]) -> F64 fails E,
+) -> Bool {
+  has_leapt = match @end.label {
+    :crossing | :bound => @walk.leap(summit, good_fits, objective)
+    :open(reason) if @walk.may_have_missed_a_fall(summit, reason) => {
+      lower = summit.best.score - summit.required_drop / 4.0
+      @walk.leap(summit, good_fits.filter(fit => fit.log_likelihood < lower), objective)
+    }
+    :open(_) => false
+  }
+
+  if has_leapt { @end = @walk.run(summit, objective) }
+  has_leapt
 }
 
 fn Track.curve(self, summit: Summit) -> List<Point> {

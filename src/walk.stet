@@ -9,7 +9,7 @@ import ./options { Options }
 import ./quantity { Quantity }
 import ./refit { Refit, Request, guesses_along }
 import ./region { Trial }
-import ./report { End, Label, Point }
+import ./report { End, Label, Point, Reason }
 import ./summit { Summit }
 import ./vectors { Vector, moved, scaled }
 
@@ -105,6 +105,10 @@ pub fn Walk.leap<E>(
     else return false
   if not @is_past(landing.value, @last().value) { return false }
 
+  // After a leap across powers of ten, the old stride is out of all proportion.
+  ratio = landing.value / @last().value
+  if ratio > 0.0 and not (0.01 < ratio < 100.0) { @stride = landing.value.abs() / 10.0 }
+
   request = Request {
     ..@request(summit, landing.value),
     guesses: [landing.parameters],
@@ -120,6 +124,17 @@ pub fn Walk.leap<E>(
   @surprises = 0
   @steps_left -= 1
   true
+}
+
+// Returns true if a walk that ended open may have stopped before the score's real fall. From far
+// out on a ridge the way back in looks level, and noise can cut a walk short anywhere.
+pub fn Walk.may_have_missed_a_fall(self, summit: Summit, reason: Reason) -> Bool {
+  is_still_on_top = summit.are_level(summit.best.score, @last().log_likelihood)
+  match reason {
+    :out_of_reach => is_still_on_top or not @is_past(@last().value, @horizon)
+    :stalled => is_still_on_top
+    :out_of_steps | :no_score | :unsettled => false
+  }
 }
 
 fn Walk.last(self) -> read Point { @path[@path.size - 1] }
@@ -261,13 +276,17 @@ fn Walk.is_cornered(self, summit: Summit) -> Bool {
   middle = last.value / 2.0 + outside.value / 2.0
   if middle == last.value or middle == outside.value { return true }
 
+  // A cliff that would be a crossing has to be sheer as far as the floats can tell. Seen from far
+  // out on a ridge, any slope looks like one at first.
+  is_crossing = outside.log_likelihood.is_finite() and outside.value != @bound()
+  fraction = if is_crossing { resolution * resolution } else { resolution }
   gap = (outside.value - last.value).abs()
-  if gap > resolution * max((last.value - @path[0].value).abs(), @quantity.scale) { return false }
+  if gap > fraction * max((last.value - @path[0].value).abs(), @quantity.scale) { return false }
 
   // On a logarithmic scale the score may still be falling smoothly, however small the gap is.
   previous = @path.get(@path.size - 2) else return true
-  fall = (previous.log_likelihood - last.log_likelihood).abs()
-  fall * (gap / (last.value - previous.value).abs()) < summit.effort.tolerance
+  fall = previous.log_likelihood - last.log_likelihood
+  fall * (gap / (last.value - previous.value).abs()) < summit.effort.tolerance / 1000.0
 }
 
 fn Walk.next_value(self, summit: Summit, is_cornered: Bool) -> F64 {

@@ -146,3 +146,12 @@ test "so has one that divides by its rate, and whose ridge runs into a bound" {
   expect if least_k == slowest { admits_zero(k.lower) } else { ends_at(k.lower, least_k) }
   expect ends_at(k.upper, most_k) and runs(first, least_first, most_first)
 }
+
+test "the near end of a ridge is found from however far out the best fit is" {
+  amplitude = each(1e6, 1e10, 1e15)
+  report = profile_decay((amplitude, 0.361212 / amplitude, 11.56545), noise(0.4), p => {
+    curve_score(times, readings, p[3], t => p[2] + p[0] * (-p[1] * t).expm1())
+  })
+
+  expect_plain_limits(report, plain_decay(readings, noise(0.4)))
+}
