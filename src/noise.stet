@@ -19,7 +19,9 @@ pub fn are_far_apart(region: Region, from: [F64], to: [F64]) -> Bool {
 }
 
 // The margin is wide because noise is only measured roughly, and a search keeps its luckiest trial.
-pub fn is_real_gain(gain: F64, noise: F64) -> Bool { gain > 100.0 * noise }
+pub const noise_margin = 100.0
+
+pub fn is_real_gain(gain: F64, noise: F64) -> Bool { gain > noise_margin * noise }
 
 // Keeps a search from following a ridge out to where its gains are only noise.
 pub data Tether {

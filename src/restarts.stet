@@ -6,6 +6,7 @@ import ./parameters { Parameter, are_allowed, ranges_of }
 import ./problem { Problem, check_input }
 import ./region { Trial }
 import ./report { Report }
+import ./ridge { find_quiet_summit }
 import ./summit { Summit }
 import ./survey { survey }
 
@@ -26,7 +27,8 @@ pub fn survey_from_best<E>(
   ranges = ranges_of(parameters)
   var start = Trial { values, score: first_score }
   for restarts in 0..=options.max_restarts {
-    summit = Summit.find(ranges, start, options, trial => score(parameters, trial, log_likelihood))
+    summit =
+      find_quiet_summit(ranges, start, options, trial => score(parameters, trial, log_likelihood))
     intervals = survey(
       summit,
       parameters,

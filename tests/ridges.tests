@@ -155,3 +155,37 @@ test "the near end of a ridge is found from however far out the best fit is" {
 
   expect_plain_limits(report, plain_decay(readings, noise(0.4)))
 }
+
+test "precise readings, whose ridge is too thin to climb, still get a report" {
+  var rng = random.new(each(0..6))
+  ys = times.map(t => 12.0 - 0.4 * t + 0.05 * rng.normal())
+  report = profile_decay((10.0, 0.05, 2.0), noise(0.05), p => decay_score(ys, p))
+  expect_plain_limits(report, plain_decay(ys, noise(0.05)))
+}
+
+// Such a start's own score may be far too high, so the report's can be lower.
+test "a start that's already lost in rounding is brought back along its ridge" {
+  amplitude = each(1e11, 1e13, 2e15)
+  parameters = [
+    free("a", amplitude),
+    positive("k", 0.3612 / amplitude),
+    free("c", 11.565 - amplitude),
+    noise(0.4),
+  ]
+  derived = [Derived { name: "half_life", formula: half_life }]
+  expect_limits_of_readings(profile(parameters, p => decay_score(readings, p), derived))
+}
+
+test "rounding that's as bad at the best fit as anywhere doesn't hide a limit" {
+  offset = each(1.7e9, 1.7e11)
+  var rng = random.new(each(0..3))
+  ys = times.map(t => offset + 0.1 * t + 0.01 * rng.normal())
+  report = profile([free("first", offset), free("slope", 0.1), noise(0.01)], p => {
+    curve_score(times, ys, p[2], t => p[0] + p[1] * t)
+  })
+
+  (least, most) = good_lines([fit_line(0.0, times, ys.map(y => y - offset))], none).limits(0.0, 1.0)
+  slope = report.intervals[1]
+  expect report.intervals.all(interval => labels(interval) == (:crossing, :crossing))
+  expect slope.lower.reached.is_near(least, 5e-5) and slope.upper.reached.is_near(most, 5e-5)
+}
