@@ -3,6 +3,7 @@ import math
 import ./derived { Derived, hold_derived }
 import ./parameters { Range, confine }
 import ./refit { Refit, Request, directions_without, hold_parameter }
+import ./region { Region, Trial }
 import ./summit { Summit }
 import ./vectors { Vector, combined, moved }
 
@@ -79,6 +80,21 @@ pub fn Quantity.hold<E>(
     :parameter(index) => hold_parameter(summit, index, request, objective)
     :derived(derived) => hold_derived(summit, derived, request, objective)
   }
+}
+
+// Returns directions for a refit that's too far away to use the summit's.
+pub fn Quantity.axes_at<E>(
+  self,
+  summit: Summit,
+  center: Trial,
+  objective: fn([F64]) -> F64 fails E,
+) -> List<Vector> {
+  var region = Region.around(summit.region.ranges, center, objective)
+  if @source is :parameter(index) {
+    region.ranges[index] = Range { low: center.values[index], high: center.values[index] }
+  }
+
+  region.axes(summit.effort.probe_length())
 }
 
 // Returns the symmetric error bar that the summit's curvature suggests.

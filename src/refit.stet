@@ -61,9 +61,10 @@ pub fn hold_parameter<E>(
   var region = copy summit.region
   region.ranges[index] = Range { low: value, high: value }
 
-  start = find_start(region, request.guesses, summit.effort.tolerance, objective)
-  if not start.score.is_finite() { return Refit.without_score(request, start) }
+  guess = find_start(region, request.guesses, summit.effort.tolerance, objective)
+  if not guess.score.is_finite() { return Refit.without_score(request, guess) }
 
+  start = regain_ridge(summit, region, request, guess, objective)
   fit = climb(region, start, request.directions, request.effort(summit), objective)
   Refit {
     point: Point {
@@ -74,6 +75,43 @@ pub fn hold_parameter<E>(
     },
     directions: fit.directions,
   }
+}
+
+// This is in scales.
+const long_stride = 100.0
+
+// A long stride along a thin, curved ridge lands far off it, and a climb from there would ruin
+// every parameter to make up for the one that missed. So each that strode far is first fitted
+// alone.
+fn regain_ridge<E>(
+  summit: Summit,
+  region: Region,
+  request: Request,
+  guess: Trial,
+  objective: fn([F64]) -> F64 fails E,
+) -> Trial {
+  if summit.zone(guess.score) != :outside { return guess }
+
+  effort = request.effort(summit)
+  var best = copy guess
+  for i, range in region.ranges {
+    far = long_stride * region.scales[i]
+    if not range.is_free()
+        or request.guesses.all(other => (other[i] - guess.values[i]).abs() <= far) {
+      continue
+    }
+
+    var line = Region {
+      ..region,
+      ranges: guess.values.map(value => Range { low: value, high: value }),
+    }
+
+    line.ranges[i] = range
+    fit = climb(line, copy guess, line.axes(effort.probe_length()), effort, objective)
+    if fit.best.score > best.score { best = fit.best }
+  }
+
+  best
 }
 
 // Returns guesses that make the largest part of a change, then the two largest, and so on. The

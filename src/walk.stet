@@ -105,15 +105,15 @@ pub fn Walk.leap<E>(
     else return false
   if not @is_past(landing.value, @last().value) { return false }
 
-  // After a leap across powers of ten, the old stride is out of all proportion.
+  // After a leap across powers of ten, the old stride and directions are out of all proportion.
+  var directions = copy @quantity.directions
   ratio = landing.value / @last().value
-  if ratio > 0.0 and not (0.01 < ratio < 100.0) { @stride = landing.value.abs() / 10.0 }
-
-  request = Request {
-    ..@request(summit, landing.value),
-    guesses: [landing.parameters],
-    directions: @quantity.directions,
+  if ratio > 0.0 and not (0.01 < ratio < 100.0) {
+    @stride = landing.value.abs() / 10.0
+    directions = @quantity.axes_at(summit, Trial.of(landing), objective)
   }
+
+  request = Request { ..@request(summit, landing.value), guesses: [landing.parameters], directions }
 
   refit = @quantity.hold(summit, request, objective)
   is_usable = @is_past(refit.point.value, @last().value)

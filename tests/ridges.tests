@@ -189,3 +189,22 @@ test "rounding that's as bad at the best fit as anywhere doesn't hide a limit" {
   expect report.intervals.all(interval => labels(interval) == (:crossing, :crossing))
   expect slope.lower.reached.is_near(least, 5e-5) and slope.upper.reached.is_near(most, 5e-5)
 }
+
+test "a ridge is followed on logarithmic scales, where one stride can cross all of the noise" {
+  set_time_limit(120s)
+  has_baseline = each(false, true)
+  parameters = [
+    free("log_a", 2.3),
+    free("log_k", -3.0),
+    free("c", if has_baseline { 2.0 } else { 12.0 }),
+    noise(0.4),
+  ]
+  report = profile(parameters, p => {
+    plain = [p[0].exp(), p[1].exp(), p[2], p[3]]
+    if has_baseline { decay_score(readings, plain) } else { fall_score(readings, plain) }
+  })
+
+  expect report.log_likelihood.is_near(4.163, 0.005)
+  expect runs(report.intervals[0], F64.ln(4.375), no_limit)
+  expect runs(report.intervals[1], -no_limit, F64.ln(0.1298))
+}
