@@ -56,6 +56,14 @@ pub fn Quantity.of_derived(summit: Summit, derived: Derived) -> Quantity {
   }
 }
 
+// Returns the same quantity, as it behaves at another peak.
+pub fn Quantity.around(self, peak: Summit) -> Quantity {
+  match @source {
+    :parameter(index) => Quantity.of_parameter(peak, index)
+    :derived(derived) => Quantity.of_derived(peak, derived)
+  }
+}
+
 // Returns how much a step from the summit changes a quantity, or none if it has no value there.
 fn change(summit: Summit, derived: Derived, step: [F64], factor: F64) -> F64? {
   values = try confine(summit.region.ranges, moved(summit.best.values, step, factor))

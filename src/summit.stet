@@ -67,6 +67,11 @@ pub fn Summit.is_too_noisy<E>(self, point: Point, objective: fn([F64]) -> F64 fa
   noise > max(@effort.tolerance / 10.0, 30.0 * @effort.usual_noise)
 }
 
+// Returns true if a point is above the cutoff, and not by the luck of rounding.
+pub fn Summit.is_good_fit<E>(self, point: Point, objective: fn([F64]) -> F64 fails E) -> Bool {
+  @zone(point.log_likelihood) == :inside and not @is_too_noisy(point, objective)
+}
+
 pub type Zone = inside | on_cutoff | outside
 
 // Says whether a score has dropped by less than the required amount, by just that, or by more.

@@ -7,10 +7,19 @@ import ./problem { Problem }
 import ./quantity { Quantity }
 import ./report { End, Interval, Point }
 import ./summit { Summit }
+import ./terrain { Lead, add_leads }
+import ./vectors { Vector, moved }
 import ./walk { Walk }
 
 // A walk that has ended, and how.
-data Leg { walk: Walk, end: End }
+data Leg {
+  walk: Walk,
+  end: End,
+  // The path has been searched for leads as far as this point.
+  searched: Size = 0,
+  // How many of the survey's leads this end has been tried against.
+  followed: Size = 0,
+}
 
 type Track =
   | unmoving(F64)
@@ -43,7 +52,13 @@ pub fn survey<E>(
     }
   }
 
-  while reopen_contradicted(summit, edit tracks, objective) {}
+  // An end that moves makes its curve longer, which may bear on all the others.
+  var leads = List<Lead>()
+  loop {
+    while reopen_contradicted(summit, edit tracks, objective) {}
+    gather_leads(summit, edit tracks, edit leads, objective)
+    if not follow_leads(summit, edit tracks, leads, options, objective) { break }
+  }
 
   names = parameters.map(parameter => parameter.name) + derived.map(quantity => quantity.name)
   var intervals = List.filled_by(tracks.size, i => tracks[i].interval(summit, names[i]))
@@ -84,6 +99,71 @@ fn reopen_contradicted<E>(
   has_reopened
 }
 
+// Adds the leads from the parts of the curves that are new.
+fn gather_leads<E>(
+  summit: Summit,
+  edit tracks: [Track],
+  edit leads: List<Lead>,
+  objective: fn([F64]) -> F64 fails E,
+) {
+  for edit track in tracks {
+    :walked(legs) = edit track else continue
+    for edit leg in legs {
+      add_leads(edit leads, summit, leg.walk, leg.searched, objective)
+      leg.searched = leg.walk.path.size - 1
+    }
+  }
+}
+
+// Tries each limit against each lead that's new to it. Returns whether any was reopened.
+fn follow_leads<E>(
+  summit: Summit,
+  edit tracks: [Track],
+  leads: [Lead],
+  options: Options,
+  objective: fn([F64]) -> F64 fails E,
+) -> Bool {
+  var has_reopened = false
+  for edit track in tracks {
+    :walked(legs) = edit track else continue
+    for edit leg in legs {
+      while leg.may_be_too_narrow() and leads.get(leg.followed) is some(lead) {
+        leg.followed += 1
+        good_fits = leg.good_fits_from(summit, lead, options, objective)
+        if leg.reopen(summit, good_fits, objective) { has_reopened = true }
+      }
+    }
+  }
+
+  has_reopened
+}
+
+fn Leg.may_be_too_narrow(self) -> Bool { @end.limit() is some(limit) and limit != @walk.bound() }
+
+// Goes from a lead toward this end, and returns any good fits that it finds past it.
+fn Leg.good_fits_from<E>(
+  self,
+  summit: Summit,
+  lead: Lead,
+  options: Options,
+  objective: fn([F64]) -> F64 fails E,
+) -> List<Point> {
+  fits: List<Point> = match lead {
+    :peak(peak) => {
+      var descent = Walk.new(peak, @walk.quantity.around(peak), @walk.side, options)
+      _ = descent.run(peak, objective)
+
+      // The descent may stray onto the summit's ridge, so the straight way is tried as well.
+      distance = @end.reached - descent.path[0].value
+      straight = moved(peak.best.values, descent.quantity.tangent(peak), distance)
+      starts: List<Vector> = [descent.last().parameters, straight]
+      descent.path + starts.map(start => @walk.refit_beyond(summit, start, objective))
+    }
+  }
+
+  fits.filter(fit => @walk.is_past(fit.value, @end.reached) and summit.is_good_fit(fit, objective))
+}
+
 // Walks on from the furthest of some good fits, if it contradicts this end. Returns whether it did.
 fn Leg.reopen<E>(
   edit self,
@@ -92,7 +172,7 @@ fn Leg.reopen<E>(
   objective: fn([F64]) -> F64 fails E,
 ) -> Bool {
   has_leapt = match @end.label {
-    :crossing | :bound => @walk.leap(summit, good_fits, objective)
+    :crossing | :bound => @may_be_too_narrow() and @walk.leap(summit, good_fits, objective)
     :open(reason) if @walk.may_have_missed_a_fall(summit, reason) => {
       lower = summit.best.score - summit.required_drop / 4.0
       @walk.leap(summit, good_fits.filter(fit => fit.log_likelihood < lower), objective)
@@ -100,7 +180,11 @@ fn Leg.reopen<E>(
     :open(_) => false
   }
 
-  if has_leapt { @end = @walk.run(summit, objective) }
+  if has_leapt {
+    @end = @walk.run(summit, objective)
+    @followed = 0
+  }
+
   has_leapt
 }
 

@@ -116,8 +116,8 @@ pub fn Walk.leap<E>(
   request = Request { ..@request(summit, landing.value), guesses: [landing.parameters], directions }
 
   refit = @quantity.hold(summit, request, objective)
-  is_usable = @is_past(refit.point.value, @last().value)
-    and summit.zone(refit.point.log_likelihood) == :inside
+  is_usable =
+    @is_past(refit.point.value, @last().value) and summit.is_good_fit(refit.point, objective)
   @path.push(if is_usable { refit.point } else { landing })
   @directions = refit.directions
   @outside = none
@@ -137,13 +137,34 @@ pub fn Walk.may_have_missed_a_fall(self, summit: Summit, reason: Reason) -> Bool
   }
 }
 
-fn Walk.last(self) -> read Point { @path[@path.size - 1] }
+// Refits a value that's just past the path's end, from another start.
+pub fn Walk.refit_beyond<E>(
+  self,
+  summit: Summit,
+  start: [F64],
+  objective: fn([F64]) -> F64 fails E,
+) -> Point {
+  distance = max((@last().value - @path[0].value).abs(), @quantity.scale / 1000.0)
+  margin = 1e-4 * min(distance, @stride)
+  request = Request {
+    value: @quantity.range.confine(@last().value + @side * margin),
+    side: @side,
+    span: min(distance, 5.0 * @stride),
+    slack: margin / 2.0,
+    guesses: [start],
+    directions: @quantity.directions,
+  }
 
-fn Walk.bound(self) -> F64 {
+  @quantity.hold(summit, request, objective).point
+}
+
+pub fn Walk.last(self) -> read Point { @path[@path.size - 1] }
+
+pub fn Walk.bound(self) -> F64 {
   if @side > 0.0 { @quantity.range.high } else { @quantity.range.low }
 }
 
-fn Walk.is_past(self, value: F64, other: F64) -> Bool { @side * value > @side * other }
+pub fn Walk.is_past(self, value: F64, other: F64) -> Bool { @side * value > @side * other }
 fn Walk.end(self, label: Label) -> End { End { label, reached: @last().value } }
 
 fn Walk.is_out_of_reach(self, summit: Summit) -> Bool {

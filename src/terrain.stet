@@ -1,0 +1,188 @@
+// Looks between a curve's points, for the lesser peaks that its walk stepped over.
+import ./climb { climb }
+import ./refit { Request }
+import ./region { Region, Trial, score_at }
+import ./summit { Summit }
+import ./vectors { moved }
+import ./walk { Walk }
+
+// A place from which a refit may do better than one that followed the summit's own ridge.
+pub type Lead =
+  // A lesser peak. Its required drop is what's left down to the real summit's cutoff.
+  | peak(Summit)
+
+// The straight line between two fits is scored in this many parts.
+const parts = 16
+
+// Where that shows a rise, the curve is refitted halfway, and so on up to this many times.
+const max_splits = 4
+
+// Adds the leads that a walk passed after the point at `first`.
+pub fn add_leads<E>(
+  edit leads: List<Lead>,
+  summit: Summit,
+  walk: Walk,
+  first: Size,
+  objective: fn([F64]) -> F64 fails E,
+) {
+  path = walk.path.map(Trial.of)
+  var curve: List<Trial> = [path[first]]
+  for i in first + 1..path.size {
+    line = score_line(summit, path[i - 1], path[i], objective)
+
+    // Along a level ridge a line only dips because it cuts a corner, and refits there are slow.
+    if are_level(summit, path[max(i - 2, 0)..=i]) and not has_hump(summit, line) {
+      curve.push(path[i])
+      continue
+    }
+
+    curve.append(retrace(summit, walk, line, max_splits, objective))
+  }
+
+  for hill in find_hills(curve, least_rise(summit)) {
+    peak = climb_hill(summit, walk, hill, objective) else continue
+    if not is_known(leads, summit, peak.best, objective) { leads.push(:peak(peak)) }
+  }
+}
+
+fn least_rise(summit: Summit) -> F64 {
+  max(summit.effort.tolerance, 30.0 * summit.effort.usual_noise)
+}
+
+fn are_level(summit: Summit, trials: [Trial]) -> Bool {
+  trials.all(trial => summit.are_level(trial.score, trials[0].score))
+}
+
+// Returns true if a line is somewhere higher than both of its ends.
+fn has_hump(summit: Summit, line: [Trial]) -> Bool {
+  line.any(trial => trial.score > max(line[0].score, line[parts].score) + least_rise(summit))
+}
+
+// Returns evenly spaced trials from one fit to another, including both.
+fn score_line<E>(
+  summit: Summit,
+  from: Trial,
+  to: Trial,
+  objective: fn([F64]) -> F64 fails E,
+) -> List<Trial> {
+  change = moved(to.values, from.values, -1.0)
+  var line: List<Trial> = [from]
+  for k in 1..parts {
+    values = moved(from.values, change, F64(k) / F64(parts))
+    line.push(score_at(summit.region.ranges, values, objective))
+  }
+
+  line + [to]
+}
+
+// Returns the curve's points after a line's start, with more of them wherever the line rises. The
+// line alone won't do, since it also dips and rises where the ridge bends away from it.
+fn retrace<E>(
+  summit: Summit,
+  walk: Walk,
+  line: [Trial],
+  splits: Size,
+  objective: fn([F64]) -> F64 fails E,
+) -> List<Trial> {
+  decreases splits
+
+  (from, guess, to) = (line[0], line[parts / 2], line[parts])
+  if splits == 0 or find_hills(line, least_rise(summit)).is_empty() { return [to] }
+
+  (near, far) = (walk.quantity.at(from.values), walk.quantity.at(to.values))
+  span = (far / 2.0 - near / 2.0).abs()
+  request = Request {
+    value: walk.quantity.range.confine(near / 2.0 + far / 2.0),
+    side: walk.side,
+    span,
+    slack: span / 4.0,
+    guesses: [guess.values, from.values, to.values],
+    directions: copy walk.quantity.directions,
+  }
+
+  refit = walk.quantity.hold(summit, request, objective)
+  if not refit.point.is_settled { return [to] }
+
+  middle = Trial.of(refit.point)
+  var points = List<Trial>()
+  for half in [
+    score_line(summit, from, middle, objective),
+    score_line(summit, middle, to, objective),
+  ] {
+    points.append(retrace(summit, walk, half, splits - 1, objective))
+  }
+
+  points
+}
+
+data Hill { foot: Trial, top: Trial }
+
+// Returns each place where the scores rise by more than `least`, up to where they stop rising.
+fn find_hills(trials: [Trial], least: F64) -> List<Hill> {
+  var hills = List<Hill>(), foot = 0
+  for i, trial in trials {
+    if trial.score < trials[foot].score { foot = i }
+    is_rising = trials.get(i + 1) is some(next) and next.score > trial.score
+    if not is_rising and trial.score > trials[foot].score + least {
+      hills.push(Hill { foot: trials[foot], top: trial })
+      foot = i
+    }
+  }
+
+  hills
+}
+
+// Returns a hill's peak, if it has one of its own that fits well.
+fn climb_hill<E>(
+  summit: Summit,
+  walk: Walk,
+  hill: Hill,
+  objective: fn([F64]) -> F64 fails E,
+) -> Summit? {
+  region = Region.around(summit.region.ranges, hill.top, objective)
+  axes = region.axes(summit.effort.probe_length())
+  foot = walk.quantity.at(hill.foot.values)
+  var fit = climb(region, hill.top, axes, summit.effort, objective)
+
+  // It may have jumped a narrow valley to the summit, so it's tried again behind a wall. If it then
+  // heads for the wall, the valley was only a poor refit.
+  if summit.are_level(summit.best.score, fit.best.score)
+      and not is_past(walk, fit.best.values, foot) {
+    fit = climb(region, hill.top, axes, summit.effort, values => {
+      if is_past(walk, values, foot) { objective(values) } else { -F64.infinity() }
+    })
+
+    halfway = foot / 2.0 + walk.quantity.at(hill.top.values) / 2.0
+    if not is_past(walk, fit.best.values, halfway) { return none }
+  }
+
+  required_drop = summit.required_drop - (summit.best.score - fit.best.score)
+  peak = Summit { ..summit, region, best: fit.best, directions: fit.directions, required_drop }
+  if summit.is_good_fit(peak.point(walk.quantity.at(peak.best.values)), objective) {
+    peak
+  } else {
+    none
+  }
+}
+
+fn is_past(walk: Walk, parameters: [F64], value: F64) -> Bool {
+  walk.is_past(walk.quantity.at(parameters), value)
+}
+
+// Returns true if there's no valley between this peak and one of the leads.
+fn is_known<E>(
+  leads: [Lead],
+  summit: Summit,
+  peak: Trial,
+  objective: fn([F64]) -> F64 fails E,
+) -> Bool {
+  for lead in leads {
+    :peak(known) = lead else continue
+    floor = min(known.best.score, peak.score) - least_rise(summit)
+    if score_line(summit, known.best, peak, objective).all(trial => trial.score >= floor) {
+      return true
+    }
+  }
+
+  false
+}
