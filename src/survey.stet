@@ -53,7 +53,7 @@ pub fn survey<E>(
   }
 
   // An end that moves makes its curve longer, which may bear on all the others.
-  var leads = List<Lead>()
+  var leads = tracks.filter_map(track => track.ridge_foot())
   loop {
     while reopen_contradicted(summit, edit tracks, objective) {}
     gather_leads(summit, edit tracks, edit leads, objective)
@@ -149,6 +149,7 @@ fn Leg.good_fits_from<E>(
   objective: fn([F64]) -> F64 fails E,
 ) -> List<Point> {
   fits: List<Point> = match lead {
+    :foothold(start) => [@walk.refit_beyond(summit, start, objective)]
     :peak(peak) => {
       var descent = Walk.new(peak, @walk.quantity.around(peak), @walk.side, options)
       _ = descent.run(peak, objective)
@@ -186,6 +187,14 @@ fn Leg.reopen<E>(
   }
 
   has_leapt
+}
+
+// Returns the near end of a ridge that's open at its other end.
+fn Track.ridge_foot(self) -> Lead? {
+  :walked(legs) = self else return none
+  if legs.all(leg => leg.end.limit() is not none) { return none }
+  near = try legs.first_where(leg => leg.end.label == :crossing)
+  :foothold(near.walk.last().parameters)
 }
 
 fn Track.curve(self, summit: Summit) -> List<Point> {

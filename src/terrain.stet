@@ -1,15 +1,18 @@
-// Looks between a curve's points, for the lesser peaks that its walk stepped over.
+// Looks between a curve's points, for the lesser peaks and the kinks that its walk stepped over.
 import ./climb { climb }
 import ./refit { Request }
 import ./region { Region, Trial, score_at }
 import ./summit { Summit }
-import ./vectors { moved }
+import ./vectors { Vector, moved }
 import ./walk { Walk }
 
 // A place from which a refit may do better than one that followed the summit's own ridge.
 pub type Lead =
   // A lesser peak. Its required drop is what's left down to the real summit's cutoff.
   | peak(Summit)
+  // Parameters that are past a kink, or at the other end of a level ridge. There's no peak there,
+  // but there may be one once another quantity is held at its limit.
+  | foothold(Vector)
 
 // The straight line between two fits is scored in this many parts.
 const parts = 16
@@ -36,6 +39,7 @@ pub fn add_leads<E>(
       continue
     }
 
+    if is_kinked(summit, line) { leads.push(:foothold(path[i].values)) }
     curve.append(retrace(summit, walk, line, max_splits, objective))
   }
 
@@ -113,6 +117,24 @@ fn retrace<E>(
   }
 
   points
+}
+
+// Returns true if a line that keeps to the ridge turns sharply upward. The differences of a smooth
+// score die away as their order rises, and those at a kink grow.
+fn is_kinked(summit: Summit, line: [Trial]) -> Bool {
+  floor = min(line[0].score, line[parts].score) - summit.required_drop / 10.0
+  if line.any(trial => trial.score < floor) { return false }
+
+  turns = differences(line.map(trial => trial.score), 2)
+  sharpest = turns.max_by(turn => turn.abs()) else return false
+  sharpest > 3.0 * least_rise(summit)
+    and differences(turns, 4).any(rest => rest.abs() > sharpest / 4.0)
+}
+
+fn differences(values: [F64], order: Size) -> Vector {
+  var rest = copy values
+  for _ in 0..order { rest = moved(rest[1..], rest[..rest.size - 1], -1.0) }
+  rest
 }
 
 data Hill { foot: Trial, top: Trial }

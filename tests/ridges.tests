@@ -127,9 +127,14 @@ fn fall_score(ys: [F64], p: [F64]) -> F64 {
 }
 
 test "so has one that's written as a fall from its first value" {
-  ys = draw_readings(each(1..=30))
+  ys = draw_readings(each(1..=70))
   report = profile_decay((10.0, 0.05, 12.0), noise(0.4), p => fall_score(ys, p))
-  expect_plain_limits(report, plain_decay(ys, noise(0.4)))
+  plain = plain_decay(ys, noise(0.4))
+  expect_plain_limits(report, plain)
+
+  // The highest first value may need a fit from the near end of the ridge.
+  (least_first, most_first) = plain.limits(1.0, 0.0)
+  expect runs(report.intervals[2], least_first, most_first)
 }
 
 test "so has one that divides by its rate, and whose ridge runs into a bound" {
