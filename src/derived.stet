@@ -4,9 +4,10 @@
 // the spring settles, no other parameters with the same derived value score better. So the result
 // is a point of the profile even if it's a little off the value that was asked for.
 import ./climb { climb }
+import ./parameters { confine }
 import ./refit { Refit, Request, find_start }
 import ./region { nudged, score_at }
-import ./report { Label, Point }
+import ./report { End, Point }
 import ./summit { Summit }
 
 pub data Derived {
@@ -101,6 +102,34 @@ fn pull<E>(
   }
 }
 
+// Puts each parameter on a bound, if that takes the quantity further and still fits well. A spring
+// stops short of a bound where the formula is very flat or very steep.
+pub fn press_to_bounds<E>(
+  summit: Summit,
+  derived: Derived,
+  side: F64,
+  from: Point,
+  objective: fn([F64]) -> F64 fails E,
+) -> Point {
+  var point = copy from
+  for index, range in summit.region.ranges {
+    for bound in [range.low, range.high] {
+      var pressed = copy point.parameters
+      pressed[index] = bound
+      parameters = confine(summit.region.ranges, pressed) else continue
+      value = derived.formula(parameters)
+      if not (value.is_finite() and side * value > side * point.value) { continue }
+
+      log_likelihood = score_at(summit.region.ranges, parameters, objective).score
+      if summit.zone(log_likelihood) == :inside {
+        point = Point { value, log_likelihood, parameters, is_settled: false }
+      }
+    }
+  }
+
+  point
+}
+
 // Says why a quantity can't be pulled any further to one side, by nudging each parameter. It's a
 // bound if some parameter would take it further but for its bound, and no other nudge would.
 pub fn judge_stall<E>(
@@ -109,8 +138,11 @@ pub fn judge_stall<E>(
   side: F64,
   point: Point,
   objective: fn([F64]) -> F64 fails E,
-) -> Label {
+) -> End {
+  claim if succeeds { result.label is not :crossing }
+
   var blocked = 0.0, available = 0.0
+  var on_bounds = copy point.parameters, off_bounds = copy point.parameters
   for index, range in summit.region.ranges {
     if not range.is_free() { continue }
     for distance in [-1e-3 * summit.region.scales[index], 1e-3 * summit.region.scales[index]] {
@@ -119,14 +151,33 @@ pub fn judge_stall<E>(
       if not advance.is_finite() or (advance > 0.0 and not trial.score.is_finite()) {
         is_bound = trial.values[index] == range.low or trial.values[index] == range.high
         if is_bound { continue }
-        return :open(:no_score)
+        return End { label: :open(:no_score), reached: point.value }
       }
 
       available = max(available, advance)
       behind = point.parameters[index] - distance / 100.0
-      if not (range.low <= behind <= range.high) { blocked = max(blocked, -advance) }
+      if not (range.low <= behind <= range.high) {
+        blocked = max(blocked, -advance)
+        (on_bounds[index], off_bounds[index]) = (range.confine(behind), trial.values[index])
+      }
     }
   }
 
-  if blocked > 10.0 * available { :bound } else { :open(:stalled) }
+  // A product of two zeros only moves if both leave their bounds.
+  together = side * (point.value - derived.formula(off_bounds))
+  if together > blocked { blocked = together }
+  if not (blocked > 10.0 * available) {
+    return End { label: :open(:stalled), reached: point.value }
+  }
+
+  // The walk is a little short of a bound that has no score. A bound doesn't stop a logarithm.
+  limit = derived.formula(on_bounds)
+  if side * limit == F64.infinity() {
+    return End { label: :open(:out_of_reach), reached: point.value }
+  }
+
+  End {
+    label: :bound,
+    reached: if side * limit > side * point.value { limit } else { point.value },
+  }
 }

@@ -4,7 +4,7 @@
 // refit that scores well proves its point, but one that scores badly may only have missed a better
 // fit. So a low score is always tried again, from other starts, before it ends an interval.
 import ./climb { has_run_off }
-import ./derived { judge_stall }
+import ./derived { judge_stall, press_to_bounds }
 import ./options { Options }
 import ./quantity { Quantity }
 import ./refit { Refit, Request, guesses_along }
@@ -55,7 +55,7 @@ pub fn Walk.run<E>(edit self, summit: Summit, objective: fn([F64]) -> F64 fails 
 
   loop {
     if @last().value == @bound() { return @end(:bound) }
-    if @is_out_of_reach(summit) { return @end(:open(:out_of_reach)) }
+    if @is_out_of_reach(summit) { return @end_out_of_reach(summit, objective) }
     if @steps_left <= 0 { return @end(:open(:out_of_steps)) }
     @steps_left -= 1
     if @step(summit, objective) is some(end) { return end }
@@ -197,11 +197,15 @@ fn Walk.step<E>(edit self, summit: Summit, objective: fn([F64]) -> F64 fails E) 
   request = @request(summit, value)
   var refit = @quantity.hold(summit, request, objective)
   first_zone = summit.zone(refit.point.log_likelihood)
-  if @quantity.source is :derived(derived) {
+  if copy @quantity.source is :derived(derived) {
     progress = @side * (refit.point.value - @last().value)
     if progress <= 0.0
         or (first_zone == :inside and not refit.is_reached and progress <= request.slack) {
-      return @end(judge_stall(summit, derived, @side, @last(), objective))
+      // Even a slight advance may be the one that reached a bound.
+      if progress > 0.0 { @advance(summit, value, refit) }
+      pressed = press_to_bounds(summit, derived, @side, @last(), objective)
+      if @leap(summit, [pressed], objective) { return none }
+      return judge_stall(summit, derived, @side, @last(), objective)
     }
   }
 
@@ -211,7 +215,8 @@ fn Walk.step<E>(edit self, summit: Summit, objective: fn([F64]) -> F64 fails E) 
 
   if summit.zone(refit.point.log_likelihood) != :outside
       and summit.is_too_noisy(refit.point, objective) {
-    refit = @second_opinion(summit, request, refit.point, objective) else return @end_in_noise()
+    refit = @second_opinion(summit, request, refit.point, objective)
+      else return @end_in_noise(summit, objective)
   }
 
   @note_surprise(summit, refit.point)
@@ -259,8 +264,18 @@ fn Walk.second_opinion<E>(
 }
 
 // Ends a walk that rounding lets go no further. One that was closing in on its bound ends there.
-fn Walk.end_in_noise(self) -> End {
+fn Walk.end_in_noise<E>(self, summit: Summit, objective: fn([F64]) -> F64 fails E) -> End {
   if @outside?.value == @bound() { return End { label: :bound, reached: @bound() } }
+  @end_out_of_reach(summit, objective)
+}
+
+// The floats may have given out as a derived quantity closed in on a bound that has no score.
+fn Walk.end_out_of_reach<E>(self, summit: Summit, objective: fn([F64]) -> F64 fails E) -> End {
+  if @quantity.source is :derived(derived) {
+    end = judge_stall(summit, derived, @side, @last(), objective)
+    if end.label == :bound { return end }
+  }
+
   @end(:open(:out_of_reach))
 }
 
