@@ -58,15 +58,15 @@ demo/main.stet has a model that its data can't pin down. Run it with `stet run d
 | `max_steps`, `max_iterations`, `max_restarts` | 200, 500, 50 | The limits for one end, one fit and the whole search |
 
 ## What comes out
-A `Report` has the best fit's `parameters` and `log_likelihood`, and the `intervals`: the parameters' first, and then the derived quantities'. If the search found a better fit than your start, `is_improved` is true, and every interval is measured from that fit.
+A `Report` has the best fit's `parameters` and `log_likelihood`, and the `intervals`: the parameters' first, and then the derived quantities'. If the search found a better fit than your start, `is_improved` is true, and every interval is measured from that fit. If the fit keeps improving ever further out along a ridge, the estimate is a point on it past which there's next to nothing to gain. Its size then means nothing, and the end on that side is open.
 
 An `Interval` has an `estimate`, a `lower` and an `upper` end, and the `curve` between them, whose points each hold a value, its score and all the refitted parameters. An end's `limit()` is none if it's open, `reached` is where its walk stopped, and `label` says why:
 
 | Label | Meaning |
 |-|-|
 | `:crossing` | The score drops by the required amount here |
-| `:bound` | A parameter's bound came first, or the parameter is fixed |
-| `:open(:out_of_reach)` | The score leveled off, so the data seems to leave this side unbounded |
+| `:bound` | A parameter's bound came first, or the parameter is fixed. That goes for derived quantities too |
+| `:open(:out_of_reach)` | The score leveled off, as far as `reach` or the model's rounding allows, so the data seems to leave this side unbounded |
 | `:open(:no_score)` | The walk ran into parameters with no finite score |
 | `:open(:stalled)` | A derived quantity couldn't be pulled any further |
 | `:open(:out_of_steps)`, `:open(:unsettled)` | The walk ran out of steps, or a refit ran out of iterations |
@@ -76,7 +76,11 @@ An end's `compensations` name the other parameters that moved on the way, strong
 `profile` fails with a `Problem` if the input is invalid, or if it finds no maximum (src/problem.stet).
 
 ## Limits
-The fits are local. Each crossing is refitted from two starts and compared with the other curves, but a separate peak that no walk comes near is missed, and an interval may then be too narrow. Kinks, walls and noise are handled by a simplex search, which is slower, and less sure with many parameters.
+The fits are local. A peak that any returned curve passes over counts for every interval, those of derived quantities included. A peak that no curve passes over may be missed, and an interval may then be too narrow. To pass over a peak, a curve's own refitted parameters have to lead across it, so that the score rises again on the way out by more than the tolerance (or 30 times the model's noise, if that's more). That's looked for at each of the curve's points and at 15 places between each pair, so a rise that fits between two of those isn't seen. A higher `points_per_side` looks more closely.
+
+Far out on a ridge, rounding inside a model can swamp its score. The search measures that error, and takes it neither for a better fit nor for a limit. A start that's already lost in it is brought back along the ridge, so the report's score can be lower than that start's false one. But if rounding has made the score a coarse staircase at your start, while no parameter's last digit matters, that can't be told from a model with thresholds, and is believed. On a very thin, curved ridge, as with a logarithmic amplitude and a plain baseline, an end that the data does limit may be left open.
+
+Kinks, walls and noise are handled by a simplex search, which is slower, and less sure with many parameters.
 
 A smooth model takes about 8,000 calls of the log-likelihood for 5 parameters, 220,000 for 20, 2.4 million for 50 and 17 million for 100. With a cheap model, the last took 36 seconds and 42 MB.
 
@@ -84,9 +88,9 @@ A smooth model takes about 8,000 calls of the log-likelihood for 5 parameters, 2
 Proved, about the scores that the refits return:
 - A walk ends in a crossing only at a converged refit whose drop is within the tolerance of the required one, or when it has a converged refit with a finite score below the cutoff. That the latter is right beside the end, as at a jump, is only tested.
 - A walk of a parameter ends in a bound only at the edge of the range that it was given.
-- Fitting from a start never returns a lower score than the start's.
+- A climb from a start never returns a lower score than the start's. Choosing another start along a ridge is only tested.
 - The step that confines trial values to their ranges moves no fixed parameter and breaks no bound.
 
-Checked on every call of your log-likelihood: its values are within their bounds and the fixed ones are unchanged, and a score that beats the best fit by more than the tolerance starts the search again.
+Checked on every call of your log-likelihood: its values are within their bounds and the fixed ones are unchanged, and a score that beats the best fit by more than the tolerance either starts the search again or, if it may be only rounding error, is thrown away.
 
-Only tested: that a refit finds the maximum, and so that the limits are right and unbounded ends are open; that a derived quantity's bound is one; the curves and the compensations; and that a search ends without a panic. The tests compare with closed forms and with plain profiles of random models, and try erratic models on extreme values.
+Only tested: that a refit finds the maximum, and so that the limits are right and unbounded ends are open; telling rounding error from a real gain or drop; finding the peaks that a curve passes over; that a derived quantity's end is a bound just when a bound stops it; the curves and the compensations; and that a search ends without a panic. The tests compare with closed forms and with plain profiles of random models, and try erratic models on extreme values.
