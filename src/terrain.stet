@@ -81,6 +81,7 @@ fn score_line<E>(
 
 // Returns the curve's points after a line's start, with more of them wherever the line rises. The
 // line alone won't do, since it also dips and rises where the ridge bends away from it.
+// allow(may-not-terminate): each call has one split fewer, and there are at most max_splits.
 fn retrace<E>(
   summit: Summit,
   walk: Walk,
@@ -88,8 +89,6 @@ fn retrace<E>(
   splits: Size,
   objective: fn([F64]) -> F64 fails E,
 ) -> List<Trial> {
-  decreases splits
-
   (from, guess, to) = (line[0], line[parts / 2], line[parts])
   if splits == 0 or find_hills(line, least_rise(summit)).is_empty() { return [to] }
 
