@@ -81,9 +81,10 @@ pub fn noise_at<E>(
       continue
     }
 
-    for side in [-1.0, 1.0] {
-      noise = max(noise, first_jump(region, center, i, side * 2.0 * scale, objective))
-    }
+    // With a loop over the two sides, `stet prove --thorough` doesn't finish.
+    below = first_jump(region, center, i, -2.0 * scale, objective)
+    above = first_jump(region, center, i, 2.0 * scale, objective)
+    noise = max(noise, max(below, above))
   }
 
   max(noise, scatter(region, center, step, objective))

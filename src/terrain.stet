@@ -81,7 +81,6 @@ fn score_line<E>(
 
 // Returns the curve's points after a line's start, with more of them wherever the line rises. The
 // line alone won't do, since it also dips and rises where the ridge bends away from it.
-// allow(may-not-terminate): each call has one split fewer, and there are at most max_splits.
 fn retrace<E>(
   summit: Summit,
   walk: Walk,
@@ -89,6 +88,8 @@ fn retrace<E>(
   splits: Size,
   objective: fn([F64]) -> F64 fails E,
 ) -> List<Trial> {
+  decreases splits
+
   (from, guess, to) = (line[0], line[parts / 2], line[parts])
   if splits == 0 or find_hills(line, least_rise(summit)).is_empty() { return [to] }
 
@@ -112,6 +113,7 @@ fn retrace<E>(
     score_line(summit, from, middle, objective),
     score_line(summit, middle, to, objective),
   ] {
+    // allow(deep-input): it's never deeper than max_splits.
     points.append(retrace(summit, walk, half, splits - 1, objective))
   }
 
