@@ -130,3 +130,19 @@ test "a noisy model is profiled to within its tolerance" {
     }
   }
 }
+
+// Counts the calls for a chain of 30 parameters, whose far links hardly move during a walk.
+fn calls_for_chain(center: F64) -> Int {
+  var calls = 0
+  _ = profile(List.filled_by(30, i => free("p{i}", center)), p => {
+    calls += 1
+    math.sum_of(p, x => bell(x - center + 0.1 * (x - center).powi(3)))
+      + math.sum_of_pairs(p[1..], p[..p.size - 1], (x, y) => 2.0 * bell(x - y))
+  })
+
+  calls
+}
+
+test "estimates of zero cost no more than any others" {
+  expect F64(calls_for_chain(0.0)) < 1.1 * F64(calls_for_chain(3.0))
+}
