@@ -10,12 +10,21 @@ import ./vectors { moved }
 // move, or a close approach to zero or a bound.
 pub fn are_far_apart(region: Region, from: [F64], to: [F64]) -> Bool {
   for i, range in region.ranges {
-    if (to[i] - from[i]).abs() > max(16.0 * region.scales[i], from[i].abs() / 16.0) { return true }
-    left = clearance(range, to[i])
-    if 0.0 < left < min(clearance(range, from[i]) / 4.0, 1e-3 * region.scales[i]) { return true }
+    scale = region.scales[i]
+    if is_long_move(scale, from[i], to[i]) or is_close_approach(range, scale, from[i], to[i]) {
+      return true
+    }
   }
 
   false
+}
+
+fn is_long_move(scale: F64, from: F64, to: F64) -> Bool {
+  (to - from).abs() > max(16.0 * scale, from.abs() / 16.0)
+}
+
+fn is_close_approach(range: Range, scale: F64, from: F64, to: F64) -> Bool {
+  0.0 < clearance(range, to) < min(clearance(range, from) / 4.0, 1e-3 * scale)
 }
 
 // The margin is wide because noise is only measured roughly, and a search keeps its luckiest trial.
@@ -41,6 +50,7 @@ pub fn Tether.allows<E>(
   gain: F64,
   objective: fn([F64]) -> F64 fails E,
 ) -> Bool {
+  if @is_harmless_approach(region, trial, objective) { return true }
   if trial.score - @anchor.score <= @slight { return false }
 
   noise = noise_at(region, trial, @anchor, objective)
@@ -49,6 +59,26 @@ pub fn Tether.allows<E>(
 
   // A real gain in one parameter mustn't carry another deep into the noise. A shorter step will do.
   noise <= @slight or noise <= 10.0 * noise_at(region, @anchor, @anchor, objective)
+}
+
+// Returns true if a trial is only distant because some parameters have come close to zero, and the
+// score is the same at zero itself. An ordinary model does that whenever its estimates are zero.
+fn Tether.is_harmless_approach<E>(
+  self,
+  region: Region,
+  trial: Trial,
+  objective: fn([F64]) -> F64 fails E,
+) -> Bool {
+  var zeroed = copy trial.values
+  for i, range in region.ranges {
+    (scale, from, to) = (region.scales[i], @anchor.values[i], trial.values[i])
+    if is_long_move(scale, from, to) { return false }
+    if not is_close_approach(range, scale, from, to) { continue }
+    if not (range.low < 0.0 < range.high and clearance(range, to) == to.abs()) { return false }
+    zeroed[i] = 0.0
+  }
+
+  (score_at(region.ranges, zeroed, objective).score - trial.score).abs() <= @slight
 }
 
 // Noise is sampled in steps of this many scales, over which a smooth score is a parabola.
