@@ -76,7 +76,7 @@ An end's `compensations` name the other parameters that moved on the way, strong
 `profile` fails with a `Problem` if the input is invalid, or if it finds no maximum (src/problem.stet).
 
 ## Limits
-The fits are local. A peak that any returned curve passes over counts for every interval, those of derived quantities included. A peak that no curve passes over may be missed, and an interval may then be too narrow. To pass over a peak, a curve's own refitted parameters have to lead across it, so that the score rises again on the way out by more than the tolerance (or 30 times the model's noise, if that's more). That's looked for at each of the curve's points and at 15 places between each pair, so a rise that fits between two of those isn't seen. A higher `points_per_side` looks more closely.
+The fits are local. A peak that any returned curve passes over counts for every interval, those of derived quantities included. A peak that no curve passes over may be missed, and an interval may then be too narrow. To pass over a peak, a curve's own refitted parameters have to lead across it, so that the score rises again on the way out by more than the tolerance (or 30 times the model's noise, if that's more). That's looked for at each of the curve's points and at 15 places between each pair, so a rise that fits between two of those isn't seen. A higher `points_per_side` looks more closely. A peak that's on none of the curves, and only appears while a quantity is held near its limit, may be missed too. That can happen beside a kink, such as a broken line has wherever its knot passes a reading.
 
 Far out on a ridge, rounding inside a model can swamp its score. The search measures that error, and takes it neither for a better fit nor for a limit. A start that's already lost in it is brought back along the ridge, so the report's score can be lower than that start's false one. But if rounding has made the score a coarse staircase at your start, while no parameter's last digit matters, that can't be told from a model with thresholds, and is believed. On a very thin, curved ridge, as with a logarithmic amplitude and a plain baseline, an end that the data does limit may be left open.
 
