@@ -14,11 +14,10 @@ fn interval_of(
   take formula: fn([F64]) -> F64,
   model: fn([F64]) -> F64,
 ) -> Interval {
-  report = profile(parameters, model, [Derived { name: "it", formula }])
-  expect_sound(report, parameters, model)
-  interval = report.interval("it") else panic("no interval")
-  expect interval.curve.all(point => point.value == formula(point.parameters))
-  interval
+  derived = [Derived { name: "it", formula }]
+  report = profile(parameters, model, derived)
+  expect_sound(report, parameters, model, derived)
+  report.interval("it") else panic("no interval")
 }
 
 test "a sum's interval allows for correlation" {

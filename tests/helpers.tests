@@ -1,4 +1,4 @@
-import likelihood { End, Interval, Label, Parameter, Report }
+import likelihood { Derived, End, Interval, Label, Parameter, Report }
 import math
 
 // Half of the chi-squared distribution's 95% point, and its root in standard errors.
@@ -54,15 +54,24 @@ pub fn solve(peak: F64, beyond: F64, curve: fn(F64) -> F64) -> F64 {
 }
 
 // Checks what has to be true of any report on this model.
-pub fn expect_sound(report: Report, parameters: [Parameter], model: fn([F64]) -> F64) {
+pub fn expect_sound(
+  report: Report,
+  parameters: [Parameter],
+  model: fn([F64]) -> F64,
+  derived: [Derived] = [],
+) {
   expect report.log_likelihood == model(report.parameters)
   expect report.log_likelihood >= model(parameters.map(parameter => parameter.start))
+  expect report.intervals.map(interval => interval.name)
+    == parameters.map(parameter => parameter.name) + derived.map(quantity => quantity.name)
   for index, interval in report.intervals {
+    expect interval.estimate == quantities_at(report.parameters, derived)[index]
     expect interval.lower.reached <= interval.estimate <= interval.upper.reached
     expect interval.curve.any(point => point.parameters == report.parameters)
     for at, point in interval.curve {
+      quantities = quantities_at(point.parameters, derived)
       expect at == 0 or interval.curve[at - 1].value < point.value
-      expect index >= parameters.size or point.parameters[index] == point.value
+      expect quantities[index] == point.value
       expect is_allowed(parameters, point.parameters)
       expect point.log_likelihood == model(point.parameters)
       fall = report.log_likelihood - point.log_likelihood
@@ -70,15 +79,20 @@ pub fn expect_sound(report: Report, parameters: [Parameter], model: fn([F64]) ->
 
       // No interval rules out a fit that one of the curves shows to be good.
       if fall < report.required_drop - report.tolerance {
-        for i, value in point.parameters { expect admits(report.intervals[i], value) }
+        for i, value in quantities { expect not rules_out(report.intervals[i], value) }
       }
     }
   }
 }
 
-// Returns true if the value is within the interval's limits.
-fn admits(interval: Interval, value: F64) -> Bool {
-  (interval.lower.limit() else value) <= value <= (interval.upper.limit() else value)
+// Returns the value of each quantity that has an interval.
+fn quantities_at(values: [F64], derived: [Derived]) -> List<F64> {
+  values + derived.map(quantity => quantity.formula(values))
+}
+
+// A formula that gives NaN has no value to rule out.
+fn rules_out(interval: Interval, value: F64) -> Bool {
+  value < (interval.lower.limit() else value) or value > (interval.upper.limit() else value)
 }
 
 pub fn is_allowed(parameters: [Parameter], values: [F64]) -> Bool {

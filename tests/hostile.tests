@@ -61,5 +61,5 @@ test "an erratic model on awkward parameters gets a sound report or an honest fa
     return
   }
 
-  expect_sound(report, parameters, p => erratic(p, kind))
+  expect_sound(report, parameters, p => erratic(p, kind), [derived])
 }

@@ -16,7 +16,7 @@ fn profile_broken(ys: [F64], derived: [Derived]) -> Report {
   knot = Parameter { name: "knot", start: 6.5, lower: 1.0, upper: 12.0 }
   parameters = [free("level", 1.0), free("slope", 0.8), knot, positive("s", 0.4)]
   report = profile(parameters, p => broken_score(ys, p), derived)
-  expect_sound(report, parameters, p => broken_score(ys, p))
+  expect_sound(report, parameters, p => broken_score(ys, p), derived)
   report
 }
 

@@ -21,8 +21,9 @@ fn noise(start: F64, is_fixed: Bool = false) -> Parameter {
 
 fn profile_decay(start: (F64, F64, F64), s: Parameter, model: fn([F64]) -> F64) -> Report {
   parameters = [free("a", start.0), positive("k", start.1), free("c", start.2), s]
-  report = profile(parameters, model, [Derived { name: "half_life", formula: half_life }])
-  expect_sound(report, parameters, model)
+  derived = [Derived { name: "half_life", formula: half_life }]
+  report = profile(parameters, model, derived)
+  expect_sound(report, parameters, model, derived)
   report
 }
 
