@@ -2,7 +2,7 @@
 import likelihood { Derived, End, Parameter, profile }
 import math
 import random
-import ./helpers { bell, ends_at, free, positive }
+import ./helpers { bell, ends_at, free, is_unbounded, positive }
 
 // A meta-analysis, whose studies each have a finding and its variance.
 fn pooled_score(studies: [(F64, F64)], mean: F64, between: F64) -> F64 {
@@ -76,7 +76,7 @@ test "a bound stops a root even if it has no score itself, but it never stops a 
 
   [_, own, of_root, of_log] = report.intervals else panic("there are four")
   expect is_bound_at(own.lower, 0.0) and is_bound_at(of_root.lower, 0.0)
-  expect of_log.lower.limit() is none
+  expect is_unbounded(of_log.lower)
 }
 
 fn product(p: [F64]) -> F64 { p[0] * p[1] }

@@ -114,5 +114,5 @@ test "a derived quantity needs a value, and a name of its own" {
 test "a ratio whose divisor may have either sign is open at both ends" {
   interval =
     interval_of([free("a", 9.0), free("b", 1.0)], ratio, p => bell(p[0] - 9.0) + bell(p[1] - 1.0))
-  expect interval.lower.limit() is none and interval.upper.limit() is none
+  expect labels(interval) == (:open(:out_of_reach), :open(:out_of_reach))
 }

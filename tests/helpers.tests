@@ -20,9 +20,12 @@ pub fn curve_score(xs: [F64], ys: [F64], spread: F64, curve: fn(F64) -> F64) -> 
   math.sum_of_pairs(xs, ys, (x, y) => bell((y - curve(x)) / spread) - spread.ln())
 }
 
-// Returns true if an end is a crossing within 0.5% of the limit, or is open where that's infinite.
+// An end that's open for any other reason only shows that its walk gave up.
+pub fn is_unbounded(end: End) -> Bool { end.label == :open(:out_of_reach) }
+
+// Returns true if an end is a crossing within 0.5% of the limit, or unbounded if that's infinite.
 pub fn ends_at(end: End, limit: F64) -> Bool {
-  if not limit.is_finite() { return end.limit() is none }
+  if not limit.is_finite() { return is_unbounded(end) }
   end.label == :crossing and end.reached.is_near(limit, 0.005 * limit.abs())
 }
 

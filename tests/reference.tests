@@ -96,8 +96,8 @@ test "a decay's rate is unbounded exactly when the first reading alone explains 
   })
 
   rate = report.intervals[1]
-  expect (rate.upper.limit() is none)
-    == (report.log_likelihood - best_at_rate(readings, 100.0) < drop)
+  has_no_limit = report.log_likelihood - best_at_rate(readings, 100.0) < drop
+  expect rate.upper.label == if has_no_limit { :open(:out_of_reach) } else { :crossing }
   for end in [rate.lower, rate.upper] {
     if end.label == :crossing {
       expect (report.log_likelihood - best_at_rate(readings, end.reached)).is_near(drop, 3e-4)

@@ -2,7 +2,8 @@
 import likelihood { Derived, End, Parameter, Report, profile }
 import random
 import ./helpers {
-  curve_score, ends_at, expect_sound, free, labels, no_limit, normal_score, positive, runs,
+  curve_score, ends_at, expect_sound, free, is_unbounded, labels, no_limit, normal_score, positive,
+  runs,
 }
 import ./plain { GoodLines, fit_line, good_lines }
 
@@ -27,7 +28,9 @@ fn profile_decay(start: (F64, F64, F64), s: Parameter, model: fn([F64]) -> F64) 
   report
 }
 
-fn admits_zero(end: End) -> Bool { end.label != :crossing and (end.limit() else 0.0) == 0.0 }
+fn admits_zero(end: End) -> Bool {
+  is_unbounded(end) or (end.label == :bound and end.reached == 0.0)
+}
 
 fn expect_limits_of_readings(report: Report) {
   [a, k, c, s, half] = report.intervals else panic("there are five")
@@ -108,7 +111,7 @@ fn expect_plain_limits(report: Report, plain: GoodLines) {
   expect ends_at(a.lower, least_a) and ends_at(k.upper, most_k)
   expect ends_at(half.lower, F64.ln(2.0) / most_k)
   if least_k == slowest {
-    expect a.upper.limit() is none and admits_zero(k.lower) and half.upper.limit() is none
+    expect is_unbounded(a.upper) and admits_zero(k.lower) and is_unbounded(half.upper)
   } else {
     expect ends_at(a.upper, most_a) and ends_at(k.lower, least_k)
     expect ends_at(half.upper, F64.ln(2.0) / least_k)
@@ -212,5 +215,9 @@ test "a ridge is followed on logarithmic scales, where one stride can cross all 
 
   expect report.log_likelihood.is_near(4.163, 0.005)
   expect runs(report.intervals[0], F64.ln(4.375), no_limit)
-  expect runs(report.intervals[1], -no_limit, F64.ln(0.1298))
+
+  // With a plain baseline the ridge is too thin and curved for the refits, and the walk says so.
+  log_k = report.intervals[1]
+  expect log_k.lower.label == :open(if has_baseline { :out_of_steps } else { :out_of_reach })
+  expect ends_at(log_k.upper, F64.ln(0.1298))
 }

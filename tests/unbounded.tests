@@ -61,9 +61,9 @@ test "an overflow in a separated logistic model isn't taken for a limit" {
     math.sum_of(outcomes, ((x, y)) => y * (p[0] + p[1] * x) - (1.0 + (p[0] + p[1] * x).exp()).ln())
   })
 
-  expect report.intervals[1].lower.label == :crossing
-  expect report.intervals[1].upper.limit() is none
-  expect report.intervals[0].lower.limit() is none and report.intervals[0].upper.limit() is none
+  overflowed = Label.open(:no_score)
+  expect labels(report.intervals[0]) == (overflowed, overflowed)
+  expect labels(report.intervals[1]) == (:crossing, overflowed)
 }
 
 test "a limit that's many powers of ten from the estimate is still a crossing" {
