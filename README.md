@@ -84,6 +84,8 @@ Kinks, walls and noise are handled by a simplex search, which is slower, and les
 
 A smooth model takes about 8,000 calls of the log-likelihood for 5 parameters, 220,000 for 20, 2.4 million for 50 and 17 million for 100. With a cheap model, the last took 36 seconds and 42 MB.
 
+A ridge that runs on for ever costs far more, since it's followed until rounding sets in. A decay with 4 parameters and a derived half-life took 360,000 calls, and a dose-response curve with 5 parameters took 810,000. On a ridge that's too thin for the refits, an end uses up all of `max_steps` and is left open as `out_of_steps`. With 4 parameters, that took 7 to 43 million calls.
+
 ## What's proved and what's tested
 Proved, about the scores that the refits return:
 - A walk ends in a crossing only at a converged refit whose drop is within the tolerance of the required one, or when it has a converged refit with a finite score below the cutoff. That the latter is right beside the end, as at a jump, is only tested.

@@ -221,3 +221,40 @@ test "a ridge is followed on logarithmic scales, where one stride can cross all 
   expect log_k.lower.label == :open(if has_baseline { :out_of_steps } else { :out_of_reach })
   expect ends_at(log_k.upper, F64.ln(0.1298))
 }
+
+fn calls_for(parameters: [Parameter], model: fn([F64]) -> F64, derived: [Derived] = []) -> Int {
+  var calls = 0
+  _ = profile(parameters, p => {
+    calls += 1
+    model(p)
+  }, derived)
+
+  calls
+}
+
+fn calls_for_decay(ys: [F64]) -> Int {
+  calls_for(
+    [free("a", 10.0), positive("k", 0.05), free("c", 2.0), noise(0.4)],
+    p => decay_score(ys, p),
+    [Derived { name: "half_life", formula: half_life }],
+  )
+}
+
+// README.md gives these figures. Each limit is about a tenth above what was measured.
+test "a ridge takes about as many calls as it's said to" {
+  expect calls_for_decay(readings) < 400_000
+
+  parameters = [
+    free("top", 100.0),
+    free("bottom", 0.0),
+    positive("ic50", 1e4),
+    positive("h", 1.0),
+    noise(2.0),
+  ]
+  expect calls_for(parameters, response_score) < 890_000
+}
+
+// One fit's count swings with its rounding errors, and a total is steadier.
+test "so do random decays, of which most have a ridge" {
+  expect List.filled_by(30, i => calls_for_decay(draw_readings(i + 1))).sum() < 5_600_000
+}
