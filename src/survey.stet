@@ -140,6 +140,16 @@ fn follow_leads<E>(
 
 fn Leg.may_be_too_narrow(self) -> Bool { @end.limit() is some(limit) and limit != @walk.bound() }
 
+// Returns true if another curve's end is clearly past this one. At a bound it only has to draw
+// level, since a product that's zero all along one factor's bound may go on where the other factor
+// changes sign.
+fn Leg.is_challenged_by(self, tip: [F64]) -> Bool {
+  if tip == @walk.last().parameters { return false }
+
+  excess = @walk.side * (@walk.quantity.at(tip) - @end.reached)
+  if @end.label == :bound { excess >= -@walk.short_step() } else { excess > @walk.short_step() }
+}
+
 // Goes from a lead toward this end, and returns any good fits that it finds past it.
 fn Leg.good_fits_from<E>(
   self,
@@ -150,6 +160,8 @@ fn Leg.good_fits_from<E>(
 ) -> List<Point> {
   fits: List<Point> = match lead {
     :foothold(start) => [@walk.refit_beyond(summit, start, objective)]
+    :tip(start) if @is_challenged_by(start) => [@walk.step_beyond(summit, start, objective)]
+    :tip(_) => []
     :peak(peak) => {
       var descent = Walk.new(peak, @walk.quantity.around(peak), @walk.side, options)
       _ = descent.run(peak, objective)
@@ -182,6 +194,8 @@ fn Leg.reopen<E>(
   }
 
   if has_leapt {
+    // A long stride has a soft spring, which would let a refit slip back to the bound.
+    if @end.label == :bound { @walk.slow_down() }
     @end = @walk.run(summit, objective)
     @followed = 0
   }

@@ -13,6 +13,9 @@ pub type Lead =
   // Parameters that are past a kink, or at the other end of a level ridge. There's no peak there,
   // but there may be one once another quantity is held at its limit.
   | foothold(Vector)
+  // The parameters at a curve's end. They're usually on the cutoff, and so don't contradict a limit
+  // that they're past, but a fit between the two may.
+  | tip(Vector)
 
 // The straight line between two fits is scored in this many parts.
 const parts = 16
@@ -47,6 +50,8 @@ pub fn add_leads<E>(
     peak = climb_hill(summit, walk, hill, objective) else continue
     if not is_known(leads, summit, peak.best, objective) { leads.push(:peak(peak)) }
   }
+
+  if first < path.size - 1 { leads.push(:tip(walk.last().parameters)) }
 }
 
 fn least_rise(summit: Summit) -> F64 {

@@ -126,6 +126,12 @@ pub fn Walk.leap<E>(
   true
 }
 
+// Makes the next stride no longer than the last.
+pub fn Walk.slow_down(edit self) {
+  previous = @path.get(@path.size - 2) else return
+  @stride = min(@stride, (@last().value - previous.value).abs())
+}
+
 // Returns true if a walk that ended open may have stopped before the score's real fall. From far
 // out on a ridge the way back in looks level, and noise can cut a walk short anywhere.
 pub fn Walk.may_have_missed_a_fall(self, summit: Summit, reason: Reason) -> Bool {
@@ -146,10 +152,36 @@ pub fn Walk.refit_beyond<E>(
 ) -> Point {
   distance = max((@last().value - @path[0].value).abs(), @quantity.scale / 1000.0)
   margin = 1e-4 * min(distance, @stride)
+  @refit_past(summit, start, margin, min(distance, 5.0 * @stride), objective)
+}
+
+// Does the same a short step further out, with a spring that's too stiff to slip back.
+pub fn Walk.step_beyond<E>(
+  self,
+  summit: Summit,
+  start: [F64],
+  objective: fn([F64]) -> F64 fails E,
+) -> Point {
+  @refit_past(summit, start, @short_step() / 2.0, @short_step(), objective)
+}
+
+// Returns a distance that's small beside the walk, but that a score can tell from none.
+pub fn Walk.short_step(self) -> F64 {
+  1e-3 * max((@last().value - @path[0].value).abs(), @quantity.scale)
+}
+
+fn Walk.refit_past<E>(
+  self,
+  summit: Summit,
+  start: [F64],
+  margin: F64,
+  span: F64,
+  objective: fn([F64]) -> F64 fails E,
+) -> Point {
   request = Request {
     value: @quantity.range.confine(@last().value + @side * margin),
     side: @side,
-    span: min(distance, 5.0 * @stride),
+    span,
     slack: margin / 2.0,
     guesses: [start],
     directions: @quantity.directions,

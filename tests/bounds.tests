@@ -1,8 +1,8 @@
 // Derived quantities that a parameter's bound stops.
-import likelihood { Derived, End, Parameter, profile }
+import likelihood { Derived, End, Interval, Parameter, profile }
 import math
 import random
-import ./helpers { bell, ends_at, free, is_unbounded, positive }
+import ./helpers { bell, ends_at, expect_sound, free, is_unbounded, positive, z }
 
 // A meta-analysis, whose studies each have a finding and its variance.
 fn pooled_score(studies: [(F64, F64)], mean: F64, between: F64) -> F64 {
@@ -93,4 +93,48 @@ test "a quantity of two parameters ends at a bound in the corner where both do" 
   ])
 
   expect report.intervals[2..].all(interval => is_bound_at(interval.lower, 0.0))
+}
+
+// The best fit is at (a, b), where b can't be negative. `lean` is how the first follows the second.
+fn leaning_score(p: [F64], a: F64, b: F64, lean: F64) -> F64 {
+  bell(p[0] - a - lean * (p[1] - b)) + bell(p[1] - b)
+}
+
+// The good fits fill an ellipse that the bound may cut. This tries a fine grid of them.
+fn plain_limits(a: F64, b: F64, lean: F64, formula: fn([F64]) -> F64) -> (F64, F64) {
+  var lower = F64.infinity(), upper = -F64.infinity()
+  least = max(b - z, 0.0)
+  for i in 0..=1000 {
+    second = least + (b + z - least) * F64(i) / 1000.0
+    half = max(z * z - (second - b).powi(2), 0.0).sqrt()
+    for j in -10..=10 {
+      value = formula([a + lean * (second - b) + half * F64(j) / 10.0, second])
+      (lower, upper) = (min(lower, value), max(upper, value))
+    }
+  }
+
+  (lower, upper)
+}
+
+fn leaning_interval(a: F64, b: F64, lean: F64, take formula: fn([F64]) -> F64) -> Interval {
+  parameters = [free("a", a), positive("b", b)]
+  derived = [Derived { name: "it", formula }]
+  report = profile(parameters, p => leaning_score(p, a, b, lean), derived)
+  expect_sound(report, parameters, p => leaning_score(p, a, b, lean), derived)
+  report.intervals[2]
+}
+
+fn draw_leaning(seed: Int) -> (F64, F64, F64) {
+  var rng = random.new(seed)
+  (2.0 * rng.normal(), max(0.7 + rng.normal(), 0.0), rng.normal())
+}
+
+test "one factor's bound doesn't stop a product whose other factor may change its sign" {
+  (a, b, lean) = draw_leaning(each(0..150))
+  interval = leaning_interval(a, b, lean, product)
+  (lower, upper) = plain_limits(a, b, lean, product)
+  for (end, limit) in [(interval.lower, lower), (interval.upper, upper)] {
+    expect end.label == if limit == 0.0 { :bound } else { :crossing }
+    expect end.reached.is_near(limit, 0.001 * (upper - lower))
+  }
 }

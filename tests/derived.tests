@@ -1,6 +1,6 @@
 // Intervals for quantities that are worked out from the parameters.
 import likelihood { Derived, Interval, Label, Parameter, Problem, profile }
-import ./helpers { bell, expect_sound, free, labels, positive, spans, z }
+import ./helpers { bell, ends_at, expect_sound, free, labels, positive, spans, z }
 
 fn sum(p: [F64]) -> F64 { p[0] + p[1] }
 fn product(p: [F64]) -> F64 { p[0] * p[1] }
@@ -115,4 +115,15 @@ test "a ratio whose divisor may have either sign is open at both ends" {
   interval =
     interval_of([free("a", 9.0), free("b", 1.0)], ratio, p => bell(p[0] - 9.0) + bell(p[1] - 1.0))
   expect labels(interval) == (:open(:out_of_reach), :open(:out_of_reach))
+}
+
+test "a square reaches as far as the further of its parameter's limits" {
+  (a, b, lean) = (each(-0.3, -0.05, 0.0, 0.05, 0.3), 0.6, each(-1.1, 1.1))
+  parameters = [free("a", a), positive("b", b)]
+  report = profile(parameters, p => bell(p[0] - a - lean * (p[1] - b)) + bell(p[1] - b), [
+    Derived { name: "square", formula: square },
+  ])
+
+  [own, _, squared] = report.intervals else panic("there are three")
+  expect ends_at(squared.upper, max(own.lower.reached.powi(2), own.upper.reached.powi(2)))
 }
