@@ -9,6 +9,7 @@ import ./refit { Refit, Request, find_start }
 import ./region { nudged, score_at }
 import ./report { End, Point }
 import ./summit { Summit }
+import ./vectors { toward }
 
 pub data Derived {
   name: Text,
@@ -157,14 +158,14 @@ pub fn judge_stall<E>(
       available = max(available, advance)
       behind = point.parameters[index] - distance / 100.0
       if not (range.low <= behind <= range.high) {
-        blocked = max(blocked, -advance)
+        blocked = max(blocked, retreat(derived, side, point, trial.values))
         (on_bounds[index], off_bounds[index]) = (range.confine(behind), trial.values[index])
       }
     }
   }
 
   // A product of two zeros only moves if both leave their bounds.
-  together = side * (point.value - derived.formula(off_bounds))
+  together = retreat(derived, side, point, off_bounds)
   if together > blocked { blocked = together }
   if not (blocked > 10.0 * available) {
     return End { label: :open(:stalled), reached: point.value }
@@ -180,4 +181,12 @@ pub fn judge_stall<E>(
     label: :bound,
     reached: if side * limit > side * point.value { limit } else { point.value },
   }
+}
+
+// Returns how far a quantity falls back on the way from a point to these parameters, or 0 unless it
+// does so gradually. A formula that rounds may jump there, which says nothing of the other way.
+fn retreat(derived: Derived, side: F64, point: Point, parameters: [F64]) -> F64 {
+  whole = side * (point.value - derived.formula(parameters))
+  half = side * (point.value - derived.formula(toward(point.parameters, parameters, 0.5)))
+  if 0.0 < half < whole { whole } else { 0.0 }
 }

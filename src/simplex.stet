@@ -1,6 +1,6 @@
 // The Nelder-Mead search, for scores whose derivatives mislead: those with kinks, walls or noise.
 import ./region { Search, Trial }
-import ./vectors { Vector, combined, moved }
+import ./vectors { Vector, combined, moved, toward }
 
 // A simplex that hasn't converged after this many moves for each vertex has probably gone flat, and
 // a fresh one does better.
@@ -63,10 +63,6 @@ fn improve_worst<E>(
   fraction = if reflected.score > worst.score { -0.5 } else { 0.5 }
   contracted = visit(edit search, toward(middle, worst.values, fraction), objective)
   if contracted.score > max(reflected.score, worst.score) { contracted } else { none }
-}
-
-fn toward(from: [F64], to: [F64], fraction: F64) -> Vector {
-  moved(from, moved(to, from, -1.0), fraction)
 }
 
 // A vertex may lie outside the bounds, with the score of the nearest point inside. Moving it there

@@ -11,6 +11,11 @@ pub fn moved(a: [F64], b: [F64], factor: F64) -> Vector {
   List.filled_by(a.size, i => a[i] + factor * b[i])
 }
 
+// Returns the point that's this fraction of the way from one to another.
+pub fn toward(from: [F64], to: [F64], fraction: F64) -> Vector {
+  moved(from, moved(to, from, -1.0), fraction)
+}
+
 // Returns the sum of weights[k] * vectors[k], where each of the vectors has `size` items.
 pub fn combined(vectors: [Vector], weights: [F64], size: Size) -> Vector {
   require vectors.size == weights.size

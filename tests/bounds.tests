@@ -138,3 +138,11 @@ test "one factor's bound doesn't stop a product whose other factor may change it
     expect end.reached.is_near(limit, 0.001 * (upper - lower))
   }
 }
+
+fn rounded_sum(p: [F64], unit: F64) -> F64 { ((p[0] + p[1]) / unit).floor() * unit }
+
+test "a step in a formula isn't taken for a bound" {
+  (a, b, lean) = draw_leaning(each(0..150))
+  interval = leaning_interval(a, b, lean, rounded_sum(_, each(1.0, 0.05)))
+  expect interval.lower.label != :bound and interval.upper.label != :bound
+}
