@@ -177,7 +177,8 @@ fn Leg.good_fits_from<E>(
   fits.filter(fit => @walk.is_past(fit.value, @end.reached) and summit.is_good_fit(fit, objective))
 }
 
-// Walks on from the furthest of some good fits, if it contradicts this end. Returns whether it did.
+// Walks on from the furthest of some good fits, if it contradicts this end. Returns whether the
+// end has changed.
 fn Leg.reopen<E>(
   edit self,
   summit: Summit,
@@ -193,14 +194,25 @@ fn Leg.reopen<E>(
     :open(_) => false
   }
 
-  if has_leapt {
-    // A long stride has a soft spring, which would let a refit slip back to the bound.
-    if @end.label == :bound { @walk.slow_down() }
-    @end = @walk.run(summit, objective)
-    @followed = 0
+  if not has_leapt { return @withdraw(good_fits) }
+
+  // A long stride has a soft spring, which would let a refit slip back to the bound.
+  if @end.label == :bound { @walk.slow_down() }
+  @end = @walk.run(summit, objective)
+  @followed = 0
+  true
+}
+
+// Gives up a limit if a good fit is still past it, as one is that the walk had no steps left to
+// reach, or at which a derived quantity is infinite. Returns whether it did.
+fn Leg.withdraw(edit self, good_fits: [Point]) -> Bool {
+  limit = @end.limit() else return false
+  if not good_fits.any(fit => @walk.is_past(@walk.quantity.at(fit.parameters), limit)) {
+    return false
   }
 
-  has_leapt
+  @end.label = :open(if @walk.steps_left < 0 { :out_of_steps } else { :out_of_reach })
+  true
 }
 
 // Returns the near end of a ridge that's open at its other end.

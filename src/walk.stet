@@ -30,7 +30,8 @@ pub type Walk {
   pace: F64,
   // How many steps in a row have missed the depth that interpolation led us to expect.
   surprises: Int = 0,
-  steps_left: Int,
+  // A leap may take this to -1, since even a walk that has used its last step can make one.
+  pub readonly steps_left: Int,
 } where path.size > 0
 
 pub fn Walk.new(summit: Summit, take quantity: Quantity, side: F64, options: Options) -> Walk {
@@ -99,6 +100,8 @@ pub fn Walk.leap<E>(
   good_fits: [Point],
   objective: fn([F64]) -> F64 fails E,
 ) -> Bool {
+  if @steps_left < 0 { return false }
+
   candidates =
     good_fits.map(fit => Point { ..fit, value: @quantity.at(fit.parameters), is_settled: false })
   landing = candidates.filter(point => point.value.is_finite()).max_by(point => @side * point.value)

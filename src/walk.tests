@@ -71,3 +71,15 @@ test "a refit that runs out of iterations isn't evidence of a crossing" {
 fn bent_valley(x: [F64]) -> F64 {
   bell(x[1]) + bell((x[2] - x[1] * x[1]) / 1e-3) + bell(x[0] - x[1])
 }
+
+test "a walk can't go on leaping once it's out of steps" {
+  options = Options { max_steps: 3 }
+  ranges = [Range { low: -endless, high: endless }]
+  summit = Summit.find(ranges, Trial { values: [0.0], score: 0.0 }, options, _ => 0.0)
+  var walk = Walk.new(summit, Quantity.of_parameter(summit, 0), 1.0, options)
+  has_leapt = [1.0, 2.0, 3.0, 4.0, 5.0].map(value => {
+    walk.leap(summit, [Point { ..summit.point(value), parameters: [value] }], _ => 0.0)
+  })
+
+  expect has_leapt == [true, true, true, true, false]
+}

@@ -1,6 +1,6 @@
 // Intervals for quantities that are worked out from the parameters.
 import likelihood { Derived, Interval, Label, Parameter, Problem, profile }
-import ./helpers { bell, ends_at, expect_sound, free, labels, positive, spans, z }
+import ./helpers { bell, ends_at, expect_sound, free, labels, no_limit, positive, runs, spans, z }
 
 fn sum(p: [F64]) -> F64 { p[0] + p[1] }
 fn product(p: [F64]) -> F64 { p[0] * p[1] }
@@ -126,4 +126,13 @@ test "a square reaches as far as the further of its parameter's limits" {
 
   [own, _, squared] = report.intervals else panic("there are three")
   expect ends_at(squared.upper, max(own.lower.reached.powi(2), own.upper.reached.powi(2)))
+}
+
+// The second term is lost in rounding until its divisor is all but zero.
+fn spike(p: [F64]) -> F64 { p[0] + 1e-200 / p[1] }
+
+test "a quantity that's infinite at a good fit on another curve has no limit on that side" {
+  interval =
+    interval_of([free("a", 0.0), positive("b", 1.0)], spike, p => bell(p[0]) + bell(p[1] - 1.0))
+  expect runs(interval, -z, no_limit)
 }

@@ -1,5 +1,5 @@
 // Models that the data doesn't pin down, where a poor refit would make up a limit.
-import likelihood { Label, Parameter, profile }
+import likelihood { Label, Options, Parameter, profile }
 import math
 import ./helpers { bell, expect_sound, free, labels, positive, spans, z }
 
@@ -131,4 +131,20 @@ test "rounding in two huge offsets isn't taken for a limit" {
   report =
     profile([free("a", start), free("b", 0.1)], p => bell((p[0] + p[1] - (start + 0.1)) / error))
   for interval in report.intervals { expect labels(interval) == (endless, endless) }
+}
+
+// Two arms wind out from the best fit, so each parameter's walk gets past the other's limit.
+fn spiral(p: [F64]) -> F64 {
+  radius = p[0].hypot(p[1])
+  bell(radius / 40.0) + bell(3.0 * radius * (p[1].atan2(p[0]) - radius).sin())
+}
+
+test "walks that keep overtaking each other stop when they run out of steps" {
+  max_steps = each(1..40)
+  parameters = [free("a", 0.0), free("b", 0.0)]
+  report = profile(parameters, spiral, options: Options { max_steps })
+  expect_sound(report, parameters, spiral)
+
+  // Each side may have one point more, from a leap.
+  expect report.intervals.all(interval => interval.curve.size <= 2 * (max_steps + 1) + 1)
 }
