@@ -34,6 +34,10 @@ pub fn ranges_of(parameters: [Parameter]) -> List<Range> {
   parameters.map(parameter => parameter.range())
 }
 
+pub fn starts_of(parameters: [Parameter]) -> List<F64> {
+  parameters.map(parameter => parameter.start)
+}
+
 pub fn Range.is_free(self) -> Bool { @low < @high }
 
 // Returns the nearest value in the range.

@@ -1,12 +1,12 @@
 // Starts everything again whenever a walk finds a better fit.
 import ./derived { Derived }
-import ./noise { is_real_gain }
+import ./noise { is_real_gain, noise_at }
 import ./options { Options }
-import ./parameters { Parameter, are_allowed, ranges_of }
+import ./parameters { Parameter, are_allowed, ranges_of, starts_of }
 import ./problem { Problem, check_input }
-import ./region { Trial }
+import ./region { Region, Trial }
 import ./report { Report }
-import ./ridge { find_quiet_summit }
+import ./ridge { find_quiet_summit, luck, settle }
 import ./summit { Summit }
 import ./survey { survey }
 
@@ -20,15 +20,13 @@ pub fn survey_from_best<E>(
   log_likelihood: fn([F64]) -> F64 fails E,
 ) -> Report {
   check_input(parameters, derived.map(quantity => quantity.name), options)
-  values = parameters.map(parameter => parameter.start)
-  first_score = log_likelihood(values)
-  if not first_score.is_finite() { fail Problem.no_score_at_start }
+  values = starts_of(parameters)
+  first = Trial { values, score: log_likelihood(values) }
+  if not first.score.is_finite() { fail Problem.no_score_at_start }
 
-  ranges = ranges_of(parameters)
-  var start = Trial { values, score: first_score }
+  var start = copy first
   for restarts in 0..=options.max_restarts {
-    summit =
-      find_quiet_summit(ranges, start, options, trial => score(parameters, trial, log_likelihood))
+    summit = find_summit(parameters, start, first, options, log_likelihood)
     intervals = survey(
       summit,
       parameters,
@@ -43,7 +41,7 @@ pub fn survey_from_best<E>(
     return Report {
       parameters: summit.best.values,
       log_likelihood: summit.best.score,
-      is_improved: summit.best.score > first_score,
+      is_improved: summit.best.score > first.score,
       restarts,
       required_drop: summit.required_drop,
       tolerance: summit.effort.tolerance,
@@ -52,6 +50,35 @@ pub fn survey_from_best<E>(
   }
 
   fail Problem.no_maximum(start.values)
+}
+
+// Climbs from `start`. Only if the caller's own start, `first`, is lost in noise can the summit be
+// lower than that.
+fn find_summit<E>(
+  parameters: [Parameter],
+  start: Trial,
+  first: Trial,
+  options: Options,
+  log_likelihood: fn([F64]) -> F64 fails E,
+) -> Summit {
+  summit =
+    settle(ranges_of(parameters), start, options, trial => score(parameters, trial, log_likelihood))
+  if summit.effort.usual_noise <= summit.effort.tolerance { return summit }
+
+  noise = rounding_error(parameters, first, log_likelihood)
+  lowest = if noise > options.tolerance { first.score - luck * noise } else { first.score }
+  find_quiet_summit(summit, lowest, options, trial => score(parameters, trial, log_likelihood))
+}
+
+// Measures the model's noise at a trial.
+pub fn rounding_error<E>(
+  parameters: [Parameter],
+  at: Trial,
+  log_likelihood: fn([F64]) -> F64 fails E,
+) -> F64 {
+  region =
+    Region.around(ranges_of(parameters), at, trial => score(parameters, trial, log_likelihood))
+  noise_at(region, at, at, trial => score(parameters, trial, log_likelihood))
 }
 
 // Every call of the model is watched, so a better fit counts however a walk came across it. A

@@ -12,18 +12,21 @@ import ./region { Region, Trial }
 import ./summit { Summit }
 import ./walk { Walk }
 
-// Climbs from a start. If the summit's score is mostly luck, it's given up for one with much less
-// noise whose score is the same but for that luck.
+// A score that's mostly luck may be too high by this many times its noise.
+pub const luck = 10.0
+
+// Gives up a summit whose score is mostly luck, for one with much less noise whose score is the
+// same but for that luck, and is at least `lowest`.
 pub fn find_quiet_summit<E>(
-  ranges: [Range],
-  start: Trial,
+  take summit: Summit,
+  lowest: F64,
   options: Options,
   objective: fn([F64]) -> F64 fails E,
 ) -> Summit {
-  summit = settle(ranges, start, options, objective)
-  noise = summit.effort.usual_noise
-  if noise <= summit.effort.tolerance { return summit }
+  claim if succeeds { identical(result, summit) or result.best.score >= lowest }
 
+  ranges = copy summit.region.ranges
+  noise = summit.effort.usual_noise
   other = settle(
     ranges,
     scout(ranges, summit.best, options, objective),
@@ -35,27 +38,33 @@ pub fn find_quiet_summit<E>(
 
   // No noise at all means that none could be measured, as when every parameter is on a bound.
   is_quieter = 0.0 < other.effort.usual_noise < noise / 30.0
-  if is_quieter and summit.best.score - other.best.score < 10.0 * noise { other } else { summit }
+  is_as_good = summit.best.score - other.best.score < luck * noise and other.best.score >= lowest
+  if is_quieter and is_as_good { other } else { summit }
 }
 
 // A score that's still rising after this many rounds of scouting is taken to have no maximum.
 const max_scouts = 2
 
 // Climbs from a start, and scouts ahead if the climb doesn't settle.
-fn settle<E>(
+pub fn settle<E>(
   ranges: [Range],
   start: Trial,
   options: Options,
   objective: fn([F64]) -> F64 fails E,
 ) -> Summit {
+  claim if succeeds and not start.score.is_nan() { result.best.score >= start.score }
+
   var from = copy start
   for _ in 0..max_scouts {
+    invariant start.score.is_nan() or from.score >= start.score
+
     return Summit.find(ranges, from, options, objective) catch Problem.no_maximum(values) {
       reached = Trial { values, score: objective(values) }
       further = scout(ranges, reached, options, objective)
       is_endless =
         has_run_off(Region.around(ranges, start, objective), start.values, further.values, [])
-      if is_endless or not (further.score > reached.score) { fail Problem.no_maximum(values) }
+      is_higher = further.score > reached.score and further.score >= from.score
+      if is_endless or not is_higher { fail Problem.no_maximum(values) }
       from = further
       continue
     }

@@ -25,7 +25,7 @@ pub fn Summit.find<E>(
   options: Options,
   objective: fn([F64]) -> F64 fails E,
 ) -> Summit {
-  claim if succeeds and start.score.is_finite() { result.best.score >= start.score }
+  claim if succeeds and not start.score.is_nan() { result.best.score >= start.score }
 
   required_drop = options.threshold.required_drop() else fail Problem.bad_option("threshold")
   region = Region.around(ranges, start, objective)

@@ -57,3 +57,15 @@ test "a likelihood with no maximum fails" {
     p => normal_score([2.0], p[0], p[1]),
   ) fails Problem.no_maximum(_)
 }
+
+// The top of the higher peak is noisy. The other peak is quiet, and lower than the start.
+fn noisy_top(p: [F64], gap: F64) -> F64 {
+  noise = if p[0].abs() < 0.05 { 0.05 * (1e9 * p[0]).sin() } else { 1e-7 * (1e9 * p[0]).sin() }
+  max(bell(3.0 * p[0]), -0.1 + bell((p[0] - gap) * 2.0)) + noise
+}
+
+test "a start that isn't lost in rounding is never given up for a lower score" {
+  (start, gap) = (each(0.06, 0.08, 0.1, -0.06), each(0.5, 0.8, 1.0, 1.5))
+  report = profile([free("a", start)], p => noisy_top(p, gap))
+  expect report.log_likelihood >= noisy_top([start], gap)
+}
