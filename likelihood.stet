@@ -2,6 +2,8 @@
 
 pub module
 
+must only panic explicitly
+
 import ./src/derived
 import ./src/options
 import ./src/parameters

@@ -4,7 +4,7 @@ import ./noise { Tether }
 import ./region { Region, Search, Trial, rounding_of }
 import ./probe { is_smooth }
 import ./simplex { crawl }
-import ./vectors { Vector, moved, scaled, spread }
+import ./vectors { Vector, have_size, moved, scaled, spread }
 
 pub data Fit {
   best: Trial,
@@ -31,7 +31,7 @@ pub fn Effort.probe_length(self) -> F64 { max(0.01, @tolerance.sqrt()) }
 // The climb gives up on improving its directions after this many iterations that gain nothing.
 const max_idle = 6
 
-// The start has to have a score, and there has to be a direction for each free parameter.
+// The start has to have a score.
 pub fn climb<E>(
   take region: Region,
   take start: Trial,
@@ -39,6 +39,11 @@ pub fn climb<E>(
   effort: Effort,
   objective: fn([F64]) -> F64 fails E,
 ) -> Fit {
+  proved require start.values.size == region.ranges.size and region.is_spanned_by(directions)
+  claim if succeeds {
+    result.best.values.size == region.ranges.size and region.is_spanned_by(result.directions)
+  }
+
   origin = copy start.values
   tether = Tether {
     anchor: start,
@@ -50,6 +55,8 @@ pub fn climb<E>(
   var turned = take directions, idle = 0
   var is_quick = true, last_gain = F64.infinity()
   for _ in 0..effort.max_iterations {
+    invariant search.region.is_spanned_by(turned)
+
     center = copy search.best
 
     // A slow climb has many gains to come, so each has to be well under the tolerance.
@@ -96,6 +103,8 @@ fn crawl_higher<E>(
   negligible: F64,
   objective: fn([F64]) -> F64 fails E,
 ) -> Bool {
+  proved require have_size(directions, search.size())
+
   start = copy search.best
   edges = directions.map(direction => {
     scaled(
@@ -120,6 +129,9 @@ fn crawl_higher<E>(
 const runaway = 1e100
 
 pub fn has_run_off(region: Region, origin: [F64], values: [F64], directions: [Vector]) -> Bool {
+  proved require origin.size == values.size == region.ranges.size
+    and have_size(directions, values.size)
+
   for i, range in region.ranges {
     if values[i] == range.low or values[i] == range.high or values[i] == 0.0 { continue }
     size = max(origin[i].abs(), region.scales[i])
@@ -141,6 +153,8 @@ fn follow<E>(
   negligible: F64,
   objective: fn([F64]) -> F64 fails E,
 ) {
+  proved require center.values.size == next.step.size == search.size()
+
   var length = min(1.0, search.region.room(center.values, next.step).0 * overshoot)
   for _ in 0..max_halvings {
     if next.gain == 0.0 { break }

@@ -1,10 +1,15 @@
 // Works out which parameters made up for a quantity as it was walked to an end.
-import ./report { Compensation, Interval, Point }
+import ./report { Compensation, Interval, Point, have_parameters }
 import ./summit { Summit }
 
 // Fills in the compensations of every end. The parameters' intervals come first.
 pub fn add_compensations(edit intervals: [Interval], summit: Summit, least: F64) {
+  proved require intervals.size >= summit.size()
+  proved require every interval in intervals { have_parameters(interval.curve, summit.size()) }
+
   for walked in 0..intervals.size {
+    invariant every interval in intervals { have_parameters(interval.curve, summit.size()) }
+
     interval = intervals[walked]
     below = interval.curve.filter(point => point.value < interval.estimate)
     above = interval.curve.filter(point => point.value > interval.estimate)
@@ -24,6 +29,8 @@ fn along(
   summit: Summit,
   least: F64,
 ) -> List<Compensation> {
+  proved require intervals.size >= summit.size() and have_parameters(points, summit.size())
+
   var found = List<Compensation>()
   for index, estimate in summit.best.values {
     if index == walked { continue }

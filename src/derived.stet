@@ -36,10 +36,16 @@ pub fn hold_derived<E>(
   request: Request,
   objective: fn([F64]) -> F64 fails E,
 ) -> Refit {
+  proved require request.has_size(summit.size())
+    and request.directions.size == summit.directions.size
+  claim if succeeds { result.answers(request, summit.size()) }
+
   first = Spring { anchor: request.value, width: 0.03 * request.span }
   var spring = first, refit = pull(summit, derived, first, request.value, request, objective)
   var is_slow = false
   for _ in 0..max_rounds {
+    invariant refit.answers(request, summit.size())
+
     point = copy refit.point
     miss = request.value - point.value
     if refit.is_reached or not point.log_likelihood.is_finite() { break }
@@ -74,6 +80,10 @@ fn pull<E>(
   request: Request,
   objective: fn([F64]) -> F64 fails E,
 ) -> Refit {
+  proved require request.has_size(summit.size())
+    and request.directions.size == summit.directions.size
+  claim if succeeds { result.answers(request, summit.size()) }
+
   start = find_start(
     summit.region,
     request.guesses,
@@ -112,6 +122,9 @@ pub fn press_to_bounds<E>(
   from: Point,
   objective: fn([F64]) -> F64 fails E,
 ) -> Point {
+  proved require from.parameters.size == summit.size()
+  claim if succeeds { result.parameters.size == summit.size() }
+
   var point = copy from
   for index, range in summit.region.ranges {
     for bound in [range.low, range.high] {
@@ -140,6 +153,7 @@ pub fn judge_stall<E>(
   point: Point,
   objective: fn([F64]) -> F64 fails E,
 ) -> End {
+  proved require point.parameters.size == summit.size()
   claim if succeeds { result.label is not :crossing }
 
   var blocked = 0.0, available = 0.0
@@ -186,6 +200,8 @@ pub fn judge_stall<E>(
 // Returns how far a quantity falls back on the way from a point to these parameters, or 0 unless it
 // does so gradually. A formula that rounds may jump there, which says nothing of the other way.
 fn retreat(derived: Derived, side: F64, point: Point, parameters: [F64]) -> F64 {
+  proved require parameters.size == point.parameters.size
+
   whole = side * (point.value - derived.formula(parameters))
   half = side * (point.value - derived.formula(toward(point.parameters, parameters, 0.5)))
   if 0.0 < half < whole { whole } else { 0.0 }

@@ -3,9 +3,12 @@
 // Derivatives are taken along a set of directions, which each plan turns toward the score's own
 // axes. A long, thin ridge then looks round, and isn't mistaken for a summit.
 import math
+import ./parameters { free_count }
 import ./probe { Probe, cross_bend, growth_limit, ideal_bend, measure }
 import ./region { Region, Search, Trial, rounding_of, score_at }
-import ./vectors { Eigenpair, Vector, combined, eigenpairs, isolate, moved, scaled, spread }
+import ./vectors {
+  Eigenpair, Vector, combined, eigenpairs, have_size, isolate, moved, scaled, spread,
+}
 
 pub data Plan {
   step: Vector,
@@ -13,6 +16,14 @@ pub data Plan {
   gain: F64,
   // True if the directions already suited the score, so that a small gain means a summit.
   is_reliable: Bool,
+}
+
+spec fn are_steps(probes: [Probe], size: Int) -> Bool {
+  every probe in probes { probe.step.size == size }
+}
+
+spec fn are_axes(axes: [Eigenpair], size: Int) -> Bool {
+  every axis in axes { axis.vector.size == size }
 }
 
 // A bound is near if it's within this many probes.
@@ -30,6 +41,11 @@ pub fn plan<E>(
   is_quick: Bool,
   objective: fn([F64]) -> F64 fails E,
 ) -> Plan {
+  proved require search.region.is_spanned_by(directions)
+  claim if succeeds {
+    search.region.is_spanned_by(directions) and result.step.size == search.size()
+  }
+
   center = copy search.best
   region = copy search.region
   edge_count = separate_edges(edit directions, region, center.values)
@@ -37,6 +53,9 @@ pub fn plan<E>(
   var outcome = Plan { step: List.filled(center.values.size, 0.0), gain: 0.0, is_reliable: true }
   var unturned = List<Vector>(), probes = List<Probe>()
   for k, direction in directions {
+    invariant unturned.size + probes.size == k and outcome.step.size == search.size()
+    invariant have_size(unturned, search.size()) and are_steps(probes, search.size())
+
     probe = measure(edit search, center, direction, objective) else {
       unturned.push(direction)
       outcome.is_reliable = false
@@ -60,6 +79,11 @@ pub fn plan<E>(
   var bends = measure_bends(edit search, center, probes, is_quick, objective)
   var axes = eigenpairs(bends, rounding_of(center.score))
   while find_blocked(region, center, probes, axes, ideal) is some(k) {
+    invariant unturned.size + probes.size == directions.size
+    invariant have_size(unturned, search.size()) and are_steps(probes, search.size())
+    invariant bends.size == probes.size and have_size(bends, probes.size)
+    invariant axes.size == probes.size and are_axes(axes, probes.size)
+
     unturned.push(probes.remove(k).step)
     _ = bends.remove(k)
     for edit row in bends { _ = row.remove(k) }
@@ -94,6 +118,8 @@ fn approach<E>(
   room: F64,
   objective: fn([F64]) -> F64 fails E,
 ) -> F64 {
+  proved require center.values.size == probe.step.size == search.size()
+
   if room == 0.0 { return 0.0 }
   at_bound = moved(center.values, probe.step, room.copysign(probe.slope()) * overshoot)
   if score_at(search.region.ranges, at_bound, objective).score.is_finite() { return room }
@@ -106,12 +132,17 @@ fn approach<E>(
 
 // An axis has to bend the right way and by enough, unless it's too long to be stretched any more.
 fn is_well_measured(axis: Eigenpair, ideal: F64, region: Region, from: [F64]) -> Bool {
+  proved require from.size == axis.vector.size == region.ranges.size
+
   axis.value >= ideal / shallow
     or (axis.value >= -ideal / shallow and growth_limit(region, from, axis.vector) <= 2.0)
 }
 
 // Returns a direction along each axis, stretched toward the ideal bend.
 fn resized(axes: [Eigenpair], ideal: F64, region: Region, from: [F64]) -> List<Vector> {
+  proved require from.size == region.ranges.size and are_axes(axes, from.size)
+  claim result.size == axes.size and have_size(result, from.size)
+
   var curved = List<Vector>(), flat = List<Vector>()
   for axis in axes {
     limit = growth_limit(region, from, axis.vector)
@@ -127,6 +158,10 @@ fn resized(axes: [Eigenpair], ideal: F64, region: Region, from: [F64]) -> List<V
 // Takes the flat directions out of the others. The score can't tell the difference, but without it
 // a step would drag along parameters that have no reason to move.
 fn straighten(edit directions: [Vector], flat: [Vector], region: Region, from: [F64]) {
+  proved require from.size == region.ranges.size
+  proved require have_size(directions, from.size) and have_size(flat, from.size)
+  claim have_size(directions, from.size)
+
   var done = List<Vector>()
   for direction in flat {
     var rest = copy direction
@@ -140,6 +175,8 @@ fn straighten(edit directions: [Vector], flat: [Vector], region: Region, from: [
 pub const overshoot = 1.0 + 1e-9
 
 fn room_toward(region: Region, from: [F64], step: [F64], sign: F64) -> F64 {
+  proved require from.size == step.size == region.ranges.size
+
   (forward, back) = region.room(from, step)
   if sign > 0.0 { forward } else { back }
 }
@@ -147,16 +184,28 @@ fn room_toward(region: Region, from: [F64], step: [F64], sign: F64) -> F64 {
 // Gives each parameter that's near a bound one direction, which alone moves it. Those directions
 // come first, and this returns how many there are.
 fn separate_edges(edit directions: [Vector], region: Region, from: [F64]) -> Size {
+  proved require from.size == region.ranges.size and region.is_spanned_by(directions)
+  claim region.is_spanned_by(directions)
+
   var edges = List<Size>()
   for i, range in region.ranges {
+    invariant edges.size <= free_count(region.ranges[..i]) and every edge in edges { edge < i }
+
+    if not range.is_free() { continue }
     if min(from[i] - range.low, range.high - from[i]) < near * spread(directions, i) {
       edges.push(i)
     }
   }
 
   for k, edge in edges {
+    invariant region.is_spanned_by(directions)
+
     isolate(edit directions[k..], edge)
-    for edit earlier in directions[..k] { earlier[edge] = 0.0 }
+    for j in 0..k {
+      invariant region.is_spanned_by(directions)
+
+      directions[j][edge] = 0.0
+    }
   }
 
   edges.size
@@ -171,6 +220,11 @@ fn measure_bends<E>(
   is_quick: Bool,
   objective: fn([F64]) -> F64 fails E,
 ) -> List<Vector> {
+  proved require center.values.size == search.size() and are_steps(probes, search.size())
+  claim if succeeds {
+    result.size == probes.size and have_size(result, probes.size)
+  }
+
   var bends = List.filled(probes.size, List.filled(probes.size, 0.0))
   for i, probe in probes {
     bends[i][i] = probe.bend()
@@ -187,6 +241,9 @@ fn measure_bends<E>(
 // Returns how many of each probe's steps lead to the top. It goes uphill even where the score
 // curves upward, and it's cautious where the score hardly curves.
 fn newton_weights(probes: [Probe], axes: [Eigenpair], ideal: F64, score: F64) -> Vector {
+  proved require are_axes(axes, probes.size)
+  claim result.size == probes.size
+
   slopes = probes.map(probe => probe.slope())
   distances = axes.map(axis => {
     slope = math.dot(axis.vector, slopes)
@@ -208,6 +265,10 @@ fn find_blocked(
   axes: [Eigenpair],
   ideal: F64,
 ) -> Size? {
+  proved require center.values.size == region.ranges.size
+  proved require are_steps(probes, center.values.size) and are_axes(axes, probes.size)
+  claim if result is some(k) { k < probes.size }
+
   for k, weight in newton_weights(probes, axes, ideal, center.score) {
     if room_toward(region, center.values, probes[k].step, weight) < min(weight.abs(), 0.01) {
       return k

@@ -9,6 +9,8 @@ import ./vectors { moved }
 // Returns true if the noise may be much larger at one place than at the other. That takes a long
 // move, or a close approach to zero or a bound.
 pub fn are_far_apart(region: Region, from: [F64], to: [F64]) -> Bool {
+  proved require from.size == to.size == region.ranges.size
+
   for i, range in region.ranges {
     scale = region.scales[i]
     if is_long_move(scale, from[i], to[i]) or is_close_approach(range, scale, from[i], to[i]) {
@@ -50,6 +52,8 @@ pub fn Tether.allows<E>(
   gain: F64,
   objective: fn([F64]) -> F64 fails E,
 ) -> Bool {
+  proved require @anchor.values.size == trial.values.size == region.ranges.size
+
   if @is_harmless_approach(region, trial, objective) { return true }
   if trial.score - @anchor.score <= @slight { return false }
 
@@ -69,6 +73,8 @@ fn Tether.is_harmless_approach<E>(
   trial: Trial,
   objective: fn([F64]) -> F64 fails E,
 ) -> Bool {
+  proved require @anchor.values.size == trial.values.size == region.ranges.size
+
   var zeroed = copy trial.values
   for i, range in region.ranges {
     (scale, from, to) = (region.scales[i], @anchor.values[i], trial.values[i])
@@ -94,6 +100,9 @@ pub fn noise_at<E>(
   trusted: Trial?,
   objective: fn([F64]) -> F64 fails E,
 ) -> F64 {
+  proved require center.values.size == region.ranges.size
+  proved require if trusted is some(other) { other.values.size == region.ranges.size }
+
   var step = List.filled(center.values.size, 0.0), noise = 0.0
   for i, range in region.ranges {
     value = center.values[i]
@@ -136,6 +145,8 @@ fn scatter<E>(
   step: [F64],
   objective: fn([F64]) -> F64 fails E,
 ) -> F64 {
+  proved require center.values.size == step.size == region.ranges.size
+
   var errors = List<F64>()
   for place in 0..5 {
     // Each place has its own step, so that they can't all keep in time with the rounding. It's a
@@ -161,6 +172,8 @@ fn is_flat<E>(
   step: F64,
   objective: fn([F64]) -> F64 fails E,
 ) -> Bool {
+  proved require index < center.values.size == region.ranges.size
+
   rise(region, center, index, step, objective) == 0.0
     or rise(region, center, index, -step, objective) == 0.0
 }
@@ -174,6 +187,8 @@ fn first_jump<E>(
   distance: F64,
   objective: fn([F64]) -> F64 fails E,
 ) -> F64 {
+  proved require index < center.values.size == region.ranges.size
+
   var before = 0.0, after = distance, jump = rise(region, center, index, distance, objective)
   if jump == 0.0 { return 0.0 }
   for _ in 0..30 {
@@ -192,5 +207,7 @@ fn rise<E>(
   distance: F64,
   objective: fn([F64]) -> F64 fails E,
 ) -> F64 {
+  proved require index < center.values.size == region.ranges.size
+
   score_at(region.ranges, nudged(center.values, index, distance), objective).score - center.score
 }

@@ -30,7 +30,19 @@ fn Parameter.range(self) -> Range {
   if @is_fixed { Range { low: @start, high: @start } } else { Range { low: @lower, high: @upper } }
 }
 
+pub spec fn are_ranges_of(parameters: [Parameter], ranges: [Range]) -> Bool {
+  ranges.size == parameters.size and every i, parameter in parameters {
+    identical(ranges[i].low, if parameter.is_fixed { parameter.start } else { parameter.lower })
+      and identical(
+        ranges[i].high,
+        if parameter.is_fixed { parameter.start } else { parameter.upper },
+      )
+  }
+}
+
 pub fn ranges_of(parameters: [Parameter]) -> List<Range> {
+  claim are_ranges_of(parameters, result)
+
   parameters.map(parameter => parameter.range())
 }
 
@@ -40,6 +52,8 @@ pub fn starts_of(parameters: [Parameter]) -> List<F64> {
 
 pub fn Range.is_free(self) -> Bool { @low < @high }
 
+pub spec fn free_count(ranges: [Range]) -> Int { ranges.count(range => range.is_free()) }
+
 // Returns the nearest value in the range.
 pub fn Range.confine(self, value: F64) -> F64 {
   if @is_free() { value.clamp(@low, @high) } else { @low }
@@ -48,6 +62,7 @@ pub fn Range.confine(self, value: F64) -> F64 {
 // Returns the nearest values that are in their ranges, or none if one of them has overflowed.
 pub fn confine(ranges: [Range], values: [F64]) -> List<F64>? {
   require values.size == ranges.size
+  claim if result is some(confined) { confined.size == ranges.size }
 
   confined = List.filled_by(ranges.size, i => ranges[i].confine(values[i]))
   if confined.all(value => value.is_finite()) { confined } else { none }

@@ -3,7 +3,7 @@
 // A probe's step is resized until the score bends by a set amount over it. So it suits parameters
 // in any units, and it's large enough that a little noise in the score doesn't matter.
 import ./region { Region, Search, Trial, rounding_of }
-import ./vectors { Vector, moved, scaled }
+import ./vectors { Vector, have_size, moved, scaled }
 
 // The rise in the score at two multiples of a step: 1, and `second`.
 pub data Probe {
@@ -30,6 +30,8 @@ pub fn ideal_bend(search: Search, score: F64) -> F64 {
 // Returns how many times longer a step may become. Without a limit, one along which the score is
 // flat would grow until it overflowed.
 pub fn growth_limit(region: Region, from: [F64], step: [F64]) -> F64 {
+  proved require from.size == step.size == region.ranges.size
+
   (forward, back) = region.room(from, step)
   max(1.0, min(region.steps_across(from, step), max(forward, back) / 16.0))
 }
@@ -43,6 +45,9 @@ pub fn measure<E>(
   direction: [F64],
   objective: fn([F64]) -> F64 fails E,
 ) -> Probe? {
+  proved require center.values.size == direction.size == search.size()
+  claim if succeeds and result is some(probe) { probe.step.size == direction.size }
+
   ideal = ideal_bend(search, center.score)
   (forward, back) = search.region.room(center.values, direction)
 
@@ -82,6 +87,9 @@ fn take_probe<E>(
   step: [F64],
   objective: fn([F64]) -> F64 fails E,
 ) -> Probe? {
+  proved require center.values.size == step.size == search.size()
+  claim if succeeds and result is some(probe) { probe.step.size == step.size }
+
   (forward, back) = search.region.room(center.values, step)
   ahead = if forward >= 2.0 { rise(edit search, center, step, 1.0, objective) } else { none }
   behind = if back >= 2.0 { rise(edit search, center, step, -1.0, objective) } else { none }
@@ -108,6 +116,8 @@ fn rise<E>(
   factor: F64,
   objective: fn([F64]) -> F64 fails E,
 ) -> F64? {
+  proved require center.values.size == step.size == search.size()
+
   change = search.try_step(center.values, step, factor, objective) - center.score
   if change.is_finite() { change } else { none }
 }
@@ -121,6 +131,8 @@ pub fn cross_bend<E>(
   b: Probe,
   objective: fn([F64]) -> F64 fails E,
 ) -> F64? {
+  proved require center.values.size == a.step.size == b.step.size == search.size()
+
   first = try rise(edit search, center, moved(a.step, b.step, 1.0), 1.0, objective)
   second =
     try rise(edit search, center, moved(a.step, b.step, b.second / a.second), a.second, objective)
@@ -137,6 +149,8 @@ pub fn is_smooth<E>(
   directions: [Vector],
   objective: fn([F64]) -> F64 fails E,
 ) -> Bool {
+  proved require have_size(directions, search.size())
+
   center = copy search.best
   ideal = ideal_bend(search, center.score)
   for direction in directions {

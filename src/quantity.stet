@@ -1,11 +1,11 @@
 // Something that has an interval, and how it behaves at the summit.
 import math
 import ./derived { Derived, hold_derived }
-import ./parameters { Range, confine }
+import ./parameters { Range, confine, free_count }
 import ./refit { Refit, Request, directions_without, hold_parameter }
 import ./region { Region, Trial }
 import ./summit { Summit }
-import ./vectors { Vector, combined, moved }
+import ./vectors { Vector, combined, have_size, moved }
 
 pub type Source = parameter(Size) | derived(Derived)
 
@@ -20,8 +20,23 @@ pub data Quantity {
   directions: List<Vector>,
 }
 
-// The parameter has to be free.
+// Says that a quantity was made for a model with these ranges. A parameter has to be free.
+pub spec fn Quantity.suits(self, ranges: [Range]) -> Bool {
+  @slopes.size == free_count(ranges) and have_size(@directions, ranges.size) and match @source {
+    :parameter(index) => index < ranges.size
+      and ranges[index].is_free()
+      and identical(@range, ranges[index])
+      and @directions.size == free_count(ranges) - 1
+    :derived(_) => @range.low == -F64.infinity()
+      and @range.high == F64.infinity()
+      and @directions.size == free_count(ranges)
+  }
+}
+
 pub fn Quantity.of_parameter(summit: Summit, index: Size) -> Quantity {
+  proved require index < summit.size() and summit.region.ranges[index].is_free()
+  claim result.suits(summit.region.ranges) and identical(result.source, :parameter(index))
+
   Quantity {
     source: :parameter(index),
     range: summit.region.ranges[index],
@@ -32,6 +47,8 @@ pub fn Quantity.of_parameter(summit: Summit, index: Size) -> Quantity {
 }
 
 pub fn Quantity.of_derived(summit: Summit, derived: Derived) -> Quantity {
+  claim result.suits(summit.region.ranges) and identical(result.source, :derived(derived))
+
   estimate = derived.formula(summit.best.values)
   probe_length = summit.effort.probe_length()
   var scale = 0.0
@@ -58,6 +75,9 @@ pub fn Quantity.of_derived(summit: Summit, derived: Derived) -> Quantity {
 
 // Returns the same quantity, as it behaves at another peak.
 pub fn Quantity.around(self, peak: Summit) -> Quantity {
+  proved require @suits(peak.region.ranges)
+  claim result.suits(peak.region.ranges) and identical(result.source, @source)
+
   match @source {
     :parameter(index) => Quantity.of_parameter(peak, index)
     :derived(derived) => Quantity.of_derived(peak, derived)
@@ -66,6 +86,8 @@ pub fn Quantity.around(self, peak: Summit) -> Quantity {
 
 // Returns how much a step from the summit changes a quantity, or none if it has no value there.
 fn change(summit: Summit, derived: Derived, step: [F64], factor: F64) -> F64? {
+  proved require step.size == summit.size()
+
   values = try confine(summit.region.ranges, moved(summit.best.values, step, factor))
   difference = derived.formula(values) - derived.formula(summit.best.values)
   if difference.is_finite() { difference } else { none }
@@ -73,7 +95,7 @@ fn change(summit: Summit, derived: Derived, step: [F64], factor: F64) -> F64? {
 
 pub fn Quantity.at(self, parameters: [F64]) -> F64 {
   match @source {
-    :parameter(index) => parameters[index]
+    :parameter(index) => parameters.get(index) else panic("a trial has every parameter")
     :derived(derived) => derived.formula(parameters)
   }
 }
@@ -84,6 +106,10 @@ pub fn Quantity.hold<E>(
   request: Request,
   objective: fn([F64]) -> F64 fails E,
 ) -> Refit {
+  proved require @suits(summit.region.ranges)
+  proved require request.has_size(summit.size()) and request.directions.size == @directions.size
+  claim if succeeds { result.answers(request, summit.size()) }
+
   match @source {
     :parameter(index) => hold_parameter(summit, index, request, objective)
     :derived(derived) => hold_derived(summit, derived, request, objective)
@@ -97,6 +123,11 @@ pub fn Quantity.axes_at<E>(
   center: Trial,
   objective: fn([F64]) -> F64 fails E,
 ) -> List<Vector> {
+  proved require @suits(summit.region.ranges) and center.values.size == summit.size()
+  claim if succeeds {
+    result.size == @directions.size and have_size(result, summit.size())
+  }
+
   var region = Region.around(summit.region.ranges, center, objective)
   if @source is :parameter(index) {
     region.ranges[index] = Range { low: center.values[index], high: center.values[index] }
@@ -112,6 +143,9 @@ pub fn Quantity.standard_error(self, summit: Summit) -> F64 {
 
 // Returns how the parameters first move as the quantity rises by 1.
 pub fn Quantity.tangent(self, summit: Summit) -> Vector {
+  proved require @suits(summit.region.ranges)
+  claim result.size == summit.size()
+
   total = math.dot(@slopes, @slopes)
   weights = @slopes.map(slope => if total > 0.0 { slope / total } else { 0.0 })
   combined(summit.directions, weights, summit.best.values.size)

@@ -4,7 +4,7 @@ import ./parameters { Range }
 import ./region { Region, Trial, nudged, score_at }
 import ./report { Point }
 import ./summit { Summit }
-import ./vectors { Vector, isolate }
+import ./vectors { Vector, have_size, isolate }
 
 pub data Request {
   value: F64,
@@ -21,6 +21,10 @@ pub data Request {
   directions: List<Vector>,
 }
 
+pub spec fn Request.has_size(self, size: Int) -> Bool {
+  @guesses.size > 0 and have_size(@guesses, size) and have_size(@directions, size)
+}
+
 pub fn Request.effort(self, summit: Summit) -> Effort {
   Effort { ..summit.effort, is_thorough: @is_thorough }
 }
@@ -30,6 +34,13 @@ pub data Refit {
   directions: List<Vector>,
   // False if a derived quantity stopped somewhere else than at the value that was asked for.
   is_reached: Bool = true,
+}
+
+// Says that a refit has that many parameters, and as many directions as it was asked with.
+pub spec fn Refit.answers(self, request: Request, size: Int) -> Bool {
+  @point.parameters.size == size
+    and @directions.size == request.directions.size
+    and have_size(@directions, size)
 }
 
 pub fn Refit.without_score(request: Request, trial: Trial) -> Refit {
@@ -45,6 +56,9 @@ pub fn Refit.without_score(request: Request, trial: Trial) -> Refit {
 
 // Returns the summit's directions for the other parameters, while this one is held still.
 pub fn directions_without(summit: Summit, index: Size) -> List<Vector> {
+  proved require index < summit.size() and summit.region.ranges[index].is_free()
+  claim result.size == summit.directions.size - 1 and have_size(result, summit.size())
+
   var directions = copy summit.directions
   isolate(edit directions, index)
   directions.split_off(1)
@@ -57,6 +71,11 @@ pub fn hold_parameter<E>(
   request: Request,
   objective: fn([F64]) -> F64 fails E,
 ) -> Refit {
+  proved require index < summit.size() and summit.region.ranges[index].is_free()
+  proved require request.has_size(summit.size())
+    and request.directions.size == summit.directions.size - 1
+  claim if succeeds { result.answers(request, summit.size()) }
+
   value = request.value
   var region = copy summit.region
   region.ranges[index] = Range { low: value, high: value }
@@ -90,6 +109,9 @@ fn regain_ridge<E>(
   guess: Trial,
   objective: fn([F64]) -> F64 fails E,
 ) -> Trial {
+  proved require guess.values.size == region.ranges.size and request.has_size(guess.values.size)
+  claim if succeeds { result.values.size == guess.values.size }
+
   if summit.zone(guess.score) != :outside { return guess }
 
   effort = request.effort(summit)
@@ -117,6 +139,9 @@ fn regain_ridge<E>(
 // Returns guesses that make the largest part of a change, then the two largest, and so on. The
 // small parts may be only an earlier refit's error, which a long walk would magnify a millionfold.
 pub fn guesses_along(region: Region, from: [F64], change: [F64]) -> List<Vector> {
+  proved require from.size == change.size == region.ranges.size
+  claim have_size(result, from.size)
+
   var order = List.filled_by(from.size, i => i).filter(i => change[i] != 0.0)
   order.sort_by(i => -change[i].abs() / min(region.scales[i], from[i].abs()))
 
@@ -137,6 +162,8 @@ pub fn find_start<E>(
   tolerance: F64,
   objective: fn([F64]) -> F64 fails E,
 ) -> Trial {
+  proved require have_size(guesses, region.ranges.size)
+  claim if succeeds { result.values.size == region.ranges.size }
   require guesses.size > 0
 
   var best = score_at(region.ranges, guesses[0], objective)

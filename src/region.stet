@@ -1,8 +1,8 @@
 // Where a search may go, and the best point that it has found there.
 import ./noise { Tether, are_far_apart }
-import ./parameters { Range, confine }
+import ./parameters { Range, confine, free_count }
 import ./report { Point }
-import ./vectors { Vector, moved }
+import ./vectors { Vector, have_size, moved }
 
 // Some parameters and their score, which is minus infinity if they have none.
 pub data Trial { values: Vector, score: F64 }
@@ -11,14 +11,26 @@ pub fn Trial.of(point: Point) -> Trial {
   Trial { values: point.parameters, score: point.log_likelihood }
 }
 
+pub spec fn have_values(trials: [Trial], count: Int) -> Bool {
+  every trial in trials { trial.values.size == count }
+}
+
 pub data Region {
   ranges: List<Range>,
   // For each parameter, about how far it has to move by itself for the score to notice.
   scales: Vector,
+} where scales.size == ranges.size
+
+// Says that there's a direction for each free parameter.
+pub spec fn Region.is_spanned_by(self, directions: [Vector]) -> Bool {
+  directions.size == free_count(@ranges) and have_size(directions, @ranges.size)
 }
 
 // Returns the score at the nearest point that the ranges allow.
 pub fn score_at<E>(ranges: [Range], values: [F64], objective: fn([F64]) -> F64 fails E) -> Trial {
+  proved require values.size == ranges.size
+  claim if succeeds { result.values.size == ranges.size }
+
   confined = confine(ranges, values) else return Trial { values, score: -F64.infinity() }
   score = objective(confined)
   Trial { values: confined, score: if score.is_finite() { score } else { -F64.infinity() } }
@@ -29,6 +41,9 @@ pub fn Region.around<E>(
   center: Trial,
   objective: fn([F64]) -> F64 fails E,
 ) -> Region {
+  proved require center.values.size == ranges.size
+  claim if succeeds { identical(result.ranges, ranges) }
+
   var scales = List.filled(ranges.size, 0.0)
   for index, range in ranges {
     size = if center.values[index] == 0.0 { 1.0 } else { center.values[index].abs() }
@@ -54,6 +69,8 @@ pub fn find_scale<E>(
   guess: F64,
   objective: fn([F64]) -> F64 fails E,
 ) -> F64 {
+  proved require index < center.values.size == ranges.size
+
   is_too_far = is_noticed(ranges, center, index, guess, objective)
   factor = if is_too_far { 0.25 } else { 4.0 }
   var distance = guess
@@ -76,6 +93,8 @@ pub fn is_noticed<E>(
   distance: F64,
   objective: fn([F64]) -> F64 fails E,
 ) -> Bool {
+  proved require index < center.values.size == ranges.size
+
   for side in [-1.0, 1.0] {
     score = score_at(ranges, nudged(center.values, index, side * distance), objective).score
     if score.is_finite() and (score - center.score).abs() > noticeable_change { return true }
@@ -86,6 +105,9 @@ pub fn is_noticed<E>(
 
 // Returns the values, with one of them moved.
 pub fn nudged(values: [F64], index: Size, distance: F64) -> Vector {
+  proved require index < values.size
+  claim result.size == values.size
+
   var changed = copy values
   changed[index] += distance
   changed
@@ -94,6 +116,8 @@ pub fn nudged(values: [F64], index: Size, distance: F64) -> Vector {
 // Returns true if the model has no score just beside these values, inside the bounds. A wall at
 // zero doesn't count, since that's a bound that the caller left out, and never an overflow.
 pub fn Region.is_at_wall<E>(self, values: [F64], objective: fn([F64]) -> F64 fails E) -> Bool {
+  proved require values.size == @ranges.size
+
   for index, range in @ranges {
     for side in [-1.0, 1.0] {
       beside = nudged(values, index, side * 1e-4 * min(@scales[index], values[index].abs()))
@@ -107,6 +131,8 @@ pub fn Region.is_at_wall<E>(self, values: [F64], objective: fn([F64]) -> F64 fai
 
 // Returns a direction along each free parameter's axis, as long as that fraction of its scale.
 pub fn Region.axes(self, fraction: F64) -> List<Vector> {
+  claim @is_spanned_by(result)
+
   origin = List.filled(@ranges.size, 0.0)
   var axes = List<Vector>()
   for index, range in @ranges {
@@ -118,6 +144,8 @@ pub fn Region.axes(self, fraction: F64) -> List<Vector> {
 
 // Returns how many steps can be taken forward, and how many back, before a bound is met.
 pub fn Region.room(self, from: [F64], step: [F64]) -> (F64, F64) {
+  proved require from.size == step.size == @ranges.size
+
   var forward = F64.infinity(), back = F64.infinity()
   for i, range in @ranges {
     if step[i] == 0.0 { continue }
@@ -132,6 +160,8 @@ pub fn Region.room(self, from: [F64], step: [F64]) -> (F64, F64) {
 
 // Returns the factor that would make a step as large as the parameters themselves.
 pub fn Region.steps_across(self, from: [F64], step: [F64]) -> F64 {
+  proved require from.size == step.size == @ranges.size
+
   var steps = F64.infinity()
   for i, scale in @scales {
     if step[i] != 0.0 {
@@ -145,6 +175,9 @@ pub fn Region.steps_across(self, from: [F64], step: [F64]) -> F64 {
 // Returns the part of a step that's at right angles to another, with each parameter measured by its
 // size.
 pub fn Region.without(self, from: [F64], step: [F64], other: [F64]) -> Vector {
+  proved require from.size == step.size == other.size == @ranges.size
+  claim result.size == step.size
+
   var overlap = 0.0, length = 0.0
   for i, scale in @scales {
     if other[i] == 0.0 { continue }
@@ -167,6 +200,10 @@ pub data Search {
   probe_length: F64 = 0.01,
   tether: Tether? = none,
 }
+  where best.values.size == region.ranges.size,
+    not (tether is some(held) and held.anchor.values.size != region.ranges.size)
+
+pub spec fn Search.size(self) -> Int { @region.ranges.size }
 
 // Returns the score at `from + factor * step`.
 pub fn Search.try_step<E>(
@@ -176,11 +213,15 @@ pub fn Search.try_step<E>(
   factor: F64,
   objective: fn([F64]) -> F64 fails E,
 ) -> F64 {
+  proved require from.size == step.size == @size()
+
   @try_at(moved(from, step, factor), objective)
 }
 
 // Returns the score at these values, less any gain that the tether refuses.
 pub fn Search.try_at<E>(edit self, values: [F64], objective: fn([F64]) -> F64 fails E) -> F64 {
+  proved require values.size == @size()
+
   trial = score_at(@region.ranges, values, objective)
   score = trial.score
   if not (score > @best.score + @margin) { return score }

@@ -10,6 +10,10 @@ pub data Point {
   is_settled: Bool,
 }
 
+pub spec fn have_parameters(points: [Point], count: Int) -> Bool {
+  every point in points { point.parameters.size == count }
+}
+
 // What ended an interval.
 pub type Label =
   // The score drops by the required amount here, or jumps past it to another finite score.

@@ -2,7 +2,7 @@
 import ./derived { Derived }
 import ./noise { is_real_gain, noise_at }
 import ./options { Options }
-import ./parameters { Parameter, are_allowed, ranges_of, starts_of }
+import ./parameters { Parameter, are_allowed, are_ranges_of, ranges_of, starts_of }
 import ./problem { Problem, check_input }
 import ./region { Region, Trial }
 import ./report { Report }
@@ -26,6 +26,8 @@ pub fn survey_from_best<E>(
 
   var start = copy first
   for restarts in 0..=options.max_restarts {
+    invariant start.values.size == values.size
+
     summit = find_summit(parameters, start, first, options, log_likelihood)
     intervals = survey(
       summit,
@@ -34,6 +36,10 @@ pub fn survey_from_best<E>(
       options,
       trial => score_under(summit, parameters, trial, log_likelihood),
     ) catch BetterFit(found) {
+      if not (found.trial.values.size == values.size and found.trial.score > summit.best.score) {
+        panic("only score_under ends a survey in this way")
+      }
+
       start = found.trial
       continue
     }
@@ -61,6 +67,9 @@ fn find_summit<E>(
   options: Options,
   log_likelihood: fn([F64]) -> F64 fails E,
 ) -> Summit {
+  proved require start.values.size == first.values.size == parameters.size
+  claim if succeeds { are_ranges_of(parameters, result.region.ranges) }
+
   summit =
     settle(ranges_of(parameters), start, options, trial => score(parameters, trial, log_likelihood))
   if summit.effort.usual_noise <= summit.effort.tolerance { return summit }
@@ -76,6 +85,8 @@ pub fn rounding_error<E>(
   at: Trial,
   log_likelihood: fn([F64]) -> F64 fails E,
 ) -> F64 {
+  proved require at.values.size == parameters.size
+
   region =
     Region.around(ranges_of(parameters), at, trial => score(parameters, trial, log_likelihood))
   noise_at(region, at, at, trial => score(parameters, trial, log_likelihood))
@@ -94,6 +105,7 @@ fn score_under<E>(
   found = score(parameters, values, log_likelihood)
   if not (found > summit.best.score + summit.effort.tolerance) { return found }
 
+  if values.size != summit.best.values.size { panic("a summit has every parameter") }
   trial = Trial { values, score: found }
   noise = summit.distant_noise(trial, beside => score(parameters, beside, log_likelihood))
   if noise is some(size) and not is_real_gain(found - summit.best.score, size) {
@@ -108,7 +120,9 @@ fn score<E>(
   values: [F64],
   log_likelihood: fn([F64]) -> F64 fails E,
 ) -> F64 {
-  require are_allowed(parameters, values)
+  if not are_allowed(parameters, values) {
+    panic("a trial broke a bound, or moved a fixed parameter")
+  }
 
   found = log_likelihood(values)
   if found == F64.infinity() { fail Problem.no_maximum(values) }

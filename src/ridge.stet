@@ -24,6 +24,7 @@ pub fn find_quiet_summit<E>(
   objective: fn([F64]) -> F64 fails E,
 ) -> Summit {
   claim if succeeds { identical(result, summit) or result.best.score >= lowest }
+  claim if succeeds { identical(result.region.ranges, summit.region.ranges) }
 
   ranges = copy summit.region.ranges
   noise = summit.effort.usual_noise
@@ -52,10 +53,13 @@ pub fn settle<E>(
   options: Options,
   objective: fn([F64]) -> F64 fails E,
 ) -> Summit {
+  proved require start.values.size == ranges.size
+  claim if succeeds { identical(result.region.ranges, ranges) }
   claim if succeeds and not start.score.is_nan() { result.best.score >= start.score }
 
   var from = copy start
   for _ in 0..max_scouts {
+    invariant from.values.size == ranges.size
     invariant start.score.is_nan() or from.score >= start.score
 
     return Summit.find(ranges, from, options, objective) catch Problem.no_maximum(values) {
@@ -80,17 +84,15 @@ fn scout<E>(
   options: Options,
   objective: fn([F64]) -> F64 fails E,
 ) -> Trial {
+  proved require from.values.size == ranges.size
+  claim if succeeds { result.values.size == ranges.size }
+
   region = Region.around(ranges, from, objective)
   noise = noise_at(region, from, none, objective)
   tolerance = max(options.tolerance, 10.0 * noise)
   effort = Effort { tolerance, max_iterations: options.max_iterations, usual_noise: noise }
-  base = Summit {
-    region,
-    best: from,
-    directions: region.axes(effort.probe_length()),
-    required_drop: max(2.0, 10.0 * tolerance),
-    effort,
-  }
+  axes = region.axes(effort.probe_length())
+  base = Summit.new(region, from, axes, max(2.0, 10.0 * tolerance), effort)
 
   var best = copy from, best_assured = from.score - noise_margin * noise
   for index, range in ranges {

@@ -1,6 +1,6 @@
 // The Nelder-Mead search, for scores whose derivatives mislead: those with kinks, walls or noise.
-import ./region { Search, Trial }
-import ./vectors { Vector, combined, moved, toward }
+import ./region { Search, Trial, have_values }
+import ./vectors { Vector, combined, have_size, moved, toward }
 
 // A simplex that hasn't converged after this many moves for each vertex has probably gone flat, and
 // a fresh one does better.
@@ -14,10 +14,14 @@ pub fn crawl<E>(
   negligible: F64,
   objective: fn([F64]) -> F64 fails E,
 ) {
+  proved require have_size(edges, search.size())
+
   if edges.is_empty() { return }
   corner = copy search.best
   var vertices: List<Trial> = [corner]
-  for edge in edges {
+  for done, edge in edges {
+    invariant vertices.size == done + 1 and have_values(vertices, search.size())
+
     (forward, back) = search.region.room(corner.values, edge)
     ahead = visit(edit search, moved(corner.values, edge, min(forward, 1.0)), objective)
     if forward >= min(back, 1.0) and ahead.score.is_finite() {
@@ -28,14 +32,18 @@ pub fn crawl<E>(
   }
 
   for _ in 0..moves_per_vertex * vertices.size {
+    invariant vertices.size == edges.size + 1 and have_values(vertices, search.size())
+
     vertices.sort_by(vertex => -vertex.score)
     if vertices[0].score - vertices[edges.size].score <= negligible { return }
     if improve_worst(edit search, vertices, objective) is some(better) {
       vertices[edges.size] = better
     } else {
       best = copy vertices[0].values
-      for edit vertex in vertices[1..] {
-        vertex = visit(edit search, toward(best, vertex.values, 0.5), objective)
+      for k in 1..vertices.size {
+        invariant vertices.size == edges.size + 1 and have_values(vertices, search.size())
+
+        vertices[k] = visit(edit search, toward(best, vertices[k].values, 0.5), objective)
       }
     }
   }
@@ -47,6 +55,8 @@ fn improve_worst<E>(
   vertices: [Trial],
   objective: fn([F64]) -> F64 fails E,
 ) -> Trial? {
+  proved require have_values(vertices, search.size())
+  claim if succeeds and result is some(vertex) { vertex.values.size == search.size() }
   require vertices.size >= 2
 
   count = vertices.size - 1
@@ -72,6 +82,9 @@ fn visit<E>(
   take values: Vector,
   objective: fn([F64]) -> F64 fails E,
 ) -> Trial {
+  proved require values.size == search.size()
+  claim if succeeds { result.values.size == search.size() }
+
   score = search.try_at(values, objective)
   Trial { values, score }
 }

@@ -18,7 +18,7 @@ pub fn summary(report: Report) -> Text {
   unicode.format_table(rows, [])
 }
 
-fn cells(end: End, digits: Int) -> List<Text> {
+fn cells(end: End, digits: Size) -> List<Text> {
   reached = rounded(end.reached, digits)
   movers = end.compensations
     .map(mover => "{mover.name} {if mover.shift > 0.0 { "up" } else { "down" }}")
@@ -31,17 +31,18 @@ fn cells(end: End, digits: Int) -> List<Text> {
 }
 
 // Returns 4, or enough more to tell the ends of a narrow interval from its estimate.
-fn digits_for(interval: Interval) -> Int {
+fn digits_for(interval: Interval) -> Size {
   width = interval.upper.reached - interval.lower.reached
   if width == 0.0 { return 17 }
   4 + (interval.estimate.abs() / width).log10().to_int_clamped(0, 13)
 }
 
 // Rounds to that many significant digits.
-fn rounded(value: F64, digits: Int) -> F64 {
+fn rounded(value: F64, digits: Size) -> F64 {
   (all, exponent) = value.decimal_digits() else return value
   excess = "{all.abs()}".size - digits
   if excess <= 0 { return value }
+  if excess > 17 { panic("a float prints with at most 17 digits") }
 
   unit = Int.pow(10, excess)
   F64.from_decimal(all.sign() * ((all.abs() + unit / 2) / unit), exponent + excess)

@@ -8,14 +8,29 @@ import ./region { Region, Trial, rounding_of }
 import ./report { Point }
 import ./vectors { Vector }
 
-pub data Summit {
-  region: Region,
-  best: Trial,
+pub type Summit {
+  pub readonly region: Region,
+  pub readonly best: Trial,
   // One for each free parameter. Together they describe the score's shape, as a covariance would.
-  directions: List<Vector>,
+  pub readonly directions: List<Vector>,
+  pub readonly required_drop: F64,
+  pub readonly effort: Effort,
+}
+  claim @best.values.size == @region.ranges.size and @region.is_spanned_by(@directions)
+
+pub fn Summit.new(
+  take region: Region,
+  take best: Trial,
+  take directions: List<Vector>,
   required_drop: F64,
   effort: Effort,
+) -> Summit {
+  proved require best.values.size == region.ranges.size and region.is_spanned_by(directions)
+
+  Summit { region, best, directions, required_drop, effort }
 }
+
+pub spec fn Summit.size(self) -> Int { @region.ranges.size }
 
 // Climbs from a start that has a score. The start is kept if that gains nothing beyond the
 // tolerance, so that a caller who has a good fit gets it back.
@@ -25,6 +40,9 @@ pub fn Summit.find<E>(
   options: Options,
   objective: fn([F64]) -> F64 fails E,
 ) -> Summit {
+  proved require start.values.size == ranges.size
+  claim if succeeds { identical(result.region.ranges, ranges) }
+  claim if fails Problem.no_maximum(values) { values.size == ranges.size }
   claim if succeeds and not start.score.is_nan() { result.best.score >= start.score }
 
   required_drop = options.threshold.required_drop() else fail Problem.bad_option("threshold")
@@ -56,6 +74,8 @@ pub fn Summit.point(self, value: F64) -> Point {
 
 // Returns the noise at a trial, or none if it's so near that the noise is much like the summit's.
 pub fn Summit.distant_noise<E>(self, trial: Trial, objective: fn([F64]) -> F64 fails E) -> F64? {
+  proved require trial.values.size == @size()
+
   if not are_far_apart(@region, @best.values, trial.values) { return none }
   noise_at(@region, trial, @best, objective)
 }
@@ -63,12 +83,16 @@ pub fn Summit.distant_noise<E>(self, trial: Trial, objective: fn([F64]) -> F64 f
 // Returns true if the noise has grown, on the way to this point, until refits can't be trusted.
 // Going on would bring a drop that's due to rounding alone.
 pub fn Summit.is_too_noisy<E>(self, point: Point, objective: fn([F64]) -> F64 fails E) -> Bool {
+  proved require point.parameters.size == @size()
+
   noise = @distant_noise(Trial.of(point), objective) else return false
   noise > max(@effort.tolerance / 10.0, 30.0 * @effort.usual_noise)
 }
 
 // Returns true if a point is above the cutoff, and not by the luck of rounding.
 pub fn Summit.is_good_fit<E>(self, point: Point, objective: fn([F64]) -> F64 fails E) -> Bool {
+  proved require point.parameters.size == @size()
+
   @zone(point.log_likelihood) == :inside and not @is_too_noisy(point, objective)
 }
 

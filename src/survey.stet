@@ -5,9 +5,9 @@ import ./options { Options }
 import ./parameters { Parameter }
 import ./problem { Problem }
 import ./quantity { Quantity }
-import ./report { End, Interval, Point }
+import ./report { End, Interval, Point, have_parameters }
 import ./summit { Summit }
-import ./terrain { Lead, add_leads }
+import ./terrain { Lead, add_leads, all_suit }
 import ./vectors { Vector, moved }
 import ./walk { Walk }
 
@@ -19,12 +19,21 @@ data Leg {
   searched: Size = 0,
   // How many of the survey's leads this end has been tried against.
   followed: Size = 0,
-}
+} where searched < walk.path.size
 
 type Track =
   | unmoving(F64)
   // The legs to the lower end and the upper end.
   | walked([Leg; 2])
+
+spec fn Track.suits(self, summit: Summit) -> Bool {
+  :walked(legs) = self else return true
+  legs[0].walk.suits(summit) and legs[1].walk.suits(summit)
+}
+
+spec fn all_fit(tracks: [Track], summit: Summit) -> Bool {
+  every track in tracks { track.suits(summit) }
+}
 
 pub fn survey<E>(
   summit: Summit,
@@ -33,8 +42,12 @@ pub fn survey<E>(
   options: Options,
   objective: fn([F64]) -> F64 fails E,
 ) -> List<Interval> {
+  proved require parameters.size == summit.size()
+
   var tracks = List<Track>()
   for index, range in summit.region.ranges {
+    invariant tracks.size == index and all_fit(tracks, summit)
+
     if range.is_free() {
       tracks.push(walk_both_ways(summit, Quantity.of_parameter(summit, index), options, objective))
     } else {
@@ -42,7 +55,9 @@ pub fn survey<E>(
     }
   }
 
-  for quantity in derived {
+  for done, quantity in derived {
+    invariant tracks.size == parameters.size + done and all_fit(tracks, summit)
+
     estimate = quantity.formula(summit.best.values)
     if not estimate.is_finite() { fail Problem.bad_derived(quantity.name) }
     if summit.directions.is_empty() {
@@ -55,6 +70,8 @@ pub fn survey<E>(
   // An end that moves makes its curve longer, which may bear on all the others.
   var leads = tracks.filter_map(track => track.ridge_foot())
   loop {
+    invariant all_fit(tracks, summit) and all_suit(leads, summit)
+
     while reopen_contradicted(summit, edit tracks, objective) {}
     gather_leads(summit, edit tracks, edit leads, objective)
     if not follow_leads(summit, edit tracks, leads, options, objective) { break }
@@ -72,6 +89,9 @@ fn walk_both_ways<E>(
   options: Options,
   objective: fn([F64]) -> F64 fails E,
 ) -> Track {
+  proved require quantity.suits(summit.region.ranges)
+  claim if succeeds { result.suits(summit) }
+
   var down = Walk.new(summit, quantity, -1.0, options)
   var up = Walk.new(summit, quantity, 1.0, options)
   lower = down.run(summit, objective)
@@ -86,6 +106,9 @@ fn reopen_contradicted<E>(
   edit tracks: [Track],
   objective: fn([F64]) -> F64 fails E,
 ) -> Bool {
+  proved require all_fit(tracks, summit)
+  claim if succeeds { all_fit(tracks, summit) }
+
   points = tracks.flat_map(track => track.curve(summit))
   good_fits = points.filter(point => summit.zone(point.log_likelihood) == :inside)
   var has_reopened = false
@@ -106,6 +129,9 @@ fn gather_leads<E>(
   edit leads: List<Lead>,
   objective: fn([F64]) -> F64 fails E,
 ) {
+  proved require all_fit(tracks, summit) and all_suit(leads, summit)
+  claim if succeeds { all_fit(tracks, summit) and all_suit(leads, summit) }
+
   for edit track in tracks {
     :walked(legs) = edit track else continue
     for edit leg in legs {
@@ -123,6 +149,9 @@ fn follow_leads<E>(
   options: Options,
   objective: fn([F64]) -> F64 fails E,
 ) -> Bool {
+  proved require all_fit(tracks, summit) and all_suit(leads, summit)
+  claim if succeeds { all_fit(tracks, summit) }
+
   var has_reopened = false
   for edit track in tracks {
     :walked(legs) = edit track else continue
@@ -158,6 +187,9 @@ fn Leg.good_fits_from<E>(
   options: Options,
   objective: fn([F64]) -> F64 fails E,
 ) -> List<Point> {
+  proved require @walk.suits(summit) and lead.suits(summit)
+  claim if succeeds { have_parameters(result, summit.size()) }
+
   fits: List<Point> = match lead {
     :foothold(start) => [@walk.refit_beyond(summit, start, objective)]
     :tip(start) if @is_challenged_by(start) => [@walk.step_beyond(summit, start, objective)]
@@ -185,6 +217,9 @@ fn Leg.reopen<E>(
   good_fits: [Point],
   objective: fn([F64]) -> F64 fails E,
 ) -> Bool {
+  proved require @walk.suits(summit) and have_parameters(good_fits, summit.size())
+  claim if succeeds { @walk.suits(summit) }
+
   has_leapt = match @end.label {
     :crossing | :bound => @may_be_too_narrow() and @walk.leap(summit, good_fits, objective)
     :open(reason) if @walk.may_have_missed_a_fall(summit, reason) => {
@@ -224,6 +259,9 @@ fn Track.ridge_foot(self) -> Lead? {
 }
 
 fn Track.curve(self, summit: Summit) -> List<Point> {
+  proved require @suits(summit)
+  claim have_parameters(result, summit.size())
+
   match self {
     :unmoving(value) => [summit.point(value)]
     :walked([down, up]) => down.walk.path.reversed() + up.walk.path[1..]
@@ -231,6 +269,8 @@ fn Track.curve(self, summit: Summit) -> List<Point> {
 }
 
 fn Track.interval(self, summit: Summit, name: Str) -> Interval {
+  proved require @suits(summit)
+
   (estimate, lower, upper) = match self {
     :unmoving(value) =>
       (value, End { label: :bound, reached: value }, End { label: :bound, reached: value })

@@ -1,7 +1,7 @@
 // Looks between a curve's points, for the lesser peaks and the kinks that its walk stepped over.
 import ./climb { climb }
 import ./refit { Request }
-import ./region { Region, Trial, score_at }
+import ./region { Region, Trial, have_values, score_at }
 import ./summit { Summit }
 import ./vectors { Vector, moved }
 import ./walk { Walk }
@@ -17,6 +17,17 @@ pub type Lead =
   // that they're past, but a fit between the two may.
   | tip(Vector)
 
+pub spec fn Lead.suits(self, summit: Summit) -> Bool {
+  match self {
+    :peak(peak) => identical(peak.region.ranges, summit.region.ranges)
+    :foothold(values) | :tip(values) => values.size == summit.size()
+  }
+}
+
+pub spec fn all_suit(leads: [Lead], summit: Summit) -> Bool {
+  every lead in leads { lead.suits(summit) }
+}
+
 // The straight line between two fits is scored in this many parts.
 const parts = 16
 
@@ -31,9 +42,14 @@ pub fn add_leads<E>(
   first: Size,
   objective: fn([F64]) -> F64 fails E,
 ) {
+  proved require walk.suits(summit) and first < walk.path.size and all_suit(leads, summit)
+  claim if succeeds { all_suit(leads, summit) }
+
   path = walk.path.map(Trial.of)
   var curve: List<Trial> = [path[first]]
   for i in first + 1..path.size {
+    invariant all_suit(leads, summit) and have_values(curve, summit.size())
+
     line = score_line(summit, path[i - 1], path[i], objective)
 
     // Along a level ridge a line only dips because it cuts a corner, and refits there are slow.
@@ -47,6 +63,8 @@ pub fn add_leads<E>(
   }
 
   for hill in find_hills(curve, least_rise(summit)) {
+    invariant all_suit(leads, summit)
+
     peak = climb_hill(summit, walk, hill, objective) else continue
     if not is_known(leads, summit, peak.best, objective) { leads.push(:peak(peak)) }
   }
@@ -64,6 +82,8 @@ fn are_level(summit: Summit, trials: [Trial]) -> Bool {
 
 // Returns true if a line is somewhere higher than both of its ends.
 fn has_hump(summit: Summit, line: [Trial]) -> Bool {
+  proved require line.size == parts + 1
+
   line.any(trial => trial.score > max(line[0].score, line[parts].score) + least_rise(summit))
 }
 
@@ -74,6 +94,11 @@ fn score_line<E>(
   to: Trial,
   objective: fn([F64]) -> F64 fails E,
 ) -> List<Trial> {
+  proved require from.values.size == to.values.size == summit.size()
+  claim if succeeds {
+    result.size == parts + 1 and have_values(result, summit.size())
+  }
+
   change = moved(to.values, from.values, -1.0)
   var line: List<Trial> = [from]
   for k in 1..parts {
@@ -93,6 +118,8 @@ fn retrace<E>(
   splits: Size,
   objective: fn([F64]) -> F64 fails E,
 ) -> List<Trial> {
+  proved require walk.suits(summit) and line.size == parts + 1 and have_values(line, summit.size())
+  claim if succeeds { have_values(result, summit.size()) }
   decreases splits
 
   (from, guess, to) = (line[0], line[parts / 2], line[parts])
@@ -128,6 +155,8 @@ fn retrace<E>(
 // Returns true if a line that keeps to the ridge turns sharply upward. The differences of a smooth
 // score die away as their order rises, and those at a kink grow.
 fn is_kinked(summit: Summit, line: [Trial]) -> Bool {
+  proved require line.size == parts + 1
+
   floor = min(line[0].score, line[parts].score) - summit.required_drop / 10.0
   if line.any(trial => trial.score < floor) { return false }
 
@@ -138,6 +167,9 @@ fn is_kinked(summit: Summit, line: [Trial]) -> Bool {
 }
 
 fn differences(values: [F64], order: Size) -> Vector {
+  proved require order <= values.size
+  claim result.size == values.size - order
+
   var rest = copy values
   for _ in 0..order { rest = moved(rest[1..], rest[..rest.size - 1], -1.0) }
   rest
@@ -147,6 +179,14 @@ data Hill { foot: Trial, top: Trial }
 
 // Returns each place where the scores rise by more than `least`, up to where they stop rising.
 fn find_hills(trials: [Trial], least: F64) -> List<Hill> {
+  claim every hill in result {
+    any trial in trials { identical(trial, hill.foot) }
+  }
+
+  claim every hill in result {
+    any trial in trials { identical(trial, hill.top) }
+  }
+
   var hills = List<Hill>(), foot = 0
   for i, trial in trials {
     if trial.score < trials[foot].score { foot = i }
@@ -167,6 +207,10 @@ fn climb_hill<E>(
   hill: Hill,
   objective: fn([F64]) -> F64 fails E,
 ) -> Summit? {
+  proved require walk.suits(summit)
+    and hill.foot.values.size == hill.top.values.size == summit.size()
+  claim if succeeds and result is some(peak) { identical(peak.region.ranges, summit.region.ranges) }
+
   region = Region.around(summit.region.ranges, hill.top, objective)
   axes = region.axes(summit.effort.probe_length())
   foot = walk.quantity.at(hill.foot.values)
@@ -185,7 +229,7 @@ fn climb_hill<E>(
   }
 
   required_drop = summit.required_drop - (summit.best.score - fit.best.score)
-  peak = Summit { ..summit, region, best: fit.best, directions: fit.directions, required_drop }
+  peak = Summit.new(region, fit.best, fit.directions, required_drop, summit.effort)
   if summit.is_good_fit(peak.point(walk.quantity.at(peak.best.values)), objective) {
     peak
   } else {
@@ -204,6 +248,8 @@ fn is_known<E>(
   peak: Trial,
   objective: fn([F64]) -> F64 fails E,
 ) -> Bool {
+  proved require all_suit(leads, summit) and peak.values.size == summit.size()
+
   for lead in leads {
     :peak(known) = lead else continue
     floor = min(known.best.score, peak.score) - least_rise(summit)

@@ -2,22 +2,36 @@
 
 pub type Vector = List<F64>
 
-pub fn scaled(a: [F64], factor: F64) -> Vector { a.map(x => x * factor) }
+pub spec fn have_size(vectors: [Vector], size: Int) -> Bool {
+  every vector in vectors { vector.size == size }
+}
+
+pub fn scaled(a: [F64], factor: F64) -> Vector {
+  claim result.size == a.size
+
+  a.map(x => x * factor)
+}
 
 // Returns a + factor * b.
 pub fn moved(a: [F64], b: [F64], factor: F64) -> Vector {
   require a.size == b.size
+  claim result.size == a.size
 
   List.filled_by(a.size, i => a[i] + factor * b[i])
 }
 
 // Returns the point that's this fraction of the way from one to another.
 pub fn toward(from: [F64], to: [F64], fraction: F64) -> Vector {
+  proved require from.size == to.size
+  claim result.size == from.size
+
   moved(from, moved(to, from, -1.0), fraction)
 }
 
 // Returns the sum of weights[k] * vectors[k], where each of the vectors has `size` items.
 pub fn combined(vectors: [Vector], weights: [F64], size: Size) -> Vector {
+  proved require have_size(vectors, size)
+  claim result.size == size
   require vectors.size == weights.size
 
   var total = List.filled(size, 0.0)
@@ -30,6 +44,8 @@ pub fn combined(vectors: [Vector], weights: [F64], size: Size) -> Vector {
 
 // Returns the root of the sum of the squares of what the vectors have at `index`.
 pub fn spread(vectors: [Vector], index: Size) -> F64 {
+  proved require every vector in vectors { index < vector.size }
+
   var total = 0.0
   for vector in vectors { total = total.hypot(vector[index]) }
   total
@@ -37,7 +53,12 @@ pub fn spread(vectors: [Vector], index: Size) -> F64 {
 
 // Rotates the vectors among themselves, so that only the first has anything at `index`.
 pub fn isolate(edit vectors: [Vector], index: Size) {
+  proved require every vector in vectors { index < vector.size == vectors[0].size }
+  claim every k in 0..vectors.size { vectors[k].size == (old vectors)[k].size }
+
   for k in 1..vectors.size {
+    invariant every j in 0..vectors.size { vectors[j].size == (old vectors)[j].size }
+
     a = vectors[0][index]
     b = vectors[k][index]
     if b == 0.0 { continue }
@@ -70,6 +91,9 @@ const max_sweeps = 50
 // Returns the eigenvalues and unit eigenvectors of a symmetric matrix. An entry off the diagonal
 // counts as zero if it's no larger than `noise`.
 pub fn eigenpairs(take matrix: List<Vector>, noise: F64) -> List<Eigenpair> {
+  proved require have_size(matrix, matrix.size)
+  claim result.size == matrix.size and every pair in result { pair.vector.size == matrix.size }
+
   size = matrix.size
   var rows = take matrix
   var vectors = List.filled_by(size, i => List.filled_by(size, j => if i == j { 1.0 } else { 0.0 }))
@@ -92,6 +116,9 @@ pub fn eigenpairs(take matrix: List<Vector>, noise: F64) -> List<Eigenpair> {
 
 // Rotates a symmetric matrix so that its entry at (p, q) is zero, and returns the rotation.
 fn eliminate(edit rows: [Vector], p: Size, q: Size) -> (F64, F64) {
+  proved require have_size(rows, rows.size) and p < q < rows.size
+  claim have_size(rows, rows.size)
+
   (pp, qq, pq) = (rows[p][p], rows[q][q], rows[p][q])
   cotangent = (pp - qq) / (2.0 * pq)
   tangent = F64.copysign(1.0, cotangent) / (cotangent.abs() + cotangent.hypot(1.0))

@@ -9,9 +9,9 @@ import ./options { Options }
 import ./quantity { Quantity }
 import ./refit { Refit, Request, guesses_along }
 import ./region { Trial }
-import ./report { End, Label, Point, Reason }
+import ./report { End, Label, Point, Reason, have_parameters }
 import ./summit { Summit }
-import ./vectors { Vector, moved, scaled }
+import ./vectors { Vector, have_size, moved, scaled }
 
 pub type Walk {
   pub readonly quantity: Quantity,
@@ -29,12 +29,36 @@ pub type Walk {
   // How much deeper each point should be than the last.
   pace: F64,
   // How many steps in a row have missed the depth that interpolation led us to expect.
-  surprises: Int = 0,
+  surprises: Size = 0,
   // A leap may take this to -1, since even a walk that has used its last step can make one.
   pub readonly steps_left: Int,
 } where path.size > 0
 
+// Says that all of a walk's lists have the sizes that this summit's model needs.
+pub spec fn Walk.suits(self, summit: Summit) -> Bool {
+  @quantity.suits(summit.region.ranges)
+    and have_parameters(@path, summit.size())
+    and (@outside?.parameters.size else summit.size()) == summit.size()
+    and @directions.size == @quantity.directions.size
+    and have_size(@directions, summit.size())
+}
+
+spec fn Walk.can_ask(self, summit: Summit, request: Request) -> Bool {
+  request.has_size(summit.size()) and request.directions.size == @quantity.directions.size
+}
+
+spec fn Walk.can_use(self, summit: Summit, refit: Refit) -> Bool {
+  refit.point.parameters.size == summit.size()
+    and refit.directions.size == @quantity.directions.size
+    and have_size(refit.directions, summit.size())
+}
+
 pub fn Walk.new(summit: Summit, take quantity: Quantity, side: F64, options: Options) -> Walk {
+  proved require quantity.suits(summit.region.ranges)
+  claim result.suits(summit)
+    and identical(result.quantity, quantity)
+    and identical(result.side, side)
+
   estimate = quantity.at(summit.best.values)
   size = max(estimate.abs(), quantity.scale)
   pace = summit.cutoff_depth() / F64(options.points_per_side)
@@ -51,10 +75,14 @@ pub fn Walk.new(summit: Summit, take quantity: Quantity, side: F64, options: Opt
 }
 
 pub fn Walk.run<E>(edit self, summit: Summit, objective: fn([F64]) -> F64 fails E) -> End {
+  proved require @suits(summit)
+  claim if succeeds { @suits(summit) and @path.size >= old @path.size }
   claim if succeeds { @justifies(summit, result) }
   claim identical(@quantity, old @quantity) and identical(@side, old @side)
 
   loop {
+    invariant @suits(summit) and @path.size >= old @path.size
+
     if @last().value == @bound() { return @end(:bound) }
     if @is_out_of_reach(summit) { return @end_out_of_reach(summit, objective) }
     if @steps_left <= 0 { return @end(:open(:out_of_steps)) }
@@ -100,6 +128,9 @@ pub fn Walk.leap<E>(
   good_fits: [Point],
   objective: fn([F64]) -> F64 fails E,
 ) -> Bool {
+  proved require @suits(summit) and have_parameters(good_fits, summit.size())
+  claim if succeeds { @suits(summit) and @path.size >= old @path.size }
+
   if @steps_left < 0 { return false }
 
   candidates =
@@ -153,6 +184,9 @@ pub fn Walk.refit_beyond<E>(
   start: [F64],
   objective: fn([F64]) -> F64 fails E,
 ) -> Point {
+  proved require @suits(summit) and start.size == summit.size()
+  claim if succeeds { result.parameters.size == summit.size() }
+
   distance = max((@last().value - @path[0].value).abs(), @quantity.scale / 1000.0)
   margin = 1e-4 * min(distance, @stride)
   @refit_past(summit, start, margin, min(distance, 5.0 * @stride), objective)
@@ -165,6 +199,9 @@ pub fn Walk.step_beyond<E>(
   start: [F64],
   objective: fn([F64]) -> F64 fails E,
 ) -> Point {
+  proved require @suits(summit) and start.size == summit.size()
+  claim if succeeds { result.parameters.size == summit.size() }
+
   @refit_past(summit, start, @short_step() / 2.0, @short_step(), objective)
 }
 
@@ -181,6 +218,9 @@ fn Walk.refit_past<E>(
   span: F64,
   objective: fn([F64]) -> F64 fails E,
 ) -> Point {
+  proved require @suits(summit) and start.size == summit.size()
+  claim if succeeds { result.parameters.size == summit.size() }
+
   request = Request {
     value: @quantity.range.confine(@last().value + @side * margin),
     side: @side,
@@ -203,6 +243,8 @@ pub fn Walk.is_past(self, value: F64, other: F64) -> Bool { @side * value > @sid
 fn Walk.end(self, label: Label) -> End { End { label, reached: @last().value } }
 
 fn Walk.is_out_of_reach(self, summit: Summit) -> Bool {
+  proved require @suits(summit)
+
   last = @last()
 
   // Another parameter is heading for the end of the floats, where it could no longer compensate.
@@ -224,6 +266,8 @@ fn Walk.is_level(self, summit: Summit, from: Point, to: Point) -> Bool {
 }
 
 fn Walk.step<E>(edit self, summit: Summit, objective: fn([F64]) -> F64 fails E) -> End? {
+  proved require @suits(summit)
+  claim if succeeds { @suits(summit) and @path.size >= old @path.size }
   claim if succeeds and result is some(end) { @justifies(summit, end) }
   claim identical(@quantity, old @quantity) and identical(@side, old @side)
 
@@ -281,6 +325,9 @@ fn Walk.second_opinion<E>(
   noisy: Point,
   objective: fn([F64]) -> F64 fails E,
 ) -> Refit? {
+  proved require @suits(summit) and @can_ask(summit, request)
+  claim if succeeds and result is some(refit) { @can_use(summit, refit) }
+
   if @is_level(summit, @last(), noisy) { return none }
 
   refit = @quantity.hold(summit, @from_summit(summit, request), objective)
@@ -300,12 +347,16 @@ fn Walk.second_opinion<E>(
 
 // Ends a walk that rounding lets go no further. One that was closing in on its bound ends there.
 fn Walk.end_in_noise<E>(self, summit: Summit, objective: fn([F64]) -> F64 fails E) -> End {
+  proved require @suits(summit)
+
   if @outside?.value == @bound() { return End { label: :bound, reached: @bound() } }
   @end_out_of_reach(summit, objective)
 }
 
 // The floats may have given out as a derived quantity closed in on a bound that has no score.
 fn Walk.end_out_of_reach<E>(self, summit: Summit, objective: fn([F64]) -> F64 fails E) -> End {
+  proved require @suits(summit)
+
   if @quantity.source is :derived(derived) {
     end = judge_stall(summit, derived, @side, @last(), objective)
     if end.label == :bound { return end }
@@ -316,6 +367,7 @@ fn Walk.end_out_of_reach<E>(self, summit: Summit, objective: fn([F64]) -> F64 fa
 
 // Labels a point that's on the cutoff. It's a crossing unless something else held the refit back.
 fn judge_drop<E>(summit: Summit, point: Point, objective: fn([F64]) -> F64 fails E) -> Label {
+  proved require point.parameters.size == summit.size()
   claim if succeeds {
     result is not :bound and (result is not :crossing or point.is_settled)
   }
@@ -388,6 +440,9 @@ fn Walk.next_value(self, summit: Summit, is_cornered: Bool) -> F64 {
 
 // Guesses that the parameters stay where they are, or else carry on the way they were going.
 fn Walk.request(self, summit: Summit, value: F64) -> Request {
+  proved require @suits(summit)
+  claim @can_ask(summit, result)
+
   last = @last()
   distance = value - last.value
   var guesses: List<Vector> = [last.parameters]
@@ -425,6 +480,9 @@ fn Walk.from_summit(self, summit: Summit, request: Request) -> Request {
 
 // Refits the same value thoroughly, both from where it is and from the summit, and keeps the best.
 fn Walk.challenge<E>(self, summit: Summit, edit refit: Refit, objective: fn([F64]) -> F64 fails E) {
+  proved require @suits(summit) and @can_use(summit, refit)
+  claim if succeeds { @can_use(summit, refit) }
+
   last = @last()
   value = refit.point.value
   tolerance = summit.effort.tolerance
@@ -456,12 +514,15 @@ fn Walk.note_surprise(edit self, summit: Summit, point: Point) {
   expected = near + (far - near) * (point.value - last.value) / (outside.value - last.value)
   miss = (summit.depth(point.log_likelihood) - expected).abs()
   is_expected = far.is_finite() and miss < min(expected - near, far - expected) / 2.0
-  @surprises = if is_expected { 0 } else { @surprises + 1 }
+  if is_expected { @surprises = 0 } else { @surprises += 1 }
 }
 
 // Adds a refit to the path. `asked` is the value that it was for, which it may have missed a
 // little.
 fn Walk.advance(edit self, summit: Summit, asked: F64, take refit: Refit) {
+  proved require @suits(summit) and @can_use(summit, refit)
+  claim @suits(summit)
+
   covered = if refit.is_reached { asked } else { refit.point.value }
   last = @last()
   match @outside {
