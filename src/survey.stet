@@ -35,6 +35,22 @@ spec fn all_fit(tracks: [Track], summit: Summit) -> Bool {
   every track in tracks { track.suits(summit) }
 }
 
+// An end can only change by using up a step, or by giving up its limit. So a survey has to end.
+spec fn Leg.changes_left(self) -> Int {
+  claim result >= 0
+
+  2 * max(@walk.steps_left + 1, 0) + if @end.label is :open(_) { 0 } else { 1 }
+}
+
+spec fn Track.changes_left(self) -> Int {
+  claim result >= 0
+
+  :walked(legs) = self else return 0
+  legs[0].changes_left() + legs[1].changes_left()
+}
+
+spec fn changes_left(tracks: [Track]) -> Int { tracks.sum(track => track.changes_left()) }
+
 pub fn survey<E>(
   summit: Summit,
   parameters: [Parameter],
@@ -71,8 +87,9 @@ pub fn survey<E>(
   var leads = tracks.filter_map(track => track.ridge_foot())
   loop {
     invariant all_fit(tracks, summit) and all_suit(leads, summit)
+    decreases changes_left(tracks)
 
-    while reopen_contradicted(summit, edit tracks, objective) {}
+    if reopen_contradicted(summit, edit tracks, objective) { continue }
     gather_leads(summit, edit tracks, edit leads, objective)
     if not follow_leads(summit, edit tracks, leads, options, objective) { break }
   }
@@ -108,15 +125,20 @@ fn reopen_contradicted<E>(
 ) -> Bool {
   proved require all_fit(tracks, summit)
   claim if succeeds { all_fit(tracks, summit) }
+  claim if succeeds {
+    changes_left(tracks) + Int(result) <= changes_left(old tracks)
+  }
 
   points = tracks.flat_map(track => track.curve(summit))
   good_fits = points.filter(point => summit.zone(point.log_likelihood) == :inside)
   var has_reopened = false
   for edit track in tracks {
+    invariant all_fit(tracks, summit)
+    invariant changes_left(tracks) + Int(has_reopened) <= changes_left(old tracks)
+
     :walked(legs) = edit track else continue
-    for edit leg in legs {
-      if leg.reopen(summit, good_fits, objective) { has_reopened = true }
-    }
+    if legs[0].reopen(summit, good_fits, objective) { has_reopened = true }
+    if legs[1].reopen(summit, good_fits, objective) { has_reopened = true }
   }
 
   has_reopened
@@ -131,14 +153,29 @@ fn gather_leads<E>(
 ) {
   proved require all_fit(tracks, summit) and all_suit(leads, summit)
   claim if succeeds { all_fit(tracks, summit) and all_suit(leads, summit) }
+  claim if succeeds { changes_left(tracks) == changes_left(old tracks) }
 
   for edit track in tracks {
+    invariant all_fit(tracks, summit) and all_suit(leads, summit)
+    invariant changes_left(tracks) == changes_left(old tracks)
+
     :walked(legs) = edit track else continue
-    for edit leg in legs {
-      add_leads(edit leads, summit, leg.walk, leg.searched, objective)
-      leg.searched = leg.walk.path.size - 1
-    }
+    legs[0].gather(summit, edit leads, objective)
+    legs[1].gather(summit, edit leads, objective)
   }
+}
+
+fn Leg.gather<E>(
+  edit self,
+  summit: Summit,
+  edit leads: List<Lead>,
+  objective: fn([F64]) -> F64 fails E,
+) {
+  proved require @walk.suits(summit) and all_suit(leads, summit)
+  claim if succeeds { all_suit(leads, summit) }
+
+  add_leads(edit leads, summit, @walk, @searched, objective)
+  @searched = @walk.path.size - 1
 }
 
 // Tries each limit against each lead that's new to it. Returns whether any was reopened.
@@ -151,17 +188,43 @@ fn follow_leads<E>(
 ) -> Bool {
   proved require all_fit(tracks, summit) and all_suit(leads, summit)
   claim if succeeds { all_fit(tracks, summit) }
+  claim if succeeds {
+    changes_left(tracks) + Int(result) <= changes_left(old tracks)
+  }
 
   var has_reopened = false
   for edit track in tracks {
+    invariant all_fit(tracks, summit)
+    invariant changes_left(tracks) + Int(has_reopened) <= changes_left(old tracks)
+
     :walked(legs) = edit track else continue
-    for edit leg in legs {
-      while leg.may_be_too_narrow() and leads.get(leg.followed) is some(lead) {
-        leg.followed += 1
-        good_fits = leg.good_fits_from(summit, lead, options, objective)
-        if leg.reopen(summit, good_fits, objective) { has_reopened = true }
-      }
-    }
+    if legs[0].follow(summit, leads, options, objective) { has_reopened = true }
+    if legs[1].follow(summit, leads, options, objective) { has_reopened = true }
+  }
+
+  has_reopened
+}
+
+fn Leg.follow<E>(
+  edit self,
+  summit: Summit,
+  leads: [Lead],
+  options: Options,
+  objective: fn([F64]) -> F64 fails E,
+) -> Bool {
+  proved require @walk.suits(summit) and all_suit(leads, summit)
+  claim if succeeds { @walk.suits(summit) }
+  claim if succeeds { @changes_left() + Int(result) <= (old self).changes_left() }
+
+  var has_reopened = false
+  while @may_be_too_narrow() and leads.get(@followed) is some(lead) {
+    invariant @walk.suits(summit)
+    invariant @changes_left() + Int(has_reopened) <= (old self).changes_left()
+    decreases (@changes_left(), max(leads.size - @followed, 0))
+
+    @followed += 1
+    good_fits = @good_fits_from(summit, lead, options, objective)
+    if @reopen(summit, good_fits, objective) { has_reopened = true }
   }
 
   has_reopened
@@ -219,6 +282,9 @@ fn Leg.reopen<E>(
 ) -> Bool {
   proved require @walk.suits(summit) and have_parameters(good_fits, summit.size())
   claim if succeeds { @walk.suits(summit) }
+  claim if succeeds {
+    if result { @changes_left() < (old self).changes_left() } else { identical(self, old self) }
+  }
 
   has_leapt = match @end.label {
     :crossing | :bound => @may_be_too_narrow() and @walk.leap(summit, good_fits, objective)

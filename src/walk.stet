@@ -79,9 +79,11 @@ pub fn Walk.run<E>(edit self, summit: Summit, objective: fn([F64]) -> F64 fails 
   claim if succeeds { @suits(summit) and @path.size >= old @path.size }
   claim if succeeds { @justifies(summit, result) }
   claim identical(@quantity, old @quantity) and identical(@side, old @side)
+  claim if succeeds { @steps_left <= old @steps_left }
 
   loop {
-    invariant @suits(summit) and @path.size >= old @path.size
+    invariant @suits(summit) and @path.size >= old @path.size and @steps_left <= old @steps_left
+    decreases max(@steps_left, 0)
 
     if @last().value == @bound() { return @end(:bound) }
     if @is_out_of_reach(summit) { return @end_out_of_reach(summit, objective) }
@@ -130,6 +132,13 @@ pub fn Walk.leap<E>(
 ) -> Bool {
   proved require @suits(summit) and have_parameters(good_fits, summit.size())
   claim if succeeds { @suits(summit) and @path.size >= old @path.size }
+  claim if succeeds {
+    if result {
+      0 <= old @steps_left and @steps_left < old @steps_left
+    } else {
+      identical(self, old self)
+    }
+  }
 
   if @steps_left < 0 { return false }
 
@@ -270,6 +279,7 @@ fn Walk.step<E>(edit self, summit: Summit, objective: fn([F64]) -> F64 fails E) 
   claim if succeeds { @suits(summit) and @path.size >= old @path.size }
   claim if succeeds and result is some(end) { @justifies(summit, end) }
   claim identical(@quantity, old @quantity) and identical(@side, old @side)
+  claim if succeeds { @steps_left <= old @steps_left }
 
   is_cornered = @is_cornered(summit)
   value = @next_value(summit, is_cornered)
