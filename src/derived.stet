@@ -6,7 +6,7 @@
 import ./climb { climb }
 import ./parameters { confine }
 import ./refit { Refit, Request, find_start }
-import ./region { nudged, score_at }
+import ./region { is_beside_bound, nudged, score_at }
 import ./report { End, Point }
 import ./summit { Summit }
 import ./vectors { toward }
@@ -154,13 +154,33 @@ pub fn judge_stall<E>(
   objective: fn([F64]) -> F64 fails E,
 ) -> End {
   proved require point.parameters.size == summit.size()
-  claim if succeeds { result.label is not :crossing }
+  claim if succeeds {
+    match result.label {
+      :bound | :open(:out_of_reach) => summit.region.is_against_bound(point.parameters)
+      :open(:no_score) => any score_at returned trial {
+        not (trial.score.is_finite()
+          and (side * (derived.formula(trial.values) - point.value)).is_finite())
+      }
+      :open(:stalled) => true
+      :crossing | :open(:out_of_steps) | :open(:unsettled) => false
+    }
+  }
 
-  var blocked = 0.0, available = 0.0
+  claim if succeeds and result.label is :open(_) { identical(result.reached, point.value) }
+
+  var blocked = 0.0, available = 0.0, is_at_bound = false
   var on_bounds = copy point.parameters, off_bounds = copy point.parameters
   for index, range in summit.region.ranges {
+    invariant if is_at_bound { summit.region.is_against_bound(point.parameters) }
+
     if not range.is_free() { continue }
-    for distance in [-1e-3 * summit.region.scales[index], 1e-3 * summit.region.scales[index]] {
+    (value, scale) = (point.parameters[index], summit.region.scales[index])
+    for (distance, behind) in [
+      (-1e-3 * scale, value + 1e-5 * scale),
+      (1e-3 * scale, value - 1e-5 * scale),
+    ] {
+      invariant if is_at_bound { summit.region.is_against_bound(point.parameters) }
+
       trial = score_at(summit.region.ranges, nudged(point.parameters, index, distance), objective)
       advance = side * (derived.formula(trial.values) - point.value)
       if not advance.is_finite() or (advance > 0.0 and not trial.score.is_finite()) {
@@ -170,8 +190,9 @@ pub fn judge_stall<E>(
       }
 
       available = max(available, advance)
-      behind = point.parameters[index] - distance / 100.0
       if not (range.low <= behind <= range.high) {
+        prove is_beside_bound(range, value, 1e-5 * scale)
+        is_at_bound = true
         blocked = max(blocked, retreat(derived, side, point, trial.values))
         (on_bounds[index], off_bounds[index]) = (range.confine(behind), trial.values[index])
       }
@@ -181,7 +202,7 @@ pub fn judge_stall<E>(
   // A product of two zeros only moves if both leave their bounds.
   together = retreat(derived, side, point, off_bounds)
   if together > blocked { blocked = together }
-  if not (blocked > 10.0 * available) {
+  if not (is_at_bound and blocked > 10.0 * available) {
     return End { label: :open(:stalled), reached: point.value }
   }
 

@@ -129,6 +129,17 @@ pub fn Region.is_at_wall<E>(self, values: [F64], objective: fn([F64]) -> F64 fai
   false
 }
 
+// Says that some free parameter is on a bound, or within a hundred-thousandth of its scale of one.
+pub spec fn Region.is_against_bound(self, values: [F64]) -> Bool {
+  values.size == @ranges.size and any i, range in @ranges {
+    range.is_free() and is_beside_bound(range, values[i], 1e-5 * @scales[i])
+  }
+}
+
+pub spec fn is_beside_bound(range: Range, value: F64, distance: F64) -> Bool {
+  not (range.low <= value - distance <= range.high and range.low <= value + distance <= range.high)
+}
+
 // Returns a direction along each free parameter's axis, as long as that fraction of its scale.
 pub fn Region.axes(self, fraction: F64) -> List<Vector> {
   claim @is_spanned_by(result)

@@ -3,12 +3,14 @@
 // It strides outward until a refit falls below the cutoff, and then closes in on the crossing. A
 // refit that scores well proves its point, but one that scores badly may only have missed a better
 // fit. So a low score is always tried again, from other starts, before it ends an interval.
+part labels
+
 import ./climb { has_run_off }
 import ./derived { judge_stall, press_to_bounds }
 import ./options { Options }
 import ./quantity { Quantity }
 import ./refit { Refit, Request, guesses_along }
-import ./region { Trial }
+import ./region { Region, Trial }
 import ./report { End, Label, Point, Reason, have_parameters }
 import ./summit { Summit }
 import ./vectors { Vector, have_size, moved, scaled }
@@ -77,7 +79,10 @@ pub fn Walk.new(summit: Summit, take quantity: Quantity, side: F64, options: Opt
 pub fn Walk.run<E>(edit self, summit: Summit, objective: fn([F64]) -> F64 fails E) -> End {
   proved require @suits(summit)
   claim if succeeds { @suits(summit) and @path.size >= old @path.size }
-  claim if succeeds { @justifies(summit, result) }
+  claim if succeeds {
+    @justifies(summit, result) and @explains(summit, result.label)
+  }
+
   claim identical(@quantity, old @quantity) and identical(@side, old @side)
   claim if succeeds { @steps_left <= old @steps_left }
 
@@ -85,41 +90,12 @@ pub fn Walk.run<E>(edit self, summit: Summit, objective: fn([F64]) -> F64 fails 
     invariant @suits(summit) and @path.size >= old @path.size and @steps_left <= old @steps_left
     decreases max(@steps_left, 0)
 
-    if @last().value == @bound() { return @end(:bound) }
+    if @is_bound(@last().value) { return @end(:bound) }
     if @is_out_of_reach(summit) { return @end_out_of_reach(summit, objective) }
     if @steps_left <= 0 { return @end(:open(:out_of_steps)) }
     @steps_left -= 1
     if @step(summit, objective) is some(end) { return end }
   }
-}
-
-// Says what has to be true of a walk for it to have ended in this way.
-spec fn Walk.justifies(self, summit: Summit, end: End) -> Bool {
-  last = @path.last() else return false
-  match end.label {
-    :crossing =>
-      identical(end.reached, last.value) and (is_at_cutoff(summit, last) or @has_cliff(summit))
-    :bound => @quantity.source is :derived(_)
-      or end.reached == if @side > 0.0 { @quantity.range.high } else { @quantity.range.low }
-    :open(_) => true
-  }
-}
-
-spec fn excess_drop(summit: Summit, point: Point) -> F64 {
-  summit.best.score - point.log_likelihood - summit.required_drop
-}
-
-spec fn is_at_cutoff(summit: Summit, point: Point) -> Bool {
-  point.is_settled
-    and not (excess_drop(summit, point) < -summit.effort.tolerance)
-    and excess_drop(summit, point) <= summit.effort.tolerance
-}
-
-spec fn Walk.has_cliff(self, summit: Summit) -> Bool {
-  below = @outside else return false
-  below.is_settled
-    and below.log_likelihood.is_finite()
-    and not (excess_drop(summit, below) <= summit.effort.tolerance)
 }
 
 // Moves on to the furthest of some points that are above the cutoff, if that's past the path's end.
@@ -248,11 +224,13 @@ pub fn Walk.bound(self) -> F64 {
   if @side > 0.0 { @quantity.range.high } else { @quantity.range.low }
 }
 
+fn Walk.is_bound(self, value: F64) -> Bool { value == @bound() and value.is_finite() }
 pub fn Walk.is_past(self, value: F64, other: F64) -> Bool { @side * value > @side * other }
 fn Walk.end(self, label: Label) -> End { End { label, reached: @last().value } }
 
 fn Walk.is_out_of_reach(self, summit: Summit) -> Bool {
   proved require @suits(summit)
+  claim if result { @has_gone_far(summit) }
 
   last = @last()
 
@@ -277,7 +255,10 @@ fn Walk.is_level(self, summit: Summit, from: Point, to: Point) -> Bool {
 fn Walk.step<E>(edit self, summit: Summit, objective: fn([F64]) -> F64 fails E) -> End? {
   proved require @suits(summit)
   claim if succeeds { @suits(summit) and @path.size >= old @path.size }
-  claim if succeeds and result is some(end) { @justifies(summit, end) }
+  claim if succeeds and result is some(end) {
+    @justifies(summit, end) and @explains(summit, end.label)
+  }
+
   claim identical(@quantity, old @quantity) and identical(@side, old @side)
   claim if succeeds { @steps_left <= old @steps_left }
 
@@ -318,7 +299,12 @@ fn Walk.step<E>(edit self, summit: Summit, objective: fn([F64]) -> F64 fails E) 
     }
     :outside => {
       @outside = refit.point
-      if is_cornered { return @end_at_cliff(refit.point) }
+      if is_cornered {
+        // A spring may have missed a little, but this was the second try at that value.
+        below = Point { ..refit.point, value }
+        @outside = below
+        return @end_at_cliff(below)
+      }
     }
   }
 
@@ -359,7 +345,10 @@ fn Walk.second_opinion<E>(
 fn Walk.end_in_noise<E>(self, summit: Summit, objective: fn([F64]) -> F64 fails E) -> End {
   proved require @suits(summit)
 
-  if @outside?.value == @bound() { return End { label: :bound, reached: @bound() } }
+  if @outside is some(below) and @is_bound(below.value) {
+    return End { label: :bound, reached: @bound() }
+  }
+
   @end_out_of_reach(summit, objective)
 }
 
@@ -382,6 +371,12 @@ fn judge_drop<E>(summit: Summit, point: Point, objective: fn([F64]) -> F64 fails
     result is not :bound and (result is not :crossing or point.is_settled)
   }
 
+  claim if succeeds {
+    result is :crossing
+      or (result is :open(:unsettled) and not point.is_settled)
+      or (result is :open(:no_score) and Region.is_at_wall returned true)
+  }
+
   if not point.is_settled { return :open(:unsettled) }
 
   // A wall that the best fit leans on is part of the model. One that's only met on the way may be
@@ -393,8 +388,10 @@ fn judge_drop<E>(summit: Summit, point: Point, objective: fn([F64]) -> F64 fails
 
 // Ends a walk whose score falls past the cutoff all at once.
 fn Walk.end_at_cliff(self, below: Point) -> End {
+  claim if not below.log_likelihood.is_finite() { result.label is :bound | :open(:no_score) }
+
   // Every value short of the bound fits, as with a rate that may be tiny but not zero.
-  if below.value == @bound() { return End { label: :bound, reached: below.value } }
+  if @is_bound(below.value) { return End { label: :bound, reached: below.value } }
   if not below.log_likelihood.is_finite() { return @end(:open(:no_score)) }
   @end(if below.is_settled { :crossing } else { :open(:unsettled) })
 }
@@ -404,6 +401,8 @@ const resolution = 1e-9
 
 // Returns true if the path has come so close to the outside point that there must be a cliff.
 fn Walk.is_cornered(self, summit: Summit) -> Bool {
+  claim if result { @is_at_edge() }
+
   outside = @outside else return false
   last = @last()
   middle = last.value / 2.0 + outside.value / 2.0
@@ -412,9 +411,9 @@ fn Walk.is_cornered(self, summit: Summit) -> Bool {
   // A cliff that would be a crossing has to be sheer as far as the floats can tell. Seen from far
   // out on a ridge, any slope looks like one at first.
   is_crossing = outside.log_likelihood.is_finite() and outside.value != @bound()
-  fraction = if is_crossing { resolution * resolution } else { resolution }
   gap = (outside.value - last.value).abs()
-  if gap > fraction * max((last.value - @path[0].value).abs(), @quantity.scale) { return false }
+  widest = resolution * max((last.value - @path[0].value).abs(), @quantity.scale)
+  if not (gap <= widest) or (is_crossing and gap > resolution * widest) { return false }
 
   // On a logarithmic scale the score may still be falling smoothly, however small the gap is.
   previous = @path.get(@path.size - 2) else return true
@@ -423,6 +422,8 @@ fn Walk.is_cornered(self, summit: Summit) -> Bool {
 }
 
 fn Walk.next_value(self, summit: Summit, is_cornered: Bool) -> F64 {
+  claim if is_cornered and @outside is some(outside) { identical(result, outside.value) }
+
   last = @last()
   depth = summit.depth(last.log_likelihood)
   outside = @outside else {
