@@ -1,14 +1,15 @@
 // Works out which parameters made up for a quantity as it was walked to an end.
-import ./report { Compensation, Interval, Point, have_parameters }
+import ./report { Compensation, Interval, Point, have_parameters, is_same_end }
 import ./summit { Summit }
 
 // Fills in the compensations of every end. The parameters' intervals come first.
 pub fn add_compensations(edit intervals: [Interval], summit: Summit, least: F64) {
   proved require intervals.size >= summit.size()
   proved require every interval in intervals { have_parameters(interval.curve, summit.size()) }
+  claim every i in 0..intervals.size { is_same_otherwise(intervals[i], (old intervals)[i]) }
 
   for walked in 0..intervals.size {
-    invariant every interval in intervals { have_parameters(interval.curve, summit.size()) }
+    invariant every i in 0..intervals.size { is_same_otherwise(intervals[i], (old intervals)[i]) }
 
     interval = intervals[walked]
     below = interval.curve.filter(point => point.value < interval.estimate)
@@ -20,6 +21,13 @@ pub fn add_compensations(edit intervals: [Interval], summit: Summit, least: F64)
     intervals[walked].lower.compensations = lower
     intervals[walked].upper.compensations = upper
   }
+}
+
+pub spec fn is_same_otherwise(a: Interval, b: Interval) -> Bool {
+  identical(a.estimate, b.estimate)
+    and identical(a.curve, b.curve)
+    and is_same_end(a.lower, b.lower)
+    and is_same_end(a.upper, b.upper)
 }
 
 fn along(

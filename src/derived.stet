@@ -157,12 +157,15 @@ pub fn judge_stall<E>(
   claim if succeeds {
     match result.label {
       :bound | :open(:out_of_reach) => summit.region.is_against_bound(point.parameters)
-      :open(:no_score) => any score_at returned trial {
-        not (trial.score.is_finite()
-          and (side * (derived.formula(trial.values) - point.value)).is_finite())
-      }
-      :open(:stalled) => true
+      :open(:no_score) | :open(:stalled) => true
       :crossing | :open(:out_of_steps) | :open(:unsettled) => false
+    }
+  }
+
+  claim if succeeds and result.label is :open(:no_score) {
+    any score_at returned trial {
+      not (trial.score.is_finite()
+        and (side * (derived.formula(trial.values) - point.value)).is_finite())
     }
   }
 

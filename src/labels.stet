@@ -67,8 +67,7 @@ spec fn Walk.has_fall_to_nothing(self) -> Bool {
 // Says that the floats have given out, or that the walk is past its horizon with no fall ahead.
 spec fn Walk.has_gone_far(self, summit: Summit) -> Bool {
   last = @last()
-  is_far =
-    @side * last.value > @side * @horizon or not (last.value + @side * 2.0 * @stride).is_finite()
+  is_far = @is_past(last.value, @horizon) or not (last.value + @side * 2.0 * @stride).is_finite()
   (@outside is none and is_far)
     or (@suits(summit)
       and has_run_off(summit.region, summit.best.values, last.parameters, @directions))

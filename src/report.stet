@@ -54,6 +54,10 @@ pub data End {
   compensations: List<Compensation> = [],
 }
 
+pub spec fn is_same_end(a: End, b: End) -> Bool {
+  a.label == b.label and identical(a.reached, b.reached)
+}
+
 // Returns the interval's limit, or none if this end is open.
 pub fn End.limit(self) -> F64? {
   if @label is :open(_) { none } else { @reached }

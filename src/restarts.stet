@@ -4,6 +4,7 @@ import ./noise { is_real_gain, noise_at }
 import ./options { Options }
 import ./parameters { Parameter, are_allowed, are_ranges_of, ranges_of, starts_of }
 import ./problem { Problem, check_input }
+import ./promises { is_sound }
 import ./region { Region, Trial }
 import ./report { Report }
 import ./ridge { find_quiet_summit, luck, settle }
@@ -19,6 +20,8 @@ pub fn survey_from_best<E>(
   options: Options,
   log_likelihood: fn([F64]) -> F64 fails E,
 ) -> Report {
+  claim if succeeds { is_sound(result, parameters, derived) }
+
   check_input(parameters, derived.map(quantity => quantity.name), options)
   values = starts_of(parameters)
   first = Trial { values, score: log_likelihood(values) }
@@ -29,7 +32,7 @@ pub fn survey_from_best<E>(
     invariant start.values.size == values.size
 
     summit = find_summit(parameters, start, first, options, log_likelihood)
-    intervals = survey(
+    report = survey(
       summit,
       parameters,
       derived,
@@ -44,15 +47,7 @@ pub fn survey_from_best<E>(
       continue
     }
 
-    return Report {
-      parameters: summit.best.values,
-      log_likelihood: summit.best.score,
-      is_improved: summit.best.score > first.score,
-      restarts,
-      required_drop: summit.required_drop,
-      tolerance: summit.effort.tolerance,
-      intervals,
-    }
+    return Report { ..report, is_improved: summit.best.score > first.score, restarts }
   }
 
   fail Problem.no_maximum(start.values)

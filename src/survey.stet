@@ -1,11 +1,16 @@
 // Traces every interval around one summit.
+part tracks
+
 import ./compensation { add_compensations }
 import ./derived { Derived }
 import ./options { Options }
-import ./parameters { Parameter }
+import ./parameters { Parameter, are_ranges_of }
 import ./problem { Problem }
-import ./quantity { Quantity }
-import ./report { End, Interval, Point, have_parameters }
+import ./promises {
+  admits, can_move, ends_with_curve, has_true_bounds, is_centered, is_complete, is_good, is_sound,
+}
+import ./quantity { Quantity, Source }
+import ./report { End, Interval, Point, Reason, Report, have_parameters, is_same_end }
 import ./summit { Summit }
 import ./terrain { Lead, add_leads, all_suit }
 import ./vectors { Vector, moved }
@@ -26,43 +31,39 @@ type Track =
   // The legs to the lower end and the upper end.
   | walked([Leg; 2])
 
-spec fn Track.suits(self, summit: Summit) -> Bool {
-  :walked(legs) = self else return true
-  legs[0].walk.suits(summit) and legs[1].walk.suits(summit)
-}
-
-spec fn all_fit(tracks: [Track], summit: Summit) -> Bool {
-  every track in tracks { track.suits(summit) }
-}
-
-// An end can only change by using up a step, or by giving up its limit. So a survey has to end.
-spec fn Leg.changes_left(self) -> Int {
-  claim result >= 0
-
-  2 * max(@walk.steps_left + 1, 0) + if @end.label is :open(_) { 0 } else { 1 }
-}
-
-spec fn Track.changes_left(self) -> Int {
-  claim result >= 0
-
-  :walked(legs) = self else return 0
-  legs[0].changes_left() + legs[1].changes_left()
-}
-
-spec fn changes_left(tracks: [Track]) -> Int { tracks.sum(track => track.changes_left()) }
-
+// The report is as if the summit were the caller's start.
 pub fn survey<E>(
   summit: Summit,
   parameters: [Parameter],
   derived: [Derived],
   options: Options,
   objective: fn([F64]) -> F64 fails E,
-) -> List<Interval> {
-  proved require parameters.size == summit.size()
+) -> Report {
+  proved require are_ranges_of(parameters, summit.region.ranges)
+  claim if succeeds { is_sound(result, parameters, derived) }
+  claim if succeeds {
+    identical(result.log_likelihood, summit.best.score)
+      and identical(result.parameters, summit.best.values)
+      and identical(result.tolerance, summit.effort.tolerance)
+  }
+
+  var tracks = walk_all(summit, derived, options, objective)
+  _ = reconcile(summit, edit tracks, options, objective)
+  report_on(summit, tracks, parameters, derived, options)
+}
+
+fn walk_all<E>(
+  summit: Summit,
+  derived: [Derived],
+  options: Options,
+  objective: fn([F64]) -> F64 fails E,
+) -> List<Track> {
+  claim if succeeds { all_fit(result, summit) and are_for(result, summit, derived) }
 
   var tracks = List<Track>()
   for index, range in summit.region.ranges {
     invariant tracks.size == index and all_fit(tracks, summit)
+    invariant every i in 0..index { tracks[i].is_for_parameter(summit, i) }
 
     if range.is_free() {
       tracks.push(walk_both_ways(summit, Quantity.of_parameter(summit, index), options, objective))
@@ -72,7 +73,7 @@ pub fn survey<E>(
   }
 
   for done, quantity in derived {
-    invariant tracks.size == parameters.size + done and all_fit(tracks, summit)
+    invariant all_fit(tracks, summit) and are_for(tracks, summit, derived[..done])
 
     estimate = quantity.formula(summit.best.values)
     if not estimate.is_finite() { fail Problem.bad_derived(quantity.name) }
@@ -83,21 +84,70 @@ pub fn survey<E>(
     }
   }
 
-  // An end that moves makes its curve longer, which may bear on all the others.
+  tracks
+}
+
+// An end that moves makes its curve longer, which may bear on all the others. So this goes round
+// until none does. It returns the leads that the curves gave.
+fn reconcile<E>(
+  summit: Summit,
+  edit tracks: [Track],
+  options: Options,
+  objective: fn([F64]) -> F64 fails E,
+) -> List<Lead> {
+  proved require all_fit(tracks, summit)
+  claim if succeeds { all_fit(tracks, summit) and are_alike(tracks, old tracks) }
+  claim if succeeds { agree(tracks, summit) }
+
+  // Rule 8. All of each curve has been searched, and each limit has been tried against each lead.
+  claim if succeeds {
+    every track in tracks { track.is_searched() and track.has_followed(result) }
+  }
+
   var leads = tracks.filter_map(track => track.ridge_foot())
   loop {
-    invariant all_fit(tracks, summit) and all_suit(leads, summit)
+    invariant all_fit(tracks, summit) and all_suit(leads, summit) and are_alike(tracks, old tracks)
     decreases changes_left(tracks)
 
     if reopen_contradicted(summit, edit tracks, objective) { continue }
+    spec checked = tracks
     gather_leads(summit, edit tracks, edit leads, objective)
-    if not follow_leads(summit, edit tracks, leads, options, objective) { break }
+    if not follow_leads(summit, edit tracks, leads, options, objective) {
+      proof still_agree(tracks, checked, summit)
+      return leads
+    }
   }
+}
+
+fn report_on(
+  summit: Summit,
+  tracks: [Track],
+  parameters: [Parameter],
+  derived: [Derived],
+  options: Options,
+) -> Report {
+  proved require are_ranges_of(parameters, summit.region.ranges)
+  proved require all_fit(tracks, summit)
+    and are_for(tracks, summit, derived)
+    and agree(tracks, summit)
+  claim is_sound(result, parameters, derived)
+  claim is_report_on(result, tracks, summit)
 
   names = parameters.map(parameter => parameter.name) + derived.map(quantity => quantity.name)
   var intervals = List.filled_by(tracks.size, i => tracks[i].interval(summit, names[i]))
   add_compensations(edit intervals, summit, options.least_strength)
-  intervals
+  report = Report {
+    parameters: summit.best.values,
+    log_likelihood: summit.best.score,
+    is_improved: false,
+    restarts: 0,
+    required_drop: summit.required_drop,
+    tolerance: summit.effort.tolerance,
+    intervals,
+  }
+
+  proof report_is_sound(report, tracks, summit, parameters, derived)
+  report
 }
 
 fn walk_both_ways<E>(
@@ -107,7 +157,7 @@ fn walk_both_ways<E>(
   objective: fn([F64]) -> F64 fails E,
 ) -> Track {
   proved require quantity.suits(summit.region.ranges)
-  claim if succeeds { result.suits(summit) }
+  claim if succeeds { result.suits(summit) and result.walks(quantity.source) }
 
   var down = Walk.new(summit, quantity, -1.0, options)
   var up = Walk.new(summit, quantity, 1.0, options)
@@ -129,11 +179,26 @@ fn reopen_contradicted<E>(
     changes_left(tracks) + Int(result) <= changes_left(old tracks)
   }
 
+  claim if succeeds { are_alike(tracks, old tracks) }
+  claim if succeeds and not result { identical(tracks, old tracks) and agree(tracks, summit) }
+
   points = tracks.flat_map(track => track.curve(summit))
   good_fits = points.filter(point => summit.zone(point.log_likelihood) == :inside)
+  prove every track in tracks {
+    every point in track.points(summit) {
+      any other in points { identical(point, other) }
+    }
+  }
+
   var has_reopened = false
-  for edit track in tracks {
-    invariant all_fit(tracks, summit)
+  for done, edit track in tracks {
+    invariant all_fit(tracks, summit) and are_alike(tracks, old tracks)
+    invariant if not has_reopened {
+      identical(tracks, old tracks) and every i in 0..done {
+        every fit in good_fits { tracks[i].admits(fit.parameters) }
+      }
+    }
+
     invariant changes_left(tracks) + Int(has_reopened) <= changes_left(old tracks)
 
     :walked(legs) = edit track else continue
@@ -154,9 +219,13 @@ fn gather_leads<E>(
   proved require all_fit(tracks, summit) and all_suit(leads, summit)
   claim if succeeds { all_fit(tracks, summit) and all_suit(leads, summit) }
   claim if succeeds { changes_left(tracks) == changes_left(old tracks) }
+  claim if succeeds {
+    end_alike(tracks, old tracks) and every track in tracks { track.is_searched() }
+  }
 
-  for edit track in tracks {
+  for done, edit track in tracks {
     invariant all_fit(tracks, summit) and all_suit(leads, summit)
+    invariant end_alike(tracks, old tracks) and every i in 0..done { tracks[i].is_searched() }
     invariant changes_left(tracks) == changes_left(old tracks)
 
     :walked(legs) = edit track else continue
@@ -173,6 +242,7 @@ fn Leg.gather<E>(
 ) {
   proved require @walk.suits(summit) and all_suit(leads, summit)
   claim if succeeds { all_suit(leads, summit) }
+  claim if succeeds { @ends_like(old self) and @is_searched() }
 
   add_leads(edit leads, summit, @walk, @searched, objective)
   @searched = @walk.path.size - 1
@@ -192,9 +262,23 @@ fn follow_leads<E>(
     changes_left(tracks) + Int(result) <= changes_left(old tracks)
   }
 
+  claim if succeeds { are_alike(tracks, old tracks) }
+  claim if succeeds and not result {
+    end_alike(tracks, old tracks) and every i in 0..tracks.size {
+      tracks[i].has_followed(leads) and tracks[i].is_searched() == (old tracks)[i].is_searched()
+    }
+  }
+
   var has_reopened = false
-  for edit track in tracks {
-    invariant all_fit(tracks, summit)
+  for done, edit track in tracks {
+    invariant all_fit(tracks, summit) and are_alike(tracks, old tracks)
+    invariant if not has_reopened {
+      end_alike(tracks, old tracks) and every i in 0..tracks.size {
+        (i >= done or tracks[i].has_followed(leads))
+          and tracks[i].is_searched() == (old tracks)[i].is_searched()
+      }
+    }
+
     invariant changes_left(tracks) + Int(has_reopened) <= changes_left(old tracks)
 
     :walked(legs) = edit track else continue
@@ -212,13 +296,18 @@ fn Leg.follow<E>(
   options: Options,
   objective: fn([F64]) -> F64 fails E,
 ) -> Bool {
-  proved require @walk.suits(summit) and all_suit(leads, summit)
-  claim if succeeds { @walk.suits(summit) }
+  proved require @suits(summit) and all_suit(leads, summit)
+  claim if succeeds {
+    @suits(summit) and @is_like(old self) and @has_followed(leads)
+  }
+
+  claim if succeeds and not result { @ends_like(old self) and @searched == old @searched }
   claim if succeeds { @changes_left() + Int(result) <= (old self).changes_left() }
 
   var has_reopened = false
   while @may_be_too_narrow() and leads.get(@followed) is some(lead) {
-    invariant @walk.suits(summit)
+    invariant @suits(summit) and @is_like(old self)
+    invariant has_reopened or (@ends_like(old self) and @searched == old @searched)
     invariant @changes_left() + Int(has_reopened) <= (old self).changes_left()
     decreases (@changes_left(), max(leads.size - @followed, 0))
 
@@ -280,8 +369,12 @@ fn Leg.reopen<E>(
   good_fits: [Point],
   objective: fn([F64]) -> F64 fails E,
 ) -> Bool {
-  proved require @walk.suits(summit) and have_parameters(good_fits, summit.size())
-  claim if succeeds { @walk.suits(summit) }
+  proved require @suits(summit) and have_parameters(good_fits, summit.size())
+  claim if succeeds { @suits(summit) and @is_like(old self) }
+  claim if succeeds and not result {
+    every fit in good_fits { @admits(fit.parameters) }
+  }
+
   claim if succeeds {
     if result { @changes_left() < (old self).changes_left() } else { identical(self, old self) }
   }
@@ -312,7 +405,8 @@ fn Leg.withdraw(edit self, good_fits: [Point]) -> Bool {
     return false
   }
 
-  @end.label = :open(if @walk.steps_left < 0 { :out_of_steps } else { :out_of_reach })
+  reason: Reason = if @walk.steps_left < 0 { :out_of_steps } else { :out_of_reach }
+  @end = End { label: :open(reason), reached: @walk.last().value }
   true
 }
 
@@ -326,7 +420,7 @@ fn Track.ridge_foot(self) -> Lead? {
 
 fn Track.curve(self, summit: Summit) -> List<Point> {
   proved require @suits(summit)
-  claim have_parameters(result, summit.size())
+  claim have_parameters(result, summit.size()) and identical(result, @points(summit))
 
   match self {
     :unmoving(value) => [summit.point(value)]
@@ -336,11 +430,12 @@ fn Track.curve(self, summit: Summit) -> List<Point> {
 
 fn Track.interval(self, summit: Summit, name: Str) -> Interval {
   proved require @suits(summit)
+  claim @is_shown_by(summit, result)
 
   (estimate, lower, upper) = match self {
     :unmoving(value) =>
       (value, End { label: :bound, reached: value }, End { label: :bound, reached: value })
-    :walked([down, up]) => (up.walk.path[0].value, down.end, up.end)
+    :walked([down, up]) => (down.walk.path[0].value, down.end, up.end)
   }
 
   Interval { name, estimate, lower, upper, curve: @curve(summit) }

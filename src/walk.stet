@@ -36,10 +36,12 @@ pub type Walk {
   pub readonly steps_left: Int,
 } where path.size > 0
 
-// Says that all of a walk's lists have the sizes that this summit's model needs.
+// Says that a walk began at this summit, and that its lists have the sizes that the model needs.
 pub spec fn Walk.suits(self, summit: Summit) -> Bool {
   @quantity.suits(summit.region.ranges)
     and have_parameters(@path, summit.size())
+    and @quantity.at(summit.best.values) returns _
+    and identical(@path[0], summit.point(@quantity.at(summit.best.values)))
     and (@outside?.parameters.size else summit.size()) == summit.size()
     and @directions.size == @quantity.directions.size
     and have_size(@directions, summit.size())
@@ -79,10 +81,8 @@ pub fn Walk.new(summit: Summit, take quantity: Quantity, side: F64, options: Opt
 pub fn Walk.run<E>(edit self, summit: Summit, objective: fn([F64]) -> F64 fails E) -> End {
   proved require @suits(summit)
   claim if succeeds { @suits(summit) and @path.size >= old @path.size }
-  claim if succeeds {
-    @justifies(summit, result) and @explains(summit, result.label)
-  }
-
+  claim if succeeds { @justifies(summit, result) }
+  claim if succeeds { @explains(summit, result.label) }
   claim identical(@quantity, old @quantity) and identical(@side, old @side)
   claim if succeeds { @steps_left <= old @steps_left }
 
@@ -225,7 +225,11 @@ pub fn Walk.bound(self) -> F64 {
 }
 
 fn Walk.is_bound(self, value: F64) -> Bool { value == @bound() and value.is_finite() }
-pub fn Walk.is_past(self, value: F64, other: F64) -> Bool { @side * value > @side * other }
+
+pub fn Walk.is_past(self, value: F64, other: F64) -> Bool {
+  if @side > 0.0 { value > other } else { value < other }
+}
+
 fn Walk.end(self, label: Label) -> End { End { label, reached: @last().value } }
 
 fn Walk.is_out_of_reach(self, summit: Summit) -> Bool {
@@ -255,10 +259,8 @@ fn Walk.is_level(self, summit: Summit, from: Point, to: Point) -> Bool {
 fn Walk.step<E>(edit self, summit: Summit, objective: fn([F64]) -> F64 fails E) -> End? {
   proved require @suits(summit)
   claim if succeeds { @suits(summit) and @path.size >= old @path.size }
-  claim if succeeds and result is some(end) {
-    @justifies(summit, end) and @explains(summit, end.label)
-  }
-
+  claim if succeeds and result is some(end) { @justifies(summit, end) }
+  claim if succeeds and result is some(end) { @explains(summit, end.label) }
   claim identical(@quantity, old @quantity) and identical(@side, old @side)
   claim if succeeds { @steps_left <= old @steps_left }
 
