@@ -21,6 +21,15 @@ pub fn survey_from_best<E>(
   log_likelihood: fn([F64]) -> F64 fails E,
 ) -> Report {
   claim if succeeds { is_sound(result, parameters, derived) }
+  claim if succeeds and log_likelihood(starts_of(parameters)) returns first_score {
+    is_no_worse(
+      result.log_likelihood,
+      parameters,
+      Trial { values: starts_of(parameters), score: first_score },
+      options,
+      log_likelihood,
+    )
+  }
 
   check_input(parameters, derived.map(quantity => quantity.name), options)
   values = starts_of(parameters)
@@ -30,6 +39,7 @@ pub fn survey_from_best<E>(
   var start = copy first
   for restarts in 0..=options.max_restarts {
     invariant start.values.size == values.size
+    invariant is_no_worse(start.score, parameters, first, options, log_likelihood)
 
     summit = find_summit(parameters, start, first, options, log_likelihood)
     report = survey(
@@ -53,6 +63,22 @@ pub fn survey_from_best<E>(
   fail Problem.no_maximum(start.values)
 }
 
+// Rule 4. A score is at least the start's, or else the start is lost in rounding, and the score is
+// lower by no more than ten times the start's own error.
+spec fn is_no_worse<E>(
+  reached: F64,
+  parameters: [Parameter],
+  first: Trial,
+  options: Options,
+  log_likelihood: fn([F64]) -> F64 fails E,
+) -> Bool {
+  reached >= first.score
+    or (first.values.size == parameters.size
+      and rounding_error(parameters, first, log_likelihood) returns error
+      and error > options.tolerance
+      and reached >= first.score - 10.0 * error)
+}
+
 // Climbs from `start`. Only if the caller's own start, `first`, is lost in noise can the summit be
 // lower than that.
 fn find_summit<E>(
@@ -64,6 +90,9 @@ fn find_summit<E>(
 ) -> Summit {
   proved require start.values.size == first.values.size == parameters.size
   claim if succeeds { are_ranges_of(parameters, result.region.ranges) }
+  claim if succeeds and is_no_worse(start.score, parameters, first, options, log_likelihood) {
+    is_no_worse(result.best.score, parameters, first, options, log_likelihood)
+  }
 
   summit =
     settle(ranges_of(parameters), start, options, trial => score(parameters, trial, log_likelihood))
@@ -75,7 +104,7 @@ fn find_summit<E>(
 }
 
 // Measures the model's noise at a trial.
-pub fn rounding_error<E>(
+fn rounding_error<E>(
   parameters: [Parameter],
   at: Trial,
   log_likelihood: fn([F64]) -> F64 fails E,
