@@ -6,7 +6,7 @@
 import ./climb { climb }
 import ./parameters { confine }
 import ./refit { Refit, Request, find_start }
-import ./region { is_beside_bound, nudged, score_at }
+import ./region { Trial, is_beside_bound, nudged, score_at }
 import ./report { End, Point }
 import ./summit { Summit }
 import ./vectors { toward }
@@ -39,11 +39,13 @@ pub fn hold_derived<E>(
   proved require request.has_size(summit.size())
     and request.directions.size == summit.directions.size
   claim if succeeds { result.answers(request, summit.size()) }
+  claim if succeeds { Trial.of(result.point).is_real(objective) }
 
   first = Spring { anchor: request.value, width: 0.03 * request.span }
   var spring = first, refit = pull(summit, derived, first, request.value, request, objective)
   var is_slow = false
   for _ in 0..max_rounds {
+    invariant Trial.of(refit.point).is_real(objective)
     invariant refit.answers(request, summit.size())
 
     point = copy refit.point
@@ -83,6 +85,7 @@ fn pull<E>(
   proved require request.has_size(summit.size())
     and request.directions.size == summit.directions.size
   claim if succeeds { result.answers(request, summit.size()) }
+  claim if succeeds { Trial.of(result.point).is_real(objective) }
 
   start = find_start(
     summit.region,
@@ -99,13 +102,13 @@ fn pull<E>(
     request.effort(summit),
     values => objective(values) - spring.penalty(derived.formula(values), base),
   )
-  value = derived.formula(fit.best.values)
-  score = score_at(summit.region.ranges, fit.best.values, objective).score
+  trial = score_at(summit.region.ranges, fit.best.values, objective)
+  value = derived.formula(trial.values)
   Refit {
     point: Point {
       value,
-      log_likelihood: score,
-      parameters: fit.best.values,
+      log_likelihood: trial.score,
+      parameters: trial.values,
       is_settled: fit.is_settled,
     },
     directions: fit.directions,
@@ -124,19 +127,29 @@ pub fn press_to_bounds<E>(
 ) -> Point {
   proved require from.parameters.size == summit.size()
   claim if succeeds { result.parameters.size == summit.size() }
+  claim if succeeds and summit.can_show(from, objective) { summit.can_show(result, objective) }
 
   var point = copy from
   for index, range in summit.region.ranges {
+    invariant if summit.can_show(from, objective) { summit.can_show(point, objective) }
+
     for bound in [range.low, range.high] {
+      invariant if summit.can_show(from, objective) { summit.can_show(point, objective) }
+
       var pressed = copy point.parameters
       pressed[index] = bound
       parameters = confine(summit.region.ranges, pressed) else continue
       value = derived.formula(parameters)
       if not (value.is_finite() and side * value > side * point.value) { continue }
 
-      log_likelihood = score_at(summit.region.ranges, parameters, objective).score
-      if summit.zone(log_likelihood) == :inside {
-        point = Point { value, log_likelihood, parameters, is_settled: false }
+      trial = score_at(summit.region.ranges, parameters, objective)
+      if summit.zone(trial.score) == :inside {
+        point = Point {
+          value,
+          log_likelihood: trial.score,
+          parameters: trial.values,
+          is_settled: false,
+        }
       }
     }
   }

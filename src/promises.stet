@@ -18,9 +18,7 @@ pub spec fn is_complete(report: Report, parameters: [Parameter], derived: [Deriv
 // Rule 4. Each curve passes through the best fit, at its interval's estimate.
 pub spec fn is_centered(report: Report, interval: Interval) -> Bool {
   any point in interval.curve {
-    identical(point.value, interval.estimate)
-      and identical(point.parameters, report.parameters)
-      and identical(point.log_likelihood, report.log_likelihood)
+    identical(point.value, interval.estimate) and is_best_fit(report, point)
   }
 }
 
@@ -46,7 +44,8 @@ pub spec fn has_true_bounds(interval: Interval, parameter: Parameter) -> Bool {
 }
 
 pub spec fn is_good(report: Report, point: Point) -> Bool {
-  report.log_likelihood - point.log_likelihood - report.required_drop < -report.tolerance
+  point.log_likelihood.is_finite()
+    and report.log_likelihood - point.log_likelihood - report.required_drop < -report.tolerance
 }
 
 pub spec fn rules_out(interval: Interval, value: F64) -> Bool {
@@ -93,4 +92,16 @@ pub spec fn is_sound(report: Report, parameters: [Parameter], derived: [Derived]
     }
     and every i, parameter in parameters { has_true_bounds(report.intervals[i], parameter) }
     and admits_good_fits(report, parameters, derived)
+}
+
+pub spec fn is_best_fit(report: Report, point: Point) -> Bool {
+  identical(point.parameters, report.parameters)
+    and identical(point.log_likelihood, report.log_likelihood)
+}
+
+// Says that a score is neither better than the best fit's nor below the cutoff.
+pub spec fn is_in_range(report: Report, score: F64) -> Bool {
+  excess = report.log_likelihood - score - report.required_drop
+  not (score > report.log_likelihood + report.tolerance)
+    and (excess < -report.tolerance or excess <= report.tolerance)
 }

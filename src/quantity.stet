@@ -109,6 +109,7 @@ pub fn Quantity.hold<E>(
   proved require @suits(summit.region.ranges)
   proved require request.has_size(summit.size()) and request.directions.size == @directions.size
   claim if succeeds { result.answers(request, summit.size()) }
+  claim if succeeds { Trial.of(result.point).is_real(objective) }
 
   match @source {
     :parameter(index) => hold_parameter(summit, index, request, objective)

@@ -46,7 +46,7 @@ pub spec fn Refit.answers(self, request: Request, size: Int) -> Bool {
 pub fn Refit.without_score(request: Request, trial: Trial) -> Refit {
   point = Point {
     value: request.value,
-    log_likelihood: trial.score,
+    log_likelihood: -F64.infinity(),
     parameters: trial.values,
     is_settled: false,
   }
@@ -75,6 +75,7 @@ pub fn hold_parameter<E>(
   proved require request.has_size(summit.size())
     and request.directions.size == summit.directions.size - 1
   claim if succeeds { result.answers(request, summit.size()) }
+  claim if succeeds { Trial.of(result.point).is_real(objective) }
 
   value = request.value
   var region = copy summit.region
@@ -85,11 +86,14 @@ pub fn hold_parameter<E>(
 
   start = regain_ridge(summit, region, request, guess, objective)
   fit = climb(region, start, request.directions, request.effort(summit), objective)
+
+  // One more call keeps any slip in a climb from putting a false score on a curve.
+  trial = score_at(region.ranges, fit.best.values, objective)
   Refit {
     point: Point {
       value,
-      log_likelihood: fit.best.score,
-      parameters: fit.best.values,
+      log_likelihood: trial.score,
+      parameters: trial.values,
       is_settled: fit.is_settled,
     },
     directions: fit.directions,

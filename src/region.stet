@@ -11,6 +11,12 @@ pub fn Trial.of(point: Point) -> Trial {
   Trial { values: point.parameters, score: point.log_likelihood }
 }
 
+// Rule 5. The model gives this score for these values, unless it stands for none.
+pub spec fn Trial.is_real<E>(self, objective: fn([F64]) -> F64 fails E) -> Bool {
+  @score == -F64.infinity()
+    or (@score.is_finite() and objective(@values) returns found and identical(found, @score))
+}
+
 pub spec fn have_values(trials: [Trial], count: Int) -> Bool {
   every trial in trials { trial.values.size == count }
 }
@@ -30,6 +36,7 @@ pub spec fn Region.is_spanned_by(self, directions: [Vector]) -> Bool {
 pub fn score_at<E>(ranges: [Range], values: [F64], objective: fn([F64]) -> F64 fails E) -> Trial {
   proved require values.size == ranges.size
   claim if succeeds { result.values.size == ranges.size }
+  claim if succeeds { result.is_real(objective) }
 
   confined = confine(ranges, values) else return Trial { values, score: -F64.infinity() }
   score = objective(confined)

@@ -4,7 +4,7 @@ import ./noise { is_real_gain, noise_at }
 import ./options { Options }
 import ./parameters { Parameter, are_allowed, are_ranges_of, ranges_of, starts_of }
 import ./problem { Problem, check_input }
-import ./promises { is_sound }
+import ./promises { is_best_fit, is_in_range, is_sound }
 import ./region { Region, Trial }
 import ./report { Report }
 import ./ridge { find_quiet_summit, luck, settle }
@@ -21,6 +21,14 @@ pub fn survey_from_best<E>(
   log_likelihood: fn([F64]) -> F64 fails E,
 ) -> Report {
   claim if succeeds { is_sound(result, parameters, derived) }
+  claim if succeeds {
+    last survey_under returned surveyed and identical(surveyed, Report {
+      ..result,
+      is_improved: surveyed.is_improved,
+      restarts: surveyed.restarts,
+    })
+  }
+
   claim if succeeds and log_likelihood(starts_of(parameters)) returns first_score {
     is_no_worse(
       result.log_likelihood,
@@ -42,12 +50,8 @@ pub fn survey_from_best<E>(
     invariant is_no_worse(start.score, parameters, first, options, log_likelihood)
 
     summit = find_summit(parameters, start, first, options, log_likelihood)
-    report = survey(
-      summit,
-      parameters,
-      derived,
-      options,
-      trial => score_under(summit, parameters, trial, log_likelihood),
+    report = survey_under(
+      summit, parameters, derived, options, log_likelihood,
     ) catch BetterFit(found) {
       if not (found.trial.values.size == values.size and found.trial.score > summit.best.score) {
         panic("only score_under ends a survey in this way")
@@ -116,6 +120,49 @@ fn rounding_error<E>(
   noise_at(region, at, at, trial => score(parameters, trial, log_likelihood))
 }
 
+fn survey_under<E>(
+  summit: Summit,
+  parameters: [Parameter],
+  derived: [Derived],
+  options: Options,
+  log_likelihood: fn([F64]) -> F64 fails E,
+) -> Report {
+  proved require are_ranges_of(parameters, summit.region.ranges)
+  claim if succeeds {
+    is_sound(result, parameters, derived) and identical(result.log_likelihood, summit.best.score)
+  }
+
+  // Rules 4 and 5. Each point's score is what score_under gives, and so what the model does.
+  claim if succeeds {
+    every interval in result.intervals {
+      every point in interval.curve {
+        is_best_fit(result, point)
+          or (score_under(summit, parameters, point.parameters, log_likelihood) returns found
+            and identical(found, point.log_likelihood))
+      }
+    }
+  }
+
+  claim if succeeds {
+    every interval in result.intervals {
+      every point in interval.curve {
+        if not is_best_fit(result, point)
+            and score_under(summit, parameters, point.parameters, log_likelihood) returns found {
+          found.is_finite() and is_in_range(result, found)
+        }
+      }
+    }
+  }
+
+  survey(
+    summit,
+    parameters,
+    derived,
+    options,
+    trial => score_under(summit, parameters, trial, log_likelihood),
+  )
+}
+
 // Every call of the model is watched, so a better fit counts however a walk came across it. A
 // score that may only be better by noise counts as no score.
 fn score_under<E>(
@@ -125,6 +172,9 @@ fn score_under<E>(
   log_likelihood: fn([F64]) -> F64 fails E,
 ) -> F64 {
   claim if succeeds { not (result > summit.best.score + summit.effort.tolerance) }
+  claim if succeeds and result.is_finite() {
+    log_likelihood(values) returns found and identical(found, result)
+  }
 
   found = score(parameters, values, log_likelihood)
   if not (found > summit.best.score + summit.effort.tolerance) { return found }

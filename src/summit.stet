@@ -72,6 +72,20 @@ pub fn Summit.point(self, value: F64) -> Point {
   Point { value, log_likelihood: @best.score, parameters: @best.values, is_settled: true }
 }
 
+// Says that a point may be on a curve. It's the summit, or else it's real and not below the cutoff.
+pub spec fn Summit.can_show<E>(self, point: Point, objective: fn([F64]) -> F64 fails E) -> Bool {
+  identical(Trial.of(point), @best)
+    or (Trial.of(point).is_real(objective) and @zone(point.log_likelihood) != :outside)
+}
+
+pub spec fn Summit.can_show_all<E>(
+  self,
+  points: [Point],
+  objective: fn([F64]) -> F64 fails E,
+) -> Bool {
+  every point in points { @can_show(point, objective) }
+}
+
 // Returns the noise at a trial, or none if it's so near that the noise is much like the summit's.
 pub fn Summit.distant_noise<E>(self, trial: Trial, objective: fn([F64]) -> F64 fails E) -> F64? {
   proved require trial.values.size == @size()
@@ -100,6 +114,8 @@ pub type Zone = inside | on_cutoff | outside
 
 // Says whether a score has dropped by less than the required amount, by just that, or by more.
 pub fn Summit.zone(self, score: F64) -> Zone {
+  if not score.is_finite() { return :outside }
+
   excess = @best.score - score - @required_drop
   if excess < -@effort.tolerance {
     :inside

@@ -12,7 +12,7 @@ import ./promises {
 import ./quantity { Quantity, Source }
 import ./report { End, Interval, Point, Reason, Report, have_parameters, is_same_end }
 import ./summit { Summit }
-import ./terrain { Lead, add_leads, all_suit }
+import ./terrain { Lead, add_leads, all_suit, have_real_peaks }
 import ./vectors { Vector, moved }
 import ./walk { Walk }
 
@@ -45,6 +45,11 @@ pub fn survey<E>(
     identical(result.log_likelihood, summit.best.score)
       and identical(result.parameters, summit.best.values)
       and identical(result.tolerance, summit.effort.tolerance)
+      and identical(result.required_drop, summit.required_drop)
+  }
+
+  claim if succeeds {
+    every interval in result.intervals { summit.can_show_all(interval.curve, objective) }
   }
 
   var tracks = walk_all(summit, derived, options, objective)
@@ -59,9 +64,11 @@ fn walk_all<E>(
   objective: fn([F64]) -> F64 fails E,
 ) -> List<Track> {
   claim if succeeds { all_fit(result, summit) and are_for(result, summit, derived) }
+  claim if succeeds { are_real(result, summit, objective) }
 
   var tracks = List<Track>()
   for index, range in summit.region.ranges {
+    invariant are_real(tracks, summit, objective)
     invariant tracks.size == index and all_fit(tracks, summit)
     invariant every i in 0..index { tracks[i].is_for_parameter(summit, i) }
 
@@ -73,6 +80,7 @@ fn walk_all<E>(
   }
 
   for done, quantity in derived {
+    invariant are_real(tracks, summit, objective)
     invariant all_fit(tracks, summit) and are_for(tracks, summit, derived[..done])
 
     estimate = quantity.formula(summit.best.values)
@@ -98,6 +106,9 @@ fn reconcile<E>(
   proved require all_fit(tracks, summit)
   claim if succeeds { all_fit(tracks, summit) and are_alike(tracks, old tracks) }
   claim if succeeds { agree(tracks, summit) }
+  claim if succeeds and are_real(old tracks, summit, objective) {
+    are_real(tracks, summit, objective)
+  }
 
   // Rule 8. All of each curve has been searched, and each limit has been tried against each lead.
   claim if succeeds {
@@ -106,6 +117,8 @@ fn reconcile<E>(
 
   var leads = tracks.filter_map(track => track.ridge_foot())
   loop {
+    invariant have_real_peaks(leads, objective)
+    invariant if are_real(old tracks, summit, objective) { are_real(tracks, summit, objective) }
     invariant all_fit(tracks, summit) and all_suit(leads, summit) and are_alike(tracks, old tracks)
     decreases changes_left(tracks)
 
@@ -158,6 +171,7 @@ fn walk_both_ways<E>(
 ) -> Track {
   proved require quantity.suits(summit.region.ranges)
   claim if succeeds { result.suits(summit) and result.walks(quantity.source) }
+  claim if succeeds { result.is_real(summit, objective) }
 
   var down = Walk.new(summit, quantity, -1.0, options)
   var up = Walk.new(summit, quantity, 1.0, options)
@@ -179,6 +193,10 @@ fn reopen_contradicted<E>(
     changes_left(tracks) + Int(result) <= changes_left(old tracks)
   }
 
+  claim if succeeds and are_real(old tracks, summit, objective) {
+    are_real(tracks, summit, objective)
+  }
+
   claim if succeeds { are_alike(tracks, old tracks) }
   claim if succeeds and not result { identical(tracks, old tracks) and agree(tracks, summit) }
 
@@ -190,9 +208,12 @@ fn reopen_contradicted<E>(
     }
   }
 
+  prove if are_real(tracks, summit, objective) { summit.can_show_all(points, objective) }
+  prove if are_real(tracks, summit, objective) { summit.can_show_all(good_fits, objective) }
   var has_reopened = false
   for done, edit track in tracks {
     invariant all_fit(tracks, summit) and are_alike(tracks, old tracks)
+    invariant if are_real(old tracks, summit, objective) { are_real(tracks, summit, objective) }
     invariant if not has_reopened {
       identical(tracks, old tracks) and every i in 0..done {
         every fit in good_fits { tracks[i].admits(fit.parameters) }
@@ -223,8 +244,11 @@ fn gather_leads<E>(
     end_alike(tracks, old tracks) and every track in tracks { track.is_searched() }
   }
 
+  claim if succeeds and have_real_peaks(old leads, objective) { have_real_peaks(leads, objective) }
+
   for done, edit track in tracks {
     invariant all_fit(tracks, summit) and all_suit(leads, summit)
+    invariant if have_real_peaks(old leads, objective) { have_real_peaks(leads, objective) }
     invariant end_alike(tracks, old tracks) and every i in 0..done { tracks[i].is_searched() }
     invariant changes_left(tracks) == changes_left(old tracks)
 
@@ -243,6 +267,7 @@ fn Leg.gather<E>(
   proved require @walk.suits(summit) and all_suit(leads, summit)
   claim if succeeds { all_suit(leads, summit) }
   claim if succeeds { @ends_like(old self) and @is_searched() }
+  claim if succeeds and have_real_peaks(old leads, objective) { have_real_peaks(leads, objective) }
 
   add_leads(edit leads, summit, @walk, @searched, objective)
   @searched = @walk.path.size - 1
@@ -262,6 +287,12 @@ fn follow_leads<E>(
     changes_left(tracks) + Int(result) <= changes_left(old tracks)
   }
 
+  claim if succeeds
+      and are_real(old tracks, summit, objective)
+      and have_real_peaks(leads, objective) {
+    are_real(tracks, summit, objective)
+  }
+
   claim if succeeds { are_alike(tracks, old tracks) }
   claim if succeeds and not result {
     end_alike(tracks, old tracks) and every i in 0..tracks.size {
@@ -272,6 +303,10 @@ fn follow_leads<E>(
   var has_reopened = false
   for done, edit track in tracks {
     invariant all_fit(tracks, summit) and are_alike(tracks, old tracks)
+    invariant if are_real(old tracks, summit, objective) and have_real_peaks(leads, objective) {
+      are_real(tracks, summit, objective)
+    }
+
     invariant if not has_reopened {
       end_alike(tracks, old tracks) and every i in 0..tracks.size {
         (i >= done or tracks[i].has_followed(leads))
@@ -301,11 +336,22 @@ fn Leg.follow<E>(
     @suits(summit) and @is_like(old self) and @has_followed(leads)
   }
 
+  claim if succeeds
+      and summit.can_show_all(old @walk.path, objective)
+      and have_real_peaks(leads, objective) {
+    summit.can_show_all(@walk.path, objective)
+  }
+
   claim if succeeds and not result { @ends_like(old self) and @searched == old @searched }
   claim if succeeds { @changes_left() + Int(result) <= (old self).changes_left() }
 
   var has_reopened = false
   while @may_be_too_narrow() and leads.get(@followed) is some(lead) {
+    invariant if summit.can_show_all(old @walk.path, objective)
+        and have_real_peaks(leads, objective) {
+      summit.can_show_all(@walk.path, objective)
+    }
+
     invariant @suits(summit) and @is_like(old self)
     invariant has_reopened or (@ends_like(old self) and @searched == old @searched)
     invariant @changes_left() + Int(has_reopened) <= (old self).changes_left()
@@ -341,6 +387,7 @@ fn Leg.good_fits_from<E>(
 ) -> List<Point> {
   proved require @walk.suits(summit) and lead.suits(summit)
   claim if succeeds { have_parameters(result, summit.size()) }
+  claim if succeeds and lead.is_real(objective) { summit.can_show_all(result, objective) }
 
   fits: List<Point> = match lead {
     :foothold(start) => [@walk.refit_beyond(summit, start, objective)]
@@ -373,6 +420,12 @@ fn Leg.reopen<E>(
   claim if succeeds { @suits(summit) and @is_like(old self) }
   claim if succeeds and not result {
     every fit in good_fits { @admits(fit.parameters) }
+  }
+
+  claim if succeeds
+      and summit.can_show_all(old @walk.path, objective)
+      and summit.can_show_all(good_fits, objective) {
+    summit.can_show_all(@walk.path, objective)
   }
 
   claim if succeeds {

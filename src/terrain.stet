@@ -28,6 +28,14 @@ pub spec fn all_suit(leads: [Lead], summit: Summit) -> Bool {
   every lead in leads { lead.suits(summit) }
 }
 
+pub spec fn have_real_peaks<E>(leads: [Lead], objective: fn([F64]) -> F64 fails E) -> Bool {
+  every lead in leads { lead.is_real(objective) }
+}
+
+pub spec fn Lead.is_real<E>(self, objective: fn([F64]) -> F64 fails E) -> Bool {
+  if self is :peak(peak) { peak.best.is_real(objective) } else { true }
+}
+
 // The straight line between two fits is scored in this many parts.
 const parts = 16
 
@@ -44,10 +52,12 @@ pub fn add_leads<E>(
 ) {
   proved require walk.suits(summit) and first < walk.path.size and all_suit(leads, summit)
   claim if succeeds { all_suit(leads, summit) }
+  claim if succeeds and have_real_peaks(old leads, objective) { have_real_peaks(leads, objective) }
 
   path = walk.path.map(Trial.of)
   var curve: List<Trial> = [path[first]]
   for i in first + 1..path.size {
+    invariant if have_real_peaks(old leads, objective) { have_real_peaks(leads, objective) }
     invariant all_suit(leads, summit) and have_values(curve, summit.size())
 
     line = score_line(summit, path[i - 1], path[i], objective)
@@ -63,6 +73,7 @@ pub fn add_leads<E>(
   }
 
   for hill in find_hills(curve, least_rise(summit)) {
+    invariant if have_real_peaks(old leads, objective) { have_real_peaks(leads, objective) }
     invariant all_suit(leads, summit)
 
     peak = climb_hill(summit, walk, hill, objective) else continue
@@ -210,6 +221,7 @@ fn climb_hill<E>(
   proved require walk.suits(summit)
     and hill.foot.values.size == hill.top.values.size == summit.size()
   claim if succeeds and result is some(peak) { identical(peak.region.ranges, summit.region.ranges) }
+  claim if succeeds and result is some(peak) { peak.best.is_real(objective) }
 
   region = Region.around(summit.region.ranges, hill.top, objective)
   axes = region.axes(summit.effort.probe_length())
@@ -228,8 +240,9 @@ fn climb_hill<E>(
     if not is_past(walk, fit.best.values, halfway) { return none }
   }
 
-  required_drop = summit.required_drop - (summit.best.score - fit.best.score)
-  peak = Summit.new(region, fit.best, fit.directions, required_drop, summit.effort)
+  top = score_at(region.ranges, fit.best.values, objective)
+  required_drop = summit.required_drop - (summit.best.score - top.score)
+  peak = Summit.new(region, top, fit.directions, required_drop, summit.effort)
   if summit.is_good_fit(peak.point(walk.quantity.at(peak.best.values)), objective) {
     peak
   } else {

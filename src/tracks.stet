@@ -248,3 +248,13 @@ proof fn curve_is_admitted(
     }
   }
 }
+
+spec fn Track.is_real<E>(self, summit: Summit, objective: fn([F64]) -> F64 fails E) -> Bool {
+  :walked(legs) = self else return true
+  summit.can_show_all(legs[0].walk.path, objective)
+    and summit.can_show_all(legs[1].walk.path, objective)
+}
+
+spec fn are_real<E>(tracks: [Track], summit: Summit, objective: fn([F64]) -> F64 fails E) -> Bool {
+  every track in tracks { track.is_real(summit, objective) }
+}

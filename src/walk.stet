@@ -85,8 +85,12 @@ pub fn Walk.run<E>(edit self, summit: Summit, objective: fn([F64]) -> F64 fails 
   claim if succeeds { @explains(summit, result.label) }
   claim identical(@quantity, old @quantity) and identical(@side, old @side)
   claim if succeeds { @steps_left <= old @steps_left }
+  claim if succeeds and summit.can_show_all(old @path, objective) {
+    summit.can_show_all(@path, objective)
+  }
 
   loop {
+    invariant if summit.can_show_all(old @path, objective) { summit.can_show_all(@path, objective) }
     invariant @suits(summit) and @path.size >= old @path.size and @steps_left <= old @steps_left
     decreases max(@steps_left, 0)
 
@@ -114,6 +118,12 @@ pub fn Walk.leap<E>(
     } else {
       identical(self, old self)
     }
+  }
+
+  claim if succeeds
+      and summit.can_show_all(old @path, objective)
+      and summit.can_show_all(good_fits, objective) {
+    summit.can_show_all(@path, objective)
   }
 
   if @steps_left < 0 { return false }
@@ -171,6 +181,7 @@ pub fn Walk.refit_beyond<E>(
 ) -> Point {
   proved require @suits(summit) and start.size == summit.size()
   claim if succeeds { result.parameters.size == summit.size() }
+  claim if succeeds { Trial.of(result).is_real(objective) }
 
   distance = max((@last().value - @path[0].value).abs(), @quantity.scale / 1000.0)
   margin = 1e-4 * min(distance, @stride)
@@ -186,6 +197,7 @@ pub fn Walk.step_beyond<E>(
 ) -> Point {
   proved require @suits(summit) and start.size == summit.size()
   claim if succeeds { result.parameters.size == summit.size() }
+  claim if succeeds { Trial.of(result).is_real(objective) }
 
   @refit_past(summit, start, @short_step() / 2.0, @short_step(), objective)
 }
@@ -205,6 +217,7 @@ fn Walk.refit_past<E>(
 ) -> Point {
   proved require @suits(summit) and start.size == summit.size()
   claim if succeeds { result.parameters.size == summit.size() }
+  claim if succeeds { Trial.of(result).is_real(objective) }
 
   request = Request {
     value: @quantity.range.confine(@last().value + @side * margin),
@@ -263,6 +276,9 @@ fn Walk.step<E>(edit self, summit: Summit, objective: fn([F64]) -> F64 fails E) 
   claim if succeeds and result is some(end) { @explains(summit, end.label) }
   claim identical(@quantity, old @quantity) and identical(@side, old @side)
   claim if succeeds { @steps_left <= old @steps_left }
+  claim if succeeds and summit.can_show_all(old @path, objective) {
+    summit.can_show_all(@path, objective)
+  }
 
   is_cornered = @is_cornered(summit)
   value = @next_value(summit, is_cornered)
@@ -325,6 +341,7 @@ fn Walk.second_opinion<E>(
 ) -> Refit? {
   proved require @suits(summit) and @can_ask(summit, request)
   claim if succeeds and result is some(refit) { @can_use(summit, refit) }
+  claim if succeeds and result is some(refit) { Trial.of(refit.point).is_real(objective) }
 
   if @is_level(summit, @last(), noisy) { return none }
 
@@ -495,6 +512,9 @@ fn Walk.from_summit(self, summit: Summit, request: Request) -> Request {
 fn Walk.challenge<E>(self, summit: Summit, edit refit: Refit, objective: fn([F64]) -> F64 fails E) {
   proved require @suits(summit) and @can_use(summit, refit)
   claim if succeeds { @can_use(summit, refit) }
+  claim if succeeds and Trial.of(old refit.point).is_real(objective) {
+    Trial.of(refit.point).is_real(objective)
+  }
 
   last = @last()
   value = refit.point.value
@@ -535,6 +555,7 @@ fn Walk.note_surprise(edit self, summit: Summit, point: Point) {
 fn Walk.advance(edit self, summit: Summit, asked: F64, take refit: Refit) {
   proved require @suits(summit) and @can_use(summit, refit)
   claim @suits(summit)
+  claim identical(@path, old @path + [refit.point])
 
   covered = if refit.is_reached { asked } else { refit.point.value }
   last = @last()
