@@ -85,12 +85,12 @@ pub fn plan<E>(
     invariant axes.size == probes.size and are_axes(axes, probes.size)
 
     unturned.push(probes.remove(k).step)
-    _ = bends.remove(k)
-    for edit row in bends { _ = row.remove(k) }
+    strike_out(edit bends, k)
     axes = eigenpairs(bends, rounding_of(center.score))
   }
 
   steps = probes.map(probe => probe.step)
+  prove have_size(steps, search.size())
   weights = newton_weights(probes, axes, ideal, center.score)
   outcome.step = moved(outcome.step, combined(steps, weights, center.values.size), 1.0)
   outcome.gain += math.dot(weights, probes.map(probe => probe.slope())) / 2.0
@@ -100,12 +100,22 @@ pub fn plan<E>(
     vector: combined(steps, axis.vector, center.values.size),
   })
 
+  prove turned.size == probes.size and are_axes(turned, search.size())
   if not turned.all(axis => is_well_measured(axis, ideal, region, center.values)) {
     outcome.is_reliable = false
   }
 
   directions = unturned + resized(turned, ideal, region, center.values)
   outcome
+}
+
+// Removes a row and a column from a square matrix.
+fn strike_out(edit matrix: List<Vector>, index: Size) {
+  proved require index < matrix.size and have_size(matrix, matrix.size)
+  claim matrix.size == (old matrix).size - 1 and have_size(matrix, matrix.size)
+
+  _ = matrix.remove(index)
+  for edit row in matrix { _ = row.remove(index) }
 }
 
 // Returns how many steps to take uphill, toward a bound that's `room` steps away. Beside a bound

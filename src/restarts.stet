@@ -194,6 +194,8 @@ fn score<E>(
   values: [F64],
   log_likelihood: fn([F64]) -> F64 fails E,
 ) -> F64 {
+  claim if succeeds { are_allowed(parameters, values) }
+
   if not are_allowed(parameters, values) {
     panic("a trial broke a bound, or moved a fixed parameter")
   }
