@@ -1,7 +1,7 @@
 # Notes
 
 ## Open questions about the spec
-- **Is "never worse than my start" about true scores or computed ones?** Here it's true ones, since a gain that's only rounding error isn't a better fit. They only differ for a start that's so far out on a ridge that its rounding error is above the tolerance. That start is given up for a quiet point, whose computed score may be lower by up to ten times that error.
+- **Is "never worse than my start" about true scores or computed ones?** Here it's true ones, since a gain that's only rounding error isn't a better fit. They only differ for a start that's so far out on a ridge that its rounding error is above the tolerance. That start is given up for a quiet point, whose computed score may be lower by up to ten times that error. No other start is ever given up for a lower score, even if the summit above it is noisy.
 
 ## Rules that must always hold
 1. A fixed parameter never moves, and my model is never asked about a value outside my bounds.
@@ -25,6 +25,8 @@
 - If every value short of a bound fits and the bound itself doesn't, as with a rate that may be tiny but not zero, the end is that bound. So it is if rounding stops a walk that's closing in on that bound. A derived quantity's end is then its value at the bound, or open if that's infinite.
 - A level score is followed only as far as `reach`, so an end may be open although there's a bound further out.
 - A walk also ends as `out_of_reach` when the floats give out: when some parameter has grown or shrunk by a factor of 1e100, or when the model's rounding error has grown past a tenth of the tolerance, and past 30 times what it is at the best fit.
+- A limit that a good fit is past is withdrawn if its walk can't get there. The end is then `out_of_steps` if the walk has none left, and `out_of_reach` if a derived quantity is infinite at that fit.
+- A jump in a derived quantity's formula never makes its end a bound.
 - If the good fits that were found lie in separate pieces, the interval spans them all, and its curve skips the gap.
 - A curve holds only points at or above the cutoff, and they aren't evenly spaced.
 - A parameter that moves and comes back still counts as compensating. A derived quantity lists every parameter that moved, including those in its formula.

@@ -66,7 +66,7 @@ An `Interval` has an `estimate`, a `lower` and an `upper` end, and the `curve` b
 |-|-|
 | `:crossing` | The score drops by the required amount here |
 | `:bound` | A parameter's bound came first, or the parameter is fixed. That goes for derived quantities too |
-| `:open(:out_of_reach)` | The score leveled off, as far as `reach` or the model's rounding allows, so the data seems to leave this side unbounded |
+| `:open(:out_of_reach)` | The score leveled off, as far as `reach` or the model's rounding allows, or a derived quantity is infinite at a good fit. So the data seems to leave this side unbounded |
 | `:open(:no_score)` | The walk ran into parameters with no finite score |
 | `:open(:stalled)` | A derived quantity couldn't be pulled any further |
 | `:open(:out_of_steps)`, `:open(:unsettled)` | The walk ran out of steps, or a refit ran out of iterations |
@@ -78,7 +78,9 @@ An end's `compensations` name the other parameters that moved on the way, strong
 ## Limits
 The fits are local. A peak that any returned curve passes over counts for every interval, those of derived quantities included. A peak that no curve passes over may be missed, and an interval may then be too narrow. To pass over a peak, a curve's own refitted parameters have to lead across it, so that the score rises again on the way out by more than the tolerance (or 30 times the model's noise, if that's more). That's looked for at each of the curve's points and at 15 places between each pair, so a rise that fits between two of those isn't seen. A higher `points_per_side` looks more closely. A peak that's on none of the curves, and only appears while a quantity is held near its limit, may be missed too. That can happen beside a kink, such as a broken line has wherever its knot passes a reading.
 
-Far out on a ridge, rounding inside a model can swamp its score. The search measures that error, and takes it neither for a better fit nor for a limit. A start that's already lost in it is brought back along the ridge, so the report's score can be lower than that start's false one. But if rounding has made the score a coarse staircase at your start, while no parameter's last digit matters, that can't be told from a model with thresholds, and is believed. On a very thin, curved ridge, as with a logarithmic amplitude and a plain baseline, an end that the data does limit may be left open.
+A derived quantity is pulled outward from its estimate, and from any other curve's end that's past its limit. If its formula has a second branch that no curve reaches, as `abs(a) + b` may, its interval can be too narrow. A formula that rounds its answer usually ends as `stalled`.
+
+Far out on a ridge, rounding inside a model can swamp its score. The search measures that error, and takes it neither for a better fit nor for a limit. A start that's already lost in it is brought back along the ridge, so the report's score can be lower than that start's false one, by up to ten times its error. But if rounding has made the score a coarse staircase at your start, while no parameter's last digit matters, that can't be told from a model with thresholds, and is believed. On a very thin, curved ridge, as with a logarithmic amplitude and a plain baseline, an end that the data does limit may be left open.
 
 Kinks, walls and noise are handled by a simplex search, which is slower, and less sure with many parameters.
 
@@ -87,12 +89,28 @@ A smooth model takes about 8,000 calls of the log-likelihood for 5 parameters, 2
 A ridge that runs on for ever costs far more, since it's followed until rounding sets in. A decay with 4 parameters and a derived half-life took 360,000 calls, and a dose-response curve with 5 parameters took 810,000. On a ridge that's too thin for the refits, an end uses up all of `max_steps` and is left open as `out_of_steps`. With 4 parameters, that took 7 to 43 million calls.
 
 ## What's proved and what's tested
-Proved, about the scores that the refits return:
-- A walk ends in a crossing only at a converged refit whose drop is within the tolerance of the required one, or when it has a converged refit with a finite score below the cutoff. That the latter is right beside the end, as at a jump, is only tested.
-- A walk of a parameter ends in a bound only at the edge of the range that it was given.
-- A climb from a start never returns a lower score than the start's. Choosing another start along a ridge is only tested.
+The proofs take your model's scores as they come. None of them shows that a refit finds the maximum, so none shows that a limit is right, and none shows that a search succeeds.
+
+Proved of every report (src/promises.stet and src/restarts.stet):
+- No interval rules out a fit that's on any curve and above the cutoff by more than the tolerance. That covers derived quantities, and every parameter that can move. It holds because the search goes on until it finds no such fit, and leaves an end open if it can't walk on.
+- Each curve passes through the best fit at its interval's estimate. An end that isn't a bound is at its curve's last point.
+- A parameter that can move only ends in a bound at the finite bound that you gave it.
+- The best fit's score is at least your start's. The one exception is a start whose rounding error was measured to be above the tolerance, and then the score is lower by at most ten times that error. The measuring is only tested.
+- At each point of a curve but the best fit, your model gives that score for those parameters, and the score is between the cutoff and the best fit's, to within the tolerance. That the best fit's own score is real is only tested, and so is each point's `value`.
+
+The last two are for a model that has no side effects and always gives the same score for the same values.
+
+Proved of each walk (src/labels.stet), about the scores that its refits return:
+- A crossing is a converged refit whose drop is within the tolerance of the required one, or else a jump. At a jump, a converged refit that was aimed right beside the end has a finite score below the cutoff. "Right beside" is the next float, or within a billionth of the walk's length or of the quantity's scale. So a fall to minus infinity or NaN is never a crossing.
+- A derived quantity's walk only ends in a bound where some free parameter is on a bound, or within a hundred-thousandth of its scale of one. That this bound is what stops it, and that a bound is never missed, are only tested.
+- Each reason for an open end needs its own evidence. `out_of_steps` has no steps left, and `unsettled` has a refit that didn't converge. `no_score` met parameters with no score or no derived value, and `stalled` is a derived quantity that no bound was found to stop. `out_of_reach` is past `reach`, has run out of floats, met too much noise, or found a derived quantity infinite at a bound. For walls and noise, the proof only shows that the test for one said yes at some point in the walk. A limit that's withdrawn later, as `out_of_reach` or `out_of_steps`, is only tested.
+- Before a report is returned, each stretch of each curve has been searched for peaks, and each limit short of a parameter's own bound has been tried against each peak that was found. That's proved of the survey's counts of its progress. Finding the peaks, and following them, are only tested.
+
+Proved of the whole search:
+- It ends if your model and formulas do. Each loop's bound is proved for any model, and proved.stet puts them together for a stand-in. Nothing is proved of how long it takes, but tests limit the calls on smooth models and on ridges.
+- No index is out of range and no integer overflows, apart from one count that would take 2^56 steps. Five `panic` calls remain: the check below, and four that only a bug in this package could reach. That they aren't reached is only tested.
 - The step that confines trial values to their ranges moves no fixed parameter and breaks no bound.
 
-Checked on every call of your log-likelihood: its values are within their bounds and the fixed ones are unchanged, and a score that beats the best fit by more than the tolerance either starts the search again or, if it may be only rounding error, is thrown away.
+Checked on every call of your log-likelihood after the first, which is at your start: its values are within their bounds and the fixed ones are unchanged. During the walks, a score that beats the best fit by more than the tolerance either starts the search again or, if it may be only rounding error, is thrown away.
 
-Only tested: that a refit finds the maximum, and so that the limits are right and unbounded ends are open; telling rounding error from a real gain or drop; finding the peaks that a curve passes over; that a derived quantity's end is a bound just when a bound stops it; the curves and the compensations; and that a search ends without a panic. The tests compare with closed forms and with plain profiles of random models, and try erratic models on extreme values.
+Only tested, besides the above: that the limits are right and unbounded ends are open; telling rounding error from a real gain or drop; the compensations; and the summary. The tests compare with closed forms and with plain profiles of random models, and try erratic models on extreme values.
