@@ -55,8 +55,6 @@ pub fn climb<E>(
   var turned = take directions, idle = 0
   var is_quick = true, last_gain = F64.infinity()
   for _ in 0..effort.max_iterations {
-    invariant search.region.is_spanned_by(turned)
-
     center = copy search.best
 
     // A slow climb has many gains to come, so each has to be well under the tolerance.

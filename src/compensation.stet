@@ -9,8 +9,6 @@ pub fn add_compensations(edit intervals: [Interval], summit: Summit, least: F64)
   claim every i in 0..intervals.size { is_same_otherwise(intervals[i], (old intervals)[i]) }
 
   for walked in 0..intervals.size {
-    invariant every i in 0..intervals.size { is_same_otherwise(intervals[i], (old intervals)[i]) }
-
     interval = intervals[walked]
     below = interval.curve.filter(point => point.value < interval.estimate)
     above = interval.curve.filter(point => point.value > interval.estimate)

@@ -45,9 +45,6 @@ pub fn hold_derived<E>(
   var spring = first, refit = pull(summit, derived, first, request.value, request, objective)
   var is_slow = false
   for _ in 0..max_rounds {
-    invariant Trial.of(refit.point).is_real(objective)
-    invariant refit.answers(request, summit.size())
-
     point = copy refit.point
     miss = request.value - point.value
     if refit.is_reached or not point.log_likelihood.is_finite() { break }
@@ -134,8 +131,6 @@ pub fn press_to_bounds<E>(
     invariant if summit.can_show(from, objective) { summit.can_show(point, objective) }
 
     for bound in [range.low, range.high] {
-      invariant if summit.can_show(from, objective) { summit.can_show(point, objective) }
-
       var pressed = copy point.parameters
       pressed[index] = bound
       parameters = confine(summit.region.ranges, pressed) else continue

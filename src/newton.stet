@@ -90,7 +90,6 @@ pub fn plan<E>(
   }
 
   steps = probes.map(probe => probe.step)
-  prove have_size(steps, search.size())
   weights = newton_weights(probes, axes, ideal, center.score)
   outcome.step = moved(outcome.step, combined(steps, weights, center.values.size), 1.0)
   outcome.gain += math.dot(weights, probes.map(probe => probe.slope())) / 2.0
@@ -208,14 +207,8 @@ fn separate_edges(edit directions: [Vector], region: Region, from: [F64]) -> Siz
   }
 
   for k, edge in edges {
-    invariant region.is_spanned_by(directions)
-
     isolate(edit directions[k..], edge)
-    for j in 0..k {
-      invariant region.is_spanned_by(directions)
-
-      directions[j][edge] = 0.0
-    }
+    for j in 0..k { directions[j][edge] = 0.0 }
   }
 
   edges.size

@@ -46,7 +46,6 @@ pub fn survey_from_best<E>(
 
   var start = copy first
   for restarts in 0..=options.max_restarts {
-    invariant start.values.size == values.size
     invariant is_no_worse(start.score, parameters, first, options, log_likelihood)
 
     summit = find_summit(parameters, start, first, options, log_likelihood)

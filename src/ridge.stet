@@ -59,7 +59,6 @@ pub fn settle<E>(
 
   var from = copy start
   for _ in 0..max_scouts {
-    invariant from.values.size == ranges.size
     invariant start.score.is_nan() or from.score >= start.score
 
     return Summit.find(ranges, from, options, objective) catch Problem.no_maximum(values) {

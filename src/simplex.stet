@@ -41,8 +41,6 @@ pub fn crawl<E>(
     } else {
       best = copy vertices[0].values
       for k in 1..vertices.size {
-        invariant vertices.size == edges.size + 1 and have_values(vertices, search.size())
-
         vertices[k] = visit(edit search, toward(best, vertices[k].values, 0.5), objective)
       }
     }

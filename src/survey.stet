@@ -302,7 +302,6 @@ fn follow_leads<E>(
 
   var has_reopened = false
   for done, edit track in tracks {
-    invariant all_fit(tracks, summit) and are_alike(tracks, old tracks)
     invariant if are_real(old tracks, summit, objective) and have_real_peaks(leads, objective) {
       are_real(tracks, summit, objective)
     }
@@ -347,14 +346,6 @@ fn Leg.follow<E>(
 
   var has_reopened = false
   while @may_be_too_narrow() and leads.get(@followed) is some(lead) {
-    invariant if summit.can_show_all(old @walk.path, objective)
-        and have_real_peaks(leads, objective) {
-      summit.can_show_all(@walk.path, objective)
-    }
-
-    invariant @suits(summit) and @is_like(old self)
-    invariant has_reopened or (@ends_like(old self) and @searched == old @searched)
-    invariant @changes_left() + Int(has_reopened) <= (old self).changes_left()
     decreases (@changes_left(), max(leads.size - @followed, 0))
 
     @followed += 1

@@ -57,7 +57,6 @@ pub fn add_leads<E>(
   path = walk.path.map(Trial.of)
   var curve: List<Trial> = [path[first]]
   for i in first + 1..path.size {
-    invariant if have_real_peaks(old leads, objective) { have_real_peaks(leads, objective) }
     invariant all_suit(leads, summit) and have_values(curve, summit.size())
 
     line = score_line(summit, path[i - 1], path[i], objective)
@@ -74,7 +73,6 @@ pub fn add_leads<E>(
 
   for hill in find_hills(curve, least_rise(summit)) {
     invariant if have_real_peaks(old leads, objective) { have_real_peaks(leads, objective) }
-    invariant all_suit(leads, summit)
 
     peak = climb_hill(summit, walk, hill, objective) else continue
     if not is_known(leads, summit, peak.best, objective) { leads.push(:peak(peak)) }

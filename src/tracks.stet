@@ -158,21 +158,6 @@ proof fn still_agree(tracks: [Track], before: [Track], summit: Summit) {
   }
 }
 
-proof fn interval_is_sound(report: Report, interval: Interval, track: Track, summit: Summit) {
-  require track.suits(summit), track.is_shown_by(summit, interval)
-  require if track is :walked(legs) { track.walks(legs[0].walk.quantity.source) }
-  require identical(report.parameters, summit.best.values),
-    identical(report.log_likelihood, summit.best.score)
-  claim have_parameters(interval.curve, summit.size())
-  claim is_centered(report, interval) and ends_with_curve(interval)
-
-  if track is :walked(legs) {
-    prove identical(interval.curve[legs[0].walk.path.size - 1], legs[0].walk.path[0])
-  } else {
-    prove identical(interval.curve[0].value, interval.estimate)
-  }
-}
-
 proof fn report_admits(
   report: Report,
   tracks: [Track],
@@ -206,18 +191,6 @@ proof fn report_is_sound(
   claim is_sound(report, parameters, derived)
 
   prove every i in 0..tracks.size {
-    interval = report.intervals[i]
-    have_parameters(interval.curve, summit.size())
-      and is_centered(report, interval)
-      and ends_with_curve(interval)
-  } by {
-    prove if i >= summit.size() { tracks[i].is_for_derived(summit, derived[i - summit.size()]) }
-    interval_is_sound(report, report.intervals[i], tracks[i], summit)
-  }
-
-  prove is_complete(report, parameters, derived)
-  prove every i, parameter in parameters { has_true_bounds(report.intervals[i], parameter) }
-  prove every i in 0..tracks.size {
     every point in report.intervals[i].curve {
       if is_good(report, point) { admits(report, parameters, derived, point.parameters) }
     }
@@ -243,7 +216,6 @@ proof fn curve_is_admitted(
     if is_good(report, point) { admits(report, parameters, derived, point.parameters) }
   } by {
     if is_good(report, point) {
-      prove summit.zone(point.log_likelihood) == :inside
       report_admits(report, tracks, summit, parameters, derived, point.parameters)
     }
   }

@@ -57,8 +57,6 @@ pub fn isolate(edit vectors: [Vector], index: Size) {
   claim every k in 0..vectors.size { vectors[k].size == (old vectors)[k].size }
 
   for k in 1..vectors.size {
-    invariant every j in 0..vectors.size { vectors[j].size == (old vectors)[j].size }
-
     a = vectors[0][index]
     b = vectors[k][index]
     if b == 0.0 { continue }

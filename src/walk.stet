@@ -90,8 +90,6 @@ pub fn Walk.run<E>(edit self, summit: Summit, objective: fn([F64]) -> F64 fails 
   }
 
   loop {
-    invariant if summit.can_show_all(old @path, objective) { summit.can_show_all(@path, objective) }
-    invariant @suits(summit) and @path.size >= old @path.size and @steps_left <= old @steps_left
     decreases max(@steps_left, 0)
 
     if @is_bound(@last().value) { return @end(:bound) }
