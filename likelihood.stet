@@ -2,8 +2,6 @@
 
 pub module
 
-must only panic explicitly
-
 import ./src/derived
 import ./src/options
 import ./src/parameters

@@ -1,6 +1,12 @@
-// A claim on `profile` itself would keep its guards from being proved for importers. So the claims
-// about its report are on `survey_from_best`, and this shows that `profile` passes them on.
-import ./likelihood { Derived, Options, Parameter, Report, profile }
+// What's proved of the package as a whole. It's kept out of likelihood.stet, where it would make
+// each importer's release prove it all again. For the same reason, a function that has a
+// `proved require` is `internal` and not `pub`.
+
+pub module
+
+must only panic explicitly
+
+import ./likelihood { Derived, Options, Parameter, Problem, Report, profile }
 import ./src/promises { is_sound }
 
 // A search can only end if its model does, so that's claimed for a stand-in. Each `decreases` that
@@ -10,8 +16,11 @@ pub fn profile_of_stand_in(
   derived: [Derived],
   options: Options,
   score: F64,
-) -> Report {
+) -> Report fails Problem {
   claim terminates
+
+  // The claims about a report are on `survey_from_best`, and this shows that `profile` passes it
+  // on.
   claim if succeeds { is_sound(result, parameters, derived) }
 
   profile(parameters, p => score + (p.first() else 0.0), derived, options)

@@ -32,7 +32,7 @@ pub fn Effort.probe_length(self) -> F64 { max(0.01, @tolerance.sqrt()) }
 const max_idle = 6
 
 // The start has to have a score.
-pub fn climb<E>(
+internal fn climb<E>(
   take region: Region,
   take start: Trial,
   take directions: List<Vector>,
@@ -126,7 +126,12 @@ fn crawl_higher<E>(
 // it has multiplied or divided a parameter, and the detail that matters in it, by this much.
 const runaway = 1e100
 
-pub fn has_run_off(region: Region, origin: [F64], values: [F64], directions: [Vector]) -> Bool {
+internal fn has_run_off(
+  region: Region,
+  origin: [F64],
+  values: [F64],
+  directions: [Vector],
+) -> Bool {
   proved require origin.size == values.size == region.ranges.size
     and have_size(directions, values.size)
 

@@ -3,7 +3,7 @@ import ./report { Compensation, Interval, Point, have_parameters, is_same_end }
 import ./summit { Summit }
 
 // Fills in the compensations of every end. The parameters' intervals come first.
-pub fn add_compensations(edit intervals: [Interval], summit: Summit, least: F64) {
+internal fn add_compensations(edit intervals: [Interval], summit: Summit, least: F64) {
   proved require intervals.size >= summit.size()
   proved require every interval in intervals { have_parameters(interval.curve, summit.size()) }
   claim every i in 0..intervals.size { is_same_otherwise(intervals[i], (old intervals)[i]) }

@@ -30,7 +30,7 @@ const max_rounds = 40
 
 // Holds a quantity at a value by the augmented Lagrangian method. Each round moves the anchor to
 // make up for the last one's miss, and stiffens the spring if the miss is shrinking slowly.
-pub fn hold_derived<E>(
+internal fn hold_derived<E>(
   summit: Summit,
   derived: Derived,
   request: Request,
@@ -115,7 +115,7 @@ fn pull<E>(
 
 // Puts each parameter on a bound, if that takes the quantity further and still fits well. A spring
 // stops short of a bound where the formula is very flat or very steep.
-pub fn press_to_bounds<E>(
+internal fn press_to_bounds<E>(
   summit: Summit,
   derived: Derived,
   side: F64,
@@ -154,7 +154,7 @@ pub fn press_to_bounds<E>(
 
 // Says why a quantity can't be pulled any further to one side, by nudging each parameter. It's a
 // bound if some parameter would take it further but for its bound, and no other nudge would.
-pub fn judge_stall<E>(
+internal fn judge_stall<E>(
   summit: Summit,
   derived: Derived,
   side: F64,

@@ -35,7 +35,7 @@ const shallow = 64.0
 // Measures the score around the search's best point, and improves the directions. There's one of
 // them for each free parameter. A quick plan trusts that they're still independent, and so takes a
 // number of trials that's linear in their count, and not quadratic.
-pub fn plan<E>(
+internal fn plan<E>(
   edit search: Search,
   edit directions: List<Vector>,
   is_quick: Bool,

@@ -8,7 +8,7 @@ import ./vectors { moved }
 
 // Returns true if the noise may be much larger at one place than at the other. That takes a long
 // move, or a close approach to zero or a bound.
-pub fn are_far_apart(region: Region, from: [F64], to: [F64]) -> Bool {
+internal fn are_far_apart(region: Region, from: [F64], to: [F64]) -> Bool {
   proved require from.size == to.size == region.ranges.size
 
   for i, range in region.ranges {
@@ -45,7 +45,7 @@ pub data Tether {
 }
 
 // Says whether to move to a distant trial, which beats the best one by `gain`.
-pub fn Tether.allows<E>(
+internal fn Tether.allows<E>(
   self,
   region: Region,
   trial: Trial,
@@ -94,7 +94,7 @@ const fine = 5e-4
 //
 // Coarse rounding turns the score into a staircase, but so does a model with a threshold. So stairs
 // don't count along a parameter in which the score is also flat at a `trusted` trial.
-pub fn noise_at<E>(
+internal fn noise_at<E>(
   region: Region,
   center: Trial,
   trusted: Trial?,

@@ -29,7 +29,7 @@ pub fn ideal_bend(search: Search, score: F64) -> F64 {
 
 // Returns how many times longer a step may become. Without a limit, one along which the score is
 // flat would grow until it overflowed.
-pub fn growth_limit(region: Region, from: [F64], step: [F64]) -> F64 {
+internal fn growth_limit(region: Region, from: [F64], step: [F64]) -> F64 {
   proved require from.size == step.size == region.ranges.size
 
   (forward, back) = region.room(from, step)
@@ -39,7 +39,7 @@ pub fn growth_limit(region: Region, from: [F64], step: [F64]) -> F64 {
 const max_resizes = 20
 
 // Probes along a direction, starting with its own length. Returns none if no step has a score.
-pub fn measure<E>(
+internal fn measure<E>(
   edit search: Search,
   center: Trial,
   direction: [F64],
@@ -124,7 +124,7 @@ fn rise<E>(
 
 // Returns the negated mixed derivative along two probes, or none if it couldn't be measured. It's
 // the mean of two estimates, whose errors cancel along the floor of a curved valley.
-pub fn cross_bend<E>(
+internal fn cross_bend<E>(
   edit search: Search,
   center: Trial,
   a: Probe,
@@ -144,7 +144,7 @@ pub fn cross_bend<E>(
 // Returns false if there may be a kink at the best point. Over a quarter of a step, a smooth score
 // bends a sixteenth as much, and a kinked one a quarter as much. A kink that's a little to one side
 // changes the slope instead.
-pub fn is_smooth<E>(
+internal fn is_smooth<E>(
   edit search: Search,
   directions: [Vector],
   objective: fn([F64]) -> F64 fails E,

@@ -33,7 +33,7 @@ pub spec fn Quantity.suits(self, ranges: [Range]) -> Bool {
   }
 }
 
-pub fn Quantity.of_parameter(summit: Summit, index: Size) -> Quantity {
+internal fn Quantity.of_parameter(summit: Summit, index: Size) -> Quantity {
   proved require index < summit.size() and summit.region.ranges[index].is_free()
   claim result.suits(summit.region.ranges) and identical(result.source, :parameter(index))
 
@@ -74,7 +74,7 @@ pub fn Quantity.of_derived(summit: Summit, derived: Derived) -> Quantity {
 }
 
 // Returns the same quantity, as it behaves at another peak.
-pub fn Quantity.around(self, peak: Summit) -> Quantity {
+internal fn Quantity.around(self, peak: Summit) -> Quantity {
   proved require @suits(peak.region.ranges)
   claim result.suits(peak.region.ranges) and identical(result.source, @source)
 
@@ -100,7 +100,7 @@ pub fn Quantity.at(self, parameters: [F64]) -> F64 {
   }
 }
 
-pub fn Quantity.hold<E>(
+internal fn Quantity.hold<E>(
   self,
   summit: Summit,
   request: Request,
@@ -118,7 +118,7 @@ pub fn Quantity.hold<E>(
 }
 
 // Returns directions for a refit that's too far away to use the summit's.
-pub fn Quantity.axes_at<E>(
+internal fn Quantity.axes_at<E>(
   self,
   summit: Summit,
   center: Trial,
@@ -143,7 +143,7 @@ pub fn Quantity.standard_error(self, summit: Summit) -> F64 {
 }
 
 // Returns how the parameters first move as the quantity rises by 1.
-pub fn Quantity.tangent(self, summit: Summit) -> Vector {
+internal fn Quantity.tangent(self, summit: Summit) -> Vector {
   proved require @suits(summit.region.ranges)
   claim result.size == summit.size()
 

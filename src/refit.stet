@@ -55,7 +55,7 @@ pub fn Refit.without_score(request: Request, trial: Trial) -> Refit {
 }
 
 // Returns the summit's directions for the other parameters, while this one is held still.
-pub fn directions_without(summit: Summit, index: Size) -> List<Vector> {
+internal fn directions_without(summit: Summit, index: Size) -> List<Vector> {
   proved require index < summit.size() and summit.region.ranges[index].is_free()
   claim result.size == summit.directions.size - 1 and have_size(result, summit.size())
 
@@ -65,7 +65,7 @@ pub fn directions_without(summit: Summit, index: Size) -> List<Vector> {
 }
 
 // The point's log-likelihood is minus infinity if no parameters with a score were found.
-pub fn hold_parameter<E>(
+internal fn hold_parameter<E>(
   summit: Summit,
   index: Size,
   request: Request,
@@ -142,7 +142,7 @@ fn regain_ridge<E>(
 
 // Returns guesses that make the largest part of a change, then the two largest, and so on. The
 // small parts may be only an earlier refit's error, which a long walk would magnify a millionfold.
-pub fn guesses_along(region: Region, from: [F64], change: [F64]) -> List<Vector> {
+internal fn guesses_along(region: Region, from: [F64], change: [F64]) -> List<Vector> {
   proved require from.size == change.size == region.ranges.size
   claim have_size(result, from.size)
 
@@ -160,7 +160,7 @@ pub fn guesses_along(region: Region, from: [F64], change: [F64]) -> List<Vector>
 
 // Returns the first guess that's about as good as any. If none has a score, another parameter may
 // just have to make room, so it looks further and further along each axis.
-pub fn find_start<E>(
+internal fn find_start<E>(
   region: Region,
   guesses: [Vector],
   tolerance: F64,

@@ -33,7 +33,11 @@ pub spec fn Region.is_spanned_by(self, directions: [Vector]) -> Bool {
 }
 
 // Returns the score at the nearest point that the ranges allow.
-pub fn score_at<E>(ranges: [Range], values: [F64], objective: fn([F64]) -> F64 fails E) -> Trial {
+internal fn score_at<E>(
+  ranges: [Range],
+  values: [F64],
+  objective: fn([F64]) -> F64 fails E,
+) -> Trial {
   proved require values.size == ranges.size
   claim if succeeds { result.values.size == ranges.size }
   claim if succeeds { result.is_real(objective) }
@@ -43,7 +47,7 @@ pub fn score_at<E>(ranges: [Range], values: [F64], objective: fn([F64]) -> F64 f
   Trial { values: confined, score: if score.is_finite() { score } else { -F64.infinity() } }
 }
 
-pub fn Region.around<E>(
+internal fn Region.around<E>(
   ranges: [Range],
   center: Trial,
   objective: fn([F64]) -> F64 fails E,
@@ -69,7 +73,7 @@ const noticeable_change = 0.5
 const scale_powers = 50
 
 // Finds a scale to within a factor of 2. If the score ignores the parameter, it's the guess.
-pub fn find_scale<E>(
+internal fn find_scale<E>(
   ranges: [Range],
   center: Trial,
   index: Size,
@@ -93,7 +97,7 @@ pub fn find_scale<E>(
   guess
 }
 
-pub fn is_noticed<E>(
+internal fn is_noticed<E>(
   ranges: [Range],
   center: Trial,
   index: Size,
@@ -111,7 +115,7 @@ pub fn is_noticed<E>(
 }
 
 // Returns the values, with one of them moved.
-pub fn nudged(values: [F64], index: Size, distance: F64) -> Vector {
+internal fn nudged(values: [F64], index: Size, distance: F64) -> Vector {
   proved require index < values.size
   claim result.size == values.size
 
@@ -122,7 +126,7 @@ pub fn nudged(values: [F64], index: Size, distance: F64) -> Vector {
 
 // Returns true if the model has no score just beside these values, inside the bounds. A wall at
 // zero doesn't count, since that's a bound that the caller left out, and never an overflow.
-pub fn Region.is_at_wall<E>(self, values: [F64], objective: fn([F64]) -> F64 fails E) -> Bool {
+internal fn Region.is_at_wall<E>(self, values: [F64], objective: fn([F64]) -> F64 fails E) -> Bool {
   proved require values.size == @ranges.size
 
   for index, range in @ranges {
@@ -161,7 +165,7 @@ pub fn Region.axes(self, fraction: F64) -> List<Vector> {
 }
 
 // Returns how many steps can be taken forward, and how many back, before a bound is met.
-pub fn Region.room(self, from: [F64], step: [F64]) -> (F64, F64) {
+internal fn Region.room(self, from: [F64], step: [F64]) -> (F64, F64) {
   proved require from.size == step.size == @ranges.size
 
   var forward = F64.infinity(), back = F64.infinity()
@@ -177,7 +181,7 @@ pub fn Region.room(self, from: [F64], step: [F64]) -> (F64, F64) {
 }
 
 // Returns the factor that would make a step as large as the parameters themselves.
-pub fn Region.steps_across(self, from: [F64], step: [F64]) -> F64 {
+internal fn Region.steps_across(self, from: [F64], step: [F64]) -> F64 {
   proved require from.size == step.size == @ranges.size
 
   var steps = F64.infinity()
@@ -192,7 +196,7 @@ pub fn Region.steps_across(self, from: [F64], step: [F64]) -> F64 {
 
 // Returns the part of a step that's at right angles to another, with each parameter measured by its
 // size.
-pub fn Region.without(self, from: [F64], step: [F64], other: [F64]) -> Vector {
+internal fn Region.without(self, from: [F64], step: [F64], other: [F64]) -> Vector {
   proved require from.size == step.size == other.size == @ranges.size
   claim result.size == step.size
 
@@ -224,7 +228,7 @@ pub data Search {
 pub spec fn Search.size(self) -> Int { @region.ranges.size }
 
 // Returns the score at `from + factor * step`.
-pub fn Search.try_step<E>(
+internal fn Search.try_step<E>(
   edit self,
   from: [F64],
   step: [F64],
@@ -237,7 +241,7 @@ pub fn Search.try_step<E>(
 }
 
 // Returns the score at these values, less any gain that the tether refuses.
-pub fn Search.try_at<E>(edit self, values: [F64], objective: fn([F64]) -> F64 fails E) -> F64 {
+internal fn Search.try_at<E>(edit self, values: [F64], objective: fn([F64]) -> F64 fails E) -> F64 {
   proved require values.size == @size()
 
   trial = score_at(@region.ranges, values, objective)

@@ -47,7 +47,7 @@ pub fn find_quiet_summit<E>(
 const max_scouts = 2
 
 // Climbs from a start, and scouts ahead if the climb doesn't settle.
-pub fn settle<E>(
+internal fn settle<E>(
   ranges: [Range],
   start: Trial,
   options: Options,

@@ -8,7 +8,7 @@ const moves_per_vertex = 100
 
 // Searches from a simplex that has the best point for a corner, and these edges from it. It stops
 // when all the vertices' scores are within `negligible` of each other.
-pub fn crawl<E>(
+internal fn crawl<E>(
   edit search: Search,
   edges: [Vector],
   negligible: F64,

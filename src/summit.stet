@@ -18,7 +18,7 @@ pub type Summit {
 }
   claim @best.values.size == @region.ranges.size and @region.is_spanned_by(@directions)
 
-pub fn Summit.new(
+internal fn Summit.new(
   take region: Region,
   take best: Trial,
   take directions: List<Vector>,
@@ -34,7 +34,7 @@ pub spec fn Summit.size(self) -> Int { @region.ranges.size }
 
 // Climbs from a start that has a score. The start is kept if that gains nothing beyond the
 // tolerance, so that a caller who has a good fit gets it back.
-pub fn Summit.find<E>(
+internal fn Summit.find<E>(
   ranges: [Range],
   start: Trial,
   options: Options,
@@ -87,7 +87,11 @@ pub spec fn Summit.can_show_all<E>(
 }
 
 // Returns the noise at a trial, or none if it's so near that the noise is much like the summit's.
-pub fn Summit.distant_noise<E>(self, trial: Trial, objective: fn([F64]) -> F64 fails E) -> F64? {
+internal fn Summit.distant_noise<E>(
+  self,
+  trial: Trial,
+  objective: fn([F64]) -> F64 fails E,
+) -> F64? {
   proved require trial.values.size == @size()
 
   if not are_far_apart(@region, @best.values, trial.values) { return none }
@@ -96,7 +100,11 @@ pub fn Summit.distant_noise<E>(self, trial: Trial, objective: fn([F64]) -> F64 f
 
 // Returns true if the noise has grown, on the way to this point, until refits can't be trusted.
 // Going on would bring a drop that's due to rounding alone.
-pub fn Summit.is_too_noisy<E>(self, point: Point, objective: fn([F64]) -> F64 fails E) -> Bool {
+internal fn Summit.is_too_noisy<E>(
+  self,
+  point: Point,
+  objective: fn([F64]) -> F64 fails E,
+) -> Bool {
   proved require point.parameters.size == @size()
 
   noise = @distant_noise(Trial.of(point), objective) else return false
@@ -104,7 +112,7 @@ pub fn Summit.is_too_noisy<E>(self, point: Point, objective: fn([F64]) -> F64 fa
 }
 
 // Returns true if a point is above the cutoff, and not by the luck of rounding.
-pub fn Summit.is_good_fit<E>(self, point: Point, objective: fn([F64]) -> F64 fails E) -> Bool {
+internal fn Summit.is_good_fit<E>(self, point: Point, objective: fn([F64]) -> F64 fails E) -> Bool {
   proved require point.parameters.size == @size()
 
   @zone(point.log_likelihood) == :inside and not @is_too_noisy(point, objective)

@@ -32,7 +32,7 @@ type Track =
   | walked([Leg; 2])
 
 // The report is as if the summit were the caller's start.
-pub fn survey<E>(
+internal fn survey<E>(
   summit: Summit,
   parameters: [Parameter],
   derived: [Derived],

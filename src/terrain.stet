@@ -43,7 +43,7 @@ const parts = 16
 const max_splits = 4
 
 // Adds the leads that a walk passed after the point at `first`.
-pub fn add_leads<E>(
+internal fn add_leads<E>(
   edit leads: List<Lead>,
   summit: Summit,
   walk: Walk,

@@ -21,7 +21,7 @@ pub fn moved(a: [F64], b: [F64], factor: F64) -> Vector {
 }
 
 // Returns the point that's this fraction of the way from one to another.
-pub fn toward(from: [F64], to: [F64], fraction: F64) -> Vector {
+internal fn toward(from: [F64], to: [F64], fraction: F64) -> Vector {
   proved require from.size == to.size
   claim result.size == from.size
 
@@ -29,7 +29,7 @@ pub fn toward(from: [F64], to: [F64], fraction: F64) -> Vector {
 }
 
 // Returns the sum of weights[k] * vectors[k], where each of the vectors has `size` items.
-pub fn combined(vectors: [Vector], weights: [F64], size: Size) -> Vector {
+internal fn combined(vectors: [Vector], weights: [F64], size: Size) -> Vector {
   proved require have_size(vectors, size)
   claim result.size == size
   require vectors.size == weights.size
@@ -43,7 +43,7 @@ pub fn combined(vectors: [Vector], weights: [F64], size: Size) -> Vector {
 }
 
 // Returns the root of the sum of the squares of what the vectors have at `index`.
-pub fn spread(vectors: [Vector], index: Size) -> F64 {
+internal fn spread(vectors: [Vector], index: Size) -> F64 {
   proved require every vector in vectors { index < vector.size }
 
   var total = 0.0
@@ -52,7 +52,7 @@ pub fn spread(vectors: [Vector], index: Size) -> F64 {
 }
 
 // Rotates the vectors among themselves, so that only the first has anything at `index`.
-pub fn isolate(edit vectors: [Vector], index: Size) {
+internal fn isolate(edit vectors: [Vector], index: Size) {
   proved require every vector in vectors { index < vector.size == vectors[0].size }
   claim every k in 0..vectors.size { vectors[k].size == (old vectors)[k].size }
 
@@ -88,7 +88,7 @@ const max_sweeps = 50
 
 // Returns the eigenvalues and unit eigenvectors of a symmetric matrix. An entry off the diagonal
 // counts as zero if it's no larger than `noise`.
-pub fn eigenpairs(take matrix: List<Vector>, noise: F64) -> List<Eigenpair> {
+internal fn eigenpairs(take matrix: List<Vector>, noise: F64) -> List<Eigenpair> {
   proved require have_size(matrix, matrix.size)
   claim result.size == matrix.size and every pair in result { pair.vector.size == matrix.size }
 

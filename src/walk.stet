@@ -57,7 +57,7 @@ spec fn Walk.can_use(self, summit: Summit, refit: Refit) -> Bool {
     and have_size(refit.directions, summit.size())
 }
 
-pub fn Walk.new(summit: Summit, take quantity: Quantity, side: F64, options: Options) -> Walk {
+internal fn Walk.new(summit: Summit, take quantity: Quantity, side: F64, options: Options) -> Walk {
   proved require quantity.suits(summit.region.ranges)
   claim result.suits(summit)
     and identical(result.quantity, quantity)
@@ -78,7 +78,7 @@ pub fn Walk.new(summit: Summit, take quantity: Quantity, side: F64, options: Opt
   }
 }
 
-pub fn Walk.run<E>(edit self, summit: Summit, objective: fn([F64]) -> F64 fails E) -> End {
+internal fn Walk.run<E>(edit self, summit: Summit, objective: fn([F64]) -> F64 fails E) -> End {
   proved require @suits(summit)
   claim if succeeds { @suits(summit) and @path.size >= old @path.size }
   claim if succeeds { @justifies(summit, result) }
@@ -102,7 +102,7 @@ pub fn Walk.run<E>(edit self, summit: Summit, objective: fn([F64]) -> F64 fails 
 
 // Moves on to the furthest of some points that are above the cutoff, if that's past the path's end.
 // Returns whether it did.
-pub fn Walk.leap<E>(
+internal fn Walk.leap<E>(
   edit self,
   summit: Summit,
   good_fits: [Point],
@@ -171,7 +171,7 @@ pub fn Walk.may_have_missed_a_fall(self, summit: Summit, reason: Reason) -> Bool
 }
 
 // Refits a value that's just past the path's end, from another start.
-pub fn Walk.refit_beyond<E>(
+internal fn Walk.refit_beyond<E>(
   self,
   summit: Summit,
   start: [F64],
@@ -187,7 +187,7 @@ pub fn Walk.refit_beyond<E>(
 }
 
 // Does the same a short step further out, with a spring that's too stiff to slip back.
-pub fn Walk.step_beyond<E>(
+internal fn Walk.step_beyond<E>(
   self,
   summit: Summit,
   start: [F64],
