@@ -7,12 +7,10 @@ import ./report { End, Interval, Report }
 pub fn summary(report: Report) -> Text {
   var rows: List<List<Text>> = [["", "estimate", "end", "limit", "ended by", "compensated by"]]
   for interval in report.intervals {
-    digits = digits_for(interval)
-    rows.push(
-      [interval.name, "{rounded(interval.estimate, digits)}", "lower"]
-        + cells(interval.lower, digits)
-    )
-    rows.push(["", "", "upper"] + cells(interval.upper, digits))
+    (lower, upper) = (digits_for(interval, interval.lower), digits_for(interval, interval.upper))
+    estimate = rounded(interval.estimate, max(lower, upper))
+    rows.push([interval.name, "{estimate}", "lower"] + cells(interval.lower, lower))
+    rows.push(["", "", "upper"] + cells(interval.upper, upper))
   }
 
   unicode.format_table(rows, [])
@@ -30,11 +28,15 @@ fn cells(end: End, digits: Size) -> List<Text> {
   }
 }
 
-// Returns 4, or enough more to tell the ends of a narrow interval from its estimate.
-fn digits_for(interval: Interval) -> Size {
+// Returns 4, or enough more to tell an end of a narrow or lopsided interval from its estimate.
+fn digits_for(interval: Interval, end: End) -> Size {
   width = interval.upper.reached - interval.lower.reached
   if width == 0.0 { return 17 }
-  4 + (interval.estimate.abs() / width).log10().to_int_clamped(0, 13)
+
+  // A limit's own distance may be far less than the width, and gets at least two digits.
+  distance = ((end.limit() else interval.estimate) - interval.estimate).abs()
+  span = if distance == 0.0 { width } else { min(width, 10.0 * distance) }
+  4 + (interval.estimate.abs() / span).log10().to_int_clamped(0, 13)
 }
 
 // Rounds to that many significant digits.

@@ -4,7 +4,7 @@ expect [0.0, 1.5, -12.3456, 99_999.0, 1.23456e-200].map(x => rounded(x, 4))
 test "a narrow interval gets the digits that it needs" {
   (lower, upper) =
     (End { label: :crossing, reached: 2026.12341 }, End { label: :crossing, reached: 2026.12562 })
-  digits = digits_for(Interval { name: "year", estimate: 2026.124, lower, upper, curve: [] })
+  digits = digits_for(Interval { name: "year", estimate: 2026.124, lower, upper, curve: [] }, lower)
   expect cells(lower, digits)[0] == "2026.12341"
 }
 

@@ -14,7 +14,7 @@ test "a limit is told from its estimate although the other end is open" {
     bell(min(p[0] - 2019.4, 0.0) / 0.1)
   })
 
-  expect shown(summary(report)) == ("2019.4", "2019.2", "none")
+  expect shown(summary(report)) == ("2019.4", "2019.204", "none")
 }
 
 fn number(text: Str) -> F64 { text.to_float() else panic("{text} isn't a number") }
