@@ -6,7 +6,7 @@
 import ./climb { climb }
 import ./parameters { confine }
 import ./refit { Refit, Request, find_start }
-import ./region { Trial, is_beside_bound, nudged, score_at }
+import ./region { Region, Trial, is_beside_bound, nudged, score_at }
 import ./report { End, Point }
 import ./summit { Summit }
 import ./vectors { toward }
@@ -153,7 +153,8 @@ internal fn press_to_bounds<E>(
 }
 
 // Says why a quantity can't be pulled any further to one side, by nudging each parameter. It's a
-// bound if some parameter would take it further but for its bound, and no other nudge would.
+// bound if some parameter would take it further but for its bound, and no other nudge would. It's
+// out of reach if one would but for a fence.
 internal fn judge_stall<E>(
   summit: Summit,
   derived: Derived,
@@ -164,7 +165,9 @@ internal fn judge_stall<E>(
   proved require point.parameters.size == summit.size()
   claim if succeeds {
     match result.label {
-      :bound | :open(:out_of_reach) => summit.region.is_against_bound(point.parameters)
+      :bound => summit.region.is_against_bound(point.parameters)
+      :open(:out_of_reach) =>
+        summit.region.is_against_bound(point.parameters) or Region.shuts_out returned true
       :open(:no_score) | :open(:stalled) => true
       :crossing | :open(:out_of_steps) | :open(:unsettled) => false
     }
@@ -179,10 +182,11 @@ internal fn judge_stall<E>(
 
   claim if succeeds and result.label is :open(_) { identical(result.reached, point.value) }
 
-  var blocked = 0.0, available = 0.0, is_at_bound = false
+  var blocked = 0.0, available = 0.0, is_at_bound = false, is_at_fence = false
   var on_bounds = copy point.parameters, off_bounds = copy point.parameters
   for index, range in summit.region.ranges {
     invariant if is_at_bound { summit.region.is_against_bound(point.parameters) }
+    invariant if is_at_fence { Region.shuts_out returned true }
 
     if not range.is_free() { continue }
     (value, scale) = (point.parameters[index], summit.region.scales[index])
@@ -191,6 +195,7 @@ internal fn judge_stall<E>(
       (1e-3 * scale, value - 1e-5 * scale),
     ] {
       invariant if is_at_bound { summit.region.is_against_bound(point.parameters) }
+      invariant if is_at_fence { Region.shuts_out returned true }
 
       trial = score_at(summit.region.ranges, nudged(point.parameters, index, distance), objective)
       advance = side * (derived.formula(trial.values) - point.value)
@@ -201,6 +206,7 @@ internal fn judge_stall<E>(
       }
 
       available = max(available, advance)
+      if advance > 0.0 and summit.region.shuts_out(trial.values) { is_at_fence = true }
       if not (range.low <= behind <= range.high) {
         prove is_beside_bound(range, value, 1e-5 * scale)
         is_at_bound = true
@@ -214,7 +220,10 @@ internal fn judge_stall<E>(
   together = retreat(derived, side, point, off_bounds)
   if together > blocked { blocked = together }
   if not (is_at_bound and blocked > 10.0 * available) {
-    return End { label: :open(:stalled), reached: point.value }
+    return End {
+      label: :open(if is_at_fence { :out_of_reach } else { :stalled }),
+      reached: point.value,
+    }
   }
 
   // The walk is a little short of a bound that has no score. A bound doesn't stop a logarithm.

@@ -88,7 +88,7 @@ fn Tether.is_harmless_approach<E>(
 }
 
 // Noise is sampled in steps of this many scales, over which a smooth score is a parabola.
-const fine = 5e-4
+pub const fine = 5e-4
 
 // Returns about the standard deviation of the score's error near a trial.
 //
@@ -106,13 +106,17 @@ internal fn noise_at<E>(
   var step = List.filled(center.values.size, 0.0), noise = 0.0
   for i, range in region.ranges {
     value = center.values[i]
-    if clearance(range, value) == 0.0 { continue }
 
+    // The model has a score here, so it isn't singular at a zero that it's exactly on.
+    room = if value == 0.0 { min(-range.low, range.high) } else { clearance(range, value) }
+    if room == 0.0 { continue }
+
+    // Even a parameter that the score hardly notices may be the one that stirs its rounding.
     scale = find_scale(region.ranges, center, i, region.scales[i], objective)
+    last_digit = F64.epsilon() * value.abs()
+    step[i] = max(fine * min(scale, room), last_digit)
     if not is_noticed(region.ranges, center, i, 2.0 * scale, objective) { continue }
 
-    last_digit = F64.epsilon() * value.abs()
-    step[i] = max(fine * min(scale, clearance(range, value)), last_digit)
     noise = max(noise, last_digit / scale)
 
     if not is_flat(region, center, i, step[i], objective) { continue }
@@ -153,16 +157,29 @@ fn scatter<E>(
     // whole number of last digits, so that taking it adds no error.
     stretched = moved(center.values, step, (F64(place) / 16.0).exp())
     exact = moved(stretched, center.values, -1.0)
-    var error = 0.0
-    for (offset, weight) in stencil {
-      values = moved(center.values, exact, 8.0 * F64(place) + offset)
-      error += weight * (score_at(region.ranges, values, objective).score - center.score)
-    }
-
-    errors.push(if error.is_finite() { error.abs() } else { 0.0 })
+    errors.push(stray(region, center, exact, 8.0 * F64(place), objective))
   }
 
   errors.sorted_by(error => -error)[1]
+}
+
+// Measures that in one place, which starts this many steps from the center.
+internal fn stray<E>(
+  region: Region,
+  center: Trial,
+  step: [F64],
+  start: F64,
+  objective: fn([F64]) -> F64 fails E,
+) -> F64 {
+  proved require center.values.size == step.size == region.ranges.size
+
+  var error = 0.0
+  for (offset, weight) in stencil {
+    values = moved(center.values, step, start + offset)
+    error += weight * (score_at(region.ranges, values, objective).score - center.score)
+  }
+
+  if error.is_finite() { error.abs() } else { 0.0 }
 }
 
 fn is_flat<E>(

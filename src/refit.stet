@@ -170,9 +170,9 @@ internal fn find_start<E>(
   claim if succeeds { result.values.size == region.ranges.size }
   require guesses.size > 0
 
-  var best = score_at(region.ranges, guesses[0], objective)
+  var best = score_at(region.ranges, region.within_fences(guesses[0]), objective)
   for guess in guesses[1..] {
-    trial = score_at(region.ranges, guess, objective)
+    trial = score_at(region.ranges, region.within_fences(guess), objective)
     if trial.score > best.score + tolerance / 100.0 { best = trial }
   }
 

@@ -1,4 +1,5 @@
 // Where a search may go, and the best point that it has found there.
+import ./fence { Fence }
 import ./noise { Tether, are_far_apart }
 import ./parameters { Range, confine, free_count }
 import ./report { Point }
@@ -25,7 +26,24 @@ pub data Region {
   ranges: List<Range>,
   // For each parameter, about how far it has to move by itself for the score to notice.
   scales: Vector,
+  fences: List<Fence> = [],
 } where scales.size == ranges.size
+
+pub fn Region.shuts_out(self, values: [F64]) -> Bool {
+  @fences.any(fence => fence.shuts_out(values))
+}
+
+// Returns the nearest values that no fence shuts out.
+pub fn Region.within_fences(self, values: [F64]) -> Vector {
+  claim result.size == values.size
+
+  var held = copy values
+  for fence in @fences {
+    if fence.shuts_out(held) { held[fence.index] = fence.at }
+  }
+
+  held
+}
 
 // Says that there's a direction for each free parameter.
 pub spec fn Region.is_spanned_by(self, directions: [Vector]) -> Bool {
@@ -240,11 +258,11 @@ internal fn Search.try_step<E>(
   @try_at(moved(from, step, factor), objective)
 }
 
-// Returns the score at these values, less any gain that the tether refuses.
+// Returns the score at these values within the fences, less any gain that the tether refuses.
 internal fn Search.try_at<E>(edit self, values: [F64], objective: fn([F64]) -> F64 fails E) -> F64 {
   proved require values.size == @size()
 
-  trial = score_at(@region.ranges, values, objective)
+  trial = score_at(@region.ranges, @region.within_fences(values), objective)
   score = trial.score
   if not (score > @best.score + @margin) { return score }
 

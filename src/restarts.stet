@@ -101,9 +101,20 @@ fn find_summit<E>(
     settle(ranges_of(parameters), start, options, trial => score(parameters, trial, log_likelihood))
   if summit.effort.usual_noise <= summit.effort.tolerance { return summit }
 
+  // A climb through noise ends on its luckiest spot, which is a worse place than the start to
+  // measure that noise from, or to leave it.
   noise = rounding_error(parameters, first, log_likelihood)
-  lowest = if noise > options.tolerance { first.score - luck * noise } else { first.score }
-  find_quiet_summit(summit, lowest, options, trial => score(parameters, trial, log_likelihood))
+  is_lost = noise > options.tolerance
+  from = if is_lost { first } else { copy summit.best }
+  lowest = if is_lost { first.score - luck * noise } else { first.score }
+  find_quiet_summit(
+    summit,
+    from,
+    noise,
+    lowest,
+    options,
+    trial => score(parameters, trial, log_likelihood),
+  )
 }
 
 // Measures the model's noise at a trial.

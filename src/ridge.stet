@@ -3,6 +3,7 @@
 // A climb only creeps along a thin, curved ridge, and can't move at all in heavy noise. A walk
 // holds one parameter and refits the rest, so it strides along the same ridge.
 import ./climb { Effort, has_run_off }
+import ./fence { fenced }
 import ./noise { noise_at, noise_margin }
 import ./options { Options }
 import ./parameters { Range }
@@ -16,13 +17,17 @@ import ./walk { Walk }
 pub const luck = 10.0
 
 // Gives up a summit whose score is mostly luck, for one with much less noise whose score is the
-// same but for that luck, and is at least `lowest`.
-pub fn find_quiet_summit<E>(
+// same but for that luck, and is at least `lowest`. It scouts from a trial on the same ridge, whose
+// noise is `from_noise`.
+internal fn find_quiet_summit<E>(
   take summit: Summit,
+  from: Trial,
+  from_noise: F64,
   lowest: F64,
   options: Options,
   objective: fn([F64]) -> F64 fails E,
 ) -> Summit {
+  proved require from.values.size == summit.size()
   claim if succeeds { identical(result, summit) or result.best.score >= lowest }
   claim if succeeds { identical(result.region.ranges, summit.region.ranges) }
 
@@ -30,7 +35,7 @@ pub fn find_quiet_summit<E>(
   noise = summit.effort.usual_noise
   other = settle(
     ranges,
-    scout(ranges, summit.best, options, objective),
+    scout(ranges, from, options, objective),
     options,
     objective,
   ) catch Problem.no_maximum(_) {
@@ -39,7 +44,8 @@ pub fn find_quiet_summit<E>(
 
   // No noise at all means that none could be measured, as when every parameter is on a bound.
   is_quieter = 0.0 < other.effort.usual_noise < noise / 30.0
-  is_as_good = summit.best.score - other.best.score < luck * noise and other.best.score >= lowest
+  is_as_good = summit.best.score - other.best.score < luck * max(noise, from_noise)
+    and other.best.score >= lowest
   if is_quieter and is_as_good { other } else { summit }
 }
 
@@ -91,7 +97,8 @@ fn scout<E>(
   tolerance = max(options.tolerance, 10.0 * noise)
   effort = Effort { tolerance, max_iterations: options.max_iterations, usual_noise: noise }
   axes = region.axes(effort.probe_length())
-  base = Summit.new(region, from, axes, max(2.0, 10.0 * tolerance), effort)
+  quiet = fenced(region, from, options.tolerance, noise, objective)
+  base = Summit.new(quiet, from, axes, max(2.0, 10.0 * tolerance), effort)
 
   var best = copy from, best_assured = from.score - noise_margin * noise
   for index, range in ranges {

@@ -1,5 +1,6 @@
 // The best fit, which every walk starts from and is measured against.
 import ./climb { Effort, climb }
+import ./fence { fenced }
 import ./noise { are_far_apart, noise_at }
 import ./options { Options }
 import ./parameters { Range }
@@ -46,12 +47,12 @@ internal fn Summit.find<E>(
   claim if succeeds and not start.score.is_nan() { result.best.score >= start.score }
 
   required_drop = options.threshold.required_drop() else fail Problem.bad_option("threshold")
-  region = Region.around(ranges, start, objective)
+  (region, start_noise) = look_around(ranges, start, options.tolerance, objective)
   asked = Effort {
     tolerance: options.tolerance,
     max_iterations: options.max_iterations,
     // A poor start can be far noisier than the summit, so it only excuses what the tolerance does.
-    usual_noise: min(noise_at(region, start, start, objective), options.tolerance / 10.0),
+    usual_noise: min(start_noise, options.tolerance / 10.0),
   }
 
   fit = climb(region, start, region.axes(asked.probe_length()), asked, objective)
@@ -62,9 +63,29 @@ internal fn Summit.find<E>(
 
   is_improved = fit.best.score - start.score > tolerance
   best = if is_improved { fit.best } else { start }
-  around = if is_improved { Region.around(ranges, best, objective) } else { region }
-  effort = Effort { ..asked, tolerance, usual_noise: noise_at(around, best, best, objective) }
+  (around, usual_noise) = if is_improved {
+    look_around(ranges, best, tolerance, objective)
+  } else {
+    (region, start_noise)
+  }
+
+  effort = Effort { ..asked, tolerance, usual_noise }
   Summit { region: around, best, directions: fit.directions, required_drop, effort }
+}
+
+// Returns the fenced region around a trial, and the noise there.
+fn look_around<E>(
+  ranges: [Range],
+  center: Trial,
+  tolerance: F64,
+  objective: fn([F64]) -> F64 fails E,
+) -> (Region, F64) {
+  proved require center.values.size == ranges.size
+  claim if succeeds { identical(result.0.ranges, ranges) }
+
+  region = Region.around(ranges, center, objective)
+  noise = noise_at(region, center, center, objective)
+  (fenced(region, center, tolerance, noise, objective), noise)
 }
 
 // Returns the summit as a point on the curve of a quantity that has this value there.
@@ -87,6 +108,7 @@ pub spec fn Summit.can_show_all<E>(
 }
 
 // Returns the noise at a trial, or none if it's so near that the noise is much like the summit's.
+// It's infinite where no score can be believed.
 internal fn Summit.distant_noise<E>(
   self,
   trial: Trial,
@@ -94,6 +116,7 @@ internal fn Summit.distant_noise<E>(
 ) -> F64? {
   proved require trial.values.size == @size()
 
+  if @region.shuts_out(trial.values) { return F64.infinity() }
   if not are_far_apart(@region, @best.values, trial.values) { return none }
   noise_at(@region, trial, @best, objective)
 }
