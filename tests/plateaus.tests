@@ -168,3 +168,13 @@ test "nor of a Student's t" {
     profile(parameters, p => student_score(data, p, spelling.size(p[2]), true)),
   )
 }
+
+test "a score that rounding has wiped out altogether isn't a better fit" {
+  counts = draw_shares(0)
+  report = profile([free("log_a", 1.0), free("log_b", 1.5)], p => {
+    share_score(counts, p[0].exp(), p[1].exp())
+  })
+
+  expect report.log_likelihood.is_near(-76.38, 0.005)
+  expect report.intervals.all(interval => is_unbounded(interval.upper))
+}
