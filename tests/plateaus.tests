@@ -178,3 +178,17 @@ test "a score that rounding has wiped out altogether isn't a better fit" {
   expect report.log_likelihood.is_near(-76.38, 0.005)
   expect report.intervals.all(interval => is_unbounded(interval.upper))
 }
+
+test "rounding changes no limit where two sizes run off together" {
+  counts = draw_shares(each(0..16))
+  spelling = each(Spelling.all)
+  parameters = [
+    Parameter { ..spelling.parameter(3.0), name: "a" },
+    Parameter { ..spelling.parameter(5.0), name: "b" },
+  ]
+
+  expect_same_limits(
+    profile(parameters, p => share_score(counts, spelling.size(p[0]), spelling.size(p[1]))),
+    profile(parameters, p => exact_share_score(counts, spelling.size(p[0]), spelling.size(p[1]))),
+  )
+}
