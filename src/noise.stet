@@ -57,6 +57,8 @@ internal fn Tether.allows<E>(
   if @is_harmless_approach(region, trial, objective) { return true }
   if trial.score - @anchor.score <= @slight { return false }
 
+  if gain > great_gain and has_collapsed(region, trial, @anchor, objective) { return false }
+
   noise = noise_at(region, trial, @anchor, objective)
   if noise <= 10.0 * @usual_noise { return true }
   if not is_real_gain(gain, noise) { return false }
@@ -180,6 +182,54 @@ internal fn stray<E>(
   }
 
   if error.is_finite() { error.abs() } else { 0.0 }
+}
+
+// What rounding leaves of a score that it has wiped out is wrong by far more than this.
+const great_gain = 1.0
+
+// Returns true if rounding has left nothing of the score at a trial but a few round numbers, which
+// may show no noise at all. A real score can be just as flat, but doesn't get there by a great
+// gain.
+internal fn has_collapsed<E>(
+  region: Region,
+  trial: Trial,
+  trusted: Trial,
+  objective: fn([F64]) -> F64 fails E,
+) -> Bool {
+  proved require trial.values.size == trusted.values.size == region.ranges.size
+
+  is_suspect = match grain_at(region, trial, objective) {
+    :smooth => false
+    :stairs => true
+    :flat => trial.score > trusted.score + great_gain
+  }
+
+  is_suspect and grain_at(region, trusted, objective) == :smooth
+}
+
+type Grain = smooth | stairs | flat
+
+// A smooth score changes by less than this over a fine step.
+const gentle = 0.01
+
+// A score is smooth if any parameter changes it gently, or if it's only steep, and never repeats.
+fn grain_at<E>(region: Region, center: Trial, objective: fn([F64]) -> F64 fails E) -> Grain {
+  proved require center.values.size == region.ranges.size
+
+  var changes = List<F64>()
+  for count in [1.0, -1.0, 2.0, -2.0, 3.0, -3.0, 4.0, -4.0] {
+    for i, range in region.ranges {
+      distance = count * max(fine * region.scales[i], 1e-9 * center.values[i].abs())
+      if not (range.low < center.values[i] + distance < range.high) { continue }
+      change = rise(region, center, i, distance, objective)
+      if 0.0 < change.abs() < gentle { return :smooth }
+      if change.is_finite() { changes.push(change) }
+    }
+  }
+
+  if changes.all(change => change == 0.0) { return :flat }
+  repeats = changes.any(change => change == 0.0 or changes.count(other => other == change) > 1)
+  if repeats { :stairs } else { :smooth }
 }
 
 fn is_flat<E>(

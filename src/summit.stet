@@ -1,7 +1,7 @@
 // The best fit, which every walk starts from and is measured against.
 import ./climb { Effort, climb }
 import ./fence { fenced }
-import ./noise { are_far_apart, noise_at }
+import ./noise { are_far_apart, has_collapsed, noise_at }
 import ./options { Options }
 import ./parameters { Range }
 import ./problem { Problem }
@@ -118,6 +118,7 @@ internal fn Summit.distant_noise<E>(
 
   if @region.shuts_out(trial.values) { return F64.infinity() }
   if not are_far_apart(@region, @best.values, trial.values) { return none }
+  if has_collapsed(@region, trial, @best, objective) { return F64.infinity() }
   noise_at(@region, trial, @best, objective)
 }
 

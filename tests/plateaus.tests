@@ -70,7 +70,9 @@ fn Spelling.size(self, value: F64) -> F64 {
 
 // Returns the logarithm of (1 + 0/size) (1 + 1/size) ..., with `count` factors.
 fn rising(size: F64, count: F64) -> F64 {
-  math.sum(List.filled_by(count.to_int_clamped(0, 100), j => (F64(j) / size).log1p()))
+  math.sum(List.filled_by(count.to_int_clamped(0, 100), j => {
+    if size > 1.0 { (F64(j) / size).log1p() } else { (size + F64(j)).ln() - size.ln() }
+  }))
 }
 
 fn exact_count_score(counts: [F64], mean: F64, size: F64) -> F64 {
