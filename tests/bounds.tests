@@ -1,16 +1,7 @@
 // Derived quantities that a parameter's bound stops.
 import likelihood { Derived, End, Interval, Parameter, profile }
-import math
 import random
-import ./helpers { bell, ends_at, expect_sound, free, is_unbounded, positive, z }
-
-// A meta-analysis, whose studies each have a finding and its variance.
-fn pooled_score(studies: [(F64, F64)], mean: F64, between: F64) -> F64 {
-  math.sum_of(studies, ((y, within)) => {
-    spread = (within + between).sqrt()
-    bell((y - mean) / spread) - spread.ln()
-  })
-}
+import ./helpers { bell, ends_at, expect_sound, free, is_unbounded, pooled_score, positive, z }
 
 fn is_bound_at(end: End, value: F64) -> Bool {
   end.label == :bound and end.reached.is_near(value, 1e-6)

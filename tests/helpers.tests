@@ -20,6 +20,14 @@ pub fn curve_score(xs: [F64], ys: [F64], spread: F64, curve: fn(F64) -> F64) -> 
   math.sum_of_pairs(xs, ys, (x, y) => bell((y - curve(x)) / spread) - spread.ln())
 }
 
+// A meta-analysis, whose studies each have a finding and its variance.
+pub fn pooled_score(studies: [(F64, F64)], mean: F64, between: F64) -> F64 {
+  math.sum_of(studies, ((y, within)) => {
+    spread = (within + between).sqrt()
+    bell((y - mean) / spread) - spread.ln()
+  })
+}
+
 // An end that's open for any other reason only shows that its walk gave up.
 pub fn is_unbounded(end: End) -> Bool { end.label == :open(:out_of_reach) }
 
