@@ -1,6 +1,8 @@
 // Scores that jump, as at a change point, or where a model returns a penalty for what it forbids.
-import likelihood { profile }
-import ./helpers { ends_at, free, pooled_score, runs }
+import likelihood { Parameter, profile }
+import math
+import random
+import ./helpers { bell, drop, ends_at, free, pooled_score, runs }
 
 test "a variance that a penalty keeps from going negative has limits on both sides" {
   studies = [(0.89, 0.2), (0.52, 0.023), (-0.05, 0.2), (0.32, 0.03), (0.53, 0.18)]
@@ -12,4 +14,71 @@ test "a variance that a penalty keeps from going negative has limits on both sid
   expect ends_at(between.upper, 0.1446)
   expect between.lower.label == :crossing and between.lower.reached.is_near(0.0, 1e-9)
   expect runs(mean, 0.206, 0.6647)
+}
+
+test "a penalty gives the limits that a bound would, wherever it is and whichever side it's on" {
+  var rng = random.new(each(0..40))
+  (wall, side) = (each(0.0, 3.0, 2000.0), each(1.0, -1.0))
+  (unit, penalty) = ((2.0 * rng.normal()).exp(), [-100.0, -1e10, -1e300][rng.below(3)])
+  (peak, lean) = (wall + side * unit * 1.5 * rng.normal(), rng.normal())
+  start = wall + side * unit * [0.0, 1.0][rng.below(2)]
+  bounded = if side > 0.0 {
+    Parameter { name: "a", start, lower: wall }
+  } else {
+    Parameter { name: "a", start, upper: wall }
+  }
+
+  exact = profile([bounded, free("b", 0.0)], p => leaning_score(p, peak, unit, lean))
+  report = profile([free("a", start), free("b", 0.0)], p => {
+    if side * p[0] < side * wall { penalty } else { leaning_score(p, peak, unit, lean) }
+  })
+
+  for index, interval in report.intervals {
+    other = exact.intervals[index]
+    margin = 0.002 * (other.upper.reached - other.lower.reached)
+    for (end, exact_end) in [(interval.lower, other.lower), (interval.upper, other.upper)] {
+      expect end.label == :crossing and end.reached.is_near(exact_end.reached, margin)
+    }
+  }
+}
+
+fn leaning_score(p: [F64], peak: F64, unit: F64, lean: F64) -> F64 {
+  error = (p[0] - peak) / unit
+  bell(error) + bell(p[1] - lean * error)
+}
+
+// The readings are at 0, 1, 2 and so on. After the change they're at a new level, which may slope.
+fn change_score(ys: [F64], slope: F64, p: [F64]) -> F64 {
+  math.sum(List.filled_by(ys.size, i => {
+    bell(ys[i] - if F64(i) > p[2] { p[1] + slope * (F64(i) - p[2]) } else { p[0] })
+  }))
+}
+
+// Each level's best value is a mean.
+fn best_for_change(ys: [F64], slope: F64, at: F64) -> F64 {
+  count = at.floor().to_int_clamped(0, ys.size - 2) + 1
+  after = List.filled_by(ys.size - count, i => ys[count + i] - slope * (F64(count + i) - at))
+  change_score(ys, slope, [
+    math.sum(ys[..count]) / F64(count),
+    math.sum(after) / F64(after.size),
+    at,
+  ])
+}
+
+test "a change point's interval ends where its score jumps past the cutoff" {
+  var rng = random.new(each(0..40))
+  slope = each(0.0, 0.2)
+  ys = List.filled_by(20, i => rng.normal() + if i > 9 { 2.0 + slope * F64(i - 9) } else { 0.0 })
+  change = Parameter { name: "change", start: 9.5, lower: 0.5, upper: 18.5 }
+  report =
+    profile([free("before", 0.0), free("after", 2.0), change], p => change_score(ys, slope, p))
+
+  cutoff = report.log_likelihood - drop
+  for (end, side) in [(report.intervals[2].lower, -1.0), (report.intervals[2].upper, 1.0)] {
+    expect best_for_change(ys, slope, end.reached - side * 1e-6) > cutoff
+    if end.label != :bound {
+      expect end.label == :crossing
+        and best_for_change(ys, slope, end.reached + side * 1e-6) < cutoff
+    }
+  }
 }
