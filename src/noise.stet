@@ -92,6 +92,9 @@ fn Tether.is_harmless_approach<E>(
 // Noise is sampled in steps of this many scales, over which a smooth score is a parabola.
 pub const fine = 5e-4
 
+// A smooth score changes by less than this over such a step.
+pub const gentle = 0.01
+
 // Returns about the standard deviation of the score's error near a trial.
 //
 // Coarse rounding turns the score into a staircase, but so does a model with a threshold. So stairs
@@ -115,24 +118,50 @@ internal fn noise_at<E>(
 
     // Even a parameter that the score hardly notices may be the one that stirs its rounding.
     scale = find_scale(region.ranges, center, i, region.scales[i], objective)
-    last_digit = F64.epsilon() * value.abs()
-    step[i] = max(fine * min(scale, room), last_digit)
+    step[i] = max(fine * min(scale, room), F64.epsilon() * value.abs())
     if not is_noticed(region.ranges, center, i, 2.0 * scale, objective) { continue }
 
-    noise = max(noise, last_digit / scale)
-
-    if not is_flat(region, center, i, step[i], objective) { continue }
-    if trusted is some(other) and is_flat(region, other, i, fine * region.scales[i], objective) {
-      continue
-    }
-
-    // With a loop over the two sides, `stet prove --thorough` doesn't finish.
-    below = first_jump(region, center, i, -2.0 * scale, objective)
-    above = first_jump(region, center, i, 2.0 * scale, objective)
-    noise = max(noise, max(below, above))
+    is_stair = is_flat(region, center, i, step[i], objective)
+      and not (trusted is some(other)
+        and is_flat(region, other, i, fine * region.scales[i], objective))
+    noise = max(noise, coarseness(region, center, i, scale, is_stair, objective))
   }
 
   max(noise, scatter(region, center, step, objective))
+}
+
+// An error this small isn't worth two more calls.
+const trifling = 1e-8
+
+// Returns the error that comes of a parameter's last digit, or of the stair that it's on.
+fn coarseness<E>(
+  region: Region,
+  center: Trial,
+  index: Size,
+  scale: F64,
+  is_stair: Bool,
+  objective: fn([F64]) -> F64 fails E,
+) -> F64 {
+  proved require index < center.values.size == region.ranges.size
+
+  var error = F64.epsilon() * center.values[index].abs() / scale
+  if is_stair {
+    // With a loop over the two sides, `stet prove --thorough` doesn't finish.
+    below = first_jump(region, center, index, -2.0 * scale, objective)
+    above = first_jump(region, center, index, 2.0 * scale, objective)
+    error = max(error, max(below, above))
+  }
+
+  if error < trifling { return error }
+
+  // Rounding is all around. A jump with a gentle score on the other side is part of the model.
+  distance = max(2.0 * scale, fine * region.scales[index])
+  calmer = min(
+    rise(region, center, index, -distance, objective).abs(),
+    rise(region, center, index, distance, objective).abs(),
+  )
+
+  if calmer < gentle and (calmer > 0.0 or not is_stair) { 0.0 } else { error }
 }
 
 // Returns the distance to zero or to a bound, whichever is nearer. A model may be singular there.
@@ -208,9 +237,6 @@ internal fn has_collapsed<E>(
 }
 
 type Grain = smooth | stairs | flat
-
-// A smooth score changes by less than this over a fine step.
-const gentle = 0.01
 
 // A score is smooth if any parameter changes it gently, or if it's only steep, and never repeats.
 fn grain_at<E>(region: Region, center: Trial, objective: fn([F64]) -> F64 fails E) -> Grain {

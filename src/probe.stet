@@ -93,7 +93,7 @@ fn take_probe<E>(
   (forward, back) = search.region.room(center.values, step)
   ahead = if forward >= 2.0 { rise(edit search, center, step, 1.0, objective) } else { none }
   behind = if back >= 2.0 { rise(edit search, center, step, -1.0, objective) } else { none }
-  (side, first_rise) = match (ahead, behind) {
+  (side, first_rise) = match (unless_jump(ahead, behind), unless_jump(behind, ahead)) {
     (some(first_rise), some(second_rise)) => return Probe {
       step,
       second: -1.0,
@@ -107,6 +107,12 @@ fn take_probe<E>(
 
   second_rise = try rise(edit search, center, step, 2.0 * side, objective)
   Probe { step: scaled(step, side), second: 2.0, first_rise, second_rise }
+}
+
+// A jump down is in the way just as a wall is, and no shorter step would make it any smaller.
+fn unless_jump(change: F64?, opposite: F64?) -> F64? {
+  fall = -(try change)
+  if opposite is some(other) and fall > max(0.5, 1e4 * other.abs()) { none } else { change }
 }
 
 fn rise<E>(

@@ -1,6 +1,6 @@
 // Where a search may go, and the best point that it has found there.
 import ./fence { Fence }
-import ./noise { Tether, are_far_apart }
+import ./noise { Tether, are_far_apart, gentle }
 import ./parameters { Range, confine, free_count }
 import ./report { Point }
 import ./vectors { Vector, have_size, moved }
@@ -77,7 +77,7 @@ internal fn Region.around<E>(
   for index, range in ranges {
     size = if center.values[index] == 0.0 { 1.0 } else { center.values[index].abs() }
     if range.is_free() {
-      scales[index] = find_scale(ranges, center, index, size, objective)
+      scales[index] = scale_short_of_jumps(ranges, center, index, size, objective)
     }
   }
 
@@ -113,6 +113,59 @@ internal fn find_scale<E>(
   }
 
   guess
+}
+
+// How near a jump is says nothing of a parameter's scale. So beside one, that's found on the other
+// side alone.
+fn scale_short_of_jumps<E>(
+  ranges: [Range],
+  center: Trial,
+  index: Size,
+  guess: F64,
+  objective: fn([F64]) -> F64 fails E,
+) -> F64 {
+  proved require index < center.values.size == ranges.size
+
+  scale = find_scale(ranges, center, index, guess, objective)
+  var other_side = copy ranges
+  if is_lone_jump(ranges, center, index, -2.0 * scale, objective) {
+    other_side[index].low = center.values[index]
+  } else if is_lone_jump(ranges, center, index, 2.0 * scale, objective) {
+    other_side[index].high = center.values[index]
+  } else {
+    return scale
+  }
+
+  find_scale(other_side, center, index, guess, objective)
+}
+
+// Returns true if the score jumps to another finite one within this distance, and hardly changes
+// the other way.
+fn is_lone_jump<E>(
+  ranges: [Range],
+  center: Trial,
+  index: Size,
+  distance: F64,
+  objective: fn([F64]) -> F64 fails E,
+) -> Bool {
+  proved require index < center.values.size == ranges.size
+
+  behind = score_at(ranges, nudged(center.values, index, -distance), objective).score
+  if not ((behind - center.score).abs() < gentle) { return false }
+
+  var before = 0.0, after = distance, near = center.score
+  var far = score_at(ranges, nudged(center.values, index, distance), objective).score
+  for _ in 0..20 {
+    middle = (before + after) / 2.0
+    score = score_at(ranges, nudged(center.values, index, middle), objective).score
+    if (score - center.score).abs() > noticeable_change {
+      (after, far) = (middle, score)
+    } else {
+      (before, near) = (middle, score)
+    }
+  }
+
+  far.is_finite() and (far - near).abs() > noticeable_change / 2.0
 }
 
 internal fn is_noticed<E>(
