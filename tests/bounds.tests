@@ -137,3 +137,11 @@ test "a step in a formula isn't taken for a bound" {
   interval = leaning_interval(a, b, lean, rounded_sum(_, each(1.0, 0.05)))
   expect interval.lower.label != :bound and interval.upper.label != :bound
 }
+
+fn size_plus(p: [F64]) -> F64 { p[0].abs() + p[1] }
+
+test "a formula's second branch counts, though no curve's end on it is past the first one's limit" {
+  (a, b, lean) = draw_leaning(32)
+  (_, upper) = plain_limits(a, b, lean, size_plus)
+  expect ends_at(leaning_interval(a, b, lean, size_plus).upper, upper)
+}
