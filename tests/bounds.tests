@@ -145,3 +145,26 @@ test "a formula's second branch counts, though no curve's end on it is past the 
   (_, upper) = plain_limits(a, b, lean, size_plus)
   expect ends_at(leaning_interval(a, b, lean, size_plus).upper, upper)
 }
+
+fn bent(p: [F64], kind: Int) -> F64 {
+  (a, b) = (p[0], p[1])
+  [
+    a.abs() + b,
+    a + b.sqrt(),
+    a + b.pow(0.25),
+    a * a + b * b,
+    b / (b + a * a + 0.1),
+    (2.0 * a).sin() + b,
+  ][kind]
+}
+
+test "no good fit is past a derived limit, however the formula bends" {
+  set_time_limit(120s)
+  (a, b, lean) = draw_leaning(each(0..100))
+  kind = each(0..6)
+  interval = leaning_interval(a, b, lean, bent(_, kind))
+  (lower, upper) = plain_limits(a, b, lean, x => bent(x, kind))
+  margin = 0.002 * (upper - lower)
+  expect interval.lower.limit() is some(least) and least <= lower + margin
+  expect interval.upper.limit() is some(most) and most >= upper - margin
+}
