@@ -15,6 +15,8 @@ pub data Request {
   slack: F64,
   // True if the refit may end an interval.
   is_thorough: Bool = false,
+  // A refit that only looks for a good fit needn't settle, and may have a limit of its own.
+  max_iterations: Int = Int.max_value(),
   // Guesses at the parameters. The refit starts from the best of them, and prefers earlier ones.
   guesses: List<Vector>,
   // The directions of a nearby refit of the same quantity.
@@ -26,7 +28,8 @@ pub spec fn Request.has_size(self, size: Int) -> Bool {
 }
 
 pub fn Request.effort(self, summit: Summit) -> Effort {
-  Effort { ..summit.effort, is_thorough: @is_thorough }
+  max_iterations = min(@max_iterations, summit.effort.max_iterations)
+  Effort { ..summit.effort, is_thorough: @is_thorough, max_iterations }
 }
 
 pub data Refit {

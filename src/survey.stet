@@ -382,7 +382,13 @@ fn Leg.good_fits_from<E>(
 
   fits: List<Point> = match lead {
     :foothold(start) => [@walk.refit_beyond(summit, start, objective)]
-    :tip(start) if @is_challenged_by(start) => [@walk.step_beyond(summit, start, objective)]
+    :tip(start) if @is_challenged_by(start) => [
+      @walk.step_beyond(summit, start, objective),
+      @walk.just_inside(summit, start, objective),
+    ]
+    :tip(start) if @walk.is_bent_toward(summit, start) => [
+      @walk.pull_beyond(summit, start, objective),
+    ]
     :tip(_) => []
     :peak(peak) => {
       var descent = Walk.new(peak, @walk.quantity.around(peak), @walk.side, options)

@@ -14,7 +14,7 @@ pub type Lead =
   // but there may be one once another quantity is held at its limit.
   | foothold(Vector)
   // The parameters at a curve's end. They're usually on the cutoff, and so don't contradict a limit
-  // that they're past, but a fit between the two may.
+  // that they're past, but a fit between the two may. Or they're on another branch of a formula.
   | tip(Vector)
 
 pub spec fn Lead.suits(self, summit: Summit) -> Bool {

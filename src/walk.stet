@@ -10,10 +10,10 @@ import ./derived { judge_stall, press_to_bounds }
 import ./options { Options }
 import ./quantity { Quantity }
 import ./refit { Refit, Request, guesses_along }
-import ./region { Region, Trial }
+import ./region { Region, Trial, score_at }
 import ./report { End, Label, Point, Reason, have_parameters }
 import ./summit { Summit }
-import ./vectors { Vector, have_size, moved, scaled }
+import ./vectors { Vector, have_size, moved, scaled, toward }
 
 pub type Walk {
   pub readonly quantity: Quantity,
@@ -183,7 +183,8 @@ internal fn Walk.refit_beyond<E>(
 
   distance = max((@last().value - @path[0].value).abs(), @quantity.scale / 1000.0)
   margin = 1e-4 * min(distance, @stride)
-  @refit_past(summit, start, margin, min(distance, 5.0 * @stride), objective)
+  request = @request_past(start, margin, min(distance, 5.0 * @stride))
+  @quantity.hold(summit, request, objective).point
 }
 
 // Does the same a short step further out, with a spring that's too stiff to slip back.
@@ -197,7 +198,54 @@ internal fn Walk.step_beyond<E>(
   claim if succeeds { result.parameters.size == summit.size() }
   claim if succeeds { Trial.of(result).is_real(objective) }
 
-  @refit_past(summit, start, @short_step() / 2.0, @short_step(), objective)
+  request = @request_past(start, @short_step() / 2.0, @short_step())
+  @quantity.hold(summit, request, objective).point
+}
+
+// Does the same from a start that's well short of there. It soon gives up, since it usually ends
+// where the walk did, and on a ridge it would take long to get there.
+internal fn Walk.pull_beyond<E>(
+  self,
+  summit: Summit,
+  start: [F64],
+  objective: fn([F64]) -> F64 fails E,
+) -> Point {
+  proved require @suits(summit) and start.size == summit.size()
+  claim if succeeds { result.parameters.size == summit.size() }
+  claim if succeeds { Trial.of(result).is_real(objective) }
+
+  request = @request_past(start, @short_step(), 1000.0 * @short_step())
+  @quantity.hold(summit, Request { ..request, max_iterations: 8 }, objective).point
+}
+
+// Returns the fit that's a little way from these parameters toward the summit, with no refit.
+internal fn Walk.just_inside<E>(
+  self,
+  summit: Summit,
+  parameters: [F64],
+  objective: fn([F64]) -> F64 fails E,
+) -> Point {
+  proved require @suits(summit) and parameters.size == summit.size()
+  claim if succeeds { result.parameters.size == summit.size() }
+  claim if succeeds { Trial.of(result).is_real(objective) }
+
+  trial = score_at(summit.region.ranges, toward(parameters, summit.best.values, 1e-3), objective)
+  Point {
+    value: @quantity.at(trial.values),
+    log_likelihood: trial.score,
+    parameters: trial.values,
+    is_settled: false,
+  }
+}
+
+// Returns true if the quantity curves toward this end on the way from the summit to these
+// parameters. Its formula may then have a second branch there, which the walk never met.
+internal fn Walk.is_bent_toward(self, summit: Summit, parameters: [F64]) -> Bool {
+  proved require parameters.size == summit.size()
+
+  estimate = @path[0].value
+  straight = 1000.0 * (@quantity.at(toward(summit.best.values, parameters, 1e-3)) - estimate)
+  @side * (@quantity.at(parameters) - estimate - straight) > 20.0 * @short_step()
 }
 
 // Returns a distance that's small beside the walk, but that a score can tell from none.
@@ -205,19 +253,8 @@ pub fn Walk.short_step(self) -> F64 {
   1e-3 * max((@last().value - @path[0].value).abs(), @quantity.scale)
 }
 
-fn Walk.refit_past<E>(
-  self,
-  summit: Summit,
-  start: [F64],
-  margin: F64,
-  span: F64,
-  objective: fn([F64]) -> F64 fails E,
-) -> Point {
-  proved require @suits(summit) and start.size == summit.size()
-  claim if succeeds { result.parameters.size == summit.size() }
-  claim if succeeds { Trial.of(result).is_real(objective) }
-
-  request = Request {
+fn Walk.request_past(self, start: [F64], margin: F64, span: F64) -> Request {
+  Request {
     value: @quantity.range.confine(@last().value + @side * margin),
     side: @side,
     span,
@@ -225,8 +262,6 @@ fn Walk.refit_past<E>(
     guesses: [start],
     directions: @quantity.directions,
   }
-
-  @quantity.hold(summit, request, objective).point
 }
 
 pub fn Walk.last(self) -> read Point { @path[@path.size - 1] }
