@@ -5,6 +5,7 @@ import ./region { Region, Search, Trial, rounding_of }
 import ./probe { is_smooth }
 import ./simplex { crawl }
 import ./vectors { Vector, have_size, moved, scaled, spread }
+import ./wall { crawl_along_wall }
 
 pub data Fit {
   best: Trial,
@@ -93,8 +94,8 @@ internal fn climb<E>(
   Fit { best: search.best, directions: turned, is_settled: false }
 }
 
-// Tries a simplex along the directions, and then along the axes, since a kink or a cliff may have
-// spoiled the directions. Returns whether that gained anything that matters.
+// Tries a simplex along any wall, then along the directions, and then along the axes, since a kink
+// or a cliff may have spoiled the directions. Returns whether that gained anything that matters.
 fn crawl_higher<E>(
   edit search: Search,
   directions: [Vector],
@@ -111,9 +112,12 @@ fn crawl_higher<E>(
     )
   })
 
+  // Against a wall, a simplex has to become very thin before it finds the way along.
+  thin = max(negligible / 100.0, rounding_of(start.score))
+  crawl_along_wall(edit search, thin, objective)
+  if search.best.score - start.score > 10.0 * negligible { return true }
   for simplex in [edges, search.region.axes(0.3)] {
-    // Against a wall, a simplex has to become very thin before it finds the way along.
-    crawl(edit search, simplex, max(negligible / 100.0, rounding_of(start.score)), objective)
+    crawl(edit search, copy search.best, simplex, thin, objective)
     if search.best.score - start.score > 10.0 * negligible { return true }
   }
 

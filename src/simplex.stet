@@ -6,18 +6,18 @@ import ./vectors { Vector, combined, have_size, moved, toward }
 // a fresh one does better.
 const moves_per_vertex = 100
 
-// Searches from a simplex that has the best point for a corner, and these edges from it. It stops
-// when all the vertices' scores are within `negligible` of each other.
+// Searches from a simplex that has this corner, and these edges from it. It stops when all the
+// vertices' scores are within `negligible` of each other.
 internal fn crawl<E>(
   edit search: Search,
+  corner: Trial,
   edges: [Vector],
   negligible: F64,
   objective: fn([F64]) -> F64 fails E,
 ) {
-  proved require have_size(edges, search.size())
+  proved require corner.values.size == search.size() and have_size(edges, search.size())
 
   if edges.is_empty() { return }
-  corner = copy search.best
   var vertices: List<Trial> = [corner]
   for done, edge in edges {
     invariant vertices.size == done + 1 and have_values(vertices, search.size())
