@@ -6,12 +6,15 @@ import random
 import ./helpers { bell, drop, free, runs, solve }
 
 // The last class has what's left of the shares, and was never seen.
-fn profile_shares(counts: [F64]) -> Report {
+fn profile_shares(counts: [F64], forbidden: F64 = F64.nan()) -> Report {
   start = 1.0 / F64(counts.size + 1)
   parameters =
     List.filled_by(counts.size, i => Parameter { name: "p{i}", start, lower: 0.0, upper: 1.0 })
   profile(parameters, p => {
-    if math.sum(p) > 1.0 { F64.nan() } else { math.sum_of_pairs(counts, p, (n, x) => n * x.ln()) }
+    // Rounding puts these two walls a last digit apart.
+    if math.sum(p) > 1.0 { return forbidden }
+    if 1.0 - p[0] - math.sum(p[1..]) < 0.0 { return F64.nan() }
+    math.sum_of_pairs(counts, p, (n, x) => n * x.ln())
   })
 }
 
@@ -20,11 +23,11 @@ test "shares that can't add up to more than 1 are refitted along that wall" {
   expect runs(report.intervals[1], 0.0418, 0.3601) and runs(report.intervals[2], 0.0418, 0.3601)
 }
 
-test "each share has a binomial's interval" {
+test "each share has a binomial's interval, whether the wall has no score or a penalty" {
   var rng = random.new(each(0..40))
   counts = List.filled_by(rng.between(3, 4), _ => F64(rng.between(1, 14)))
   total = math.sum(counts)
-  for index, interval in profile_shares(counts).intervals {
+  for index, interval in profile_shares(counts, each(F64.nan(), -1e10)).intervals {
     n = counts[index]
     for (end, bound) in [(interval.lower, 0.0), (interval.upper, 1.0)] {
       limit = solve(n / total, bound, x => n * x.ln() + (total - n) * (1.0 - x).ln())
