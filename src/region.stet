@@ -155,6 +155,7 @@ fn is_lone_jump<E>(
 
   var before = 0.0, after = distance, near = center.score
   var far = score_at(ranges, nudged(center.values, index, distance), objective).score
+  if not far.is_finite() { return false }
   for _ in 0..20 {
     middle = (before + after) / 2.0
     score = score_at(ranges, nudged(center.values, index, middle), objective).score
@@ -165,7 +166,7 @@ fn is_lone_jump<E>(
     }
   }
 
-  far.is_finite() and (far - near).abs() > noticeable_change / 2.0
+  (far - near).abs() > noticeable_change / 2.0
 }
 
 internal fn is_noticed<E>(
