@@ -4,7 +4,7 @@
 // grows without limit, until it can pass for a better fit or for a drop.
 import ./parameters { Range }
 import ./region { Region, Trial, find_scale, is_noticed, nudged, score_at }
-import ./vectors { moved }
+import ./vectors { Vector, moved }
 
 // Returns true if the noise may be much larger at one place than at the other. That takes a long
 // move, or a close approach to zero or a bound.
@@ -242,20 +242,23 @@ type Grain = smooth | stairs | flat
 fn grain_at<E>(region: Region, center: Trial, objective: fn([F64]) -> F64 fails E) -> Grain {
   proved require center.values.size == region.ranges.size
 
-  var changes = List<F64>()
+  var changes = List.filled(region.ranges.size, List<F64>())
   for count in [1.0, -1.0, 2.0, -2.0, 3.0, -3.0, 4.0, -4.0] {
     for i, range in region.ranges {
       distance = count * max(fine * region.scales[i], 1e-9 * center.values[i].abs())
       if not (range.low < center.values[i] + distance < range.high) { continue }
       change = rise(region, center, i, distance, objective)
       if 0.0 < change.abs() < gentle { return :smooth }
-      if change.is_finite() { changes.push(change) }
+      if change.is_finite() { changes[i].push(change) }
     }
   }
 
-  if changes.all(change => change == 0.0) { return :flat }
-  repeats = changes.any(change => change == 0.0 or changes.count(other => other == change) > 1)
-  if repeats { :stairs } else { :smooth }
+  stirred = changes.filter(along => along.any(change => change != 0.0))
+  if stirred.is_empty() { :flat } else if stirred.any(has_repeat) { :stairs } else { :smooth }
+}
+
+fn has_repeat(changes: Vector) -> Bool {
+  changes.any(change => change == 0.0 or changes.count(other => other == change) > 1)
 }
 
 fn is_flat<E>(

@@ -31,3 +31,19 @@ test "stairs that a trusted trial also has are part of the model" {
   expect noise_of(2.5, false, x => x[0].floor()) == 1.0
   expect noise_of(2.5, true, x => x[0].floor()) < 1e-8
 }
+
+// Takes a trial at 100, from a summit at 0. The second parameter is ignored.
+fn collapses(far_score: fn(F64) -> F64) -> Bool {
+  region = Region { ranges: [unbounded, unbounded], scales: [1.0, 1.0] }
+  has_collapsed(
+    region,
+    Trial { values: [100.0, 0.0], score: far_score(100.0) },
+    Trial { values: [0.0, 0.0], score: 0.0 },
+    x => if x[0] > 50.0 { far_score(x[0]) } else { -x[0] * x[0] },
+  )
+}
+
+test "a score that's stuck on round numbers has collapsed, and one that's only steep hasn't" {
+  expect collapses(_ => 64.0) and collapses(x => 64.0 * (1e6 * x).sin().round())
+  expect not collapses(x => 9.0 - 1e3 * (x - 99.0)) and not collapses(_ => -1.0)
+}
