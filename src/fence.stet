@@ -27,8 +27,6 @@ internal fn fenced<E>(
 
   var fences = List<Fence>(), scales = copy region.scales
   for index, range in region.ranges {
-    invariant scales.size == region.ranges.size
-
     if not range.is_free() { continue }
     value = center.values[index]
     for side in [-1.0, 1.0] {

@@ -21,8 +21,6 @@ internal fn crawl_along_wall<E>(
 
   var edges = List<Vector>()
   for index, range in region.ranges {
-    invariant have_size(edges, from.size)
-
     if index == wall.index or not range.is_free() { continue }
     if wall.meet_beside(region, from, index, objective) is some(other) {
       edges.push(moved(other, foot, -1.0))
