@@ -2,6 +2,10 @@
 
 ## Open questions about the spec
 - **Is "never worse than my start" about true scores or computed ones?** Here it's true ones, since a gain that's only rounding error isn't a better fit. They only differ for a start that's so far out on a ridge that its rounding error is above the tolerance. That start is given up for a quiet point, whose computed score may be lower by up to ten times that error. No other start is ever given up for a lower score, even if the summit above it is noisy.
+- **Should a derived quantity that's infinite at the best fit cost the whole report?** Here it does, with `bad_derived`. An odds ratio on separated data can meet that. The alternative is to report the other intervals, and leave this one open.
+- **Should the search look past a crossing, for good fits in a separate piece?** Here it only follows what its curves pass over. A change point or a formula with a jump can then get too narrow an interval, with no warning (README.md has how often). Looking further would cost more calls for every model, and still couldn't be sure.
+- **Is a constraint that's written as NaN or minus infinity a real limit?** Here an end that first meets one on the way is open, as `no_score`, since it can't be told from an overflow. Means that have to be in order often end like that. The alternative is a way to declare constraints.
+- **Is a very thin, curved ridge worth a better search?** With a logarithmic amplitude and a plain baseline, most random fits take millions of calls, and leave open an end that the data limits.
 
 ## Rules that must always hold
 1. A fixed parameter never moves, and my model is never asked about a value outside my bounds.
@@ -19,12 +23,15 @@
 ## Other rules
 - The start is refitted before any walk. It's kept exactly as given unless that gains more than the tolerance. `restarts` counts only the better fits that walks found.
 - A search that runs out of restarts, or whose fit doesn't settle even after walking ahead along each parameter, fails with `no_maximum` and the best parameters so far. It never returns intervals from a fit that it knows isn't the best.
-- An end whose refit is pressed against parameters with no score is open, unless the best fit is against such a wall too, or the wall is at zero. A jump to a finite score below the cutoff is a crossing.
+- An end whose refit is pressed against parameters with no score is open, unless the best fit is against such a wall too, or the wall is at zero. A wall at zero doesn't count for the best fit either. A jump to a finite score below the cutoff is a crossing, so a penalty ends an interval as a crossing.
 - A log-likelihood of plus infinity fails with `no_maximum`.
 - A fixed parameter, or one whose bounds are equal, has an interval of one point with both ends labeled `bound`. A derived quantity gets the same if no parameter is free. If it just happens to depend on none of the free ones, its ends are `stalled`.
 - If every value short of a bound fits and the bound itself doesn't, as with a rate that may be tiny but not zero, the end is that bound. So it is if rounding stops a walk that's closing in on that bound. A derived quantity's end is then its value at the bound, or open if that's infinite.
 - A level score is followed only as far as `reach`, so an end may be open although there's a bound further out.
 - A walk also ends as `out_of_reach` when the floats give out: when some parameter has grown or shrunk by a factor of 1e100, or when the model's rounding error has grown past a tenth of the tolerance, and past 30 times what it is at the best fit.
+- Where one parameter stops mattering and rounding error then grows, nothing past the start of that error is believed. That end is `out_of_reach`, even if there's a bound further out.
+- A distant score that beats the best fit by more than 1, and that no parameter changes at all, is taken for rounding error, unless the score is just as flat at the best fit.
+- The summary shows four digits, or enough more to give each limit's distance from its estimate to two.
 - A limit that a good fit is past is withdrawn if its walk can't get there. The end is then `out_of_steps` if the walk has none left, and `out_of_reach` if a derived quantity is infinite at that fit.
 - A jump in a derived quantity's formula never makes its end a bound.
 - If the good fits that were found lie in separate pieces, the interval spans them all, and its curve skips the gap.

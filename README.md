@@ -78,15 +78,17 @@ An end's `compensations` name the other parameters that moved on the way, strong
 ## Limits
 The fits are local. A peak that any returned curve passes over counts for every interval, those of derived quantities included. A peak that no curve passes over may be missed, and an interval may then be too narrow. To pass over a peak, a curve's own refitted parameters have to lead across it, so that the score rises again on the way out by more than the tolerance (or 30 times the model's noise, if that's more). That's looked for at each of the curve's points and at 15 places between each pair, so a rise that fits between two of those isn't seen. A higher `points_per_side` looks more closely. A peak that's on none of the curves, and only appears while a quantity is held near its limit, may be missed too. That can happen beside a kink, such as a broken line has wherever its knot passes a reading.
 
-A derived quantity is pulled outward from its estimate, and from any other curve's end that's past its limit. If its formula has a second branch that no curve reaches, as `abs(a) + b` may, its interval can be too narrow. A formula that rounds its answer usually ends as `stalled`.
+A change point's good fits often lie in separate pieces, so in up to one random fit of 20, some interval was too narrow.
 
-Far out on a ridge, rounding inside a model can swamp its score. The search measures that error, and takes it neither for a better fit nor for a limit. A start that's already lost in it is brought back along the ridge, so the report's score can be lower than that start's false one, by up to ten times its error. But if rounding has made the score a coarse staircase at your start, while no parameter's last digit matters, that can't be told from a model with thresholds, and is believed. On a very thin, curved ridge, as with a logarithmic amplitude and a plain baseline, an end that the data does limit may be left open.
+A derived quantity is pulled outward from its estimate, and from any other curve's end that's past its limit or that its formula bends toward. That finds the second branch of a formula such as `abs(a) + b`. A branch with no curve's end on it may be missed, and so may one across a jump in the formula: with one `if`, about one random fit of 12 had too narrow an interval. A formula that rounds its answer ends as `stalled` or `out_of_steps`.
 
-Kinks, walls and noise are handled by a simplex search, which is slower, and less sure with many parameters.
+Far out on a ridge, rounding inside a model can swamp its score. So it can where one parameter stops mattering, as a negative binomial's size does. The search measures that error, and takes it neither for a better fit nor for a limit. A start that's already lost in it is brought back along the ridge, so the report's score can be lower than that start's false one, by up to ten times its error. But if rounding has made the score a coarse staircase at your start, while no parameter's last digit matters, that can't be told from a model with thresholds, and is believed. On a very thin, curved ridge, as with a logarithmic amplitude and a plain baseline, an end that the data does limit may be left open. From a start that's already far out where a parameter has stopped mattering, the refits may stay out there, and another parameter's interval may be a few percent too narrow.
+
+Kinks, walls, jumps and noise are handled by a simplex search, which is slower, and less sure with many parameters or where two walls meet.
 
 A smooth model takes about 8,000 calls of the log-likelihood for 5 parameters, 220,000 for 20, 2.4 million for 50 and 17 million for 100. With a cheap model, the last took 36 seconds and 42 MB.
 
-A ridge that runs on for ever costs far more, since it's followed until rounding sets in. A decay with 4 parameters and a derived half-life took 360,000 calls, and a dose-response curve with 5 parameters took 810,000. On a ridge that's too thin for the refits, an end uses up all of `max_steps` and is left open as `out_of_steps`. With 4 parameters, that took 7 to 43 million calls.
+A ridge that runs on for ever costs far more, since it's followed until rounding sets in. A decay with 4 parameters and a derived half-life took 390,000 calls, and a dose-response curve with 5 parameters took 760,000. On a ridge that's too thin for the refits, an end uses up all of `max_steps` and is left open as `out_of_steps`. With 4 parameters, that took 7 to 43 million calls.
 
 ## What's proved and what's tested
 `stet prove` checks these in this folder, and your own release doesn't repeat them. The proofs take your model's scores as they come. None of them shows that a refit finds the maximum, so none shows that a limit is right, and none shows that a search succeeds.
@@ -94,16 +96,16 @@ A ridge that runs on for ever costs far more, since it's followed until rounding
 Proved of every report (src/promises.stet and src/restarts.stet):
 - No interval rules out a fit that's on any curve and above the cutoff by more than the tolerance. That covers derived quantities, and every parameter that can move. It holds because the search goes on until it finds no such fit, and leaves an end open if it can't walk on.
 - Each curve passes through the best fit at its interval's estimate. An end that isn't a bound is at its curve's last point.
-- A parameter that can move only ends in a bound at the finite bound that you gave it.
+- A parameter that can move only ends in a bound at the finite bound that you gave it. That the score hadn't already dropped too far on the way there is only tested.
 - The best fit's score is at least your start's. The one exception is a start whose rounding error was measured to be above the tolerance, and then the score is lower by at most ten times that error. The measuring is only tested.
 - At each point of a curve but the best fit, your model gives that score for those parameters, and the score is between the cutoff and the best fit's, to within the tolerance. That the best fit's own score is real is only tested, and so is each point's `value`.
 
 The last two are for a model that has no side effects and always gives the same score for the same values.
 
 Proved of each walk (src/labels.stet), about the scores that its refits return:
-- A crossing is a converged refit whose drop is within the tolerance of the required one, or else a jump. At a jump, a converged refit that was aimed right beside the end has a finite score below the cutoff. "Right beside" is the next float, or within a billionth of the walk's length or of the quantity's scale. So a fall to minus infinity or NaN is never a crossing.
+- A crossing is a converged refit whose drop is within the tolerance of the required one, or else a jump. At a jump, a converged refit that was aimed right beside the end has a finite score below the cutoff. "Right beside" is the next float, or within a billionth of the walk's length or of the quantity's scale. So a fall to minus infinity or NaN is never a crossing. Rounding error can look like a jump, and telling the two apart is only tested.
 - A derived quantity's walk only ends in a bound where some free parameter is on a bound, or within a hundred-thousandth of its scale of one. That this bound is what stops it, and that a bound is never missed, are only tested.
-- Each reason for an open end needs its own evidence. `out_of_steps` has no steps left, and `unsettled` has a refit that didn't converge. `no_score` met parameters with no score or no derived value, and `stalled` is a derived quantity that no bound was found to stop. `out_of_reach` is past `reach`, has run out of floats, met too much noise, or found a derived quantity infinite at a bound. For walls and noise, the proof only shows that the test for one said yes at some point in the walk. A limit that's withdrawn later, as `out_of_reach` or `out_of_steps`, is only tested.
+- Each reason for an open end needs its own evidence. `out_of_steps` has no steps left, and `unsettled` has a refit that didn't converge. `no_score` met parameters with no score or no derived value, and `stalled` is a derived quantity that no bound was found to stop. `out_of_reach` is past `reach`, has run out of floats, met too much noise, or is a derived quantity that stopped with a parameter on a bound or at the edge of the noise. For walls and noise, the proof only shows that the test for one said yes at some point in the walk. A limit that's withdrawn later, as `out_of_reach` or `out_of_steps`, is only tested.
 - Before a report is returned, each stretch of each curve has been searched for peaks, and each limit short of a parameter's own bound has been tried against each peak that was found. That's proved of the survey's counts of its progress. Finding the peaks, and following them, are only tested.
 
 Proved of the whole search:
@@ -113,4 +115,4 @@ Proved of the whole search:
 
 Checked on every call of your log-likelihood after the first, which is at your start: its values are within their bounds and the fixed ones are unchanged. During the walks, a score that beats the best fit by more than the tolerance either starts the search again or, if it may be only rounding error, is thrown away.
 
-Only tested, besides the above: that the limits are right and unbounded ends are open; telling rounding error from a real gain or drop; the compensations; and the summary. The tests compare with closed forms and with plain profiles of random models, and try erratic models on extreme values.
+Only tested, besides the above: that the limits are right and unbounded ends are open; telling rounding error from a real gain or drop; the compensations; and the summary. The tests compare with closed forms, with plain profiles of random models and with the same models written so that nothing cancels, and try erratic models on extreme values.

@@ -240,7 +240,7 @@ fn calls_for_decay(ys: [F64]) -> Int {
   )
 }
 
-// README.md gives these figures. Each limit is about a tenth above what was measured.
+// README.md gives these figures. Each limit is a little above what was measured.
 test "a ridge takes about as many calls as it's said to" {
   expect calls_for_decay(readings) < 400_000
 
