@@ -1,10 +1,7 @@
 # Notes
 
 ## Open questions about the spec
-- **Is "never worse than my start" about true scores or computed ones?** Here it's true ones, since a gain that's only rounding error isn't a better fit. They only differ for a start that's so far out on a ridge that its rounding error is above the tolerance. That start is given up for a quiet point, whose computed score may be lower by up to ten times that error. No other start is ever given up for a lower score, even if the summit above it is noisy.
 - **Should a derived quantity that's infinite at the best fit cost the whole report?** Here it does, with `bad_derived`. An odds ratio on separated data can meet that. The alternative is to report the other intervals, and leave this one open.
-- **Should the search look past a crossing, for good fits in a separate piece?** Here it only follows what its curves pass over. A change point or a formula with a jump can then get too narrow an interval, with no warning (README.md has how often). Looking further would cost more calls for every model, and still couldn't be sure.
-- **Is a constraint that's written as NaN or minus infinity a real limit?** Here an end that first meets one on the way is open, as `no_score`, since it can't be told from an overflow. Means that have to be in order often end like that. The alternative is a way to declare constraints.
 - **Is a very thin, curved ridge worth a better search?** With a logarithmic amplitude and a plain baseline, most random fits take millions of calls, and leave open an end that the data limits.
 
 ## Rules that must always hold
@@ -22,6 +19,7 @@
 
 ## Other rules
 - The start is refitted before any walk. It's kept exactly as given unless that gains more than the tolerance. `restarts` counts only the better fits that walks found.
+- "Never worse than my start" is about true scores. A start whose rounding error is above the tolerance is given up for a quiet point, whose computed score may be lower. No other start is ever given up for a lower score, even if the summit above it is noisy.
 - A search that runs out of restarts, or whose fit doesn't settle even after walking ahead along each parameter, fails with `no_maximum` and the best parameters so far. It never returns intervals from a fit that it knows isn't the best.
 - An end whose refit is pressed against parameters with no score is open, unless the best fit is against such a wall too, or the wall is at zero. A wall at zero doesn't count for the best fit either. A jump to a finite score below the cutoff is a crossing, so a penalty ends an interval as a crossing.
 - A log-likelihood of plus infinity fails with `no_maximum`.

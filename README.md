@@ -45,7 +45,7 @@ demo/main.stet has a model that its data can't pin down. Run it with `stet run d
 `profile(parameters, log_likelihood, derived = [], options = Options {})`
 
 - A `Parameter` has a `name` and a `start`, and may have a `lower` bound, an `upper` bound or `is_fixed: true`.
-- The log-likelihood gets the values in that order. Higher is better. It may return NaN or minus infinity where the model makes no sense, but a bound is better where one will do. If it fails, `profile` fails in the same way, which is how to cancel a search.
+- The log-likelihood gets the values in that order. Higher is better. It may return NaN or minus infinity where the model makes no sense, but an end that runs into that is left open, so a bound is better where one will do. To get limits at a constraint between parameters, such as means that have to be in order, return a finite penalty such as -1e10 wherever it's broken. If it fails, `profile` fails in the same way, which is how to cancel a search.
 - A `Derived` has a `name` and a `formula`, which is a named function. To give it more arguments, write `formula: predict(_, dose)`.
 
 | Option | Default | Meaning |
@@ -78,7 +78,7 @@ An end's `compensations` name the other parameters that moved on the way, strong
 ## Limits
 The fits are local. A peak that any returned curve passes over counts for every interval, those of derived quantities included. A peak that no curve passes over may be missed, and an interval may then be too narrow. To pass over a peak, a curve's own refitted parameters have to lead across it, so that the score rises again on the way out by more than the tolerance (or 30 times the model's noise, if that's more). That's looked for at each of the curve's points and at 15 places between each pair, so a rise that fits between two of those isn't seen. A higher `points_per_side` looks more closely. A peak that's on none of the curves, and only appears while a quantity is held near its limit, may be missed too. That can happen beside a kink, such as a broken line has wherever its knot passes a reading.
 
-A change point's good fits often lie in separate pieces, so in up to one random fit of 20, some interval was too narrow.
+The search doesn't look past a crossing for good fits in a separate piece. A change point's good fits often lie in separate pieces, so in up to one random fit of 20, some interval was too narrow.
 
 A derived quantity is pulled outward from its estimate, and from any other curve's end that's past its limit or that its formula bends toward. That finds the second branch of a formula such as `abs(a) + b`. A branch with no curve's end on it may be missed, and so may one across a jump in the formula: with one `if`, about one random fit of 12 had too narrow an interval. A formula that rounds its answer ends as `stalled` or `out_of_steps`.
 
