@@ -1,7 +1,7 @@
 # likelihood
 Confidence intervals from profile likelihoods, for any model. You supply a log-likelihood and a fitted starting point. The package walks each parameter outward, refitting all the others, until the score has dropped by the required amount. So the intervals are as lopsided as the model is, and one that the data leaves unbounded is reported as open. It needs no derivatives, and parameters can be in any units.
 
-Add it to a project with `stet add DIR stats/likelihood`, where DIR is this folder.
+Add it to a project with `stet add DIR stats/likelihood`, where DIR is this folder. That takes a few seconds.
 
 ```stet
 import math
@@ -91,7 +91,7 @@ A smooth model takes about 8,000 calls of the log-likelihood for 5 parameters, 2
 A ridge that runs on for ever costs far more, since it's followed until rounding sets in. A decay with 4 parameters and a derived half-life took 390,000 calls, and a dose-response curve with 5 parameters took 760,000. On a ridge that's too thin for the refits, an end uses up all of `max_steps` and is left open as `out_of_steps`. With 4 parameters, that took 7 to 43 million calls.
 
 ## What's proved and what's tested
-`stet prove` checks these in this folder, and your own release doesn't repeat them. The proofs take your model's scores as they come. None of them shows that a refit finds the maximum, so none shows that a limit is right, and none shows that a search succeeds.
+`stet prove` checks these in this folder. Neither `stet add` nor your own release repeats them, so those count as unproved the guards that only the proofs rule out. The proofs take your model's scores as they come. None of them shows that a refit finds the maximum, so none shows that a limit is right, and none shows that a search succeeds.
 
 Proved of every report (src/promises.stet and src/restarts.stet):
 - No interval rules out a fit that's on any curve and above the cutoff by more than the tolerance. That covers derived quantities, and every parameter that can move. It holds because the search goes on until it finds no such fit, and leaves an end open if it can't walk on.

@@ -1,8 +1,7 @@
-// What's proved of the package as a whole. It's kept out of likelihood.stet, where it would make
-// each importer's release prove it all again. For the same reason, a function that has a
-// `proved require` is `internal` and not `pub`.
-
-pub module
+// What's proved of the package as a whole. In likelihood.stet, or in any other `pub module`, the
+// `must` line would have each importer prove it all again, in `stet add` or in a release. For the
+// same reason, a function that has a `proved require` is `internal` and not `pub`.
+// test/install.sh checks that an importer doesn't.
 
 must only panic explicitly
 
