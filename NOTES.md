@@ -2,7 +2,6 @@
 
 ## Open questions about the spec
 - **Should a derived quantity that's infinite at the best fit cost the whole report?** Here it does, with `bad_derived`. An odds ratio on separated data can meet that. The alternative is to report the other intervals, and leave this one open.
-- **Is a very thin, curved ridge worth a better search?** With a logarithmic amplitude and a plain baseline, most random fits take millions of calls, and leave open an end that the data limits.
 
 ## Rules that must always hold
 1. A fixed parameter never moves, and my model is never asked about a value outside my bounds.

@@ -82,13 +82,13 @@ The search doesn't look past a crossing for good fits in a separate piece. A cha
 
 A derived quantity is pulled outward from its estimate, and from any other curve's end that's past its limit or that its formula bends toward. That finds the second branch of a formula such as `abs(a) + b`. A branch with no curve's end on it may be missed, and so may one across a jump in the formula: with one `if`, about one random fit of 12 had too narrow an interval. A formula that rounds its answer ends as `stalled` or `out_of_steps`.
 
-Far out on a ridge, rounding inside a model can swamp its score. So it can where one parameter stops mattering, as a negative binomial's size does. The search measures that error, and takes it neither for a better fit nor for a limit. A start that's already lost in it is brought back along the ridge, so the report's score can be lower than that start's false one, by up to ten times its error. But if rounding has made the score a coarse staircase at your start, while no parameter's last digit matters, that can't be told from a model with thresholds, and is believed. On a very thin, curved ridge, as with a logarithmic amplitude and a plain baseline, an end that the data does limit may be left open. From a start that's already far out where a parameter has stopped mattering, the refits may stay out there, and another parameter's interval may be a few percent too narrow.
+Far out on a ridge, rounding inside a model can swamp its score. So it can where one parameter stops mattering, as a negative binomial's size does. The search measures that error, and takes it neither for a better fit nor for a limit. A start that's already lost in it is brought back along the ridge, so the report's score can be lower than that start's false one, by up to ten times its error. But if rounding has made the score a coarse staircase at your start, while no parameter's last digit matters, that can't be told from a model with thresholds, and is believed. From a start that's already far out where a parameter has stopped mattering, the refits may stay out there, and another parameter's interval may be a few percent too narrow.
 
 Kinks, walls, jumps and noise are handled by a simplex search, which is slower, and less sure with many parameters or where two walls meet.
 
 A smooth model takes about 8,000 calls of the log-likelihood for 5 parameters, 220,000 for 20, 2.4 million for 50 and 17 million for 100. With a cheap model, the last took 36 seconds and 42 MB.
 
-A ridge that runs on for ever costs far more, since it's followed until rounding sets in. A decay with 4 parameters and a derived half-life took 390,000 calls, and a dose-response curve with 5 parameters took 760,000. On a ridge that's too thin for the refits, an end uses up all of `max_steps` and is left open as `out_of_steps`. With 4 parameters, that took 7 to 43 million calls.
+A ridge that runs on for ever costs far more, since it's followed until rounding sets in. A decay with 4 parameters and a derived half-life took 390,000 calls, and a dose-response curve with 5 parameters took 760,000. Writing the decay's amplitude as a logarithm makes its ridge thin and curved. It gets the same ends, typically in 200,000 calls, and the worst of 2,000 random fits took under 2 million. Two such amplitudes with one rate took up to 4 million.
 
 ## What's proved and what's tested
 `stet prove` checks these in this folder. Neither `stet add` nor your own release repeats them, so those count as unproved the guards that only the proofs rule out. The proofs take your model's scores as they come. None of them shows that a refit finds the maximum, so none shows that a limit is right, and none shows that a search succeeds.

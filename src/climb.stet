@@ -1,10 +1,11 @@
 // Climbs to the nearest maximum of a score, without leaving the bounds.
-import ./newton { Plan, overshoot, plan }
+import ./crest { climb_crest }
+import ./newton { follow, plan }
 import ./noise { Tether }
 import ./region { Region, Search, Trial, rounding_of }
 import ./probe { is_smooth }
 import ./simplex { crawl }
-import ./vectors { Vector, have_size, moved, scaled, spread }
+import ./vectors { Vector, have_size, scaled, spread }
 import ./wall { crawl_along_wall }
 
 pub data Fit {
@@ -32,6 +33,13 @@ pub fn Effort.probe_length(self) -> F64 { max(0.01, @tolerance.sqrt()) }
 // The climb gives up on improving its directions after this many iterations that gain nothing.
 const max_idle = 6
 
+// A climb that takes this many iterations may be creeping along a ridge.
+const long_climb = 12
+
+// Following a crest is costly, and a climb that's still going after this many has some other
+// trouble.
+const max_crests = 3
+
 // The start has to have a score.
 internal fn climb<E>(
   take region: Region,
@@ -53,14 +61,17 @@ internal fn climb<E>(
   }
 
   var search = Search { region, best: start, probe_length: effort.probe_length(), tether }
-  var turned = take directions, idle = 0
+  var turned = take directions, idle = 0, crests = 0
   var is_quick = true, last_gain = F64.infinity()
-  for _ in 0..effort.max_iterations {
-    center = copy search.best
-
+  for done in 0..effort.max_iterations {
     // A slow climb has many gains to come, so each has to be well under the tolerance.
-    negligible = max(effort.tolerance / 1000.0, rounding_of(center.score))
+    negligible = max(effort.tolerance / 1000.0, rounding_of(search.best.score))
     search.margin = negligible / 100.0
+    if done % long_climb == 0 and crests < max_crests {
+      if climb_crest(edit search, edit turned, negligible, objective) { crests += 1 }
+    }
+
+    center = copy search.best
     next = plan(edit search, edit turned, is_quick, objective)
     follow(edit search, center, next, negligible, objective)
     idle = if search.best.score - center.score > negligible { 0 } else { idle + 1 }
@@ -147,37 +158,4 @@ internal fn has_run_off(
   }
 
   false
-}
-
-const max_halvings = 40
-const max_doublings = 20
-
-// Takes as much of the planned step as helps, and goes further if that helps more than expected.
-fn follow<E>(
-  edit search: Search,
-  center: Trial,
-  next: Plan,
-  negligible: F64,
-  objective: fn([F64]) -> F64 fails E,
-) {
-  proved require center.values.size == next.step.size == search.size()
-
-  var length = min(1.0, search.region.room(center.values, next.step).0 * overshoot)
-  for _ in 0..max_halvings {
-    if next.gain == 0.0 { break }
-    score = search.try_step(center.values, next.step, length, objective)
-    length /= 2.0
-    if score > center.score or length * next.gain <= negligible { break }
-  }
-
-  // The best point may be a probe, as it is at a saddle, where the plan is to stay put.
-  if search.best.score - center.score <= max(1.1 * next.gain, negligible) { return }
-  for _ in 0..max_doublings {
-    reached = copy search.best
-    step = moved(reached.values, center.values, -1.0)
-    length = min(1.0, search.region.room(reached.values, step).0 * overshoot)
-    if search.try_step(reached.values, step, length, objective) <= reached.score + negligible {
-      break
-    }
-  }
 }

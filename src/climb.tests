@@ -1,6 +1,7 @@
 import math
 import random
 import ./parameters { Range }
+import ./vectors { moved }
 
 const unbounded = Range { low: -F64.infinity(), high: F64.infinity() }
 const positive = Range { low: 0.0, high: F64.infinity() }

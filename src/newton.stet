@@ -1,4 +1,4 @@
-// Plans one step of Newton's method inside the bounds.
+// Plans and takes the steps of Newton's method inside the bounds.
 //
 // Derivatives are taken along a set of directions, which each plan turns toward the score's own
 // axes. A long, thin ridge then looks round, and isn't mistaken for a summit.
@@ -181,7 +181,7 @@ fn straighten(edit directions: [Vector], flat: [Vector], region: Region, from: [
 }
 
 // A step to a bound goes a little too far, so that it's confined to exactly the bound.
-pub const overshoot = 1.0 + 1e-9
+const overshoot = 1.0 + 1e-9
 
 fn room_toward(region: Region, from: [F64], step: [F64], sign: F64) -> F64 {
   proved require from.size == step.size == region.ranges.size
@@ -279,4 +279,63 @@ fn find_blocked(
   }
 
   none
+}
+
+const max_halvings = 40
+const max_doublings = 20
+
+// Takes as much of the planned step as helps, and goes further if that helps more than expected.
+internal fn follow<E>(
+  edit search: Search,
+  center: Trial,
+  next: Plan,
+  negligible: F64,
+  objective: fn([F64]) -> F64 fails E,
+) {
+  proved require center.values.size == next.step.size == search.size()
+
+  var length = min(1.0, search.region.room(center.values, next.step).0 * overshoot)
+  for _ in 0..max_halvings {
+    if next.gain == 0.0 { break }
+    score = search.try_step(center.values, next.step, length, objective)
+    length /= 2.0
+    if score > center.score or length * next.gain <= negligible { break }
+  }
+
+  // The best point may be a probe, as it is at a saddle, where the plan is to stay put.
+  if search.best.score - center.score <= max(1.1 * next.gain, negligible) { return }
+  for _ in 0..max_doublings {
+    reached = copy search.best
+    step = moved(reached.values, center.values, -1.0)
+    length = min(1.0, search.region.room(reached.values, step).0 * overshoot)
+    if search.try_step(reached.values, step, length, objective) <= reached.score + negligible {
+      break
+    }
+  }
+}
+
+const max_ascents = 30
+
+// Takes steps for as long as they gain anything. It costs far less than a climb, but makes sure of
+// nothing, and may stray into noise.
+internal fn ascend<E>(
+  region: Region,
+  start: Trial,
+  probe_length: F64,
+  negligible: F64,
+  objective: fn([F64]) -> F64 fails E,
+) -> Trial {
+  proved require start.values.size == region.ranges.size
+  claim if succeeds { result.values.size == start.values.size }
+
+  var search = Search { region, best: start, probe_length, margin: negligible / 100.0 }
+  var directions = region.axes(probe_length)
+  for _ in 0..max_ascents {
+    center = copy search.best
+    next = plan(edit search, edit directions, false, objective)
+    follow(edit search, center, next, negligible, objective)
+    if search.best.score - center.score <= max(negligible, rounding_of(center.score)) { break }
+  }
+
+  search.best
 }

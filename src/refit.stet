@@ -1,5 +1,6 @@
 // Finds one point of a profile, by holding a quantity at a value and refitting the rest.
 import ./climb { Effort, climb }
+import ./newton { ascend }
 import ./parameters { Range }
 import ./region { Region, Trial, nudged, score_at }
 import ./report { Point }
@@ -87,8 +88,23 @@ internal fn hold_parameter<E>(
   guess = find_start(region, request.guesses, summit.effort.tolerance, objective)
   if not guess.score.is_finite() { return Refit.without_score(request, guess) }
 
+  var effort = request.effort(summit)
+  if is_far_off(summit, guess) and not effort.is_thorough {
+    effort.max_iterations = min(effort.max_iterations, long_shot_iterations)
+  }
+
   start = regain_ridge(summit, region, request, guess, objective)
-  fit = climb(region, start, request.directions, request.effort(summit), objective)
+  var fit = climb(region, start, request.directions, effort, objective)
+
+  // Off a thin ridge, a guess that has ruined every parameter may outscore one that's only off in
+  // one. So a poor fit that has strayed is tried again from the first guess.
+  first = request.guesses[0]
+  if summit.zone(fit.best.score) == :outside and has_strayed(region, first, fit.best.values) {
+    other = fit_singly(region, score_at(region.ranges, first, objective), effort, objective)
+    if other.score > fit.best.score + effort.tolerance {
+      fit = climb(region, other, request.directions, effort, objective)
+    }
+  }
 
   // One more call keeps any slip in a climb from putting a false score on a curve.
   trial = score_at(region.ranges, fit.best.values, objective)
@@ -106,6 +122,20 @@ internal fn hold_parameter<E>(
 // This is in scales.
 const long_stride = 100.0
 
+fn is_far_off(summit: Summit, guess: Trial) -> Bool { summit.depth(guess.score) > long_stride }
+
+// A guess that's far off may be deep in the noise, where each iteration costs a simplex. Giving up
+// on it only makes the walk take a shorter step.
+const long_shot_iterations = 200
+
+fn has_strayed(region: Region, from: [F64], to: [F64]) -> Bool {
+  proved require from.size == to.size == region.ranges.size
+
+  any i, range in region.ranges {
+    range.is_free() and (to[i] - from[i]).abs() > long_stride * region.scales[i]
+  }
+}
+
 // A long stride along a thin, curved ridge lands far off it, and a climb from there would ruin
 // every parameter to make up for the one that missed. So each that strode far is first fitted
 // alone.
@@ -122,6 +152,10 @@ fn regain_ridge<E>(
   if summit.zone(guess.score) != :outside { return guess }
 
   effort = request.effort(summit)
+
+  // This far down, the ridge is much thinner than the summit's scales say.
+  if is_far_off(summit, guess) { return fit_singly(region, guess, effort, objective) }
+
   var best = copy guess
   for i, range in region.ranges {
     far = long_stride * region.scales[i]
@@ -130,14 +164,35 @@ fn regain_ridge<E>(
       continue
     }
 
-    var line = Region {
-      ..region,
-      ranges: guess.values.map(value => Range { low: value, high: value }),
-    }
-
-    line.ranges[i] = range
+    line = region.holding(guess.values, other => other != i)
     fit = climb(line, copy guess, line.axes(effort.probe_length()), effort, objective)
     if fit.best.score > best.score { best = fit.best }
+  }
+
+  best
+}
+
+// Roughly fits the one parameter that helps most, and then the next.
+fn fit_singly<E>(
+  region: Region,
+  start: Trial,
+  effort: Effort,
+  objective: fn([F64]) -> F64 fails E,
+) -> Trial {
+  proved require start.values.size == region.ranges.size
+  claim if succeeds { result.values.size == start.values.size }
+
+  if not start.score.is_finite() { return start }
+
+  var best = copy start
+  for _ in 0..2 {
+    from = copy best
+    for i, range in region.ranges {
+      if not range.is_free() { continue }
+      line = region.holding(from.values, other => other != i)
+      top = ascend(line, from, effort.probe_length(), 100.0 * effort.tolerance, objective)
+      if top.score > best.score { best = top }
+    }
   }
 
   best

@@ -45,6 +45,18 @@ pub fn Region.within_fences(self, values: [F64]) -> Vector {
   held
 }
 
+// Returns the same region, with some of the parameters held at these values.
+internal fn Region.holding(self, values: [F64], is_held: fn(Size) -> Bool) -> Region {
+  proved require values.size == @ranges.size
+  claim result.ranges.size == @ranges.size
+
+  ranges = List.filled_by(values.size, i => {
+    if is_held(i) { Range { low: values[i], high: values[i] } } else { @ranges[i] }
+  })
+
+  Region { ..self, ranges }
+}
+
 // Says that there's a direction for each free parameter.
 pub spec fn Region.is_spanned_by(self, directions: [Vector]) -> Bool {
   directions.size == free_count(@ranges) and have_size(directions, @ranges.size)

@@ -133,7 +133,9 @@ internal fn Walk.leap<E>(
   if not @is_past(landing.value, @last().value) { return false }
 
   // After a leap across powers of ten, the old stride and directions are out of all proportion.
-  var directions = copy @quantity.directions
+  // After a short one, the path's own directions suit better than the summit's.
+  is_short = (landing.value - @last().value).abs() < (@last().value - @path[0].value).abs() / 4.0
+  var directions = if is_short { copy @directions } else { copy @quantity.directions }
   ratio = landing.value / @last().value
   if ratio > 0.0 and not (0.01 < ratio < 100.0) {
     @stride = landing.value.abs() / 10.0
@@ -336,6 +338,12 @@ fn Walk.step<E>(edit self, summit: Summit, objective: fn([F64]) -> F64 fails E) 
 
   if summit.zone(refit.point.log_likelihood) != :outside
       and summit.is_too_noisy(refit.point, objective) {
+    // The stride fell just short of the bound, so the next one finds out whether that stops it.
+    if @outside is none and 0.0 < (@bound() - value).abs() < (value - @last().value).abs() / 10.0 {
+      @stride *= 2.0
+      return none
+    }
+
     refit = @second_opinion(summit, request, refit.point, objective)
       else return @end_in_noise(summit, objective)
   }

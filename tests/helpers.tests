@@ -39,7 +39,8 @@ pub fn ends_at(end: End, limit: F64) -> Bool {
 
 // Returns true if an end has this label, and is within 0.2% of the limit, or 1e-6 of a limit of 0.
 pub fn is_at(end: End, label: Label, limit: F64) -> Bool {
-  end.label == label and end.reached.is_near(limit, if limit == 0.0 { 1e-6 } else { 0.002 * limit.abs() })
+  end.label == label
+    and end.reached.is_near(limit, if limit == 0.0 { 1e-6 } else { 0.002 * limit.abs() })
 }
 
 pub fn crosses_at(interval: Interval, lower: F64, upper: F64) -> Bool {

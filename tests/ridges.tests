@@ -215,11 +215,7 @@ test "a ridge is followed on logarithmic scales, where one stride can cross all 
 
   expect report.log_likelihood.is_near(4.163, 0.005)
   expect runs(report.intervals[0], F64.ln(4.375), no_limit)
-
-  // With a plain baseline the ridge is too thin and curved for the refits, and the walk says so.
-  log_k = report.intervals[1]
-  expect log_k.lower.label == :open(if has_baseline { :out_of_steps } else { :out_of_reach })
-  expect ends_at(log_k.upper, F64.ln(0.1298))
+  expect runs(report.intervals[1], -no_limit, F64.ln(0.1298))
 }
 
 fn calls_for(parameters: [Parameter], model: fn([F64]) -> F64, derived: [Derived] = []) -> Int {
