@@ -1,8 +1,8 @@
 // Scores that jump, as at a change point, or where a model returns a penalty for what it forbids.
-import likelihood { Parameter, profile }
+import likelihood { Derived, Parameter, profile }
 import math
 import random
-import ./helpers { bell, drop, ends_at, free, pooled_score, runs }
+import ./helpers { bell, crosses_at, drop, ends_at, expect_sound, free, pooled_score, runs }
 
 test "a variance that a penalty keeps from going negative has limits on both sides" {
   studies = [(0.89, 0.2), (0.52, 0.023), (-0.05, 0.2), (0.32, 0.03), (0.53, 0.18)]
@@ -45,6 +45,38 @@ test "a penalty gives the limits that a bound would, wherever it is and whicheve
 fn leaning_score(p: [F64], peak: F64, unit: F64, lean: F64) -> F64 {
   error = (p[0] - peak) / unit
   bell(error) + bell(p[1] - lean * error)
+}
+
+fn twice(p: [F64]) -> F64 { 2.0 * p[0] }
+fn square(p: [F64]) -> F64 { p[0] * p[0] }
+fn gap(p: [F64]) -> F64 { p[1] - p[0] }
+
+test "a penalty ends a derived quantity's interval, unless it has no further values anyway" {
+  report = profile([free("a", 1.0)], p => if p[0] < 0.0 { -100.0 } else { bell(p[0] - 1.0) }, [
+    Derived { name: "twice", formula: twice },
+    Derived { name: "square", formula: square },
+  ])
+
+  [a, doubled, squared] = report.intervals else panic("there are three")
+  expect crosses_at(a, 0.0, 2.960) and crosses_at(doubled, 0.0, 5.920)
+  expect squared.lower.label == :open(:stalled)
+}
+
+fn ordered_score(p: [F64], forbidden: F64) -> F64 {
+  if p[0] > p[1] { forbidden } else { bell(p[0] - 1.0) + bell(p[1] - 2.0) }
+}
+
+test "means that have to be in order are at least 0 apart, if a penalty says so and not NaN" {
+  (parameters, derived) =
+    ([free("a", 1.0), free("b", 2.0)], [Derived { name: "gap", formula: gap }])
+  report = profile(parameters, p => ordered_score(p, -1e10), derived)
+  expect_sound(report, parameters, p => ordered_score(p, -1e10), derived)
+  [a, b, between] = report.intervals else panic("there are three")
+  expect crosses_at(between, 0.0, 3.772)
+  expect crosses_at(a, -0.96, 2.793) and crosses_at(b, 0.2074, 3.96)
+
+  unscored = profile(parameters, p => ordered_score(p, F64.nan()), derived)
+  expect unscored.intervals[2].lower.label == :open(:no_score)
 }
 
 // The readings are at 0, 1, 2 and so on. After the change they're at a new level, which may slope.
