@@ -2,7 +2,9 @@
 import likelihood { Derived, Parameter, profile }
 import math
 import random
-import ./helpers { bell, crosses_at, drop, ends_at, expect_sound, free, pooled_score, runs }
+import ./helpers {
+  bell, crosses_at, drop, ends_at, expect_sound, free, pooled_score, positive, runs, z,
+}
 
 test "a variance that a penalty keeps from going negative has limits on both sides" {
   studies = [(0.89, 0.2), (0.52, 0.023), (-0.05, 0.2), (0.32, 0.03), (0.53, 0.18)]
@@ -77,6 +79,75 @@ test "means that have to be in order are at least 0 apart, if a penalty says so 
 
   unscored = profile(parameters, p => ordered_score(p, F64.nan()), derived)
   expect unscored.intervals[2].lower.label == :open(:no_score)
+}
+
+// The model forbids a negative `a`, and may forbid a negative `b`. With a slant, that first wall
+// runs across both parameters.
+data Walls { slant: F64, offset: F64, unit: F64, has_two: Bool }
+
+fn Walls.plain(self, p: [F64]) -> List<F64> { [(p[0] - @offset) / @unit - @slant * p[1], p[1]] }
+
+fn quantity(p: [F64], kind: Int) -> F64 {
+  (a, b) = (p[0], p[1])
+  [(-3.0 * a).exp(), a + b, a * b, a / (5.0 + b), a * a * a, a + b * b][kind]
+}
+
+fn walled_quantity(p: [F64], walls: Walls, kind: Int) -> F64 { quantity(walls.plain(p), kind) }
+
+fn peak_score(p: [F64], peak: (F64, F64), lean: F64) -> F64 {
+  bell(p[0] - peak.0) + bell(p[1] - peak.1 - lean * (p[0] - peak.0))
+}
+
+test "a penalty gives a derived quantity the limits that a bound would, as crossings" {
+  set_time_limit(120s)
+  var rng = random.new(each(0..20))
+  kind = each(0..6)
+  peak = (0.5 + rng.normal(), 0.7 + rng.normal())
+  lean = 0.7 * rng.normal()
+  walls = Walls {
+    slant: [0.0, rng.normal()][rng.below(2)],
+    offset: [0.0, 3.0][rng.below(2)],
+    unit: (2.0 * rng.normal()).exp(),
+    has_two: rng.chance(0.3),
+  }
+
+  bounded = [positive("a", 1.0), if walls.has_two { positive("b", 1.0) } else { free("b", 1.0) }]
+  exact = profile(bounded, p => peak_score(p, peak, lean), [
+    Derived { name: "it", formula: quantity(_, kind) },
+  ]).intervals[2]
+
+  form = rng.below(4)
+  parameters = [free("a", walls.offset + walls.unit * (1.0 + walls.slant)), free("b", 1.0)]
+  found = profile(
+    parameters,
+    p => {
+      plain = walls.plain(p)
+      score = peak_score(plain, peak, lean)
+      is_forbidden = plain[0] < 0.0 or (walls.has_two and plain[1] < 0.0)
+      if is_forbidden { [-100.0, -1e10, -1e300, score - 30.0][form] } else { score }
+    },
+    [Derived { name: "it", formula: walled_quantity(_, walls, kind) }],
+  ).intervals[2]
+
+  margin = 0.002 * (exact.upper.reached - exact.lower.reached)
+  for (end, exact_end) in [(found.lower, exact.lower), (found.upper, exact.upper)] {
+    expect end.label == :crossing and end.reached.is_near(exact_end.reached, margin)
+  }
+}
+
+test "a jump only ends a derived interval if no refit makes up for it" {
+  // Past the jump, the second parameter has to move a long way.
+  (fall, shift) = (each(0.3, 1.0, 3.0), each(0.0, 10.0, 40.0))
+  report = profile(
+    [free("a", 0.5), free("b", 0.0)],
+    p => {
+      bell(p[0] - 0.5) + if p[0] < 0.0 { bell(p[1] - shift) - fall } else { bell(p[1]) }
+    },
+    [Derived { name: "twice", formula: twice }],
+  )
+
+  least = if fall < drop { 0.5 - (2.0 * (drop - fall)).sqrt() } else { 0.0 }
+  expect crosses_at(report.intervals[2], 2.0 * least, 1.0 + 2.0 * z)
 }
 
 // The readings are at 0, 1, 2 and so on. After the change they're at a new level, which may slope.
