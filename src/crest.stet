@@ -231,10 +231,17 @@ fn Crest.directions_at<E>(
   claim if succeeds { @region.is_spanned_by(result) }
 
   here = Crest { ..self, region: Region.around(@region.ranges, center, objective) }
-  here.region.axes(@probe_length).map(axis => {
-    ahead = here.top(moved(center.values, axis, 100.0 / @probe_length), center.values, objective)
+  var directions = here.region.axes(@probe_length)
+  for edit direction in directions {
+    invariant here.region.is_spanned_by(directions)
+
+    probe = moved(center.values, direction, 100.0 / @probe_length)
+    ahead = here.top(probe, center.values, objective)
     along = moved(ahead.values, center.values, -1.0)
-    is_long = length_in_scales(here.region, along) > thin and ahead.score > center.score - 0.01
-    if is_long { along } else { axis }
-  })
+    if length_in_scales(here.region, along) > thin and ahead.score > center.score - 0.01 {
+      direction = along
+    }
+  }
+
+  directions
 }
