@@ -2,6 +2,7 @@
 
 ## Open questions about the spec
 - **Should a derived quantity that's infinite at the best fit cost the whole report?** Here it does, with `bad_derived`. An odds ratio on separated data can meet that. The alternative is to report the other intervals, and leave this one open.
+- **Does a penalty stop a formula that has no values past it anyway?** Here it doesn't. With a penalty on a negative variance, its square root's lower end stays open at 0, as `no_score`, just as its square's is `stalled`. A bound on the variance gives both a limit.
 
 ## Rules that must always hold
 1. A fixed parameter never moves, and my model is never asked about a value outside my bounds.
@@ -15,12 +16,14 @@
 9. A gain or a drop that's only the model's rounding error is neither a better fit nor a limit.
 10. A score that falls straight to minus infinity or NaN leaves the end open, with the reason `no_score`.
 11. A derived quantity that simply has no further values, as `x * x` has none below 0, leaves the end open, with the reason `stalled`.
+12. A penalty that stops a quantity ends its interval as a crossing, whether it's a parameter or derived.
 
 ## Other rules
 - The start is refitted before any walk. It's kept exactly as given unless that gains more than the tolerance. `restarts` counts only the better fits that walks found.
 - "Never worse than my start" is about true scores. A start whose rounding error is above the tolerance is given up for a quiet point, whose computed score may be lower. No other start is ever given up for a lower score, even if the summit above it is noisy.
 - A search that runs out of restarts, or whose fit doesn't settle even after walking ahead along each parameter, fails with `no_maximum` and the best parameters so far. It never returns intervals from a fit that it knows isn't the best.
-- An end whose refit is pressed against parameters with no score is open, unless the best fit is against such a wall too, or the wall is at zero. A wall at zero doesn't count for the best fit either. A jump to a finite score below the cutoff is a crossing, so a penalty ends an interval as a crossing.
+- An end whose refit is pressed against parameters with no score is open, unless the best fit is against such a wall too, or the wall is at zero. A wall at zero doesn't count for the best fit either.
+- A penalty is any jump to a finite score below the cutoff. A derived quantity whose formula jumps at the same place is left open.
 - A log-likelihood of plus infinity fails with `no_maximum`.
 - A fixed parameter, or one whose bounds are equal, has an interval of one point with both ends labeled `bound`. A derived quantity gets the same if no parameter is free. If it just happens to depend on none of the free ones, its ends are `stalled`.
 - If every value short of a bound fits and the bound itself doesn't, as with a rate that may be tiny but not zero, the end is that bound. So it is if rounding stops a walk that's closing in on that bound. A derived quantity's end is then its value at the bound, or open if that's infinite.

@@ -17,6 +17,26 @@ pub data Derived {
   formula: fn([F64]) -> F64,
 }
 
+// Returns the fit at the nearest values that the ranges allow, with no refit.
+internal fn Derived.point_at<E>(
+  self,
+  summit: Summit,
+  values: [F64],
+  objective: fn([F64]) -> F64 fails E,
+) -> Point {
+  proved require values.size == summit.size()
+  claim if succeeds { result.parameters.size == summit.size() }
+  claim if succeeds { Trial.of(result).is_real(objective) }
+
+  trial = score_at(summit.region.ranges, values, objective)
+  Point {
+    value: @formula(trial.values),
+    log_likelihood: trial.score,
+    parameters: trial.values,
+    is_settled: false,
+  }
+}
+
 // The penalty is half the square of the distance from `anchor`, in widths.
 data Spring { anchor: F64, width: F64 }
 

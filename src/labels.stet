@@ -59,6 +59,15 @@ spec fn Walk.has_cliff(self, summit: Summit) -> Bool {
     and not (excess_drop(summit, below) <= summit.effort.tolerance)
 }
 
+// Says that a walk ends at a jump, with the label that the refit past it has earned.
+spec fn Walk.is_cliff_end(self, summit: Summit, end: End) -> Bool {
+  identical(end.reached, @last().value) and match end.label {
+    :crossing => @has_cliff(summit)
+    :open(:unsettled) => @is_at_edge() and @outside?.is_settled == false
+    else => false
+  }
+}
+
 spec fn Walk.has_fall_to_nothing(self) -> Bool {
   below = @outside else return false
   @is_at_edge() and not below.log_likelihood.is_finite()

@@ -358,14 +358,22 @@ fn Leg.follow<E>(
 
 fn Leg.may_be_too_narrow(self) -> Bool { @end.limit() is some(limit) and limit != @walk.bound() }
 
-// Returns true if another curve's end is clearly past this one. At a bound it only has to draw
-// level, since a product that's zero all along one factor's bound may go on where the other factor
-// changes sign.
-fn Leg.is_challenged_by(self, tip: [F64]) -> Bool {
+// Returns true if a bound or a penalty stopped the walk while its score was still good.
+fn Leg.is_blocked(self, summit: Summit) -> Bool {
+  @end.label == :bound
+    or (@end.label == :crossing
+      and @walk.quantity.source is :derived(_)
+      and summit.zone(@walk.last().log_likelihood) == :inside)
+}
+
+// Returns true if another curve's end is clearly past this one. If this is blocked it only has to
+// draw level, since a product that's zero all along one factor's bound may go on where the other
+// factor changes sign.
+fn Leg.is_challenged_by(self, summit: Summit, tip: [F64]) -> Bool {
   if tip == @walk.last().parameters { return false }
 
   excess = @walk.side * (@walk.quantity.at(tip) - @end.reached)
-  if @end.label == :bound { excess >= -@walk.short_step() } else { excess > @walk.short_step() }
+  if @is_blocked(summit) { excess >= -@walk.short_step() } else { excess > @walk.short_step() }
 }
 
 // Goes from a lead toward this end, and returns any good fits that it finds past it.
@@ -382,7 +390,7 @@ fn Leg.good_fits_from<E>(
 
   fits: List<Point> = match lead {
     :foothold(start) => [@walk.refit_beyond(summit, start, objective)]
-    :tip(start) if @is_challenged_by(start) => [
+    :tip(start) if @is_challenged_by(summit, start) => [
       @walk.step_beyond(summit, start, objective),
       @walk.just_inside(summit, start, objective),
     ]
@@ -429,6 +437,7 @@ fn Leg.reopen<E>(
     if result { @changes_left() < (old self).changes_left() } else { identical(self, old self) }
   }
 
+  was_blocked = @is_blocked(summit)
   has_leapt = match @end.label {
     :crossing | :bound => @may_be_too_narrow() and @walk.leap(summit, good_fits, objective)
     :open(reason) if @walk.may_have_missed_a_fall(summit, reason) => {
@@ -440,8 +449,7 @@ fn Leg.reopen<E>(
 
   if not has_leapt { return @withdraw(good_fits) }
 
-  // A long stride has a soft spring, which would let a refit slip back to the bound.
-  if @end.label == :bound { @walk.slow_down() }
+  if was_blocked { @walk.slow_down() }
   @end = @walk.run(summit, objective)
   @followed = 0
   true

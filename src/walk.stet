@@ -5,6 +5,7 @@
 // fit. So a low score is always tried again, from other starts, before it ends an interval.
 part labels
 
+import ./cliff { Cliff, find_cliff }
 import ./climb { has_run_off }
 import ./derived { judge_stall, press_to_bounds }
 import ./options { Options }
@@ -90,14 +91,30 @@ internal fn Walk.run<E>(edit self, summit: Summit, objective: fn([F64]) -> F64 f
   }
 
   loop {
-    decreases max(@steps_left, 0)
+    decreases max(@steps_left + 1, 0)
 
-    if @is_bound(@last().value) { return @end(:bound) }
-    if @is_out_of_reach(summit) { return @end_out_of_reach(summit, objective) }
-    if @steps_left <= 0 { return @end(:open(:out_of_steps)) }
-    @steps_left -= 1
-    if @step(summit, objective) is some(end) { return end }
+    end = @end_or_step(summit, objective) else continue
+    if @end_unless_at_cliff(summit, end, objective) is some(final) { return final }
   }
+}
+
+fn Walk.end_or_step<E>(edit self, summit: Summit, objective: fn([F64]) -> F64 fails E) -> End? {
+  proved require @suits(summit)
+  claim if succeeds { @suits(summit) and @path.size >= old @path.size }
+  claim if succeeds and result is some(end) { @justifies(summit, end) }
+  claim if succeeds and result is some(end) { @explains(summit, end.label) }
+  claim identical(@quantity, old @quantity) and identical(@side, old @side)
+  claim if succeeds { @steps_left <= old @steps_left }
+  claim if succeeds and result is none { 0 < old @steps_left and @steps_left < old @steps_left }
+  claim if succeeds and summit.can_show_all(old @path, objective) {
+    summit.can_show_all(@path, objective)
+  }
+
+  if @is_bound(@last().value) { return @end(:bound) }
+  if @is_out_of_reach(summit) { return @end_out_of_reach(summit, objective) }
+  if @steps_left <= 0 { return @end(:open(:out_of_steps)) }
+  @steps_left -= 1
+  @step(summit, objective)
 }
 
 // Moves on to the furthest of some points that are above the cutoff, if that's past the path's end.
@@ -149,13 +166,16 @@ internal fn Walk.leap<E>(
     @is_past(refit.point.value, @last().value) and summit.is_good_fit(refit.point, objective)
   @path.push(if is_usable { refit.point } else { landing })
   @directions = refit.directions
-  @outside = none
+
+  // Another walk may only have placed the same jump more finely.
+  if not @is_beside_jump() { @outside = none }
   @surprises = 0
   @steps_left -= 1
   true
 }
 
-// Makes the next stride no longer than the last.
+// Makes the next stride no longer than the last. A long stride has a soft spring, which would let a
+// refit slip back to the bound or the jump that it has just got past.
 pub fn Walk.slow_down(edit self) {
   previous = @path.get(@path.size - 2) else return
   @stride = min(@stride, (@last().value - previous.value).abs())
@@ -337,6 +357,7 @@ fn Walk.step<E>(edit self, summit: Summit, objective: fn([F64]) -> F64 fails E) 
   }
 
   if summit.zone(refit.point.log_likelihood) != :outside
+      and not @is_beside_jump()
       and summit.is_too_noisy(refit.point, objective) {
     // The stride fell just short of the bound, so the next one finds out whether that stops it.
     if @outside is none and 0.0 < (@bound() - value).abs() < (value - @last().value).abs() / 10.0 {
@@ -368,6 +389,90 @@ fn Walk.step<E>(edit self, summit: Summit, objective: fn([F64]) -> F64 fails E) 
   }
 
   none
+}
+
+// A derived quantity that's about to be left open may only have been stopped by a jump in the
+// score. That's a crossing, unless some refit gets a little past the jump, and then the walk goes
+// on.
+fn Walk.end_unless_at_cliff<E>(
+  edit self,
+  summit: Summit,
+  end: End,
+  objective: fn([F64]) -> F64 fails E,
+) -> End? {
+  proved require @suits(summit)
+  claim if succeeds { @suits(summit) and @path.size >= old @path.size }
+  claim identical(@quantity, old @quantity) and identical(@side, old @side)
+  claim if succeeds {
+    match result {
+      none => 0 <= old @steps_left and @steps_left < old @steps_left
+      some(other) => (identical(other, end) and identical(self, old self))
+        or (@is_cliff_end(summit, other) and @steps_left == old @steps_left)
+    }
+  }
+
+  claim if succeeds and summit.can_show_all(old @path, objective) {
+    summit.can_show_all(@path, objective)
+  }
+
+  :derived(derived) = copy @quantity.source else return end
+  if end.label is not :open(_) or summit.region.is_at_wall(@last().parameters, objective) {
+    return end
+  }
+
+  cliff = find_cliff(summit, derived, @side, @last(), objective) else return end
+
+  rivals = @refit_past(summit, cliff, objective)
+  further = rivals.filter(rival => {
+    @side * (rival.value - cliff.top.value) > 1e-4 * @short_step()
+      and summit.zone(rival.log_likelihood) != :outside
+  })
+
+  if further.max_by(rival => @side * rival.value) is some(rival) {
+    if end.label == :open(:out_of_reach) or not summit.is_good_fit(rival, objective) { return end }
+    if not @leap(summit, [rival], objective) { return end }
+    @slow_down()
+    return none
+  }
+
+  var cornered = copy self
+  if @is_past(cliff.top.value, @last().value) { cornered.path.push(cliff.top) }
+  below = Point { ..cliff.foot, is_settled: rivals.any(rival => rival.is_settled) }
+  cornered.outside = below
+
+  // The formula may have jumped too.
+  if not ((below.value - cornered.last().value).abs() <= cornered.widest_cliff()) { return end }
+  self = cornered
+  @end(if below.is_settled { :crossing } else { :open(:unsettled) })
+}
+
+// Aims thorough refits a little past a cliff: from its far side, from the path and from the summit.
+fn Walk.refit_past<E>(
+  self,
+  summit: Summit,
+  cliff: Cliff,
+  objective: fn([F64]) -> F64 fails E,
+) -> List<Point> {
+  proved require @suits(summit) and cliff.beyond.size == summit.size()
+  claim if succeeds { have_parameters(result, summit.size()) }
+  claim if succeeds {
+    every point in result { Trial.of(point).is_real(objective) }
+  }
+
+  // The first has a spring so stiff that it may never settle, so the others aim further out.
+  step = @short_step()
+  close = @request_past(cliff.beyond, step / 10.0, step / 5.0)
+  wide = @request_past(cliff.beyond, 10.0 * step, 20.0 * step)
+  along = @request_past(@last().parameters, 10.0 * step, 20.0 * step)
+  var points = List<Point>()
+  for request in [close, wide, along, @from_summit(summit, close)] {
+    invariant have_parameters(points, summit.size())
+    invariant every point in points { Trial.of(point).is_real(objective) }
+
+    points.push(@quantity.hold(summit, Request { ..request, is_thorough: true }, objective).point)
+  }
+
+  points
 }
 
 // While the score is falling, the other parameters may only have drifted out along a ridge. So this
@@ -459,6 +564,19 @@ fn Walk.end_at_cliff(self, below: Point) -> End {
 // A cliff is located to this fraction of its distance from the estimate.
 const resolution = 1e-9
 
+fn Walk.widest_cliff(self) -> F64 {
+  resolution * max((@last().value - @path[0].value).abs(), @quantity.scale)
+}
+
+// Returns true if the walk is only placing a jump more finely. Where two jumps meet, they'd be
+// taken for noise.
+fn Walk.is_beside_jump(self) -> Bool {
+  outside = @outside else return false
+  outside.log_likelihood.is_finite()
+    and outside.value != @bound()
+    and 0.0 < @side * (outside.value - @last().value) <= @widest_cliff()
+}
+
 // Returns true if the path has come so close to the outside point that there must be a cliff.
 fn Walk.is_cornered(self, summit: Summit) -> Bool {
   claim if result { @is_at_edge() }
@@ -472,7 +590,7 @@ fn Walk.is_cornered(self, summit: Summit) -> Bool {
   // out on a ridge, any slope looks like one at first.
   is_crossing = outside.log_likelihood.is_finite() and outside.value != @bound()
   gap = (outside.value - last.value).abs()
-  widest = resolution * max((last.value - @path[0].value).abs(), @quantity.scale)
+  widest = @widest_cliff()
   if not (gap <= widest) or (is_crossing and gap > resolution * widest) { return false }
 
   // On a logarithmic scale the score may still be falling smoothly, however small the gap is.
@@ -564,11 +682,20 @@ fn Walk.challenge<E>(self, summit: Summit, edit refit: Refit, objective: fn([F64
   // A rival mustn't win by stopping short, so its slack is worth much less than the tolerance.
   fall = max(last.log_likelihood - refit.point.log_likelihood, tolerance)
   slack = (value - last.value).abs() * min(tolerance / fall, 0.5) / 10.0
+
+  // Past a jump that slants, another parameter may only have to make room.
+  var guesses: List<Vector> = [refit.point.parameters]
+  if @is_beside_jump() {
+    for nudge in summit.region.axes(1e-3) + summit.region.axes(-1e-3) {
+      guesses.push(moved(last.parameters, nudge, 1.0))
+    }
+  }
+
   in_place = Request {
     ..@request(summit, value),
     slack,
     is_thorough: true,
-    guesses: [refit.point.parameters],
+    guesses,
     directions: refit.directions,
   }
 

@@ -1,5 +1,5 @@
 // Scores that jump, as at a change point, or where a model returns a penalty for what it forbids.
-import likelihood { Derived, Parameter, profile }
+import likelihood { Derived, Interval, Parameter, profile }
 import math
 import random
 import ./helpers {
@@ -148,6 +148,35 @@ test "a jump only ends a derived interval if no refit makes up for it" {
 
   least = if fall < drop { 0.5 - (2.0 * (drop - fall)).sqrt() } else { 0.0 }
   expect crosses_at(report.intervals[2], 2.0 * least, 1.0 + 2.0 * z)
+}
+
+fn profile_slanting(seed: Int, has_two: Bool, fall: fn(F64) -> F64) -> (Interval, Interval) {
+  var rng = random.new(seed)
+  peak = (0.5 + rng.normal(), 0.7 + rng.normal())
+  (lean, slant) = (0.7 * rng.normal(), rng.normal())
+  (offset, unit) = ([0.0, 3.0][rng.below(2)], (2.0 * rng.normal()).exp())
+  walls = Walls { slant, offset, unit, has_two }
+  bounded = [positive("a", 1.0), if has_two { positive("b", 1.0) } else { free("b", 1.0) }]
+  exact = profile(bounded, p => peak_score(p, peak, lean))
+  found = profile([free("a", offset + unit * (1.0 + slant)), free("b", 1.0)], p => {
+    plain = walls.plain(p)
+    score = peak_score(plain, peak, lean)
+    if plain[0] < 0.0 or (has_two and plain[1] < 0.0) { fall(score) } else { score }
+  })
+
+  (found.intervals[1], exact.intervals[1])
+}
+
+test "a penalty ends a parameter's interval as a crossing where it meets another" {
+  (found, exact) = profile_slanting(each(370..400), true, _ => -1e10)
+  expect found.lower.label == :crossing and found.lower.reached.is_near(exact.lower.reached, 1e-3)
+}
+
+test "a refit that's caught behind a slanting jump doesn't make a crossing" {
+  (found, exact) = profile_slanting(each(60..100), false, score => score - 30.0)
+  for (end, exact_end) in [(found.lower, exact.lower), (found.upper, exact.upper)] {
+    if end.limit() is some(limit) { expect limit.is_near(exact_end.reached, 1e-3) }
+  }
 }
 
 // The readings are at 0, 1, 2 and so on. After the change they're at a new level, which may slope.
