@@ -1,7 +1,6 @@
 # Notes
 
 ## Open questions about the spec
-- **Should a derived quantity that's infinite at the best fit cost the whole report?** Here it does, with `bad_derived`. An odds ratio on separated data can meet that. The alternative is to report the other intervals, and leave this one open.
 - **Does a penalty stop a formula that has no values past it anyway?** Here it doesn't. With a penalty on a negative variance, its square root's lower end stays open at 0, as `no_score`, just as its square's is `stalled`. A bound on the variance gives both a limit.
 
 ## Rules that must always hold
@@ -17,6 +16,7 @@
 10. A score that falls straight to minus infinity or NaN leaves the end open, with the reason `no_score`.
 11. A derived quantity that simply has no further values, as `x * x` has none below 0, leaves the end open, with the reason `stalled`.
 12. A penalty that stops a quantity ends its interval as a crossing, whether it's a parameter or derived.
+13. A derived quantity that's infinite at the best fit never costs me the limits that the data does give.
 
 ## Other rules
 - The start is refitted before any walk. It's kept exactly as given unless that gains more than the tolerance. `restarts` counts only the better fits that walks found.
@@ -25,16 +25,17 @@
 - An end whose refit is pressed against parameters with no score is open, unless the best fit is against such a wall too, or the wall is at zero. A wall at zero doesn't count for the best fit either.
 - A penalty is any jump to a finite score below the cutoff. A derived quantity whose formula jumps at the same place is left open.
 - A log-likelihood of plus infinity fails with `no_maximum`.
-- A fixed parameter, or one whose bounds are equal, has an interval of one point with both ends labeled `bound`. A derived quantity gets the same if no parameter is free. If it just happens to depend on none of the free ones, its ends are `stalled`.
+- A fixed parameter, or one whose bounds are equal, has an interval of one point with both ends labeled `bound`. A derived quantity gets the same if no parameter is free, and fails with `bad_derived` if it's then infinite. If it just happens to depend on none of the free ones, its ends are `stalled`.
 - If every value short of a bound fits and the bound itself doesn't, as with a rate that may be tiny but not zero, the end is that bound. So it is if rounding stops a walk that's closing in on that bound. A derived quantity's end is then its value at the bound, or open if that's infinite.
 - A level score is followed only as far as `reach`, so an end may be open although there's a bound further out.
 - A walk also ends as `out_of_reach` when the floats give out: when some parameter has grown or shrunk by a factor of 1e100, or when the model's rounding error has grown past a tenth of the tolerance, and past 30 times what it is at the best fit.
 - Where one parameter stops mattering and rounding error then grows, nothing past the start of that error is believed. That end is `out_of_reach`, even if there's a bound further out.
 - A distant score that beats the best fit by more than 1, and that no parameter changes at all, is taken for rounding error, unless the score is just as flat at the best fit.
-- The summary shows four digits, or enough more to give each limit's distance from its estimate to two.
+- The summary shows four digits, or enough more to give each limit's distance from a finite estimate to two.
 - A limit that a good fit is past is withdrawn if its walk can't get there. The end is then `out_of_steps` if the walk has none left, and `out_of_reach` if a derived quantity is infinite at that fit.
 - A jump in a derived quantity's formula never makes its end a bound.
 - If the good fits that were found lie in separate pieces, the interval spans them all, and its curve skips the gap.
+- An infinite estimate is on its curve, and is where the end on that side has `reached`.
 - A curve holds only points at or above the cutoff, and they aren't evenly spaced.
 - A parameter that moves and comes back still counts as compensating. A derived quantity lists every parameter that moved, including those in its formula.
 - Names have to be different across parameters and derived quantities.

@@ -64,16 +64,18 @@ An `Interval` has an `estimate`, a `lower` and an `upper` end, and the `curve` b
 
 | Label | Meaning |
 |-|-|
-| `:crossing` | The score drops by the required amount here |
+| `:crossing` | The score drops by the required amount here, or jumps past that to a finite score, as at a penalty |
 | `:bound` | A parameter's bound came first, or the parameter is fixed. That goes for derived quantities too |
 | `:open(:out_of_reach)` | The score leveled off, as far as `reach` or the model's rounding allows, or a derived quantity is infinite at a good fit. So the data seems to leave this side unbounded |
 | `:open(:no_score)` | The walk ran into parameters with no finite score |
 | `:open(:stalled)` | A derived quantity couldn't be pulled any further |
 | `:open(:out_of_steps)`, `:open(:unsettled)` | The walk ran out of steps, or a refit ran out of iterations |
 
+A derived quantity may be infinite at the best fit, as a risk ratio is when one arm had no events. That infinity is then its estimate, the end on that side is `out_of_reach`, and the other end is found as usual.
+
 An end's `compensations` name the other parameters that moved on the way, strongest first. Each has its largest `shift`, and a `strength`, which is that shift as a fraction of its own error bar.
 
-`profile` fails with a `Problem` if the input is invalid, or if it finds no maximum (src/problem.stet).
+`profile` fails with a `Problem` if the input is invalid, if it finds no maximum, or if a derived quantity is NaN at the best fit or finite at no good fit that it finds (src/problem.stet).
 
 ## Limits
 The fits are local. A peak that any returned curve passes over counts for every interval, those of derived quantities included. A peak that no curve passes over may be missed, and an interval may then be too narrow. To pass over a peak, a curve's own refitted parameters have to lead across it, so that the score rises again on the way out by more than the tolerance (or 30 times the model's noise, if that's more). That's looked for at each of the curve's points and at 15 places between each pair, so a rise that fits between two of those isn't seen. A higher `points_per_side` looks more closely. A peak that's on none of the curves, and only appears while a quantity is held near its limit, may be missed too. That can happen beside a kink, such as a broken line has wherever its knot passes a reading.

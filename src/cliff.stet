@@ -89,7 +89,11 @@ fn furthest_fall<E>(
       values = moved(from.parameters, moved(first, second, 1.0), 1.0)
       point = derived.point_at(summit, values, objective)
       is_further = side * point.value > side * (furthest?.value else from.value)
-      if is_further and point.value.is_finite() and is_below(summit, point) { furthest = point }
+      if not (is_further and point.value.is_finite() and is_below(summit, point)) { continue }
+
+      // It mustn't have got there by way of infinity, as a ratio can.
+      halfway = derived.formula(toward(from.parameters, point.parameters, 0.5))
+      if side * from.value <= side * halfway <= side * point.value { furthest = point }
     }
   }
 

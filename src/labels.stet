@@ -41,14 +41,15 @@ spec fn is_at_cutoff(summit: Summit, point: Point) -> Bool {
 }
 
 // Says that the outside point is the next float to the path's end, or else within a billionth of
-// the walk's length or of the quantity's scale.
+// the walk's length or of the quantity's scale. From an infinite estimate, only the scale counts.
 spec fn Walk.is_at_edge(self) -> Bool {
   below = @outside else return false
   last = @last().value
+  length = if @path[0].value.is_finite() { (last - @path[0].value).abs() } else { @quantity.scale }
   middle = last / 2.0 + below.value / 2.0
   middle == last
     or middle == below.value
-    or (below.value - last).abs() <= 1e-9 * max((last - @path[0].value).abs(), @quantity.scale)
+    or (below.value - last).abs() <= 1e-9 * max(length, @quantity.scale)
 }
 
 spec fn Walk.has_cliff(self, summit: Summit) -> Bool {

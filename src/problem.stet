@@ -5,7 +5,7 @@ import ./parameters { Parameter }
 pub type Problem =
   // This parameter's start isn't a finite number within its bounds.
   | bad_start(Text)
-  // This derived quantity isn't a finite number at the best fit.
+  // This derived quantity is NaN at the best fit, or is finite at no good fit that was found.
   | bad_derived(Text)
   | repeated_name(Text)
   // This field of Options is out of range.
@@ -22,7 +22,7 @@ pub Problem is Shown {
   fn text(self) -> Text {
     match self {
       :bad_start(name) => "the start of {name} isn't a finite number within its bounds"
-      :bad_derived(name) => "{name} isn't a finite number at the best fit"
+      :bad_derived(name) => "{name} is NaN at the best fit, or finite at no good fit that was found"
       :repeated_name(name) => "the name {name} is used twice"
       :bad_option(name) => "the option {name} is out of range"
       :no_score_at_start => "the log-likelihood at the start isn't finite"

@@ -46,21 +46,24 @@ internal fn Quantity.of_parameter(summit: Summit, index: Size) -> Quantity {
   }
 }
 
-pub fn Quantity.of_derived(summit: Summit, derived: Derived) -> Quantity {
+// It's measured at `center`, which is the summit unless it's infinite there.
+internal fn Quantity.of_derived(summit: Summit, derived: Derived, center: [F64]) -> Quantity {
+  proved require center.size == summit.size()
   claim result.suits(summit.region.ranges) and identical(result.source, :derived(derived))
 
-  estimate = derived.formula(summit.best.values)
+  value = derived.formula(center)
   probe_length = summit.effort.probe_length()
   var scale = 0.0
   for axis in summit.region.axes(probe_length) {
     for side in [-1.0, 1.0] {
-      scale = max(scale, (change(summit, derived, axis, side) else 0.0).abs() / probe_length)
+      scale =
+        max(scale, (change(summit, derived, center, axis, side) else 0.0).abs() / probe_length)
     }
   }
 
   // It's not stirred by any one parameter, as a product of two zeros isn't.
   if scale == 0.0 {
-    scale = if estimate == 0.0 { 1.0 } else { estimate.abs() }
+    scale = if value == 0.0 { 1.0 } else { value.abs() }
   }
 
   Quantity {
@@ -68,7 +71,9 @@ pub fn Quantity.of_derived(summit: Summit, derived: Derived) -> Quantity {
     range: Range { low: -F64.infinity(), high: F64.infinity() },
     scale,
     // These only guide the first step, so one that can't be measured can be left out.
-    slopes: summit.directions.map(direction => change(summit, derived, direction, 1.0) else 0.0),
+    slopes: summit.directions.map(
+      direction => change(summit, derived, center, direction, 1.0) else 0.0
+    ),
     directions: summit.directions,
   }
 }
@@ -80,16 +85,16 @@ internal fn Quantity.around(self, peak: Summit) -> Quantity {
 
   match @source {
     :parameter(index) => Quantity.of_parameter(peak, index)
-    :derived(derived) => Quantity.of_derived(peak, derived)
+    :derived(derived) => Quantity.of_derived(peak, derived, peak.best.values)
   }
 }
 
-// Returns how much a step from the summit changes a quantity, or none if it has no value there.
-fn change(summit: Summit, derived: Derived, step: [F64], factor: F64) -> F64? {
-  proved require step.size == summit.size()
+// Returns how much a step changes a quantity, or none if it has no value there.
+fn change(summit: Summit, derived: Derived, from: [F64], step: [F64], factor: F64) -> F64? {
+  proved require from.size == step.size == summit.size()
 
-  values = try confine(summit.region.ranges, moved(summit.best.values, step, factor))
-  difference = derived.formula(values) - derived.formula(summit.best.values)
+  values = try confine(summit.region.ranges, moved(from, step, factor))
+  difference = derived.formula(values) - derived.formula(from)
   if difference.is_finite() { difference } else { none }
 }
 

@@ -65,7 +65,7 @@ pub fn End.limit(self) -> F64? {
 
 pub data Interval {
   name: Text,
-  // The quantity's value at the best fit.
+  // The quantity's value at the best fit. A derived one's may be infinite.
   estimate: F64,
   lower: End,
   upper: End,

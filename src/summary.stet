@@ -30,6 +30,8 @@ fn cells(end: End, digits: Size) -> List<Text> {
 
 // Returns 4, or enough more to tell an end of a narrow or lopsided interval from its estimate.
 fn digits_for(interval: Interval, end: End) -> Size {
+  if not interval.estimate.is_finite() { return 4 }
+
   width = interval.upper.reached - interval.lower.reached
   if width == 0.0 { return 17 }
 

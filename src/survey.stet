@@ -13,7 +13,7 @@ import ./quantity { Quantity, Source }
 import ./report { End, Interval, Point, Reason, Report, have_parameters, is_same_end }
 import ./summit { Summit }
 import ./terrain { Lead, add_leads, all_suit, have_real_peaks }
-import ./vectors { Vector, moved }
+import ./vectors { Vector, moved, toward }
 import ./walk { Walk }
 
 // A walk that has ended, and how.
@@ -54,7 +54,14 @@ internal fn survey<E>(
 
   var tracks = walk_all(summit, derived, options, objective)
   _ = reconcile(summit, edit tracks, options, objective)
-  report_on(summit, tracks, parameters, derived, options)
+  report = report_on(summit, tracks, parameters, derived, options)
+  for interval in report.intervals[parameters.size..] {
+    if not interval.curve.any(point => point.value.is_finite()) {
+      fail Problem.bad_derived(interval.name)
+    }
+  }
+
+  report
 }
 
 fn walk_all<E>(
@@ -84,11 +91,12 @@ fn walk_all<E>(
     invariant all_fit(tracks, summit) and are_for(tracks, summit, derived[..done])
 
     estimate = quantity.formula(summit.best.values)
-    if not estimate.is_finite() { fail Problem.bad_derived(quantity.name) }
+    if estimate.is_nan() { fail Problem.bad_derived(quantity.name) }
     if summit.directions.is_empty() {
       tracks.push(:unmoving(estimate))
     } else {
-      tracks.push(walk_both_ways(summit, Quantity.of_derived(summit, quantity), options, objective))
+      measured = Quantity.of_derived(summit, quantity, summit.best.values)
+      tracks.push(walk_both_ways(summit, measured, options, objective))
     }
   }
 
@@ -397,6 +405,10 @@ fn Leg.good_fits_from<E>(
     :tip(start) if @walk.is_bent_toward(summit, start) => [
       @walk.pull_beyond(summit, start, objective),
     ]
+    // The quantity may be infinite all along that curve, so this starts partway to this one's end.
+    :tip(start) if not @walk.path[0].value.is_finite() => [
+      @walk.pull_beyond(summit, toward(start, @walk.last().parameters, 0.3), objective),
+    ]
     :tip(_) => []
     :peak(peak) => {
       var descent = Walk.new(peak, @walk.quantity.around(peak), @walk.side, options)
@@ -404,7 +416,12 @@ fn Leg.good_fits_from<E>(
 
       // The descent may stray onto the summit's ridge, so the straight way is tried as well.
       distance = @end.reached - descent.path[0].value
-      straight = moved(peak.best.values, descent.quantity.tangent(peak), distance)
+      straight = if distance.is_finite() {
+        moved(peak.best.values, descent.quantity.tangent(peak), distance)
+      } else {
+        moved(peak.best.values, moved(@walk.last().parameters, summit.best.values, -1.0), 1.0)
+      }
+
       starts: List<Vector> = [descent.last().parameters, straight]
       descent.path + starts.map(start => @walk.refit_beyond(summit, start, objective))
     }
@@ -440,6 +457,7 @@ fn Leg.reopen<E>(
   was_blocked = @is_blocked(summit)
   has_leapt = match @end.label {
     :crossing | :bound => @may_be_too_narrow() and @walk.leap(summit, good_fits, objective)
+    :open(_) if @walk.is_at_infinity() => @walk.land(summit, good_fits, objective)
     :open(reason) if @walk.may_have_missed_a_fall(summit, reason) => {
       lower = summit.best.score - summit.required_drop / 4.0
       @walk.leap(summit, good_fits.filter(fit => fit.log_likelihood < lower), objective)

@@ -134,7 +134,11 @@ fn retrace<E>(
   (from, guess, to) = (line[0], line[parts / 2], line[parts])
   if splits == 0 or find_hills(line, least_rise(summit)).is_empty() { return [to] }
 
-  (near, far) = (walk.quantity.at(from.values), walk.quantity.at(to.values))
+  var near = walk.quantity.at(from.values)
+  far = walk.quantity.at(to.values)
+
+  // There's no halfway from an infinite estimate, so the line's own middle stands for it.
+  if not near.is_finite() { near = 2.0 * walk.quantity.at(guess.values) - far }
   span = (far / 2.0 - near / 2.0).abs()
   request = Request {
     value: walk.quantity.range.confine(near / 2.0 + far / 2.0),

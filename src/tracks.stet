@@ -15,7 +15,8 @@ spec fn all_fit(tracks: [Track], summit: Summit) -> Bool {
 }
 
 spec fn Leg.is_like(self, other: Leg) -> Bool {
-  identical(@walk.quantity, other.walk.quantity) and identical(@walk.side, other.walk.side)
+  identical(@walk.quantity.source, other.walk.quantity.source)
+    and identical(@walk.side, other.walk.side)
 }
 
 // Says that two lists of tracks are for the same quantities.

@@ -3,11 +3,11 @@
 // It strides outward until a refit falls below the cutoff, and then closes in on the crossing. A
 // refit that scores well proves its point, but one that scores badly may only have missed a better
 // fit. So a low score is always tried again, from other starts, before it ends an interval.
-part labels
+part labels, landing
 
 import ./cliff { Cliff, find_cliff }
 import ./climb { has_run_off }
-import ./derived { judge_stall, press_to_bounds }
+import ./derived { Derived, judge_stall, press_to_bounds }
 import ./options { Options }
 import ./quantity { Quantity }
 import ./refit { Refit, Request, guesses_along }
@@ -28,6 +28,8 @@ pub type Walk {
   directions: List<Vector>,
   // Past this value, the walk only goes on while the score is still falling.
   horizon: F64,
+  // The option of that name.
+  reach: F64,
   stride: F64,
   // How much deeper each point should be than the last.
   pace: F64,
@@ -65,18 +67,27 @@ internal fn Walk.new(summit: Summit, take quantity: Quantity, side: F64, options
     and identical(result.side, side)
 
   estimate = quantity.at(summit.best.values)
-  size = max(estimate.abs(), quantity.scale)
-  pace = summit.cutoff_depth() / F64(options.points_per_side)
-  Walk {
+  var walk = Walk {
     side,
     path: [summit.point(estimate)],
     directions: quantity.directions,
-    horizon: estimate + side * options.reach * size,
-    stride: min(quantity.standard_error(summit), size) * pace,
-    pace,
+    horizon: estimate,
+    reach: options.reach,
+    stride: 0.0,
+    pace: summit.cutoff_depth() / F64(options.points_per_side),
     steps_left: options.max_steps,
     quantity,
   }
+
+  walk.set_out_from(summit, estimate)
+  walk
+}
+
+// Sets the horizon and the stride by the quantity's size at this value.
+fn Walk.set_out_from(edit self, summit: Summit, value: F64) {
+  size = max(value.abs(), @quantity.scale)
+  @horizon = value + @side * @reach * size
+  @stride = min(@quantity.standard_error(summit), size) * @pace
 }
 
 internal fn Walk.run<E>(edit self, summit: Summit, objective: fn([F64]) -> F64 fails E) -> End {
@@ -151,7 +162,7 @@ internal fn Walk.leap<E>(
 
   // After a leap across powers of ten, the old stride and directions are out of all proportion.
   // After a short one, the path's own directions suit better than the summit's.
-  is_short = (landing.value - @last().value).abs() < (@last().value - @path[0].value).abs() / 4.0
+  is_short = (landing.value - @last().value).abs() < @length() / 4.0
   var directions = if is_short { copy @directions } else { copy @quantity.directions }
   ratio = landing.value / @last().value
   if ratio > 0.0 and not (0.01 < ratio < 100.0) {
@@ -160,6 +171,28 @@ internal fn Walk.leap<E>(
   }
 
   request = Request { ..@request(summit, landing.value), guesses: [landing.parameters], directions }
+
+  @alight(summit, landing, request, objective)
+  true
+}
+
+// Adds a good fit to the path, or the refit that's asked for if that's good too.
+fn Walk.alight<E>(
+  edit self,
+  summit: Summit,
+  landing: Point,
+  request: Request,
+  objective: fn([F64]) -> F64 fails E,
+) {
+  proved require @suits(summit) and @can_ask(summit, request)
+  proved require landing.parameters.size == summit.size() and @steps_left >= 0
+  claim if succeeds { @suits(summit) and @path.size >= old @path.size }
+  claim if succeeds { @steps_left == old @steps_left - 1 }
+  claim if succeeds
+      and summit.can_show_all(old @path, objective)
+      and summit.can_show(landing, objective) {
+    summit.can_show_all(@path, objective)
+  }
 
   refit = @quantity.hold(summit, request, objective)
   is_usable =
@@ -171,7 +204,6 @@ internal fn Walk.leap<E>(
   if not @is_beside_jump() { @outside = none }
   @surprises = 0
   @steps_left -= 1
-  true
 }
 
 // Makes the next stride no longer than the last. A long stride has a soft spring, which would let a
@@ -203,7 +235,7 @@ internal fn Walk.refit_beyond<E>(
   claim if succeeds { result.parameters.size == summit.size() }
   claim if succeeds { Trial.of(result).is_real(objective) }
 
-  distance = max((@last().value - @path[0].value).abs(), @quantity.scale / 1000.0)
+  distance = max(@length(), @quantity.scale / 1000.0)
   margin = 1e-4 * min(distance, @stride)
   request = @request_past(start, margin, min(distance, 5.0 * @stride))
   @quantity.hold(summit, request, objective).point
@@ -271,9 +303,7 @@ internal fn Walk.is_bent_toward(self, summit: Summit, parameters: [F64]) -> Bool
 }
 
 // Returns a distance that's small beside the walk, but that a score can tell from none.
-pub fn Walk.short_step(self) -> F64 {
-  1e-3 * max((@last().value - @path[0].value).abs(), @quantity.scale)
-}
+pub fn Walk.short_step(self) -> F64 { 1e-3 * max(@length(), @quantity.scale) }
 
 fn Walk.request_past(self, start: [F64], margin: F64, span: F64) -> Request {
   Request {
@@ -287,6 +317,16 @@ fn Walk.request_past(self, start: [F64], margin: F64, span: F64) -> Request {
 }
 
 pub fn Walk.last(self) -> read Point { @path[@path.size - 1] }
+
+// Returns the summit, or the point after it if the quantity is infinite there.
+fn Walk.first(self) -> read Point {
+  if @path[0].value.is_finite() or @path.size == 1 { @path[0] } else { @path[1] }
+}
+
+// Returns how far the walk has come. From an infinite estimate, the scale stands for that.
+fn Walk.length(self) -> F64 {
+  if @path[0].value.is_finite() { (@last().value - @path[0].value).abs() } else { @quantity.scale }
+}
 
 pub fn Walk.bound(self) -> F64 {
   if @side > 0.0 { @quantity.range.high } else { @quantity.range.low }
@@ -416,10 +456,8 @@ fn Walk.end_unless_at_cliff<E>(
   }
 
   :derived(derived) = copy @quantity.source else return end
-  if end.label is not :open(_) or summit.region.is_at_wall(@last().parameters, objective) {
-    return end
-  }
-
+  if end.label is not :open(_) or not @last().value.is_finite() { return end }
+  if summit.region.is_at_wall(@last().parameters, objective) { return end }
   cliff = find_cliff(summit, derived, @side, @last(), objective) else return end
 
   rivals = @refit_past(summit, cliff, objective)
@@ -465,7 +503,7 @@ fn Walk.refit_past<E>(
   wide = @request_past(cliff.beyond, 10.0 * step, 20.0 * step)
   along = @request_past(@last().parameters, 10.0 * step, 20.0 * step)
   var points = List<Point>()
-  for request in [close, wide, along, @from_summit(summit, close)] {
+  for request in [close, wide, along, @from_summit(close)] {
     invariant have_parameters(points, summit.size())
     invariant every point in points { Trial.of(point).is_real(objective) }
 
@@ -491,7 +529,7 @@ fn Walk.second_opinion<E>(
 
   if @is_level(summit, @last(), noisy) { return none }
 
-  refit = @quantity.hold(summit, @from_summit(summit, request), objective)
+  refit = @quantity.hold(summit, @from_summit(request), objective)
   if not (refit.is_reached and @is_past(refit.point.value, @last().value)) { return none }
 
   margin = 10.0 * summit.effort.tolerance
@@ -564,9 +602,7 @@ fn Walk.end_at_cliff(self, below: Point) -> End {
 // A cliff is located to this fraction of its distance from the estimate.
 const resolution = 1e-9
 
-fn Walk.widest_cliff(self) -> F64 {
-  resolution * max((@last().value - @path[0].value).abs(), @quantity.scale)
-}
+fn Walk.widest_cliff(self) -> F64 { resolution * max(@length(), @quantity.scale) }
 
 // Returns true if the walk is only placing a jump more finely. Where two jumps meet, they'd be
 // taken for noise.
@@ -657,12 +693,12 @@ fn Walk.request(self, summit: Summit, value: F64) -> Request {
 }
 
 // Returns a request for the same value that makes no use of the path so far.
-fn Walk.from_summit(self, summit: Summit, request: Request) -> Request {
+fn Walk.from_summit(self, request: Request) -> Request {
   Request {
     ..request,
-    span: (request.value - @path[0].value).abs(),
+    span: (request.value - @first().value).abs(),
     is_thorough: true,
-    guesses: [summit.best.values],
+    guesses: [@first().parameters],
     directions: @quantity.directions,
   }
 }
@@ -699,7 +735,7 @@ fn Walk.challenge<E>(self, summit: Summit, edit refit: Refit, objective: fn([F64
     directions: refit.directions,
   }
 
-  from_summit = @from_summit(summit, in_place)
+  from_summit = @from_summit(in_place)
   rivals = [in_place, from_summit].map(request => @quantity.hold(summit, request, objective))
   refit.point.is_settled = rivals[0].point.is_settled
   for rival in take rivals {

@@ -89,7 +89,11 @@ pub fn expect_sound(
     expect interval.estimate == quantities_at(report.parameters, derived)[index]
     expect interval.lower.reached <= interval.estimate <= interval.upper.reached
     expect interval.curve.any(point => point.parameters == report.parameters)
-    expect [interval.lower, interval.upper].all(end => end.reached.is_finite())
+    for (end, side) in [(interval.lower, -1.0), (interval.upper, 1.0)] {
+      is_infinite_side = side * interval.estimate == no_limit
+      expect if is_infinite_side { is_unbounded(end) } else { end.reached.is_finite() }
+    }
+
     for at, point in interval.curve {
       quantities = quantities_at(point.parameters, derived)
       expect at == 0 or interval.curve[at - 1].value < point.value
