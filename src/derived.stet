@@ -246,9 +246,10 @@ internal fn judge_stall<E>(
     }
   }
 
-  // The walk is a little short of a bound that has no score. A bound doesn't stop a logarithm.
+  // The walk is a little short of a bound that has no score. A bound doesn't stop a logarithm, nor
+  // a ratio, whose infinity there may have either sign.
   limit = derived.formula(on_bounds)
-  if side * limit == F64.infinity() {
+  if limit.abs() == F64.infinity() {
     return End { label: :open(:out_of_reach), reached: point.value }
   }
 

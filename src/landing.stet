@@ -4,8 +4,8 @@ part of walk
 // Returns true if the walk has yet to find a finite value, and is heading toward them.
 pub fn Walk.is_at_infinity(self) -> Bool { @side * @last().value == -F64.infinity() }
 
-// Traces the curve as far as the furthest good fit where the quantity is finite, so that the walk
-// can go on from there. Returns whether there was one.
+// Traces the curve as far as a good fit where the quantity is finite, so that the walk can go on
+// from there. Returns whether there was one.
 internal fn Walk.land<E>(
   edit self,
   summit: Summit,
@@ -28,8 +28,8 @@ internal fn Walk.land<E>(
   }
 
   :derived(derived) = copy @quantity.source else return false
-  goal = @furthest_finite(summit, derived, good_fits, objective) else return false
-  count = (summit.cutoff_depth() / @pace).round().to_int_clamped(1, 100)
+  goal = find_goal(summit, derived, good_fits, objective) else return false
+  count = (summit.cutoff_depth() / @pace).round().to_int_clamped(1, max(@steps_left, 1))
   var has_landed = false
   for left in reverse 0..count {
     invariant @suits(summit) and @path.size >= old @path.size
@@ -49,10 +49,9 @@ internal fn Walk.land<E>(
   has_landed
 }
 
-// Each curve may leave the quantity infinite, as where it divides by two rates that are both zero.
-// So this also tries a running blend of the fits.
-fn Walk.furthest_finite<E>(
-  self,
+// Returns the good fit where the quantity is smallest in size. One where it's huge would put the
+// horizon past what the formula can work out.
+fn find_goal<E>(
   summit: Summit,
   derived: Derived,
   good_fits: [Point],
@@ -61,27 +60,19 @@ fn Walk.furthest_finite<E>(
   proved require have_parameters(good_fits, summit.size())
   claim if succeeds and result is some(values) { values.size == summit.size() }
 
-  var blend = copy summit.best.values, furthest: Point? = none
+  // Each curve may leave it infinite, as where it divides by two rates that are both zero. So a
+  // running blend of the fits is tried too.
+  var candidates = copy good_fits, blend = copy summit.best.values
   for fit in good_fits {
-    invariant blend.size == summit.size()
-    invariant if furthest is some(point) { point.parameters.size == summit.size() }
+    invariant blend.size == summit.size() and have_parameters(candidates, summit.size())
 
     blend = toward(blend, fit.parameters, 0.3)
-    for values in [fit.parameters, blend] {
-      invariant if furthest is some(point) { point.parameters.size == summit.size() }
-
-      point = derived.point_at(summit, values, objective)
-      if @can_land_on(summit, point, furthest?.value else @last().value) { furthest = point }
-    }
+    candidates.push(derived.point_at(summit, blend, objective))
   }
 
-  furthest?.parameters
-}
-
-fn Walk.can_land_on(self, summit: Summit, point: Point, past: F64) -> Bool {
-  point.value.is_finite()
-    and @is_past(point.value, past)
-    and summit.zone(point.log_likelihood) == :inside
+  good = candidates.filter(fit => summit.zone(fit.log_likelihood) == :inside)
+  finite = good.filter(fit => derived.formula(fit.parameters).is_finite())
+  finite.min_by(fit => derived.formula(fit.parameters).abs())?.parameters
 }
 
 // Moves on to these parameters if they fit well and are further, and measures the quantity there.
@@ -111,7 +102,8 @@ fn Walk.land_at<E>(
 
   if @steps_left < 0 { return false }
   landing = derived.point_at(summit, values, objective)
-  if not @can_land_on(summit, landing, @last().value) { return false }
+  if not (landing.value.is_finite() and @is_past(landing.value, @last().value)) { return false }
+  if summit.zone(landing.log_likelihood) != :inside { return false }
 
   @quantity = Quantity.of_derived(summit, derived, landing.parameters)
   @set_out_from(summit, landing.value)

@@ -109,6 +109,21 @@ test "a quantity that good fits give either infinity is open at both ends" {
   expect crosses_at(p1, 0.09782, 0.4625) and crosses_at(p0, 0.09782, 0.4625)
 }
 
+fn hazard_ratio(p: [F64]) -> F64 { (1.0 - p[0]).ln() / (1.0 - p[1]).ln() }
+
+test "an infinity whose sign comes of the sign of a zero makes up no limit" {
+  size = each(3.0, 20.0, 200.0)
+  hazard =
+    profile_arms(2.0, 0.0, size, [Derived { name: "it", formula: hazard_ratio }]).intervals[2]
+  expect hazard.estimate == -no_limit and runs(hazard, -no_limit, no_limit)
+
+  events = each(0.0, size)
+  treated = profile_arms(events, events, size, [
+    Derived { name: "it", formula: number_to_treat },
+  ]).intervals[2]
+  expect runs(treated, -no_limit, no_limit)
+}
+
 test "one that's NaN at the best fit, or is never finite, still fails" {
   expect profile_arms(0.0, 0.0, 20.0, ratios()) fails Problem.bad_derived("ratio")
 
