@@ -82,15 +82,15 @@ The fits are local. A peak that any returned curve passes over counts for every 
 
 The search doesn't look past a crossing for good fits in a separate piece. A change point's good fits often lie in separate pieces, so in up to one random fit of 20, some interval was too narrow.
 
-A derived quantity is pulled outward from its estimate, and from any other curve's end that's past its limit or that its formula bends toward. That finds the second branch of a formula such as `abs(a) + b`. A branch with no curve's end on it may be missed, and so may one across a jump in the formula: with one `if`, about one random fit of 12 had too narrow an interval. A formula that rounds its answer ends as `stalled` or `out_of_steps`.
+A derived quantity is pulled outward from its estimate, and from any other curve's end that's past its limit or that its formula bends toward. That finds the second branch of a formula such as `abs(a) + b`. A branch with no curve's end on it may be missed, and so may one across a jump in the formula: with one `if`, about one random fit of 12 had too narrow an interval. An infinite estimate has the sign that the formula gives it. `ln(1 - p1) / ln(1 - p0)` is minus infinity at a `p0` of 0, though it's positive beside that, so both of its ends are open. A formula that rounds its answer ends as `stalled` or `out_of_steps`.
 
 Far out on a ridge, rounding inside a model can swamp its score. So it can where one parameter stops mattering, as a negative binomial's size does. The search measures that error, and takes it neither for a better fit nor for a limit. A start that's already lost in it is brought back along the ridge, so the report's score can be lower than that start's false one, by up to ten times its error. But if rounding has made the score a coarse staircase at your start, while no parameter's last digit matters, that can't be told from a model with thresholds, and is believed. From a start that's already far out where a parameter has stopped mattering, the refits may stay out there, and another parameter's interval may be a few percent too narrow.
 
-Kinks, walls, jumps and noise are handled by a simplex search, which is slower, and less sure with many parameters or where two walls meet.
+Kinks, walls, jumps and noise are handled by a simplex search, which is slower, and less sure with many parameters or where two walls meet. Make a penalty a constant: if a constraint between parameters only subtracts a little from the score, a walk along it may run out of steps. A penalty doesn't limit a formula that has no values past it, such as the square root of a penalized variance, so use a bound there.
 
 A smooth model takes about 8,000 calls of the log-likelihood for 5 parameters, 220,000 for 20, 2.4 million for 50 and 17 million for 100. With a cheap model, the last took 36 seconds and 42 MB.
 
-A ridge that runs on for ever costs far more, since it's followed until rounding sets in. A decay with 4 parameters and a derived half-life took 390,000 calls, and a dose-response curve with 5 parameters took 760,000. Writing the decay's amplitude as a logarithm makes its ridge thin and curved. It gets the same ends, typically in 200,000 calls, and the worst of 2,000 random fits took under 2 million. Two such amplitudes with one rate took up to 4 million.
+A ridge that runs on for ever costs far more, since it's followed until rounding sets in. A decay with 4 parameters and a derived half-life took 390,000 calls, and a dose-response curve with 5 parameters took 760,000. Writing the decay's amplitude as a logarithm makes its ridge thin and curved. It gets the same ends, typically in 200,000 calls, and the worst of 2,000 random fits took 1 million, or 1.6 million with the rate as a logarithm too. With two such amplitudes and one rate it's typically 1 million, but one fit of 30 took over 6 million.
 
 ## What's proved and what's tested
 `stet prove` checks these in this folder. Neither `stet add` nor your own release repeats them, so those count as unproved the guards that only the proofs rule out. The proofs take your model's scores as they come. None of them shows that a refit finds the maximum, so none shows that a limit is right, and none shows that a search succeeds.
@@ -105,7 +105,7 @@ Proved of every report (src/promises.stet and src/restarts.stet):
 The last two are for a model that has no side effects and always gives the same score for the same values.
 
 Proved of each walk (src/labels.stet), about the scores that its refits return:
-- A crossing is a converged refit whose drop is within the tolerance of the required one, or else a jump. At a jump, a converged refit that was aimed right beside the end has a finite score below the cutoff. "Right beside" is the next float, or within a billionth of the walk's length or of the quantity's scale. So a fall to minus infinity or NaN is never a crossing. Rounding error can look like a jump, and telling the two apart is only tested.
+- A crossing is a converged refit whose drop is within the tolerance of the required one, or else a jump. At a jump, a converged refit that was aimed right beside the end has a finite score below the cutoff. Where a derived quantity can't be pulled over the jump, that score is of a fit that wasn't refitted, and it's only tested that refits find nothing good past it. "Right beside" is the next float, or within a billionth of the quantity's scale or of the walk's length, if that's finite. So a fall to minus infinity or NaN is never a crossing. Rounding error can look like a jump, and telling the two apart is only tested.
 - A derived quantity's walk only ends in a bound where some free parameter is on a bound, or within a hundred-thousandth of its scale of one. That this bound is what stops it, and that a bound is never missed, are only tested.
 - Each reason for an open end needs its own evidence. `out_of_steps` has no steps left, and `unsettled` has a refit that didn't converge. `no_score` met parameters with no score or no derived value, and `stalled` is a derived quantity that no bound was found to stop. `out_of_reach` is past `reach`, has run out of floats, met too much noise, or is a derived quantity that stopped with a parameter on a bound or at the edge of the noise. For walls and noise, the proof only shows that the test for one said yes at some point in the walk. A limit that's withdrawn later, as `out_of_reach` or `out_of_steps`, is only tested.
 - Before a report is returned, each stretch of each curve has been searched for peaks, and each limit short of a parameter's own bound has been tried against each peak that was found. That's proved of the survey's counts of its progress. Finding the peaks, and following them, are only tested.
@@ -117,4 +117,4 @@ Proved of the whole search:
 
 Checked on every call of your log-likelihood after the first, which is at your start: its values are within their bounds and the fixed ones are unchanged. During the walks, a score that beats the best fit by more than the tolerance either starts the search again or, if it may be only rounding error, is thrown away.
 
-Only tested, besides the above: that the limits are right and unbounded ends are open; telling rounding error from a real gain or drop; the compensations; and the summary. The tests compare with closed forms, with plain profiles of random models and with the same models written so that nothing cancels, and try erratic models on extreme values.
+Only tested, besides the above: that the limits are right and unbounded ends are open; that a penalty's limit is found; that an infinite estimate gets its one limit, and is open on its own side; telling rounding error from a real gain or drop; the compensations; and the summary. The tests compare with closed forms, with plain profiles of random models and with the same models written so that nothing cancels, and try erratic models on extreme values.
