@@ -137,11 +137,14 @@ fn Crest.lead<E>(
     ahead = @rise(edit search, center, index, length, objective)
     behind = @rise(edit search, center, index, -length, objective)
     (slope, bend) = ((ahead - behind) / 2.0, -(ahead + behind))
-    steps = if bend.is_finite() { (slope / max(bend, slope.abs() / 3.0)) } else { 0.0 }
+
+    // It goes no more than three probes, however little the crest bends.
+    steps = if bend.is_finite() { slope / max(bend, slope.abs() / 3.0) } else { 0.0 }
     if steps.abs() > 0.0 {
       _ = @rise(edit search, center, index, steps * length, objective)
     }
 
+    // No gain only means a peak if the probes were short enough to see it.
     if search.best.score - center.score > @negligible {
       length *= if steps.abs() > 0.1 { steps.abs() } else { 0.1 }
     } else if bend < 0.01 {
