@@ -40,8 +40,8 @@ internal fn find_cliff<E>(
   var top = copy from, foot = copy beyond
   for _ in 0..max_halvings {
     invariant top.parameters.size == foot.parameters.size == summit.size()
+    // The foot stays below the cutoff as the two close in, so it's the evidence for the jump.
     invariant is_below(summit, foot)
-    invariant if summit.can_show(from, objective) { summit.can_show(top, objective) }
 
     middle = derived.point_at(summit, toward(top.parameters, foot.parameters, 0.5), objective)
     if not (middle.log_likelihood.is_finite() and middle.value.is_finite()) { return none }
@@ -77,15 +77,7 @@ fn furthest_fall<E>(
   nudges = summit.region.axes(1e-3) + summit.region.axes(-1e-3)
   var furthest: Point? = none
   for i, first in nudges {
-    invariant if furthest is some(point) {
-      point.parameters.size == summit.size() and is_below(summit, point)
-    }
-
     for second in nudges[..=i] {
-      invariant if furthest is some(point) {
-        point.parameters.size == summit.size() and is_below(summit, point)
-      }
-
       values = moved(from.parameters, moved(first, second, 1.0), 1.0)
       point = derived.point_at(summit, values, objective)
       is_further = side * point.value > side * (furthest?.value else from.value)

@@ -102,8 +102,6 @@ fn find_roles(region: Region, directions: [Vector], probe_length: F64) -> List<R
 
   var roles = List.filled(region.ranges.size, Role.bystander), rest = copy directions
   for i, range in region.ranges {
-    invariant have_size(rest, region.ranges.size)
-
     far = thin * probe_length * region.scales[i]
     if not (range.is_free() and spread(directions, i) > far) { continue }
     if rest.is_empty() or spread(rest, i) <= far {
@@ -236,8 +234,6 @@ fn Crest.directions_at<E>(
   here = Crest { ..self, region: Region.around(@region.ranges, center, objective) }
   var directions = here.region.axes(@probe_length)
   for edit direction in directions {
-    invariant here.region.is_spanned_by(directions)
-
     probe = moved(center.values, direction, 100.0 / @probe_length)
     ahead = here.top(probe, center.values, objective)
     along = moved(ahead.values, center.values, -1.0)

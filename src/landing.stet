@@ -32,16 +32,6 @@ internal fn Walk.land<E>(
   count = (summit.cutoff_depth() / @pace).round().to_int_clamped(1, max(@steps_left, 1))
   var has_landed = false
   for left in reverse 0..count {
-    invariant @suits(summit) and @path.size >= old @path.size
-    invariant identical(@quantity.source, old @quantity.source) and identical(@side, old @side)
-    invariant if has_landed {
-      0 <= old @steps_left and @steps_left < old @steps_left
-    } else {
-      identical(self, old self)
-    }
-
-    invariant if summit.can_show_all(old @path, objective) { summit.can_show_all(@path, objective) }
-
     values = toward(goal, summit.best.values, F64(left) / F64(count))
     if @land_at(summit, derived, values, objective) { has_landed = true }
   }

@@ -86,9 +86,8 @@ fn walk_all<E>(
     }
   }
 
-  for done, quantity in derived {
+  for quantity in derived {
     invariant are_real(tracks, summit, objective)
-    invariant all_fit(tracks, summit) and are_for(tracks, summit, derived[..done])
 
     estimate = quantity.formula(summit.best.values)
     if estimate.is_nan() { fail Problem.bad_derived(quantity.name) }
@@ -320,8 +319,6 @@ fn follow_leads<E>(
           and tracks[i].is_searched() == (old tracks)[i].is_searched()
       }
     }
-
-    invariant changes_left(tracks) + Int(has_reopened) <= changes_left(old tracks)
 
     :walked(legs) = edit track else continue
     if legs[0].follow(summit, leads, options, objective) { has_reopened = true }

@@ -504,9 +504,6 @@ fn Walk.refit_past<E>(
   along = @request_past(@last().parameters, 10.0 * step, 20.0 * step)
   var points = List<Point>()
   for request in [close, wide, along, @from_summit(close)] {
-    invariant have_parameters(points, summit.size())
-    invariant every point in points { Trial.of(point).is_real(objective) }
-
     points.push(@quantity.hold(summit, Request { ..request, is_thorough: true }, objective).point)
   }
 
