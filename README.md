@@ -86,7 +86,7 @@ A derived quantity is pulled outward from its estimate, and from any other curve
 
 Far out on a ridge, rounding inside a model can swamp its score. So it can where one parameter stops mattering, as a negative binomial's size does. The search measures that error, and takes it neither for a better fit nor for a limit. A start that's already lost in it is brought back along the ridge, so the report's score can be lower than that start's false one, by up to ten times its error. But if rounding has made the score a coarse staircase at your start, while no parameter's last digit matters, that can't be told from a model with thresholds, and is believed. From a start that's already far out where a parameter has stopped mattering, the refits may stay out there, and another parameter's interval may be a few percent too narrow.
 
-Kinks, walls, jumps and noise are handled by a simplex search, which is slower, and less sure with many parameters or where two walls meet. Make a penalty a constant: if a constraint between parameters only subtracts a little from the score, a walk along it may run out of steps. A penalty doesn't limit a formula that has no values past it, such as the square root of a penalized variance, so use a bound there.
+Kinks, walls, jumps and noise are handled by a simplex search, which is slower, and less sure with many parameters or where two walls meet. Make a penalty a constant: if a constraint between parameters only subtracts a little from the score, a walk along it may run out of steps. A penalty doesn't limit a formula that has no values past it, such as the square root of a penalized variance, so use a bound there. Use one too at the far end of a ridge: if rounding swamps the score before the penalty is reached, that end is open.
 
 A smooth model takes about 8,000 calls of the log-likelihood for 5 parameters, 220,000 for 20, 2.4 million for 50 and 17 million for 100. With a cheap model, the last took 36 seconds and 42 MB.
 
