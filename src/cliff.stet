@@ -40,6 +40,7 @@ internal fn find_cliff<E>(
   var top = copy from, foot = copy beyond
   for _ in 0..max_halvings {
     invariant top.parameters.size == foot.parameters.size == summit.size()
+
     // The foot stays below the cutoff as the two close in, so it's the evidence for the jump.
     invariant is_below(summit, foot)
 
