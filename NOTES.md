@@ -1,7 +1,8 @@
 # Notes
 
 ## Open questions about the spec
-- **Does a penalty stop a formula that has no values past it anyway?** Here it doesn't. With a penalty on a negative variance, its square root's lower end stays open at 0, as `no_score`, just as its square's is `stalled`. A bound on the variance gives both a limit.
+- **Should a better score that's seen before the walks start the search again?** The first fit's probes may touch a higher peak. A search that finishes only moves there if a walk finds it too, since the ends have to stay as they were. One that's cut short fails with `out_of_calls`, holding that fit.
+- **Does the summary leave out a fixed parameter that I didn't name?** Here it doesn't, since that keeps its interval.
 
 ## Rules that must always hold
 1. A fixed parameter never moves, and my model is never asked about a value outside my bounds.
@@ -17,15 +18,17 @@
 11. A derived quantity that simply has no further values, as `x * x` has none below 0, leaves the end open, with the reason `stalled`.
 12. A penalty that stops a quantity ends its interval as a crossing, whether it's a parameter or derived.
 13. A derived quantity that's infinite at the best fit never costs me the limits that the data does give.
+14. My model is never called more often than my budget allows.
+15. Stopping early never makes up a limit. An end that wasn't finished is open, and says why. All of these rules hold for a report that's cut short.
 
 ## Other rules
 - The start is refitted before any walk. It's kept exactly as given unless that gains more than the tolerance. `restarts` counts only the better fits that walks found.
 - "Never worse than my start" is about true scores. A start whose rounding error is above the tolerance is given up for a quiet point, whose computed score may be lower. No other start is ever given up for a lower score, even if the summit above it is noisy.
 - A search that runs out of restarts, or whose fit doesn't settle even after walking ahead along each parameter, fails with `no_maximum` and the best parameters so far. It never returns intervals from a fit that it knows isn't the best.
 - An end whose refit is pressed against parameters with no score is open, unless the best fit is against such a wall too, or the wall is at zero. A wall at zero doesn't count for the best fit either.
-- A penalty is any jump to a finite score below the cutoff. A derived quantity whose formula jumps at the same place is left open.
+- A penalty is any jump to a finite score below the cutoff. A derived quantity whose formula jumps at the same place is left open. So is one that has no values past the penalty anyway, such as the square root of a penalized variance.
 - A log-likelihood of plus infinity fails with `no_maximum`.
-- A fixed parameter, or one whose bounds are equal, has an interval of one point with both ends labeled `bound`. A derived quantity gets the same if no parameter is free, and fails with `bad_derived` if it's then infinite. If it just happens to depend on none of the free ones, its ends are `stalled`.
+- A fixed parameter, or one whose bounds are equal, has an interval of one point with both ends labeled `bound`, whether or not it's named or the report is cut short. A derived quantity that's asked for gets the same if no parameter is free, and fails with `bad_derived` if it's then infinite. If it just happens to depend on none of the free ones, its ends are `stalled`.
 - If every value short of a bound fits and the bound itself doesn't, as with a rate that may be tiny but not zero, the end is that bound. So it is if rounding stops a walk that's closing in on that bound. A derived quantity's end is then its value at the bound, or open if that's infinite.
 - A level score is followed only as far as `reach`, so an end may be open although there's a bound further out.
 - A walk also ends as `out_of_reach` when the floats give out: when some parameter has grown or shrunk by a factor of 1e100, or when the model's rounding error has grown past a tenth of the tolerance, and past 30 times what it is at the best fit.
@@ -39,3 +42,8 @@
 - A curve holds only points at or above the cutoff, and they aren't evenly spaced.
 - A parameter that moves and comes back still counts as compensating. A derived quantity lists every parameter that moved, including those in its formula.
 - Names have to be different across parameters and derived quantities.
+- A quantity is finished as a whole, once both of its ends have had their checks against every curve so far. Until then its curve is just the best fit. That goes for a parameter that was already walked for an earlier quantity's formula too.
+- A finished end becomes `out_of_calls` if the search would move it for a later good fit, and has no calls left. That's a fit that a later walk or check has arrived at, even if its curve isn't returned. The trials within a refit don't count, just as they don't in a full search.
+- In a cut-short report, a derived quantity that has no finite value yet is unfinished, since a later curve may give it one.
+- The parameters that `out_of_calls` holds have the highest score so far, leaving out any that was found to be rounding error. The calls may have run out before that could be checked.
+- `unknown_name` and `repeated_name` hold the first name in `only` that's at fault.
