@@ -2,6 +2,7 @@
 
 pub module
 
+import ./src/budget { Budget }
 import ./src/derived
 import ./src/options
 import ./src/parameters
@@ -33,7 +34,14 @@ pub fn profile<E>(
   derived: [Derived] = [],
   options: Options = Options {},
 ) -> Report fails E | Problem {
-  survey_from_best(parameters, derived, options, log_likelihood)
+  var budget = Budget.new()
+  found = survey_from_best(
+    parameters,
+    derived,
+    options,
+    values => budget.spend_on(values, log_likelihood),
+  )
+  Report { ..found, calls: budget.calls }
 }
 
 // Returns the intervals as a plain-text table.

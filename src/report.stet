@@ -87,6 +87,8 @@ pub data Report {
   tolerance: F64,
   // One for each parameter, and then one for each derived quantity, in the caller's order.
   intervals: List<Interval>,
+  // How many times the log-likelihood was called, for any purpose.
+  calls: Int = 0,
 }
 
 pub fn Report.interval(self, name: Str) -> read Interval? {

@@ -23,6 +23,16 @@ test "a better fit that a later walk finds changes the earlier intervals too" {
   expect spans(report.intervals[1], 3.0 - z / 3.0, 3.0 + z / 3.0)
 }
 
+test "a report counts every call, including those before a better fit was found" {
+  var calls = 0
+  report = profile([free("a", 0.0), free("b", 0.0)], p => {
+    calls += 1
+    two_peaks(p)
+  })
+
+  expect report.restarts == 1 and report.calls == calls
+}
+
 test "a start that was never fitted is fitted first" {
   report = profile([free("a", 40.0), free("b", -7.0)], p => bell(p[0] - 1.0) + bell(p[1] - p[0]))
   expect report.is_improved and report.restarts == 0
