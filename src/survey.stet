@@ -28,6 +28,8 @@ data Leg {
 
 type Track =
   | unmoving(F64)
+  // It has only its estimate so far.
+  | unwalked(F64)
   // The legs to the lower end and the upper end.
   | walked([Leg; 2])
 
@@ -52,8 +54,12 @@ internal fn survey<E>(
     every interval in result.intervals { summit.can_show_all(interval.curve, objective) }
   }
 
-  var tracks = walk_all(summit, derived, options, objective)
-  _ = reconcile(summit, edit tracks, options, objective)
+  var tracks = first_tracks(summit, derived), leads = List<Lead>()
+  for index in 0..tracks.size {
+    walk(summit, edit tracks, edit leads, index, derived, options, objective)
+    reconcile(summit, edit tracks, edit leads, options, objective)
+  }
+
   report = report_on(summit, tracks, parameters, derived, options)
   for interval in report.intervals[parameters.size..] {
     if not interval.curve.any(point => point.value.is_finite()) {
@@ -64,68 +70,90 @@ internal fn survey<E>(
   report
 }
 
-fn walk_all<E>(
+fn first_tracks(summit: Summit, derived: [Derived]) -> List<Track> {
+  claim all_fit(result, summit) and are_for(result, summit, derived)
+
+  values = summit.best.values
+  List.filled_by(values.size + derived.size, index => {
+    (estimate, can_move) = if index < values.size {
+      (values[index], summit.region.ranges[index].is_free())
+    } else {
+      (derived[index - values.size].formula(values), not summit.directions.is_empty())
+    }
+
+    if can_move { Track.unwalked(estimate) } else { Track.unmoving(estimate) }
+  })
+}
+
+// Walks the quantity at `index`, unless it has been walked or can't move.
+fn walk<E>(
   summit: Summit,
+  edit tracks: [Track],
+  edit leads: List<Lead>,
+  index: Size,
   derived: [Derived],
   options: Options,
   objective: fn([F64]) -> F64 fails E,
-) -> List<Track> {
-  claim if succeeds { all_fit(result, summit) and are_for(result, summit, derived) }
-  claim if succeeds { are_real(result, summit, objective) }
-
-  var tracks = List<Track>()
-  for index, range in summit.region.ranges {
-    invariant are_real(tracks, summit, objective)
-    invariant tracks.size == index and all_fit(tracks, summit)
-    invariant every i in 0..index { tracks[i].is_for_parameter(summit, i) }
-
-    if range.is_free() {
-      tracks.push(walk_both_ways(summit, Quantity.of_parameter(summit, index), options, objective))
-    } else {
-      tracks.push(:unmoving(summit.best.values[index]))
-    }
+) {
+  proved require index < tracks.size
+    and all_fit(tracks, summit)
+    and are_for(tracks, summit, derived)
+  proved require all_suit(leads, summit)
+  claim if succeeds {
+    all_fit(tracks, summit) and are_for(tracks, summit, derived) and all_suit(leads, summit)
   }
 
-  for quantity in derived {
-    invariant are_real(tracks, summit, objective)
-
-    estimate = quantity.formula(summit.best.values)
-    if estimate.is_nan() { fail Problem.bad_derived(quantity.name) }
-    if summit.directions.is_empty() {
-      tracks.push(:unmoving(estimate))
-    } else {
-      measured = Quantity.of_derived(summit, quantity, summit.best.values)
-      tracks.push(walk_both_ways(summit, measured, options, objective))
-    }
+  claim if succeeds and are_real(old tracks, summit, objective) {
+    are_real(tracks, summit, objective)
   }
 
-  tracks
+  claim if succeeds and have_real_peaks(old leads, objective) { have_real_peaks(leads, objective) }
+
+  :unwalked(estimate) = tracks[index] else return
+  quantity = if derived.get(index - summit.best.values.size) is some(source) {
+    if estimate.is_nan() { fail Problem.bad_derived(source.name) }
+    Quantity.of_derived(summit, source, summit.best.values)
+  } else {
+    Quantity.of_parameter(summit, index)
+  }
+
+  tracks[index] = walk_both_ways(summit, quantity, options, objective)
+  if tracks[index].ridge_foot() is some(lead) { leads.push(lead) }
 }
 
 // An end that moves makes its curve longer, which may bear on all the others. So this goes round
-// until none does. It returns the leads that the curves gave.
+// until none does. It adds the leads that the curves give.
 fn reconcile<E>(
   summit: Summit,
   edit tracks: [Track],
+  edit leads: List<Lead>,
   options: Options,
   objective: fn([F64]) -> F64 fails E,
-) -> List<Lead> {
-  proved require all_fit(tracks, summit)
-  claim if succeeds { all_fit(tracks, summit) and are_alike(tracks, old tracks) }
+) {
+  proved require all_fit(tracks, summit) and all_suit(leads, summit)
+  claim if succeeds {
+    all_fit(tracks, summit) and all_suit(leads, summit) and are_alike(tracks, old tracks)
+  }
+
   claim if succeeds { agree(tracks, summit) }
-  claim if succeeds and are_real(old tracks, summit, objective) {
+  claim if succeeds and have_real_peaks(old leads, objective) { have_real_peaks(leads, objective) }
+  claim if succeeds
+      and are_real(old tracks, summit, objective)
+      and have_real_peaks(old leads, objective) {
     are_real(tracks, summit, objective)
   }
 
   // Rule 8. All of each curve has been searched, and each limit has been tried against each lead.
   claim if succeeds {
-    every track in tracks { track.is_searched() and track.has_followed(result) }
+    every track in tracks { track.is_searched() and track.has_followed(leads) }
   }
 
-  var leads = tracks.filter_map(track => track.ridge_foot())
   loop {
-    invariant have_real_peaks(leads, objective)
-    invariant if are_real(old tracks, summit, objective) { are_real(tracks, summit, objective) }
+    invariant if have_real_peaks(old leads, objective) { have_real_peaks(leads, objective) }
+    invariant if are_real(old tracks, summit, objective) and have_real_peaks(old leads, objective) {
+      are_real(tracks, summit, objective)
+    }
+
     invariant all_fit(tracks, summit) and all_suit(leads, summit) and are_alike(tracks, old tracks)
     decreases changes_left(tracks)
 
@@ -134,7 +162,7 @@ fn reconcile<E>(
     gather_leads(summit, edit tracks, edit leads, objective)
     if not follow_leads(summit, edit tracks, leads, options, objective) {
       proof still_agree(tracks, checked, summit)
-      return leads
+      return
     }
   }
 }
@@ -424,7 +452,11 @@ fn Leg.good_fits_from<E>(
     }
   }
 
-  fits.filter(fit => @walk.is_past(fit.value, @end.reached) and summit.is_good_fit(fit, objective))
+  fits.filter(fit => {
+    @walk.is_past(fit.value, @end.reached)
+      and not @walk.is_short_of_jump(fit.value)
+      and summit.is_good_fit(fit, objective)
+  })
 }
 
 // Walks on from the furthest of some good fits, if it contradicts this end. Returns whether the
@@ -496,7 +528,7 @@ fn Track.curve(self, summit: Summit) -> List<Point> {
   claim have_parameters(result, summit.size()) and identical(result, @points(summit))
 
   match self {
-    :unmoving(value) => [summit.point(value)]
+    :unmoving(value) | :unwalked(value) => [summit.point(value)]
     :walked([down, up]) => down.walk.path.reversed() + up.walk.path[1..]
   }
 }
@@ -508,6 +540,7 @@ fn Track.interval(self, summit: Summit, name: Str) -> Interval {
   (estimate, lower, upper) = match self {
     :unmoving(value) =>
       (value, End { label: :bound, reached: value }, End { label: :bound, reached: value })
+    :unwalked(_) => panic("every quantity is walked")
     :walked([down, up]) => (down.walk.path[0].value, down.end, up.end)
   }
 

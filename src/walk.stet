@@ -610,6 +610,12 @@ fn Walk.is_beside_jump(self) -> Bool {
     and 0.0 < @side * (outside.value - @last().value) <= @widest_cliff()
 }
 
+// Returns true if a fit at this value would only place the walk's jump more finely. Moving on to
+// each such fit that a lead gives could use up all of the steps.
+pub fn Walk.is_short_of_jump(self, value: F64) -> Bool {
+  @is_beside_jump() and @outside is some(outside) and @is_past(outside.value, value)
+}
+
 // Returns true if the path has come so close to the outside point that there must be a cliff.
 fn Walk.is_cornered(self, summit: Summit) -> Bool {
   claim if result { @is_at_edge() }

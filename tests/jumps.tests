@@ -172,6 +172,18 @@ test "a penalty ends a parameter's interval as a crossing where it meets another
   expect found.lower.label == :crossing and found.lower.reached.is_near(exact.lower.reached, 1e-3)
 }
 
+test "placing the corner of two penalties ever more finely doesn't use up a walk's steps" {
+  var rng = random.new(each(606, 42_206, 56_706, 135_206, 188_006))
+  peak = (0.5 + rng.normal(), 0.7 + rng.normal())
+  lean = 0.7 * rng.normal()
+  derived = [1, 2, 0, 5].map(kind => Derived { name: "d{kind}", formula: quantity(_, kind) })
+  report = profile([free("a", 1.0), free("b", 1.0)], p => {
+    if p[0] < 0.0 or p[1] < 0.0 { -1e10 } else { peak_score(p, peak, lean) }
+  }, derived)
+
+  expect report.intervals[..2].all(interval => interval.lower.label == :crossing)
+}
+
 test "a refit that's caught behind a slanting jump doesn't make a crossing" {
   (found, exact) = profile_slanting(each(60..100), false, score => score - 30.0)
   for (end, exact_end) in [(found.lower, exact.lower), (found.upper, exact.upper)] {
