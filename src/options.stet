@@ -18,6 +18,9 @@ pub data Options {
   max_iterations: Int = 500,
   // The most times that a better fit may make the search start again.
   max_restarts: Int = 50,
+  // The parameters and derived quantities to find limits for, most important first. If it's empty,
+  // they're all found, in their usual order.
+  only: List<Text> = [],
 }
 
 // Returns the name of an option that's out of range.

@@ -7,7 +7,10 @@ pub type Problem =
   | bad_start(Text)
   // This derived quantity is NaN at the best fit, or is finite at no good fit that was found.
   | bad_derived(Text)
+  // Two quantities have this name, or `only` has it twice.
   | repeated_name(Text)
+  // This name is in `only`, but no parameter or derived quantity has it.
+  | unknown_name(Text)
   // This field of Options is out of range.
   | bad_option(Text)
   // The log-likelihood at the start is NaN or infinite.
@@ -24,6 +27,7 @@ pub Problem is Shown {
       :bad_start(name) => "the start of {name} isn't a finite number within its bounds"
       :bad_derived(name) => "{name} is NaN at the best fit, or finite at no good fit that was found"
       :repeated_name(name) => "the name {name} is used twice"
+      :unknown_name(name) => "no parameter or derived quantity is named {name}"
       :bad_option(name) => "the option {name} is out of range"
       :no_score_at_start => "the log-likelihood at the start isn't finite"
       :no_maximum(values) => "found no maximum: the log-likelihood was still rising at {values}"
@@ -39,8 +43,27 @@ pub fn check_input(parameters: [Parameter], derived_names: [Text], options: Opti
     fail Problem.bad_start(parameter.name)
   }
 
-  var names = Set<Text>()
-  for name in parameters.map(parameter => parameter.name) + derived_names {
-    if not names.add(name) { fail Problem.repeated_name(name) }
+  names = parameters.map(parameter => parameter.name) + derived_names
+  var seen = Set<Text>()
+  for name in names {
+    if not seen.add(name) { fail Problem.repeated_name(name) }
   }
+
+  _ = find_wanted(names, options.only)
+}
+
+// Returns the positions of the quantities that are asked for, most important first.
+pub fn find_wanted(names: [Text], only: [Text]) -> List<Size> {
+  claim if succeeds {
+    every index in result { index < names.size }
+  }
+
+  var wanted = List<Size>()
+  for name in if only.is_empty() { names } else { only } {
+    index = names.find(name) else fail Problem.unknown_name(name)
+    if wanted.has(index) { fail Problem.repeated_name(name) }
+    wanted.push(index)
+  }
+
+  wanted
 }

@@ -34,6 +34,8 @@ pub type Reason =
   | unsettled
   // A derived quantity couldn't be pulled any further, as a square can't below zero.
   | stalled
+  // The option `only` left this quantity out.
+  | not_asked
 
 // A parameter that moved to make up for the quantity that was being walked.
 pub data Compensation {

@@ -2,11 +2,13 @@
 import unicode
 import ./report { End, Interval, Report }
 
-// Returns a row for each end of each interval. An open end shows no limit, so that it can't be
-// mistaken for one.
+// Returns a row for each end of each interval that was asked for. An open end shows no limit, so
+// that it can't be mistaken for one.
 pub fn summary(report: Report) -> Text {
   var rows: List<List<Text>> = [["", "estimate", "end", "limit", "ended by", "compensated by"]]
   for interval in report.intervals {
+    if interval.lower.label == :open(:not_asked) { continue }
+
     (lower, upper) = (digits_for(interval, interval.lower), digits_for(interval, interval.upper))
     estimate = rounded(interval.estimate, max(lower, upper))
     rows.push([interval.name, "{estimate}", "lower"] + cells(interval.lower, lower))

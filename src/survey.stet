@@ -1,11 +1,12 @@
-// Traces every interval around one summit.
+// Traces the intervals that are asked for around one summit.
 part tracks
 
 import ./compensation { add_compensations }
 import ./derived { Derived }
+import ./inputs { inputs_of }
 import ./options { Options }
 import ./parameters { Parameter, are_ranges_of }
-import ./problem { Problem }
+import ./problem { Problem, find_wanted }
 import ./promises {
   admits, can_move, ends_with_curve, has_true_bounds, is_centered, is_complete, is_good, is_sound,
 }
@@ -28,8 +29,8 @@ data Leg {
 
 type Track =
   | unmoving(F64)
-  // It has only its estimate so far.
-  | unwalked(F64)
+  // It has only its estimate to show, for this reason.
+  | unwalked(F64, Reason)
   // The legs to the lower end and the upper end.
   | walked([Leg; 2])
 
@@ -54,20 +55,33 @@ internal fn survey<E>(
     every interval in result.intervals { summit.can_show_all(interval.curve, objective) }
   }
 
+  names = parameters.map(parameter => parameter.name) + derived.map(quantity => quantity.name)
+  wanted = find_wanted(names, options.only)
   var tracks = first_tracks(summit, derived), leads = List<Lead>()
-  for index in 0..tracks.size {
-    walk(summit, edit tracks, edit leads, index, derived, options, objective)
+  for index in wanted {
+    for needed in tracks_needed(summit, tracks, index, derived) {
+      walk(summit, edit tracks, edit leads, needed, derived, options, objective)
+    }
+
     reconcile(summit, edit tracks, edit leads, options, objective)
   }
 
-  report = report_on(summit, tracks, parameters, derived, options)
-  for interval in report.intervals[parameters.size..] {
-    if not interval.curve.any(point => point.value.is_finite()) {
-      fail Problem.bad_derived(interval.name)
-    }
+  for index in 0..tracks.size {
+    if not wanted.has(index) { set_aside(summit, edit tracks, index, :not_asked) }
+  }
+
+  report = report_on(summit, tracks, parameters, derived, names, options)
+  if report.intervals[parameters.size..].first_where(has_no_value) is some(interval) {
+    fail Problem.bad_derived(interval.name)
   }
 
   report
+}
+
+// Returns true if a derived quantity that was asked for is finite nowhere on its curve.
+fn has_no_value(interval: Interval) -> Bool {
+  interval.lower.label != :open(:not_asked)
+    and not interval.curve.any(point => point.value.is_finite())
 }
 
 fn first_tracks(summit: Summit, derived: [Derived]) -> List<Track> {
@@ -81,8 +95,34 @@ fn first_tracks(summit: Summit, derived: [Derived]) -> List<Track> {
       (derived[index - values.size].formula(values), not summit.directions.is_empty())
     }
 
-    if can_move { Track.unwalked(estimate) } else { Track.unmoving(estimate) }
+    if can_move { Track.unwalked(estimate, :not_asked) } else { Track.unmoving(estimate) }
   })
+}
+
+// Returns the positions of the quantities that have to be walked for the one at `index`, which is
+// last. The curves of a formula's parameters may show what its own can't, such as a pole.
+fn tracks_needed(summit: Summit, tracks: [Track], index: Size, derived: [Derived]) -> List<Size> {
+  proved require index < tracks.size and tracks.size >= summit.size()
+  claim every needed in result { needed < tracks.size }
+
+  count = summit.best.values.size
+  var needed = List<Size>()
+  if derived.get(index - count) is some(source)
+      and tracks[..count].any(track => track is :unwalked(_, _)) {
+    for position, is_input in inputs_of(summit, source) {
+      if is_input { needed.push(position) }
+    }
+  }
+
+  needed + [index]
+}
+
+// Leaves a quantity with only its estimate. A fixed parameter keeps its interval.
+fn set_aside(summit: Summit, edit tracks: [Track], index: Size, reason: Reason) {
+  proved require index < tracks.size
+
+  if index < summit.best.values.size and tracks[index] is :unmoving(_) { return }
+  tracks[index] = :unwalked(tracks[index].estimate(), reason)
 }
 
 // Walks the quantity at `index`, unless it has been walked or can't move.
@@ -109,7 +149,7 @@ fn walk<E>(
 
   claim if succeeds and have_real_peaks(old leads, objective) { have_real_peaks(leads, objective) }
 
-  :unwalked(estimate) = tracks[index] else return
+  :unwalked(estimate, _) = tracks[index] else return
   quantity = if derived.get(index - summit.best.values.size) is some(source) {
     if estimate.is_nan() { fail Problem.bad_derived(source.name) }
     Quantity.of_derived(summit, source, summit.best.values)
@@ -172,16 +212,16 @@ fn report_on(
   tracks: [Track],
   parameters: [Parameter],
   derived: [Derived],
+  names: [Text],
   options: Options,
 ) -> Report {
-  proved require are_ranges_of(parameters, summit.region.ranges)
+  proved require are_ranges_of(parameters, summit.region.ranges) and names.size == tracks.size
   proved require all_fit(tracks, summit)
     and are_for(tracks, summit, derived)
     and agree(tracks, summit)
   claim is_sound(result, parameters, derived)
   claim is_report_on(result, tracks, summit)
 
-  names = parameters.map(parameter => parameter.name) + derived.map(quantity => quantity.name)
   var intervals = List.filled_by(tracks.size, i => tracks[i].interval(summit, names[i]))
   add_compensations(edit intervals, summit, options.least_strength)
   report = Report {
@@ -523,12 +563,19 @@ fn Track.ridge_foot(self) -> Lead? {
   :foothold(near.walk.last().parameters)
 }
 
+fn Track.estimate(self) -> F64 {
+  match self {
+    :unmoving(value) | :unwalked(value, _) => value
+    :walked(legs) => legs[0].walk.path[0].value
+  }
+}
+
 fn Track.curve(self, summit: Summit) -> List<Point> {
   proved require @suits(summit)
   claim have_parameters(result, summit.size()) and identical(result, @points(summit))
 
   match self {
-    :unmoving(value) | :unwalked(value) => [summit.point(value)]
+    :unmoving(value) | :unwalked(value, _) => [summit.point(value)]
     :walked([down, up]) => down.walk.path.reversed() + up.walk.path[1..]
   }
 }
@@ -537,11 +584,15 @@ fn Track.interval(self, summit: Summit, name: Str) -> Interval {
   proved require @suits(summit)
   claim @is_shown_by(summit, result)
 
-  (estimate, lower, upper) = match self {
-    :unmoving(value) =>
-      (value, End { label: :bound, reached: value }, End { label: :bound, reached: value })
-    :unwalked(_) => panic("every quantity is walked")
-    :walked([down, up]) => (down.walk.path[0].value, down.end, up.end)
+  estimate = @estimate()
+  (lower, upper) = match self {
+    :unmoving(_) =>
+      (End { label: :bound, reached: estimate }, End { label: :bound, reached: estimate })
+    :unwalked(_, reason) => (
+      End { label: :open(reason), reached: estimate },
+      End { label: :open(reason), reached: estimate },
+    )
+    :walked([down, up]) => (down.end, up.end)
   }
 
   Interval { name, estimate, lower, upper, curve: @curve(summit) }

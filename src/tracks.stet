@@ -54,23 +54,23 @@ spec fn Track.walks(self, source: Source) -> Bool {
 spec fn Track.is_for_parameter(self, summit: Summit, index: Int) -> Bool {
   0 <= index < summit.size()
     and if summit.region.ranges[index].is_free() {
-      self is :unwalked(_) or @walks(:parameter(index))
+      self is :unwalked(_, _) or @walks(:parameter(index))
     } else {
       self is :unmoving(_)
     }
 }
 
 spec fn Track.is_for_derived(self, summit: Summit, derived: Derived) -> Bool {
-  if summit.directions.is_empty() {
-    self is :unmoving(_)
-  } else {
-    self is :unwalked(_) or @walks(:derived(derived))
+  match self {
+    :unmoving(_) => summit.directions.is_empty()
+    :unwalked(_, _) => true
+    :walked(_) => @walks(:derived(derived))
   }
 }
 
 spec fn Track.points(self, summit: Summit) -> [Point] {
   match self {
-    :unmoving(value) | :unwalked(value) => [summit.point(value)]
+    :unmoving(value) | :unwalked(value, _) => [summit.point(value)]
     :walked(legs) => legs[0].walk.path.reversed() + legs[1].walk.path[1..]
   }
 }
@@ -117,7 +117,9 @@ spec fn Track.is_shown_by(self, summit: Summit, interval: Interval) -> Bool {
     :unmoving(value) => identical(interval.estimate, value)
       and interval.lower.label is :bound
       and interval.upper.label is :bound
-    :unwalked(_) => false
+    :unwalked(value, reason) => identical(interval.estimate, value)
+      and is_same_end(interval.lower, End { label: :open(reason), reached: value })
+      and is_same_end(interval.upper, End { label: :open(reason), reached: value })
     :walked(legs) => identical(interval.estimate, legs[0].walk.path[0].value)
       and is_same_end(interval.lower, legs[0].end)
       and is_same_end(interval.upper, legs[1].end)

@@ -1,4 +1,4 @@
-import likelihood { Derived, End, Interval, Label, Parameter, Report }
+import likelihood { Derived, End, Interval, Label, Parameter, Reason, Report }
 import math
 
 // Half of the chi-squared distribution's 95% point, and its root in standard errors.
@@ -55,6 +55,10 @@ pub fn runs(interval: Interval, lower: F64, upper: F64) -> Bool {
 
 pub fn labels(interval: Interval) -> (Label, Label) { (interval.lower.label, interval.upper.label) }
 
+pub fn is_left(interval: Interval, reason: Reason) -> Bool {
+  labels(interval) == (:open(reason), :open(reason))
+}
+
 // Returns true if both ends are crossings, and right to a ten-thousandth of the interval's width.
 pub fn spans(interval: Interval, lower: F64, upper: F64) -> Bool {
   margin = 1e-4 * (upper - lower)
@@ -91,7 +95,11 @@ pub fn expect_sound(
     expect interval.curve.any(point => point.parameters == report.parameters)
     for (end, side) in [(interval.lower, -1.0), (interval.upper, 1.0)] {
       is_infinite_side = side * interval.estimate == no_limit
-      expect if is_infinite_side { is_unbounded(end) } else { end.reached.is_finite() }
+      if end.label == :open(:not_asked) {
+        expect end.reached == interval.estimate and interval.curve.size == 1
+      } else {
+        expect if is_infinite_side { is_unbounded(end) } else { end.reached.is_finite() }
+      }
     }
 
     for at, point in interval.curve {
