@@ -34,7 +34,7 @@ pub fn profile<E>(
   derived: [Derived] = [],
   options: Options = Options {},
 ) -> Report fails E | Problem {
-  var budget = Budget.new()
+  var budget = Budget.new(options.max_calls)
   found = survey_from_best(
     parameters,
     derived,

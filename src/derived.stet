@@ -189,7 +189,7 @@ internal fn judge_stall<E>(
       :open(:out_of_reach) =>
         summit.region.is_against_bound(point.parameters) or Region.shuts_out returned true
       :open(:no_score) | :open(:stalled) => true
-      :crossing | :open(:out_of_steps | :unsettled | :not_asked) => false
+      :crossing | :open(:out_of_steps | :unsettled | :not_asked | :out_of_calls) => false
     }
   }
 

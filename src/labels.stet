@@ -27,7 +27,7 @@ spec fn Walk.explains(self, summit: Summit, label: Label) -> Bool {
       or Summit.is_too_noisy returned true
       or judge_stall returned End { label: :open(:out_of_reach), .. }
     :crossing | :bound => true
-    :open(:not_asked) => false
+    :open(:not_asked | :out_of_calls) => false
   }
 }
 

@@ -21,6 +21,8 @@ pub data Options {
   // The parameters and derived quantities to find limits for, most important first. If it's empty,
   // they're all found, in their usual order.
   only: List<Text> = [],
+  // The most calls of the log-likelihood in the whole search, whatever they're for.
+  max_calls: Int? = none,
 }
 
 // Returns the name of an option that's out of range.
@@ -33,6 +35,7 @@ internal fn Options.first_invalid(self) -> Text? {
   if @max_steps < 1 { return "max_steps" }
   if @max_iterations < 1 { return "max_iterations" }
   if @max_restarts < 0 { return "max_restarts" }
+  if @max_calls is some(most) and most < 1 { return "max_calls" }
   none
 }
 

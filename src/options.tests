@@ -23,4 +23,5 @@ test "an option that's out of range is named" {
   expect Options { max_steps: 0 }.first_invalid() == "max_steps"
   expect Options { max_iterations: 0 }.first_invalid() == "max_iterations"
   expect Options { max_restarts: -1 }.first_invalid() == "max_restarts"
+  expect Options { max_calls: each(0, -1) }.first_invalid() == "max_calls"
 }

@@ -20,6 +20,8 @@ pub type Problem =
   | no_maximum(List<F64>)
   // The log-likelihood is so large that the required drop is lost in its rounding.
   | score_too_large(F64)
+  // `max_calls` ran out before there was a settled best fit. These are the best parameters so far.
+  | out_of_calls(List<F64>)
 
 pub Problem is Shown {
   fn text(self) -> Text {
@@ -32,6 +34,7 @@ pub Problem is Shown {
       :no_score_at_start => "the log-likelihood at the start isn't finite"
       :no_maximum(values) => "found no maximum: the log-likelihood was still rising at {values}"
       :score_too_large(score) => "the required drop is lost in rounding a log-likelihood of {score}"
+      :out_of_calls(values) => "max_calls ran out before the fit had settled, at {values}"
     }
   }
 }

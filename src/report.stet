@@ -36,6 +36,8 @@ pub type Reason =
   | stalled
   // The option `only` left this quantity out.
   | not_asked
+  // The option `max_calls` stopped the search before this end was finished.
+  | out_of_calls
 
 // A parameter that moved to make up for the quantity that was being walked.
 pub data Compensation {
@@ -91,6 +93,8 @@ pub data Report {
   intervals: List<Interval>,
   // How many times the log-likelihood was called, for any purpose.
   calls: Int = 0,
+  // True if the search wanted more calls than `max_calls` allowed.
+  is_cut_short: Bool = false,
 }
 
 pub fn Report.interval(self, name: Str) -> read Interval? {

@@ -1,4 +1,5 @@
 // Starts everything again whenever a walk finds a better fit.
+import ./budget { OutOfCalls }
 import ./derived { Derived }
 import ./noise { is_real_gain, noise_at }
 import ./options { Options }
@@ -18,7 +19,7 @@ pub fn survey_from_best<E>(
   parameters: [Parameter],
   derived: [Derived],
   options: Options,
-  log_likelihood: fn([F64]) -> F64 fails E,
+  log_likelihood: fn([F64]) -> F64 fails E | OutOfCalls,
 ) -> Report {
   claim if succeeds { is_sound(result, parameters, derived) }
   claim if succeeds {
@@ -41,14 +42,25 @@ pub fn survey_from_best<E>(
 
   check_input(parameters, derived.map(quantity => quantity.name), options)
   values = starts_of(parameters)
-  first = Trial { values, score: log_likelihood(values) }
+  start_score = log_likelihood(values) catch OutOfCalls(_) { fail Problem.out_of_calls(values) }
+  first = Trial { values, score: start_score }
   if not first.score.is_finite() { fail Problem.no_score_at_start }
 
-  var start = copy first
+  var start = copy first, highest = copy first
   for restarts in 0..=options.max_restarts {
     invariant is_no_worse(start.score, parameters, first, options, log_likelihood)
 
-    summit = find_summit(parameters, start, first, options, log_likelihood)
+    summit = find_summit(
+      parameters,
+      start,
+      first,
+      edit highest,
+      options,
+      log_likelihood,
+    ) catch OutOfCalls(_) {
+      fail Problem.out_of_calls(highest.values)
+    }
+
     report = survey_under(
       summit, parameters, derived, options, log_likelihood,
     ) catch BetterFit(found) {
@@ -57,6 +69,7 @@ pub fn survey_from_best<E>(
       }
 
       start = found.trial
+      highest = found.trial
       continue
     }
 
@@ -83,11 +96,12 @@ spec fn is_no_worse<E>(
 }
 
 // Climbs from `start`. Only if the caller's own start, `first`, is lost in noise can the summit be
-// lower than that.
+// lower than that. `highest` is kept up to date with the trials, in case the calls run out.
 fn find_summit<E>(
   parameters: [Parameter],
   start: Trial,
   first: Trial,
+  edit highest: Trial,
   options: Options,
   log_likelihood: fn([F64]) -> F64 fails E,
 ) -> Summit {
@@ -97,8 +111,12 @@ fn find_summit<E>(
     is_no_worse(result.best.score, parameters, first, options, log_likelihood)
   }
 
-  summit =
-    settle(ranges_of(parameters), start, options, trial => score(parameters, trial, log_likelihood))
+  summit = settle(
+    ranges_of(parameters),
+    start,
+    options,
+    trial => noted_score(edit highest, parameters, trial, log_likelihood),
+  )
   if summit.effort.usual_noise <= summit.effort.tolerance { return summit }
 
   // A climb through noise ends on its luckiest spot, which is a worse place than the start to
@@ -113,8 +131,19 @@ fn find_summit<E>(
     noise,
     lowest,
     options,
-    trial => score(parameters, trial, log_likelihood),
+    trial => noted_score(edit highest, parameters, trial, log_likelihood),
   )
+}
+
+fn noted_score<E>(
+  edit highest: Trial,
+  parameters: [Parameter],
+  values: [F64],
+  log_likelihood: fn([F64]) -> F64 fails E,
+) -> F64 {
+  found = score(parameters, values, log_likelihood)
+  if found > highest.score { highest = Trial { values, score: found } }
+  found
 }
 
 // Measures the model's noise at a trial.
@@ -135,7 +164,7 @@ fn survey_under<E>(
   parameters: [Parameter],
   derived: [Derived],
   options: Options,
-  log_likelihood: fn([F64]) -> F64 fails E,
+  log_likelihood: fn([F64]) -> F64 fails E | OutOfCalls,
 ) -> Report {
   proved require are_ranges_of(parameters, summit.region.ranges)
   claim if succeeds {

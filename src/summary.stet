@@ -15,7 +15,8 @@ pub fn summary(report: Report) -> Text {
     rows.push(["", "", "upper"] + cells(interval.upper, upper))
   }
 
-  unicode.format_table(rows, [])
+  table = unicode.format_table(rows, [])
+  if report.is_cut_short { table + "Stopped after {report.calls} calls.\n" } else { table }
 }
 
 fn cells(end: End, digits: Size) -> List<Text> {
@@ -35,7 +36,9 @@ fn digits_for(interval: Interval, end: End) -> Size {
   if not interval.estimate.is_finite() { return 4 }
 
   width = interval.upper.reached - interval.lower.reached
-  if width == 0.0 { return 17 }
+  if width == 0.0 {
+    return if end.label == :open(:out_of_calls) { 4 } else { 17 }
+  }
 
   // A limit's own distance may be far less than the width, and gets at least two digits.
   distance = ((end.limit() else interval.estimate) - interval.estimate).abs()

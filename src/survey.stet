@@ -1,6 +1,7 @@
 // Traces the intervals that are asked for around one summit.
 part tracks
 
+import ./budget { OutOfCalls }
 import ./compensation { add_compensations }
 import ./derived { Derived }
 import ./inputs { inputs_of }
@@ -40,7 +41,7 @@ internal fn survey<E>(
   parameters: [Parameter],
   derived: [Derived],
   options: Options,
-  objective: fn([F64]) -> F64 fails E,
+  objective: fn([F64]) -> F64 fails E | OutOfCalls,
 ) -> Report {
   proved require are_ranges_of(parameters, summit.region.ranges)
   claim if succeeds { is_sound(result, parameters, derived) }
@@ -57,15 +58,8 @@ internal fn survey<E>(
 
   names = parameters.map(parameter => parameter.name) + derived.map(quantity => quantity.name)
   wanted = find_wanted(names, options.only)
-  var tracks = first_tracks(summit, derived), leads = List<Lead>()
-  for index in wanted {
-    for needed in tracks_needed(summit, tracks, index, derived) {
-      walk(summit, edit tracks, edit leads, needed, derived, options, objective)
-    }
-
-    reconcile(summit, edit tracks, edit leads, options, objective)
-  }
-
+  (traced, is_cut_short) = finish_in_order(summit, wanted, derived, options, objective)
+  var tracks = traced
   for index in 0..tracks.size {
     if not wanted.has(index) { set_aside(summit, edit tracks, index, :not_asked) }
   }
@@ -75,13 +69,85 @@ internal fn survey<E>(
     fail Problem.bad_derived(interval.name)
   }
 
-  report
+  Report { ..report, is_cut_short }
 }
 
-// Returns true if a derived quantity that was asked for is finite nowhere on its curve.
+// Returns true if a derived quantity that was asked for is NaN at the best fit, or was finished
+// without a finite value.
 fn has_no_value(interval: Interval) -> Bool {
-  interval.lower.label != :open(:not_asked)
-    and not interval.curve.any(point => point.value.is_finite())
+  labels = [interval.lower.label, interval.upper.label]
+  if labels.has(:open(:not_asked)) { return false }
+  if labels.has(:open(:out_of_calls)) { return interval.estimate.is_nan() }
+  not interval.curve.any(point => point.value.is_finite())
+}
+
+// Also returns whether the calls ran out. The tracks are then as they were when the last quantity
+// was finished, since no curve that's newer has had its checks.
+fn finish_in_order<E>(
+  summit: Summit,
+  wanted: [Size],
+  derived: [Derived],
+  options: Options,
+  objective: fn([F64]) -> F64 fails E | OutOfCalls,
+) -> (List<Track>, Bool) {
+  proved require every index in wanted { index < summit.size() + derived.size }
+  claim if succeeds {
+    are_ready(result.0, summit, derived) and are_real(result.0, summit, objective)
+  }
+
+  var tracks = first_tracks(summit, derived), leads = List<Lead>()
+  var finished = copy tracks
+  for done, index in wanted {
+    finish(
+      summit,
+      edit tracks,
+      edit leads,
+      index,
+      derived,
+      options,
+      objective,
+    ) catch OutOfCalls(_) {
+      for later in wanted[done..] { set_aside(summit, edit finished, later, :out_of_calls) }
+      return (finished, true)
+    }
+
+    // A copy doubles the memory, so it's only kept if it may be needed.
+    if options.max_calls is not none { finished = tracks }
+  }
+
+  (tracks, false)
+}
+
+// Walks the quantity at `index`, and checks every end so far against every curve so far.
+fn finish<E>(
+  summit: Summit,
+  edit tracks: [Track],
+  edit leads: List<Lead>,
+  index: Size,
+  derived: [Derived],
+  options: Options,
+  objective: fn([F64]) -> F64 fails E,
+) {
+  proved require index < tracks.size
+    and all_fit(tracks, summit)
+    and are_for(tracks, summit, derived)
+  proved require all_suit(leads, summit)
+  claim if succeeds {
+    are_ready(tracks, summit, derived) and all_suit(leads, summit)
+  }
+
+  claim if succeeds and have_real_peaks(old leads, objective) { have_real_peaks(leads, objective) }
+  claim if succeeds
+      and are_real(old tracks, summit, objective)
+      and have_real_peaks(old leads, objective) {
+    are_real(tracks, summit, objective)
+  }
+
+  for needed in tracks_needed(summit, tracks, index, derived) {
+    walk(summit, edit tracks, edit leads, needed, derived, options, objective)
+  }
+
+  reconcile(summit, edit tracks, edit leads, options, objective)
 }
 
 fn first_tracks(summit: Summit, derived: [Derived]) -> List<Track> {

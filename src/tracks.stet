@@ -148,6 +148,11 @@ spec fn are_for(tracks: [Track], summit: Summit, derived: [Derived]) -> Bool {
     and every k in 0..derived.size { tracks[summit.size() + k].is_for_derived(summit, derived[k]) }
 }
 
+// Says that a report can be made of these tracks.
+spec fn are_ready(tracks: [Track], summit: Summit, derived: [Derived]) -> Bool {
+  all_fit(tracks, summit) and are_for(tracks, summit, derived) and agree(tracks, summit)
+}
+
 spec fn is_report_on(report: Report, tracks: [Track], summit: Summit) -> Bool {
   identical(report.parameters, summit.best.values)
     and identical(report.log_likelihood, summit.best.score)

@@ -220,7 +220,7 @@ pub fn Walk.may_have_missed_a_fall(self, summit: Summit, reason: Reason) -> Bool
   match reason {
     :out_of_reach => is_still_on_top or not @is_past(@last().value, @horizon)
     :stalled => is_still_on_top
-    :out_of_steps | :no_score | :unsettled | :not_asked => false
+    :out_of_steps | :no_score | :unsettled | :not_asked | :out_of_calls => false
   }
 }
 

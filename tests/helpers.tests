@@ -93,10 +93,11 @@ pub fn expect_sound(
     expect interval.estimate == quantities_at(report.parameters, derived)[index]
     expect interval.lower.reached <= interval.estimate <= interval.upper.reached
     expect interval.curve.any(point => point.parameters == report.parameters)
+    expect interval.curve.size == 1 or interval.lower.label != :open(:not_asked)
     for (end, side) in [(interval.lower, -1.0), (interval.upper, 1.0)] {
       is_infinite_side = side * interval.estimate == no_limit
-      if end.label == :open(:not_asked) {
-        expect end.reached == interval.estimate and interval.curve.size == 1
+      if end.label is :open(:not_asked | :out_of_calls) and interval.curve.size == 1 {
+        expect end.reached == interval.estimate
       } else {
         expect if is_infinite_side { is_unbounded(end) } else { end.reached.is_finite() }
       }

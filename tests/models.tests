@@ -10,10 +10,15 @@ pub fn Model.search(self, options: Options = Options {}) -> Report {
   var calls = 0
   report = profile(@parameters, p => {
     calls += 1
+    expect calls <= (options.max_calls else calls)
     @score(p)
   }, @derived, options)
 
   expect report.calls == calls
+  expect report.is_cut_short == report.intervals.any(interval => {
+    [interval.lower, interval.upper].any(end => end.label == :open(:out_of_calls))
+  })
+
   expect_sound(report, @parameters, p => @score(p), @derived)
   report
 }
