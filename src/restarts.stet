@@ -50,26 +50,28 @@ pub fn survey_from_best<E>(
   for restarts in 0..=options.max_restarts {
     invariant is_no_worse(start.score, parameters, first, options, log_likelihood)
 
-    summit = find_summit(
-      parameters,
-      start,
-      first,
-      edit highest,
-      options,
-      log_likelihood,
-    ) catch OutOfCalls(_) {
+    summit = {
+      settled = find_summit(parameters, start, first, edit highest, options, log_likelihood)
+
+      // The probes around a summit may have touched a higher peak.
+      if not is_better_fit(settled, parameters, highest, log_likelihood) {
+        highest = copy settled.best
+      }
+
+      settled
+    } catch OutOfCalls(_) {
       fail Problem.out_of_calls(highest.values)
     }
 
     report = survey_under(
-      summit, parameters, derived, options, log_likelihood,
+      summit, highest, parameters, derived, options, log_likelihood,
     ) catch BetterFit(found) {
       if not (found.trial.values.size == values.size and found.trial.score > summit.best.score) {
         panic("only score_under ends a survey in this way")
       }
 
       start = found.trial
-      highest = found.trial
+      if start.score > highest.score { highest = copy start }
       continue
     }
 
@@ -161,6 +163,7 @@ fn rounding_error<E>(
 
 fn survey_under<E>(
   summit: Summit,
+  highest: Trial,
   parameters: [Parameter],
   derived: [Derived],
   options: Options,
@@ -176,8 +179,9 @@ fn survey_under<E>(
     every interval in result.intervals {
       every point in interval.curve {
         is_best_fit(result, point)
-          or (score_under(summit, parameters, point.parameters, log_likelihood) returns found
-            and identical(found, point.log_likelihood))
+          or (score_under(
+            summit, highest, parameters, point.parameters, log_likelihood,
+          ) returns found and identical(found, point.log_likelihood))
       }
     }
   }
@@ -186,7 +190,9 @@ fn survey_under<E>(
     every interval in result.intervals {
       every point in interval.curve {
         if not is_best_fit(result, point)
-            and score_under(summit, parameters, point.parameters, log_likelihood) returns found {
+            and score_under(
+              summit, highest, parameters, point.parameters, log_likelihood,
+            ) returns found {
           found.is_finite() and is_in_range(result, found)
         }
       }
@@ -198,34 +204,55 @@ fn survey_under<E>(
     parameters,
     derived,
     options,
-    trial => score_under(summit, parameters, trial, log_likelihood),
+    trial => score_under(summit, highest, parameters, trial, log_likelihood),
   )
 }
 
 // Every call of the model is watched, so a better fit counts however a walk came across it. A
-// score that may only be better by noise counts as no score.
+// score that may only be better by noise counts as no score. `highest` is the best fit that's
+// known, and if that's not the summit, nothing that was measured so far is worth a report.
 fn score_under<E>(
   summit: Summit,
+  highest: Trial,
   parameters: [Parameter],
   values: [F64],
-  log_likelihood: fn([F64]) -> F64 fails E,
+  log_likelihood: fn([F64]) -> F64 fails E | OutOfCalls,
 ) -> F64 {
   claim if succeeds { not (result > summit.best.score + summit.effort.tolerance) }
   claim if succeeds and result.is_finite() {
     log_likelihood(values) returns found and identical(found, result)
   }
 
-  found = score(parameters, values, log_likelihood)
-  if not (found > summit.best.score + summit.effort.tolerance) { return found }
-
-  if values.size != summit.best.values.size { panic("a summit has every parameter") }
-  trial = Trial { values, score: found }
-  noise = summit.distant_noise(trial, beside => score(parameters, beside, log_likelihood))
-  if noise is some(size) and not is_real_gain(found - summit.best.score, size) {
-    return -F64.infinity()
+  found = score(parameters, values, log_likelihood) catch OutOfCalls(cut) {
+    if highest.score > summit.best.score { fail Problem.out_of_calls(highest.values) }
+    fail cut
   }
 
-  fail BetterFit { trial }
+  if not (found > summit.best.score + summit.effort.tolerance) { return found }
+
+  trial = Trial { values, score: found }
+  is_better = is_better_fit(summit, parameters, trial, log_likelihood) catch OutOfCalls(_) {
+    fail Problem.out_of_calls(if highest.score > found { highest.values } else { trial.values })
+  }
+
+  if is_better { fail BetterFit { trial } }
+  -F64.infinity()
+}
+
+// Returns true if a trial beats the summit by more than the tolerance, and not by the luck of
+// rounding.
+fn is_better_fit<E>(
+  summit: Summit,
+  parameters: [Parameter],
+  trial: Trial,
+  log_likelihood: fn([F64]) -> F64 fails E,
+) -> Bool {
+  if not (trial.score > summit.best.score + summit.effort.tolerance) { return false }
+
+  if trial.values.size != summit.best.values.size { panic("a summit has every parameter") }
+  noise = summit.distant_noise(trial, beside => score(parameters, beside, log_likelihood))
+    else return true
+  is_real_gain(trial.score - summit.best.score, noise)
 }
 
 fn score<E>(

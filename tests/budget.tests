@@ -1,7 +1,7 @@
 // Searches that may only call the model so many times.
 import likelihood { End, Options, Problem, Report, profile, summary }
 import ./helpers { bell, crosses_at, free, is_at, is_left, is_unbounded, labels }
-import ./models { Model, arms, decay, example, pole, trial }
+import ./models { Model, arms, decay, example, pole, trial, twin_peaks }
 
 fn is_unfinished(end: End) -> Bool { end.label == :open(:out_of_calls) }
 
@@ -115,6 +115,53 @@ test "no budget makes an infinite estimate fail, and none lets a NaN pass" {
   empty = arms(0.0)
   max_calls = profile(empty.parameters, p => empty.score(p)).calls - 1
   expect empty.search(Options { max_calls }) fails Problem.bad_derived("p1 / p0")
+}
+
+// Checks that no budget gives a report from the start's peak once a score has beaten 0.01.
+fn expect_no_stale_report(model: Model, budgets: [Int], check: fn(Report)) {
+  for max_calls in budgets {
+    var highest = -F64.infinity()
+    report = profile(
+      model.parameters,
+      p => {
+        highest = max(highest, model.score(p))
+        model.score(p)
+      },
+      options: Options { max_calls },
+    ) catch Problem.out_of_calls(values) {
+      expect highest <= 0.01 or model.score(values) > 0.01
+      continue
+    }
+
+    if highest > 0.01 { check(report) }
+  }
+}
+
+test "a higher peak that the first fit's probes touch isn't lost when the calls run out" {
+  set_time_limit(120s)
+  model = twin_peaks(3.0)
+  expect_no_stale_report(model, List.filled_by(model.search().calls, i => i + 1), report => {
+    a = report.intervals[1]
+    expect report.log_likelihood.is_near(1.099, 0.001) and a.estimate.is_near(3.497, 0.005)
+    expect if report.is_cut_short { is_left(a, :out_of_calls) } else { crosses_at(a, -1.282, 5.46) }
+  })
+}
+
+// The higher peak is on a slant, so that only the second parameter's walk comes across it. It's far
+// enough out to be checked for rounding error.
+fn hidden_peak(p: [F64]) -> F64 {
+  bell((p[1] - p[2]) / 0.01)
+    + max(bell(p[0]) + bell(p[1]), 1.0 + bell(p[0] / 2.0) + bell((p[1] - 1.5) / 0.2))
+}
+
+test "nor is one that a later walk finds, even if there were no calls left to check it" {
+  set_time_limit(120s)
+  model = Model { parameters: ["x", "y", "z"].map(name => free(name, 0.0)), score: hidden_peak }
+  expect_no_stale_report(
+    model,
+    List.filled_by(model.search().calls / 7, i => 7 * i + 1),
+    report => { expect report.log_likelihood.is_near(1.0, 0.001) },
+  )
 }
 
 test "a ridge's open ends are never limits" {

@@ -87,6 +87,15 @@ pub fn arms(events: F64) -> Model {
   }
 }
 
+fn twin_score(p: [F64], height: F64) -> F64 {
+  bell(p[0]) + (bell(p[1]).exp() + height * bell(p[1] - 3.5).exp()).ln()
+}
+
+// The start is near one of the second parameter's peaks. The other is that many times as likely.
+pub fn twin_peaks(height: F64) -> Model {
+  Model { parameters: [free("b", 0.0), free("a", 0.0)], score: twin_score(_, height) }
+}
+
 const times: List<F64> = List.filled_by(10, i => F64(i))
 const readings: List<F64> = [11.8, 10.2, 11.1, 10.8, 10.5, 9.8, 9.3, 9.2, 8.8, 7.9]
 
