@@ -1,7 +1,7 @@
 # Notes
 
 ## Open questions about the spec
-- **Should a better score that's seen before the walks start the search again?** The first fit's probes may touch a higher peak. A search that finishes only moves there if a walk finds it too, since the ends have to stay as they were. One that's cut short fails with `out_of_calls`, holding that fit.
+- **Should a better score that's seen before the walks start the search again?** The first fit's probes may touch a higher peak. With `only`, it does. Without that, the search only moves there if a walk finds it too, since the ends have to stay as they were. If it's cut short before then, it fails with `out_of_calls`, holding that fit.
 - **Does the summary leave out a fixed parameter that I didn't name?** Here it doesn't, since that keeps its interval.
 
 ## Rules that must always hold
@@ -22,7 +22,7 @@
 15. Stopping early never makes up a limit. An end that wasn't finished is open, and says why. All of these rules hold for a report that's cut short.
 
 ## Other rules
-- The start is refitted before any walk. It's kept exactly as given unless that gains more than the tolerance. `restarts` counts only the better fits that walks found.
+- The start is refitted before any walk. It's kept exactly as given unless that gains more than the tolerance. `restarts` counts only the better fits that were moved to after that.
 - "Never worse than my start" is about true scores. A start whose rounding error is above the tolerance is given up for a quiet point, whose computed score may be lower. No other start is ever given up for a lower score, even if the summit above it is noisy.
 - A search that runs out of restarts, or whose fit doesn't settle even after walking ahead along each parameter, fails with `no_maximum` and the best parameters so far. It never returns intervals from a fit that it knows isn't the best.
 - An end whose refit is pressed against parameters with no score is open, unless the best fit is against such a wall too, or the wall is at zero. A wall at zero doesn't count for the best fit either.

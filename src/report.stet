@@ -83,7 +83,8 @@ pub data Report {
   log_likelihood: F64,
   // True if that's a better fit than the caller's start.
   is_improved: Bool,
-  // How many times a walk found a better fit, so that all the intervals were traced again.
+  // How many times a better fit was found after the first had settled, so that the search began
+  // again.
   restarts: Int,
   // How far below the best fit the log-likelihood is at a crossing.
   required_drop: F64,

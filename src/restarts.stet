@@ -67,7 +67,7 @@ pub fn survey_from_best<E>(
       summit, highest, parameters, derived, options, log_likelihood,
     ) catch BetterFit(found) {
       if not (found.trial.values.size == values.size and found.trial.score > summit.best.score) {
-        panic("only score_under ends a survey in this way")
+        panic("only a better fit ends a survey in this way")
       }
 
       start = found.trial
@@ -197,6 +197,11 @@ fn survey_under<E>(
         }
       }
     }
+  }
+
+  // The walk that would come across that fit again may be one that isn't asked for.
+  if highest.score > summit.best.score and not options.only.is_empty() {
+    fail BetterFit { trial: highest }
   }
 
   survey(

@@ -1,7 +1,7 @@
 // Searches for just the quantities that are named.
 import likelihood { Options, Problem, profile, summary }
 import ./helpers { crosses_at, is_at, is_left, is_unbounded, labels, no_limit }
-import ./models { arms, decay, example, pole, trial }
+import ./models { arms, decay, example, pole, trial, twin_peaks }
 
 test "one parameter of many takes few calls, and the others still compensate" {
   report = trial().search(Options { only: ["ratio"] })
@@ -63,6 +63,12 @@ test "a decay's rate doesn't pay for the ridge that the others are on" {
   k = report.intervals[1]
   expect is_at(k.lower, :bound, 0.0) and is_at(k.upper, :crossing, 0.1298)
   expect report.calls < 120_000
+}
+
+test "a higher peak that the first fit's probes touch counts, though its curve is skipped" {
+  report = twin_peaks(3.0).search(Options { only: ["b"] })
+  expect report.log_likelihood.is_near(1.099, 0.001) and report.restarts == 1
+  expect crosses_at(report.intervals[0], -1.96, 1.96)
 }
 
 test "a fixed parameter keeps its one point, named or not" {
