@@ -43,7 +43,7 @@
 - A parameter that moves and comes back still counts as compensating. A derived quantity lists every parameter that moved, including those in its formula.
 - Names have to be different across parameters and derived quantities.
 - A quantity is finished as a whole, once both of its ends have had their checks against every curve so far. Until then its curve is just the best fit. That goes for a parameter that was already walked for an earlier quantity's formula too.
-- A finished end becomes `out_of_calls` if the search would move it for a later good fit, and has no calls left. That's a fit that a later walk or check has arrived at, even if its curve isn't returned. The trials within a refit don't count, just as they don't in a full search.
+- A finished end becomes `out_of_calls` if the search would move it for a later good fit, and has no calls left. That's a fit that a later walk or check has arrived at, even if its curve isn't returned. The trials within a refit don't count, just as they don't in a full search, and nor does a fit that only places the same jump more finely.
 - In a cut-short report, a derived quantity that has no finite value yet is unfinished, since a later curve may give it one.
 - The parameters that `out_of_calls` holds have the highest score so far, leaving out any that was found to be rounding error. The calls may have run out before that could be checked.
 - `unknown_name` and `repeated_name` hold the first name in `only` that's at fault.

@@ -1,8 +1,14 @@
 // Counts and limits the calls of the log-likelihood. Every one of them goes through here.
+import ./report { Point }
 
 // Ends whatever work wanted another call. It never leaves this package, so a search inside the
 // caller's model can't be mistaken for this one.
-pub data OutOfCalls {}
+pub data OutOfCalls {
+  // The fits that this work had found, which may still contradict a limit that was finished.
+  fits: List<Point> = [],
+}
+
+pub fn OutOfCalls.having(self, fits: [Point]) -> OutOfCalls { OutOfCalls { fits: @fits + fits } }
 
 pub type Budget { pub readonly calls: Int, pub readonly max_calls: Int }
   // Rule 14.

@@ -100,12 +100,13 @@ fn scout<E>(
   quiet = fenced(region, from, options.tolerance, noise, objective)
   base = Summit.new(quiet, from, axes, max(2.0, 10.0 * tolerance), effort)
 
+  coarse = Options { ..options, points_per_side: 1 }
   var best = copy from, best_assured = from.score - noise_margin * noise
   for index, range in ranges {
     if not range.is_free() { continue }
     for side in [-1.0, 1.0] {
       quantity = Quantity.of_parameter(base, index)
-      var walk = Walk.new(base, quantity, side, Options { ..options, points_per_side: 1 })
+      var walk = Walk.new(base, quantity, side, coarse)
       _ = walk.run(base, objective)
       for trial in walk.path[1..].map(Trial.of) {
         if trial.score <= best_assured { continue }

@@ -106,7 +106,8 @@ fn finish_in_order<E>(
       derived,
       options,
       objective,
-    ) catch OutOfCalls(_) {
+    ) catch OutOfCalls(cut) {
+      withdraw_unfinished(summit, edit finished, cut.fits + fits_on(tracks, leads), objective)
       for later in wanted[done..] { set_aside(summit, edit finished, later, :out_of_calls) }
       return (finished, true)
     }
@@ -118,6 +119,71 @@ fn finish_in_order<E>(
   (tracks, false)
 }
 
+// Returns the points of the walks, and the peaks that they've passed.
+fn fits_on(tracks: [Track], leads: [Lead]) -> List<Point> {
+  var fits = List<Point>()
+  for track in tracks {
+    if track is :walked([down, up]) { fits.extend(down.walk.path + up.walk.path) }
+  }
+
+  for lead in leads {
+    if lead is :peak(peak) { fits.push(peak.point(0.0)) }
+  }
+
+  fits
+}
+
+// Leaves open each end that the search would move for one of these fits, if it had any calls left.
+fn withdraw_unfinished<E>(
+  summit: Summit,
+  edit tracks: [Track],
+  fits: [Point],
+  objective: fn([F64]) -> F64 fails E | OutOfCalls,
+) {
+  proved require all_fit(tracks, summit)
+  claim if succeeds {
+    all_fit(tracks, summit) and are_withdrawn_from(tracks, old tracks)
+  }
+
+  good_fits = fits.filter(fit => summit.zone(fit.log_likelihood) == :inside)
+  if good_fits.any(fit => fit.parameters.size != summit.best.values.size) {
+    panic("a fit has every parameter")
+  }
+
+  for edit track in tracks {
+    :walked(legs) = edit track else continue
+    legs[0].withdraw_if_unfinished(summit, good_fits, objective)
+    legs[1].withdraw_if_unfinished(summit, good_fits, objective)
+  }
+}
+
+fn Leg.withdraw_if_unfinished<E>(
+  edit self,
+  summit: Summit,
+  good_fits: [Point],
+  objective: fn([F64]) -> F64 fails E | OutOfCalls,
+) {
+  proved require @suits(summit) and have_parameters(good_fits, summit.size())
+  claim if succeeds { @suits(summit) and @is_withdrawn_from(old self) }
+
+  // Rule 15.
+  claim if succeeds {
+    every fit in good_fits { @admits(fit.parameters) or @is_only_refined_by(fit) }
+  }
+
+  contrary = good_fits.filter(fit => not @is_only_refined_by(fit))
+  var moving = copy self
+  is_unfinished = moving.reopen(summit, contrary, objective) catch OutOfCalls(_) { true }
+  if is_unfinished {
+    @end = End { label: :open(:out_of_calls), reached: @walk.last().value }
+  }
+}
+
+// A limit at a jump isn't worth giving up for a fit that places the jump more finely.
+fn Leg.is_only_refined_by(self, fit: Point) -> Bool {
+  @walk.is_short_of_jump(@walk.quantity.at(fit.parameters))
+}
+
 // Walks the quantity at `index`, and checks every end so far against every curve so far.
 fn finish<E>(
   summit: Summit,
@@ -126,7 +192,7 @@ fn finish<E>(
   index: Size,
   derived: [Derived],
   options: Options,
-  objective: fn([F64]) -> F64 fails E,
+  objective: fn([F64]) -> F64 fails E | OutOfCalls,
 ) {
   proved require index < tracks.size
     and all_fit(tracks, summit)
@@ -199,7 +265,7 @@ fn walk<E>(
   index: Size,
   derived: [Derived],
   options: Options,
-  objective: fn([F64]) -> F64 fails E,
+  objective: fn([F64]) -> F64 fails E | OutOfCalls,
 ) {
   proved require index < tracks.size
     and all_fit(tracks, summit)
@@ -234,7 +300,7 @@ fn reconcile<E>(
   edit tracks: [Track],
   edit leads: List<Lead>,
   options: Options,
-  objective: fn([F64]) -> F64 fails E,
+  objective: fn([F64]) -> F64 fails E | OutOfCalls,
 ) {
   proved require all_fit(tracks, summit) and all_suit(leads, summit)
   claim if succeeds {
@@ -308,7 +374,7 @@ fn walk_both_ways<E>(
   summit: Summit,
   quantity: Quantity,
   options: Options,
-  objective: fn([F64]) -> F64 fails E,
+  objective: fn([F64]) -> F64 fails E | OutOfCalls,
 ) -> Track {
   proved require quantity.suits(summit.region.ranges)
   claim if succeeds { result.suits(summit) and result.walks(quantity.source) }
@@ -316,8 +382,10 @@ fn walk_both_ways<E>(
 
   var down = Walk.new(summit, quantity, -1.0, options)
   var up = Walk.new(summit, quantity, 1.0, options)
-  lower = down.run(summit, objective)
-  upper = up.run(summit, objective)
+  (lower, upper) = (down.run(summit, objective), up.run(summit, objective)) catch OutOfCalls(cut) {
+    fail cut.having(down.path + up.path)
+  }
+
   :walked([Leg { walk: down, end: lower }, Leg { walk: up, end: upper }])
 }
 
@@ -420,7 +488,7 @@ fn follow_leads<E>(
   edit tracks: [Track],
   leads: [Lead],
   options: Options,
-  objective: fn([F64]) -> F64 fails E,
+  objective: fn([F64]) -> F64 fails E | OutOfCalls,
 ) -> Bool {
   proved require all_fit(tracks, summit) and all_suit(leads, summit)
   claim if succeeds { all_fit(tracks, summit) }
@@ -467,7 +535,7 @@ fn Leg.follow<E>(
   summit: Summit,
   leads: [Lead],
   options: Options,
-  objective: fn([F64]) -> F64 fails E,
+  objective: fn([F64]) -> F64 fails E | OutOfCalls,
 ) -> Bool {
   proved require @suits(summit) and all_suit(leads, summit)
   claim if succeeds {
@@ -489,7 +557,11 @@ fn Leg.follow<E>(
 
     @followed += 1
     good_fits = @good_fits_from(summit, lead, options, objective)
-    if @reopen(summit, good_fits, objective) { has_reopened = true }
+    has_moved = @reopen(summit, good_fits, objective) catch OutOfCalls(cut) {
+      fail cut.having(good_fits)
+    }
+
+    if has_moved { has_reopened = true }
   }
 
   has_reopened
@@ -521,7 +593,7 @@ fn Leg.good_fits_from<E>(
   summit: Summit,
   lead: Lead,
   options: Options,
-  objective: fn([F64]) -> F64 fails E,
+  objective: fn([F64]) -> F64 fails E | OutOfCalls,
 ) -> List<Point> {
   proved require @walk.suits(summit) and lead.suits(summit)
   claim if succeeds { have_parameters(result, summit.size()) }
@@ -543,7 +615,7 @@ fn Leg.good_fits_from<E>(
     :tip(_) => []
     :peak(peak) => {
       var descent = Walk.new(peak, @walk.quantity.around(peak), @walk.side, options)
-      _ = descent.run(peak, objective)
+      _ = descent.run(peak, objective) catch OutOfCalls(cut) { fail cut.having(descent.path) }
 
       // The descent may stray onto the summit's ridge, so the straight way is tried as well.
       distance = @end.reached - descent.path[0].value
@@ -554,7 +626,13 @@ fn Leg.good_fits_from<E>(
       }
 
       starts: List<Vector> = [descent.last().parameters, straight]
-      descent.path + starts.map(start => @walk.refit_beyond(summit, start, objective))
+      beyond = starts.map(
+        start => @walk.refit_beyond(summit, start, objective)
+      ) catch OutOfCalls(cut) {
+        fail cut.having(descent.path)
+      }
+
+      descent.path + beyond
     }
   }
 
@@ -562,7 +640,9 @@ fn Leg.good_fits_from<E>(
     @walk.is_past(fit.value, @end.reached)
       and not @walk.is_short_of_jump(fit.value)
       and summit.is_good_fit(fit, objective)
-  })
+  }) catch OutOfCalls(cut) {
+    fail cut.having(fits)
+  }
 }
 
 // Walks on from the furthest of some good fits, if it contradicts this end. Returns whether the

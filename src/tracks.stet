@@ -43,6 +43,20 @@ spec fn end_alike(tracks: [Track], others: [Track]) -> Bool {
   }
 }
 
+spec fn Leg.is_withdrawn_from(self, other: Leg) -> Bool {
+  identical(@walk, other.walk) and (identical(@end, other.end) or @end.label is :open(_))
+}
+
+// Says that they have the same curves, and that each end is the same or has been left open.
+spec fn are_withdrawn_from(tracks: [Track], others: [Track]) -> Bool {
+  tracks.size == others.size and every i in 0..tracks.size {
+    match (tracks[i], others[i]) {
+      (:walked(a), :walked(b)) => a[0].is_withdrawn_from(b[0]) and a[1].is_withdrawn_from(b[1])
+      else => identical(tracks[i], others[i])
+    }
+  }
+}
+
 spec fn Track.walks(self, source: Source) -> Bool {
   :walked(legs) = self else return false
   identical(legs[0].walk.quantity.source, source)

@@ -1,6 +1,6 @@
 // Searches that may only call the model so many times.
-import likelihood { End, Options, Problem, Report, profile, summary }
-import ./helpers { bell, crosses_at, free, is_at, is_left, is_unbounded, labels }
+import likelihood { Derived, End, Options, Problem, Report, profile, summary }
+import ./helpers { bell, crosses_at, free, is_at, is_left, is_unbounded, labels, z }
 import ./models { Model, arms, decay, example, pole, trial, twin_peaks }
 
 fn is_unfinished(end: End) -> Bool { end.label == :open(:out_of_calls) }
@@ -162,6 +162,70 @@ test "nor is one that a later walk finds, even if there were no calls left to ch
     List.filled_by(model.search().calls / 7, i => 7 * i + 1),
     report => { expect report.log_likelihood.is_near(1.0, 0.001) },
   )
+}
+
+// The second parameter's curve passes over a lesser peak, where the first is less well known.
+fn lesser_peak(p: [F64]) -> F64 {
+  max(bell(p[0]) + bell(p[1]), -0.3 + bell(p[0] / 2.0) + bell((p[1] - 1.4) / 0.2))
+}
+
+test "a limit that a later quantity's peak is wider than is open until it has been moved" {
+  set_time_limit(120s)
+  model = Model { parameters: [free("a", 0.0), free("b", 0.0)], score: lesser_peak }
+  (alone, full) = (model.search(Options { only: ["a"] }), model.search())
+  expect crosses_at(alone.intervals[0], -z, z) and crosses_at(full.intervals[0], -3.601, 3.601)
+
+  var withdrawals = 0
+  for max_calls in alone.calls..full.calls by 7 {
+    var good_values = List<F64>()
+    _ = profile(
+      model.parameters,
+      p => {
+        if lesser_peak(p) > -1.9 { good_values.push(p[0]) }
+        lesser_peak(p)
+      },
+      options: Options { max_calls },
+    )
+
+    a = model.search(Options { max_calls }).intervals[0]
+    for (end, side) in [(a.lower, -1.0), (a.upper, 1.0)] {
+      // The trials of a refit that's under way may be up to a stride past the fits that count.
+      furthest = good_values.map(value => side * value).max_by(value => value) else 0.0
+      if is_unfinished(end) {
+        expect furthest > z
+        withdrawals += 1
+      } else {
+        expect is_at(end, :crossing, side * z) and furthest < z + 0.8
+      }
+    }
+  }
+
+  expect withdrawals > 0
+}
+
+fn plain(p: [F64]) -> F64 { bell(p[0]) + bell(p[1] - 1.0) }
+fn never_finite(_p: [F64]) -> F64 { F64.infinity() }
+
+test "a quantity that has no finite value yet is unfinished, since a later curve may give it one" {
+  derived = [Derived { name: "it", formula: never_finite }]
+  model = Model { parameters: [free("a", 0.0), free("b", 1.0)], score: plain, derived }
+  max_calls = model.search(Options { only: ["a", "b"] }).calls - 1
+  it = model.search(Options { only: ["it", "a", "b"], max_calls }).intervals[2]
+  expect is_unfinished(it.lower) and is_unbounded(it.upper)
+}
+
+fn penalized(p: [F64]) -> F64 {
+  if p[0] < 0.0 or p[1] < 0.0 { -1e10 } else { bell(p[0] - 0.3) + bell(p[1] - 0.2 - p[0] / 2.0) }
+}
+
+fn twice(p: [F64]) -> F64 { 2.0 * p[0] }
+
+test "a limit at a penalty is kept while later walks run into the same one" {
+  derived = [Derived { name: "twice", formula: twice }]
+  model = Model { parameters: [free("a", 1.0), free("b", 1.0)], score: penalized, derived }
+  (least, most) = (model.search(Options { only: ["a"] }).calls, model.search().calls)
+  report = model.search(Options { max_calls: least + (most - least) * each(0..20) / 20 })
+  expect is_at(report.intervals[0].lower, :crossing, 0.0)
 }
 
 test "a ridge's open ends are never limits" {

@@ -90,7 +90,16 @@ pub fn expect_sound(
   expect report.intervals.map(interval => interval.name)
     == parameters.map(parameter => parameter.name) + derived.map(quantity => quantity.name)
   for index, interval in report.intervals {
-    expect interval.estimate == quantities_at(report.parameters, derived)[index]
+    estimate = quantities_at(report.parameters, derived)[index]
+
+    // Only a quantity that wasn't asked for may have no estimate.
+    if estimate.is_nan() {
+      expect interval.estimate.is_nan() and is_left(interval, :not_asked)
+      expect interval.curve.map(point => point.parameters) == [report.parameters]
+      continue
+    }
+
+    expect interval.estimate == estimate
     expect interval.lower.reached <= interval.estimate <= interval.upper.reached
     expect interval.curve.any(point => point.parameters == report.parameters)
     expect interval.curve.size == 1 or interval.lower.label != :open(:not_asked)

@@ -63,3 +63,31 @@ test "an erratic model on awkward parameters gets a sound report or an honest fa
 
   expect_sound(report, parameters, p => erratic(p, kind), [derived])
 }
+
+test "so it does if some quantities are named, and the calls run out" {
+  var rng = random.new(each(0..600))
+  parameters = ["a", "b", "c"].map(name => awkward_parameter(edit rng, name))
+  kind = rng.below(8)
+  derived = Derived { name: "d", formula: erratic(_, rng.below(8)) }
+  names: List<Text> = ["a", "b", "c", "d"]
+  only = rng.sample(names, rng.between(0, 4))
+  max_calls = F64.pow(10.0, 1.0 + 4.0 * rng.float()).to_int_clamped(1, 100_000)
+  options = Options { max_steps: 40, max_iterations: 20, max_restarts: 5, only, max_calls }
+  var calls = 0
+  report = profile(parameters, p => {
+    calls += 1
+    expect calls <= max_calls and is_allowed(parameters, p)
+    erratic(p, kind)
+  }, [derived], options) catch Problem(problem) {
+    match problem {
+      :out_of_calls(values) => expect calls == max_calls and is_allowed(parameters, values)
+      :bad_derived(_) => expect only.is_empty() or only.has("d")
+      else => expect problem is :no_score_at_start | :no_maximum(_) | :score_too_large(_)
+    }
+
+    return
+  }
+
+  expect report.calls == calls and (calls == max_calls or not report.is_cut_short)
+  expect_sound(report, parameters, p => erratic(p, kind), [derived])
+}
