@@ -21,6 +21,7 @@ pub fn profile_of_stand_in(
   // The claims about a report are on `survey_from_best`, and this shows that `profile` passes it
   // on.
   claim if succeeds { is_sound(result, parameters, derived) }
+  claim if succeeds and options.max_calls is some(most) { result.calls <= max(most, 0) }
 
   profile(parameters, p => score + (p.first() else 0.0), derived, options)
 }

@@ -23,7 +23,17 @@ pub fn Budget.spend_on<E>(
   values: [F64],
   log_likelihood: fn([F64]) -> F64 fails E,
 ) -> F64 {
+  // Each call is counted, even if it fails, and its score is passed on as it is.
+  claim @max_calls == old @max_calls
+  claim call_model.calls.size == @calls - old @calls
+  claim if succeeds { last call_model returned found and identical(found, result) }
+
   if @calls >= @max_calls { fail OutOfCalls {} }
   @calls += 1
+  call_model(values, log_likelihood)
+}
+
+// A claim can count the calls of this, but not those of a parameter.
+fn call_model<E>(values: [F64], log_likelihood: fn([F64]) -> F64 fails E) -> F64 {
   log_likelihood(values)
 }

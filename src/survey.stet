@@ -12,10 +12,11 @@ import ./promises {
   admits, can_move, ends_with_curve, has_true_bounds, is_centered, is_complete, is_good, is_sound,
 }
 import ./quantity { Quantity, Source }
+import ./region { Trial }
 import ./report { End, Interval, Point, Reason, Report, have_parameters, is_same_end }
 import ./summit { Summit }
 import ./terrain { Lead, add_leads, all_suit, have_real_peaks }
-import ./vectors { Vector, moved, toward }
+import ./vectors { moved, toward }
 import ./walk { Walk }
 
 // A walk that has ended, and how.
@@ -59,10 +60,11 @@ internal fn survey<E>(
   names = parameters.map(parameter => parameter.name) + derived.map(quantity => quantity.name)
   wanted = find_wanted(names, options.only)
   (traced, is_cut_short) = finish_in_order(summit, wanted, derived, options, objective)
+  spec whole = traced
   var tracks = traced
-  for index in 0..tracks.size {
-    if not wanted.has(index) { set_aside(summit, edit tracks, index, :not_asked) }
-  }
+  unwanted = List.filled_by(tracks.size, i => Size(i)).filter(index => not wanted.has(index))
+  set_aside(summit, edit tracks, unwanted, :not_asked)
+  proof still_ready(tracks, whole, summit, derived)
 
   report = report_on(summit, tracks, parameters, derived, names, options)
   if report.intervals[parameters.size..].first_where(has_no_value) is some(interval) {
@@ -98,6 +100,10 @@ fn finish_in_order<E>(
   var tracks = first_tracks(summit, derived), leads = List<Lead>()
   var finished = copy tracks
   for done, index in wanted {
+    invariant are_ready(tracks, summit, derived) and are_real(tracks, summit, objective)
+    invariant are_ready(finished, summit, derived) and are_real(finished, summit, objective)
+    invariant all_suit(leads, summit) and have_real_peaks(leads, objective)
+
     finish(
       summit,
       edit tracks,
@@ -107,8 +113,14 @@ fn finish_in_order<E>(
       options,
       objective,
     ) catch OutOfCalls(cut) {
+      spec whole = finished
       withdraw_unfinished(summit, edit finished, cut.fits + fits_on(tracks, leads), objective)
-      for later in wanted[done..] { set_aside(summit, edit finished, later, :out_of_calls) }
+      proof still_ready(finished, whole, summit, derived)
+      prove are_real(finished, summit, objective)
+
+      spec withdrawn = finished
+      set_aside(summit, edit finished, wanted[done..], :out_of_calls)
+      proof still_ready(finished, withdrawn, summit, derived)
       return (finished, true)
     }
 
@@ -142,7 +154,7 @@ fn withdraw_unfinished<E>(
 ) {
   proved require all_fit(tracks, summit)
   claim if succeeds {
-    all_fit(tracks, summit) and are_withdrawn_from(tracks, old tracks)
+    all_fit(tracks, summit) and are_left_of(tracks, old tracks, summit)
   }
 
   good_fits = fits.filter(fit => summit.zone(fit.log_likelihood) == :inside)
@@ -217,7 +229,7 @@ fn finish<E>(
 }
 
 fn first_tracks(summit: Summit, derived: [Derived]) -> List<Track> {
-  claim all_fit(result, summit) and are_for(result, summit, derived)
+  claim are_ready(result, summit, derived) and every track in result { track is not :walked(_) }
 
   values = summit.best.values
   List.filled_by(values.size + derived.size, index => {
@@ -249,12 +261,17 @@ fn tracks_needed(summit: Summit, tracks: [Track], index: Size, derived: [Derived
   needed + [index]
 }
 
-// Leaves a quantity with only its estimate. A fixed parameter keeps its interval.
-fn set_aside(summit: Summit, edit tracks: [Track], index: Size, reason: Reason) {
-  proved require index < tracks.size
+// Leaves each of these quantities with only its estimate. A fixed parameter keeps its interval.
+fn set_aside(summit: Summit, edit tracks: [Track], indexes: [Size], reason: Reason) {
+  proved require all_fit(tracks, summit) and every index in indexes { index < tracks.size }
+  claim all_fit(tracks, summit) and are_left_of(tracks, old tracks, summit)
 
-  if index < summit.best.values.size and tracks[index] is :unmoving(_) { return }
-  tracks[index] = :unwalked(tracks[index].estimate(), reason)
+  for index in indexes {
+    invariant all_fit(tracks, summit) and are_left_of(tracks, old tracks, summit)
+
+    if index < summit.best.values.size and tracks[index] is :unmoving(_) { continue }
+    tracks[index] = :unwalked(tracks[index].estimate(), reason)
+  }
 }
 
 // Walks the quantity at `index`, unless it has been walked or can't move.
@@ -332,6 +349,7 @@ fn reconcile<E>(
     if reopen_contradicted(summit, edit tracks, objective) { continue }
     spec checked = tracks
     gather_leads(summit, edit tracks, edit leads, objective)
+    prove if are_real(checked, summit, objective) { are_real(tracks, summit, objective) }
     if not follow_leads(summit, edit tracks, leads, options, objective) {
       proof still_agree(tracks, checked, summit)
       return
@@ -613,36 +631,56 @@ fn Leg.good_fits_from<E>(
       @walk.pull_beyond(summit, toward(start, @walk.last().parameters, 0.3), objective),
     ]
     :tip(_) => []
-    :peak(peak) => {
-      var descent = Walk.new(peak, @walk.quantity.around(peak), @walk.side, options)
-      _ = descent.run(peak, objective) catch OutOfCalls(cut) { fail cut.having(descent.path) }
-
-      // The descent may stray onto the summit's ridge, so the straight way is tried as well.
-      distance = @end.reached - descent.path[0].value
-      straight = if distance.is_finite() {
-        moved(peak.best.values, descent.quantity.tangent(peak), distance)
-      } else {
-        moved(peak.best.values, moved(@walk.last().parameters, summit.best.values, -1.0), 1.0)
-      }
-
-      starts: List<Vector> = [descent.last().parameters, straight]
-      beyond = starts.map(
-        start => @walk.refit_beyond(summit, start, objective)
-      ) catch OutOfCalls(cut) {
-        fail cut.having(descent.path)
-      }
-
-      descent.path + beyond
-    }
+    :peak(peak) => @descend_from(summit, peak, options, objective)
   }
 
-  fits.filter(fit => {
-    @walk.is_past(fit.value, @end.reached)
-      and not @walk.is_short_of_jump(fit.value)
-      and summit.is_good_fit(fit, objective)
-  }) catch OutOfCalls(cut) {
+  var good_fits = List<Point>()
+  for fit in fits {
+    invariant have_parameters(good_fits, summit.size())
+    invariant if lead.is_real(objective) { summit.can_show_all(good_fits, objective) }
+
+    if not @walk.is_past(fit.value, @end.reached) or @walk.is_short_of_jump(fit.value) { continue }
+    is_sure = summit.is_good_fit(fit, objective) catch OutOfCalls(cut) { fail cut.having(fits) }
+    if is_sure { good_fits.push(fit) }
+  }
+
+  good_fits
+}
+
+// Returns the fits on a walk from a lesser peak toward this end, and some refits just past the end.
+fn Leg.descend_from<E>(
+  self,
+  summit: Summit,
+  peak: Summit,
+  options: Options,
+  objective: fn([F64]) -> F64 fails E | OutOfCalls,
+) -> List<Point> {
+  proved require @walk.suits(summit) and identical(peak.region.ranges, summit.region.ranges)
+  claim if succeeds { have_parameters(result, summit.size()) }
+  claim if succeeds and peak.best.is_real(objective) {
+    every fit in result { Trial.of(fit).is_real(objective) }
+  }
+
+  var descent = Walk.new(peak, @walk.quantity.around(peak), @walk.side, options)
+  _ = descent.run(peak, objective) catch OutOfCalls(cut) { fail cut.having(descent.path) }
+
+  // The descent may stray onto the summit's ridge, so the straight way is tried as well.
+  distance = @end.reached - descent.path[0].value
+  straight = if distance.is_finite() {
+    moved(peak.best.values, descent.quantity.tangent(peak), distance)
+  } else {
+    moved(peak.best.values, moved(@walk.last().parameters, summit.best.values, -1.0), 1.0)
+  }
+
+  var fits = copy descent.path
+  {
+    fits.push(@walk.refit_beyond(summit, descent.last().parameters, objective))
+    fits.push(@walk.refit_beyond(summit, straight, objective))
+  } catch OutOfCalls(cut) {
     fail cut.having(fits)
   }
+
+  fits
 }
 
 // Walks on from the furthest of some good fits, if it contradicts this end. Returns whether the

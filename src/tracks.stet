@@ -47,11 +47,13 @@ spec fn Leg.is_withdrawn_from(self, other: Leg) -> Bool {
   identical(@walk, other.walk) and (identical(@end, other.end) or @end.label is :open(_))
 }
 
-// Says that they have the same curves, and that each end is the same or has been left open.
-spec fn are_withdrawn_from(tracks: [Track], others: [Track]) -> Bool {
+// Says that each track is as it was, or has had an end left open, or has only its estimate left.
+spec fn are_left_of(tracks: [Track], others: [Track], summit: Summit) -> Bool {
   tracks.size == others.size and every i in 0..tracks.size {
     match (tracks[i], others[i]) {
       (:walked(a), :walked(b)) => a[0].is_withdrawn_from(b[0]) and a[1].is_withdrawn_from(b[1])
+      (:unwalked(_, _), :unmoving(_)) => i >= summit.size()
+      (:unwalked(_, _), _) => true
       else => identical(tracks[i], others[i])
     }
   }
@@ -176,13 +178,54 @@ spec fn is_report_on(report: Report, tracks: [Track], summit: Summit) -> Bool {
     and every i in 0..tracks.size { tracks[i].is_shown_by(summit, report.intervals[i]) }
 }
 
+proof fn still_ready(tracks: [Track], before: [Track], summit: Summit, derived: [Derived]) {
+  require all_fit(tracks, summit), are_left_of(tracks, before, summit)
+  require are_ready(before, summit, derived)
+  claim are_ready(tracks, summit, derived)
+
+  still_agree(tracks, before, summit)
+}
+
 proof fn still_agree(tracks: [Track], before: [Track], summit: Summit) {
-  require end_alike(tracks, before), agree(before, summit)
+  require all_fit(before, summit), agree(before, summit), are_left_of(tracks, before, summit)
   claim agree(tracks, summit)
 
   prove every i in 0..tracks.size {
-    identical(tracks[i].points(summit), before[i].points(summit))
+    every point in tracks[i].points(summit) {
+      if summit.zone(point.log_likelihood) == :inside {
+        every other in tracks { other.admits(point.parameters) }
+      }
+    }
+  } by {
+    still_admitted(tracks, before, summit, i)
   }
+}
+
+proof fn still_admitted(tracks: [Track], before: [Track], summit: Summit, at: Int) {
+  require all_fit(before, summit), agree(before, summit), are_left_of(tracks, before, summit)
+  require 0 <= at < tracks.size
+  claim every point in tracks[at].points(summit) {
+    if summit.zone(point.log_likelihood) == :inside {
+      every other in tracks { other.admits(point.parameters) }
+    }
+  } by {
+    if summit.zone(point.log_likelihood) == :inside {
+      if tracks[at] is :walked(_) {
+        prove identical(tracks[at].points(summit), before[at].points(summit))
+        admitted_by_less(tracks, before, summit, point.parameters)
+      } else {
+        // All that's left is the summit, which was on the curve before.
+        center = if before[at] is :walked(legs) { legs[0].walk.path.size - 1 } else { 0 }
+        prove identical(Trial.of(before[at].points(summit)[center]), summit.best)
+        admitted_by_less(tracks, before, summit, point.parameters)
+      }
+    }
+  }
+}
+
+proof fn admitted_by_less(tracks: [Track], before: [Track], summit: Summit, values: [F64]) {
+  require are_left_of(tracks, before, summit), every track in before { track.admits(values) }
+  claim every track in tracks { track.admits(values) }
 }
 
 proof fn report_admits(
