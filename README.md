@@ -56,9 +56,11 @@ demo/main.stet has a model that its data can't pin down. Run it with `stet run d
 | `least_strength` | 0.05 | The weakest compensation to report |
 | `reach` | 1e6 | How far to follow a level score, as a multiple of the quantity's size |
 | `max_steps`, `max_iterations`, `max_restarts` | 200, 500, 50 | The limits for one end, one fit and the whole search |
+| `only` | `[]` | The names of the quantities that you want, most important first. Empty means all, in their usual order |
+| `max_calls` | `none` | The most calls of the log-likelihood in the whole search, whatever they're for |
 
 ## What comes out
-A `Report` has the best fit's `parameters` and `log_likelihood`, and the `intervals`: the parameters' first, and then the derived quantities'. If the search found a better fit than your start, `is_improved` is true, and every interval is measured from that fit. If the fit keeps improving ever further out along a ridge, the estimate is a point on it past which there's next to nothing to gain. Its size then means nothing, and the end on that side is open.
+A `Report` has the best fit's `parameters` and `log_likelihood`, and the `intervals`: the parameters' first, and then the derived quantities'. If the search found a better fit than your start, `is_improved` is true, and every interval is measured from that fit. `calls` is how often your model was called, and `is_cut_short` is true if the search wanted more than `max_calls`. If the fit keeps improving ever further out along a ridge, the estimate is a point on it past which there's next to nothing to gain. Its size then means nothing, and the end on that side is open.
 
 An `Interval` has an `estimate`, a `lower` and an `upper` end, and the `curve` between them, whose points each hold a value, its score and all the refitted parameters. An end's `limit()` is none if it's open, `reached` is where its walk stopped, and `label` says why:
 
@@ -70,15 +72,48 @@ An `Interval` has an `estimate`, a `lower` and an `upper` end, and the `curve` b
 | `:open(:no_score)` | The walk ran into parameters with no finite score |
 | `:open(:stalled)` | A derived quantity couldn't be pulled any further |
 | `:open(:out_of_steps)`, `:open(:unsettled)` | The walk ran out of steps, or a refit ran out of iterations |
+| `:open(:not_asked)` | `only` doesn't name this quantity |
+| `:open(:out_of_calls)` | `max_calls` ran out before this end was finished |
 
 A derived quantity may be infinite at the best fit, as a risk ratio is when one arm had no events. That infinity is then its estimate, the end on that side is `out_of_reach`, and the other end is found as usual.
 
-An end's `compensations` name the other parameters that moved on the way, strongest first. Each has its largest `shift`, and a `strength`, which is that shift as a fraction of its own error bar.
+An end's `compensations` name the other parameters that moved on the way, strongest first. Each has its largest `shift`, and a `strength`, which is that shift as a fraction of its own error bar. For a parameter with no crossing in the report, such as one that wasn't asked for, that's the smaller error bar that it would have with the others held still.
 
-`profile` fails with a `Problem` if the input is invalid, if it finds no maximum, or if a derived quantity is NaN at the best fit or finite at no good fit that it finds (src/problem.stet).
+`profile` fails with a `Problem` if the input is invalid, if it finds no maximum, if the calls run out before it has a best fit, or if a derived quantity that you asked for is NaN at the best fit or finite at no good fit that it finds (src/problem.stet).
+
+## Fewer intervals, or fewer calls
+`only` and `max_calls` work alone or together. With the parameters above, and its closure and list named `model` and `derived`:
+
+```stet
+only: List<Text> = ["spread", "variation"]
+report = likelihood.profile(parameters, model, derived, Options { only, max_calls: 1500 })
+
+// To finish a report that was cut short, run again from its best fit, naming what's left.
+if report.is_cut_short {
+  fitted = List.filled_by(parameters.size, i => {
+    Parameter { ..parameters[i], start: report.parameters[i] }
+  })
+
+  left = only.filter(name => {
+    report.interval(name) is some(found)
+      and [found.lower.label, found.upper.label].has(:open(:out_of_calls))
+  })
+
+  rest = likelihood.profile(fitted, model, derived, Options { only: left })
+  Console.print(likelihood.summary(rest))
+}
+```
+
+The report still lists every quantity in its usual place. One that you didn't name has its estimate, a curve of just the best fit, and both ends open as `not_asked`, and the summary leaves it out. A parameter that you didn't name is still refitted, and a fixed one keeps its one-point interval. A derived quantity also costs the walks of the parameters in its formula, since those show what its own can't, such as a denominator that may be zero.
+
+Quantities are finished in your order, each with all of its checks, so a later one never takes calls that an earlier one needs. A report that's cut short keeps those that were finished, and leaves each other end open as `out_of_calls`. A finished limit becomes `out_of_calls` too, if a later good fit lies past it and no calls are left to move it. Its summary ends with a line such as "Stopped after 1500 calls." A budget that's enough changes nothing.
+
+If the calls run out before there's a settled best fit, at first or after a better score has been seen, `profile` fails with `out_of_calls`. That holds the best parameters so far, which you can start from.
 
 ## Limits
 The fits are local. A peak that any returned curve passes over counts for every interval, those of derived quantities included. A peak that no curve passes over may be missed, and an interval may then be too narrow. To pass over a peak, a curve's own refitted parameters have to lead across it, so that the score rises again on the way out by more than the tolerance (or 30 times the model's noise, if that's more). That's looked for at each of the curve's points and at 15 places between each pair, so a rise that fits between two of those isn't seen. A higher `points_per_side` looks more closely. A peak that's on none of the curves, and only appears while a quantity is held near its limit, may be missed too. That can happen beside a kink, such as a broken line has wherever its knot passes a reading.
+
+A peak or a separate piece that only a skipped curve would find may be missed, whether `only` left that curve out or the calls ran out first. A limit may then be narrower than a full search's. That's likeliest with kinks and jumps, or a best fit that's far out on a ridge: naming one quantity at a time gave some narrower limit in about one random dose-response fit of 14, and one broken line or change point of 4. A formula's parameters are found by trying it on 128 scattered values of each, within your bounds and out to billions of standard errors. One that only matters in a narrow window may be missed, and its curve is then skipped.
 
 The search doesn't look past a crossing for good fits in a separate piece. A change point's good fits often lie in separate pieces, so in up to one random fit of 20, some interval was too narrow.
 
@@ -88,33 +123,34 @@ Far out on a ridge, rounding inside a model can swamp its score. So it can where
 
 Kinks, walls, jumps and noise are handled by a simplex search, which is slower, and less sure with many parameters or where two walls meet. Make a penalty a constant: if a constraint between parameters only subtracts a little from the score, a walk along it may run out of steps. A penalty doesn't limit a formula that has no values past it, such as the square root of a penalized variance, so use a bound there. Use one too at the far end of a ridge: if rounding swamps the score before the penalty is reached, that end is open.
 
-A smooth model takes about 8,000 calls of the log-likelihood for 5 parameters, 220,000 for 20, 2.4 million for 50 and 17 million for 100. With a cheap model, the last took 36 seconds and 42 MB.
+A smooth model takes about 8,000 calls of the log-likelihood for 5 parameters, 220,000 for 20, 2.4 million for 50 and 17 million for 100. With a cheap model, the last took 36 seconds and 42 MB. A budget about triples that memory, since the finished work is kept as a copy. A trial at 30 sites took 300,000 calls in all, 20,000 for one parameter and 48,000 for one derived quantity.
 
 A ridge that runs on for ever costs far more, since it's followed until rounding sets in. A decay with 4 parameters and a derived half-life took 390,000 calls, and a dose-response curve with 5 parameters took 760,000. Writing the decay's amplitude as a logarithm makes its ridge thin and curved. It gets the same ends, typically in 200,000 calls, and the worst of 2,000 random fits took 1 million, or 1.6 million with the rate as a logarithm too. With two such amplitudes and one rate it's typically 1 million, but one fit of 30 took over 6 million.
 
 ## What's proved and what's tested
 `stet prove` checks these in this folder. Neither `stet add` nor your own release repeats them, so those count as unproved the guards that only the proofs rule out. The proofs take your model's scores as they come. None of them shows that a refit finds the maximum, so none shows that a limit is right, and none shows that a search succeeds.
 
-Proved of every report (src/promises.stet and src/restarts.stet):
+Proved of every report, whole or not (src/promises.stet and src/restarts.stet):
 - No interval rules out a fit that's on any curve and above the cutoff by more than the tolerance. That covers derived quantities, and every parameter that can move. It holds because the search goes on until it finds no such fit, and leaves an end open if it can't walk on.
 - Each curve passes through the best fit at its interval's estimate. An end that isn't a bound is at its curve's last point.
 - A parameter that can move only ends in a bound at the finite bound that you gave it. That the score hadn't already dropped too far on the way there is only tested.
 - The best fit's score is at least your start's. The one exception is a start whose rounding error was measured to be above the tolerance, and then the score is lower by at most ten times that error. The measuring is only tested.
 - At each point of a curve but the best fit, your model gives that score for those parameters, and the score is between the cutoff and the best fit's, to within the tolerance. That the best fit's own score is real is only tested, and so is each point's `value`.
 
-The last two are for a model that has no side effects and always gives the same score for the same values.
+The last two are for a model that has no side effects and always gives the same score for the same values. Counting calls is a side effect, so they're proved of the search that runs inside the counter, and the counter is proved apart to pass each score on as it is.
 
 Proved of each walk (src/labels.stet), about the scores that its refits return:
 - A crossing is a converged refit whose drop is within the tolerance of the required one, or else a jump. At a jump, a converged refit that was aimed right beside the end has a finite score below the cutoff. Where a derived quantity can't be pulled over the jump, that score is of a fit that wasn't refitted, and it's only tested that refits find nothing good past it. "Right beside" is the next float, or within a billionth of the quantity's scale or of the walk's length, if that's finite. So a fall to minus infinity or NaN is never a crossing. Rounding error can look like a jump, and telling the two apart is only tested.
 - A derived quantity's walk only ends in a bound where some free parameter is on a bound, or within a hundred-thousandth of its scale of one. That this bound is what stops it, and that a bound is never missed, are only tested.
-- Each reason for an open end needs its own evidence. `out_of_steps` has no steps left, and `unsettled` has a refit that didn't converge. `no_score` met parameters with no score or no derived value, and `stalled` is a derived quantity that no bound was found to stop. `out_of_reach` is past `reach`, has run out of floats, met too much noise, or is a derived quantity that stopped with a parameter on a bound or at the edge of the noise. For walls and noise, the proof only shows that the test for one said yes at some point in the walk. A limit that's withdrawn later, as `out_of_reach` or `out_of_steps`, is only tested.
-- Before a report is returned, each stretch of each curve has been searched for peaks, and each limit short of a parameter's own bound has been tried against each peak that was found. That's proved of the survey's counts of its progress. Finding the peaks, and following them, are only tested.
+- Each reason for an open end needs its own evidence. `out_of_steps` has no steps left, and `unsettled` has a refit that didn't converge. `no_score` met parameters with no score or no derived value, and `stalled` is a derived quantity that no bound was found to stop. `out_of_reach` is past `reach`, has run out of floats, met too much noise, or is a derived quantity that stopped with a parameter on a bound or at the edge of the noise. For walls and noise, the proof only shows that the test for one said yes at some point in the walk. No walk ends as `not_asked` or `out_of_calls`. A limit that's withdrawn later, as `out_of_reach`, `out_of_steps` or `out_of_calls`, is only tested.
+- Before a quantity counts as finished, each stretch of each curve so far has been searched for peaks, and each limit short of a parameter's own bound has been tried against each peak that was found. That's proved of the survey's counts of its progress. Finding the peaks, and following them, are only tested, and so is it that a cut-short report has limits only for what was finished.
 
 Proved of the whole search:
+- The counter (src/budget.stet) counts each call that it makes of your model, and makes none past `max_calls`. For a stand-in model, a report's `calls` is proved to be within the budget. That every call goes through the counter is only tested.
 - It ends if your model and formulas do. Each loop's bound is proved for any model, and proved.stet puts them together for a stand-in. Nothing is proved of how long it takes, but tests limit the calls on smooth models and on ridges.
-- No index is out of range and no integer overflows, apart from one count that would take 2^56 steps. Five `panic` calls remain: the check below, and four that only a bug in this package could reach. That they aren't reached is only tested.
+- No index is out of range and no integer overflows, apart from one count that would take 2^56 steps. Six `panic` calls remain: the check below, and five that only a bug in this package could reach. That they aren't reached is only tested.
 - The step that confines trial values to their ranges moves no fixed parameter and breaks no bound.
 
 Checked on every call of your log-likelihood after the first, which is at your start: its values are within their bounds and the fixed ones are unchanged. During the walks, a score that beats the best fit by more than the tolerance either starts the search again or, if it may be only rounding error, is thrown away.
 
-Only tested, besides the above: that the limits are right and unbounded ends are open; that a penalty's limit is found; that an infinite estimate gets its one limit, and is open on its own side; telling rounding error from a real gain or drop; the compensations; and the summary. The tests compare with closed forms, with plain profiles of random models and with the same models written so that nothing cancels, and try erratic models on extreme values.
+Only tested, besides the above: that the limits are right and unbounded ends are open; that a penalty's limit is found; that an infinite estimate gets its one limit, and is open on its own side; telling rounding error from a real gain or drop; which quantities `only` picks, and which parameters are in a formula; the order in which they're finished; that running out of calls makes up no limit and loses no better fit; the compensations; and the summary. The tests try every budget on some small models, compare with closed forms, with plain profiles of random models and with the same models written so that nothing cancels, and try erratic models on extreme values.

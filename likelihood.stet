@@ -24,7 +24,8 @@ pub type Reason = report.Reason
 pub type Compensation = report.Compensation
 pub type Point = report.Point
 
-// Returns an interval for each parameter and each derived quantity.
+// Returns an interval for each parameter and each derived quantity. Its ends are open if the option
+// `only` leaves it out, or if `max_calls` runs out first.
 //
 // `log_likelihood` is given the parameters' values in the same order. It may return NaN or minus
 // infinity where the model makes no sense. If it fails, so does the search, with the same failure.
