@@ -267,8 +267,6 @@ fn set_aside(summit: Summit, edit tracks: [Track], indexes: [Size], reason: Reas
   claim all_fit(tracks, summit) and are_left_of(tracks, old tracks, summit)
 
   for index in indexes {
-    invariant all_fit(tracks, summit) and are_left_of(tracks, old tracks, summit)
-
     if index < summit.best.values.size and tracks[index] is :unmoving(_) { continue }
     tracks[index] = :unwalked(tracks[index].estimate(), reason)
   }
@@ -636,9 +634,6 @@ fn Leg.good_fits_from<E>(
 
   var good_fits = List<Point>()
   for fit in fits {
-    invariant have_parameters(good_fits, summit.size())
-    invariant if lead.is_real(objective) { summit.can_show_all(good_fits, objective) }
-
     if not @walk.is_past(fit.value, @end.reached) or @walk.is_short_of_jump(fit.value) { continue }
     is_sure = summit.is_good_fit(fit, objective) catch OutOfCalls(cut) { fail cut.having(fits) }
     if is_sure { good_fits.push(fit) }

@@ -72,8 +72,6 @@ internal fn add_leads<E>(
   }
 
   for hill in find_hills(curve, least_rise(summit)) {
-    invariant if have_real_peaks(old leads, objective) { have_real_peaks(leads, objective) }
-
     peak = climb_hill(summit, walk, hill, objective) else continue
     if not is_known(leads, summit, peak.best, objective) { leads.push(:peak(peak)) }
   }

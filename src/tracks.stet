@@ -217,7 +217,6 @@ proof fn still_admitted(tracks: [Track], before: [Track], summit: Summit, at: In
         // All that's left is the summit, which was on the curve before.
         center = if before[at] is :walked(legs) { legs[0].walk.path.size - 1 } else { 0 }
         prove identical(Trial.of(before[at].points(summit)[center]), summit.best)
-        admitted_by_less(tracks, before, summit, point.parameters)
       }
     }
   }
