@@ -1,8 +1,8 @@
 # Notes
 
 ## Open questions about the spec
-- **Should a better score that's seen before the walks start the search again?** The first fit's probes may touch a higher peak. With `only`, it does. Without that, the search only moves there if a walk finds it too, since the ends have to stay as they were. If it's cut short before then, it fails with `out_of_calls`, holding that fit.
-- **Does the summary leave out a fixed parameter that I didn't name?** Here it doesn't, since that keeps its interval.
+- **What should a join do when one run undoes a limit of the other's?** The ticket takes each finished interval as it is, but rules 4, 6 and 8 outrank that. Here the end is left open as `out_of_calls`, since it would take calls to move it. So the joined report is cut short, even if neither run had a budget.
+- **Which best fit does a join have if the earlier report's is the better one?** The ticket says the later report's, but rule 4 outranks that. Here it's the earlier one's, if that's better by more than the tolerance.
 
 ## Rules that must always hold
 1. A fixed parameter never moves, and my model is never asked about a value outside my bounds.
@@ -20,15 +20,17 @@
 13. A derived quantity that's infinite at the best fit never costs me the limits that the data does give.
 14. My model is never called more often than my budget allows.
 15. Stopping early never makes up a limit. An end that wasn't finished is open, and says why. All of these rules hold for a report that's cut short.
+16. Joining two reports never calls my model. An end that neither run finished is open, and says why. A joined report is an ordinary one, so these rules hold for it too.
 
 ## Other rules
 - The start is refitted before any walk. It's kept exactly as given unless that gains more than the tolerance. `restarts` counts only the better fits that were moved to after that.
+- A better fit that the first fit's probes touch starts the search again, with or without `only`.
 - "Never worse than my start" is about true scores. A start whose rounding error is above the tolerance is given up for a quiet point, whose computed score may be lower. No other start is ever given up for a lower score, even if the summit above it is noisy.
 - A search that runs out of restarts, or whose fit doesn't settle even after walking ahead along each parameter, fails with `no_maximum` and the best parameters so far. It never returns intervals from a fit that it knows isn't the best.
 - An end whose refit is pressed against parameters with no score is open, unless the best fit is against such a wall too, or the wall is at zero. A wall at zero doesn't count for the best fit either.
 - A penalty is any jump to a finite score below the cutoff. A derived quantity whose formula jumps at the same place is left open. So is one that has no values past the penalty anyway, such as the square root of a penalized variance.
 - A log-likelihood of plus infinity fails with `no_maximum`.
-- A fixed parameter, or one whose bounds are equal, has an interval of one point with both ends labeled `bound`, whether or not it's named or the report is cut short. A derived quantity that's asked for gets the same if no parameter is free, and fails with `bad_derived` if it's then infinite. If it just happens to depend on none of the free ones, its ends are `stalled`.
+- A fixed parameter, or one whose bounds are equal, has an interval of one point with both ends labeled `bound`, whether or not it's named or the report is cut short, and it stays in the summary. A derived quantity that's asked for gets the same if no parameter is free, and fails with `bad_derived` if it's then infinite. If it just happens to depend on none of the free ones, its ends are `stalled`.
 - If every value short of a bound fits and the bound itself doesn't, as with a rate that may be tiny but not zero, the end is that bound. So it is if rounding stops a walk that's closing in on that bound. A derived quantity's end is then its value at the bound, or open if that's infinite.
 - A level score is followed only as far as `reach`, so an end may be open although there's a bound further out.
 - A walk also ends as `out_of_reach` when the floats give out: when some parameter has grown or shrunk by a factor of 1e100, or when the model's rounding error has grown past a tenth of the tolerance, and past 30 times what it is at the best fit.
@@ -47,3 +49,8 @@
 - In a cut-short report, a derived quantity that has no finite value yet is unfinished, since a later curve may give it one.
 - The parameters that `out_of_calls` holds have the highest score so far, leaving out any that was found to be rounding error. The calls may have run out before that could be checked.
 - `unknown_name` and `repeated_name` hold the first name in `only` that's at fault.
+- In a join, the later report's tolerance says whether the best fits are equally good. If they aren't, nothing counts from the report with the worse one, and what it had finished becomes `out_of_calls`.
+- If they're equally good but not the same, the earlier report's intervals keep their limits. They take their estimates from the later fit, which is added to their curves.
+- Before a join counts finished ends, it withdraws each limit that a good fit on any curve of either report is past. If that fit only places the same jump or bound more finely, the limit moves to it instead.
+- It also withdraws a crossing if a lesser peak that only the other run passed over seems to fit beyond it, going by that peak's curvature.
+- Reports whose names match, but that divide them differently into parameters and derived quantities, are `different_searches`.
