@@ -1,4 +1,4 @@
-// Starts everything again whenever a walk finds a better fit.
+// Starts everything again whenever a better fit is found.
 import ./budget { OutOfCalls }
 import ./derived { Derived }
 import ./noise { is_real_gain, noise_at }
@@ -179,9 +179,8 @@ fn survey_under<E>(
     every interval in result.intervals {
       every point in interval.curve {
         is_best_fit(result, point)
-          or (score_under(
-            summit, highest, parameters, point.parameters, log_likelihood,
-          ) returns found and identical(found, point.log_likelihood))
+          or (score_under(summit, parameters, point.parameters, log_likelihood) returns found
+            and identical(found, point.log_likelihood))
       }
     }
   }
@@ -190,35 +189,29 @@ fn survey_under<E>(
     every interval in result.intervals {
       every point in interval.curve {
         if not is_best_fit(result, point)
-            and score_under(
-              summit, highest, parameters, point.parameters, log_likelihood,
-            ) returns found {
+            and score_under(summit, parameters, point.parameters, log_likelihood) returns found {
           found.is_finite() and is_in_range(result, found)
         }
       }
     }
   }
 
-  // The walk that would come across that fit again may be one that isn't asked for.
-  if highest.score > summit.best.score and not options.only.is_empty() {
-    fail BetterFit { trial: highest }
-  }
+  // The first fit's probes touched a higher peak, which the walks might never come across.
+  if highest.score > summit.best.score { fail BetterFit { trial: highest } }
 
   survey(
     summit,
     parameters,
     derived,
     options,
-    trial => score_under(summit, highest, parameters, trial, log_likelihood),
+    trial => score_under(summit, parameters, trial, log_likelihood),
   )
 }
 
 // Every call of the model is watched, so a better fit counts however a walk came across it. A
-// score that may only be better by noise counts as no score. `highest` is the best fit that's
-// known, and if that's not the summit, nothing that was measured so far is worth a report.
+// score that may only be better by noise counts as no score.
 fn score_under<E>(
   summit: Summit,
-  highest: Trial,
   parameters: [Parameter],
   values: [F64],
   log_likelihood: fn([F64]) -> F64 fails E | OutOfCalls,
@@ -228,16 +221,12 @@ fn score_under<E>(
     log_likelihood(values) returns found and identical(found, result)
   }
 
-  found = score(parameters, values, log_likelihood) catch OutOfCalls(cut) {
-    if highest.score > summit.best.score { fail Problem.out_of_calls(highest.values) }
-    fail cut
-  }
-
+  found = score(parameters, values, log_likelihood)
   if not (found > summit.best.score + summit.effort.tolerance) { return found }
 
   trial = Trial { values, score: found }
   is_better = is_better_fit(summit, parameters, trial, log_likelihood) catch OutOfCalls(_) {
-    fail Problem.out_of_calls(if highest.score > found { highest.values } else { trial.values })
+    fail Problem.out_of_calls(trial.values)
   }
 
   if is_better { fail BetterFit { trial } }

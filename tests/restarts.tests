@@ -1,6 +1,6 @@
 // What happens when the start isn't the best fit.
 import likelihood { Options, Problem, profile }
-import ./helpers { bell, expect_sound, free, normal_score, positive, spans, z }
+import ./helpers { bell, crosses_at, expect_sound, free, normal_score, positive, spans, z }
 
 // The second parameter has a peak at 0, and one that's 10 higher at 3, across a shallow dip. The
 // first is centered on the peak's position, and is tighter at the higher peak.
@@ -21,6 +21,22 @@ test "a better fit that a later walk finds changes the earlier intervals too" {
   expect highest <= report.log_likelihood + report.tolerance
   expect spans(report.intervals[0], 0.5 - z / 2.0, 0.5 + z / 2.0)
   expect spans(report.intervals[1], 3.0 - z / 3.0, 3.0 + z / 3.0)
+}
+
+fn narrow_peak(p: [F64]) -> F64 {
+  narrow = (-((p[0] - 4.0).powi(2) + p[1] * p[1]) / 0.08).exp()
+  ((bell(p[0]) + bell(p[1])).exp() + 30.0 * narrow).ln()
+}
+
+test "a higher peak that only the first fit's probes touch starts the search again" {
+  parameters = [free("a", 0.0), free("b", 0.0)]
+  report = profile(parameters, narrow_peak)
+  expect_sound(report, parameters, narrow_peak)
+  expect report.log_likelihood.is_near(3.401, 0.001) and report.restarts == 1
+  expect report.parameters[0].is_near(4.0, 0.008) and report.parameters[1].is_near(0.0, 1e-4)
+  expect crosses_at(report.intervals[0], 3.608, 4.392)
+  expect crosses_at(report.intervals[1], -0.392, 0.392)
+  expect report == profile(parameters, narrow_peak, options: Options { only: ["a", "b"] })
 }
 
 test "a report counts every call, including those before a better fit was found" {
