@@ -4,6 +4,7 @@ pub module
 
 import ./src/budget { Budget }
 import ./src/derived
+import ./src/join as joining
 import ./src/options
 import ./src/parameters
 import ./src/problem
@@ -43,6 +44,17 @@ pub fn profile<E>(
     values => budget.spend_on(values, log_likelihood),
   )
   Report { ..found, calls: budget.calls }
+}
+
+// Returns one report for two runs on the same model, with these parameters and derived quantities.
+// Each interval comes from the report that finished more of its ends, or else from the later one.
+pub fn join(
+  earlier: Report,
+  later: Report,
+  parameters: [Parameter],
+  derived: [Derived] = [],
+) -> Report fails Problem {
+  joining.join(earlier, later, parameters, derived)
 }
 
 // Returns the intervals as a plain-text table.

@@ -22,6 +22,9 @@ pub type Problem =
   | score_too_large(F64)
   // `max_calls` ran out before there was a settled best fit. These are the best parameters so far.
   | out_of_calls(List<F64>)
+  // Two reports can't be joined, since their required drops differ, or one of them isn't of the
+  // quantities that were given, in that order.
+  | different_searches
 
 pub Problem is Shown {
   fn text(self) -> Text {
@@ -35,6 +38,8 @@ pub Problem is Shown {
       :no_maximum(values) => "found no maximum: the log-likelihood was still rising at {values}"
       :score_too_large(score) => "the required drop is lost in rounding a log-likelihood of {score}"
       :out_of_calls(values) => "max_calls ran out before the fit had settled, at {values}"
+      :different_searches =>
+        "the reports differ in their required drops, or aren't of the quantities given"
     }
   }
 }

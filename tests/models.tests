@@ -1,5 +1,5 @@
 // Models that are searched in part, by naming some quantities or by limiting the calls.
-import likelihood { Derived, Options, Parameter, Report, profile }
+import likelihood { Derived, Options, Parameter, Report, join, profile }
 import math
 import ./helpers { bell, curve_score, expect_sound, free, normal_score, positive }
 
@@ -15,12 +15,30 @@ pub fn Model.search(self, options: Options = Options {}) -> Report {
   }, @derived, options)
 
   expect report.calls == calls
+  @check(report)
+  report
+}
+
+// Returns the same model, starting from a report's best fit.
+pub fn Model.after(self, report: Report) -> Model {
+  var next = copy self
+  for index, edit parameter in next.parameters { parameter.start = report.parameters[index] }
+  next
+}
+
+// Joins two reports, and checks the same of that.
+pub fn Model.join(self, earlier: Report, later: Report) -> Report {
+  report = join(earlier, later, @parameters, @derived)
+  @check(report)
+  report
+}
+
+fn Model.check(self, report: Report) {
   expect report.is_cut_short == report.intervals.any(interval => {
     [interval.lower, interval.upper].any(end => end.label == :open(:out_of_calls))
   })
 
   expect_sound(report, @parameters, p => @score(p), @derived)
-  report
 }
 
 fn ratio(p: [F64], over: Int, under: Int) -> F64 { p[over] / p[under] }
