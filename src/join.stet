@@ -2,7 +2,7 @@
 import ./derived { Derived }
 import ./parameters { Parameter }
 import ./problem { Problem }
-import ./report { End, Interval, Report }
+import ./report { End, Interval, Point, Reason, Report }
 
 pub fn join(
   earlier: Report,
@@ -16,10 +16,26 @@ pub fn join(
     fail Problem.different_searches
   }
 
-  intervals =
-    List.filled_by(later.intervals.size, i => choose(earlier.intervals[i], later.intervals[i]))
+  // Rule 4. The later run may not have started from the earlier one's best fit.
+  best = if is_outdone(later, earlier, later.tolerance) { earlier } else { later }
+  intervals = List.filled_by(best.intervals.size, i => {
+    center = Point {
+      value: best.intervals[i].estimate,
+      log_likelihood: best.log_likelihood,
+      parameters: best.parameters,
+      is_settled: true,
+    }
+
+    choose(
+      carry_over(earlier.intervals[i], center, is_outdone(earlier, best, later.tolerance)),
+      carry_over(later.intervals[i], center, is_outdone(later, best, later.tolerance)),
+    )
+  })
+
   Report {
     ..later,
+    parameters: best.parameters,
+    log_likelihood: best.log_likelihood,
     is_improved: earlier.is_improved or later.is_improved,
     restarts: total(earlier.restarts, later.restarts),
     intervals,
@@ -36,6 +52,33 @@ fn is_for(report: Report, parameters: [Parameter], derived: [Derived]) -> Bool {
 }
 
 fn total(a: Int, b: Int) -> Int { a.checked_add(b) else panic("no search counts that high") }
+
+fn is_outdone(report: Report, other: Report, tolerance: F64) -> Bool {
+  other.log_likelihood - report.log_likelihood > tolerance
+}
+
+// Returns what's left of an interval once it's measured from `center`, the joined report's best fit.
+fn carry_over(interval: Interval, center: Point, is_stale: Bool) -> Interval {
+  if is_stale or center.value.is_nan() {
+    reason: Reason = if interval.lower.label == :open(:not_asked) { :not_asked } else { :out_of_calls }
+    end = End { label: :open(reason), reached: center.value }
+    return Interval { name: interval.name, estimate: center.value, lower: end, upper: end, curve: [center] }
+  }
+
+  var kept = copy interval
+  kept.estimate = center.value
+  add_point(edit kept, center)
+  kept
+}
+
+// Puts a point on the curve, in place of any at the same value. An end that it's past moves to it.
+fn add_point(edit interval: Interval, point: Point) {
+  below = interval.curve.filter(other => other.value < point.value)
+  above = interval.curve.filter(other => other.value > point.value)
+  interval.curve = below + [point] + above
+  if point.value < interval.lower.reached { interval.lower.reached = point.value }
+  if point.value > interval.upper.reached { interval.upper.reached = point.value }
+}
 
 fn choose(earlier: Interval, later: Interval) -> Interval {
   if finished_ends(earlier) > finished_ends(later) { return earlier }
