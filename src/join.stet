@@ -1,15 +1,14 @@
 // Makes one report of two runs of the same search.
+//
+// Neither run has seen what the other found, so each interval is checked against both before one is
+// chosen. Mending a limit would take calls of the model, so one that fails is left unfinished.
 import ./derived { Derived }
 import ./parameters { Parameter }
 import ./problem { Problem }
 import ./report { End, Interval, Point, Reason, Report }
 
-pub fn join(
-  earlier: Report,
-  later: Report,
-  parameters: [Parameter],
-  derived: [Derived],
-) -> Report fails Problem {
+pub fn join(earlier: Report, later: Report, parameters: [Parameter], derived: [Derived]) -> Report
+    fails Problem {
   if not (earlier.required_drop == later.required_drop
       and is_for(earlier, parameters, derived)
       and is_for(later, parameters, derived)) {
@@ -17,25 +16,23 @@ pub fn join(
   }
 
   // Rule 4. The later run may not have started from the earlier one's best fit.
-  best = if is_outdone(later, earlier, later.tolerance) { earlier } else { later }
-  intervals = List.filled_by(best.intervals.size, i => {
-    center = Point {
-      value: best.intervals[i].estimate,
-      log_likelihood: best.log_likelihood,
-      parameters: best.parameters,
-      is_settled: true,
-    }
+  base = if later.log_likelihood < earlier.log_likelihood - later.tolerance {
+    Report { ..earlier, tolerance: later.tolerance }
+  } else {
+    later
+  }
 
-    choose(
-      carry_over(earlier.intervals[i], center, is_outdone(earlier, best, later.tolerance)),
-      carry_over(later.intervals[i], center, is_outdone(later, best, later.tolerance)),
-    )
-  })
+  good_fits = good_fits_of(earlier, base) + good_fits_of(later, base)
+  intervals = List.filled_by(
+    base.intervals.size,
+    index => choose(
+      carry_over(earlier, index, base, derived, good_fits),
+      carry_over(later, index, base, derived, good_fits),
+    ),
+  )
 
   Report {
-    ..later,
-    parameters: best.parameters,
-    log_likelihood: best.log_likelihood,
+    ..base,
     is_improved: earlier.is_improved or later.is_improved,
     restarts: total(earlier.restarts, later.restarts),
     intervals,
@@ -49,26 +46,99 @@ fn is_for(report: Report, parameters: [Parameter], derived: [Derived]) -> Bool {
   names = parameters.map(parameter => parameter.name) + derived.map(quantity => quantity.name)
   report.intervals.map(interval => interval.name) == names
     and report.parameters.size == parameters.size
+    and report.intervals.all(
+      interval => interval.curve.all(point => point.parameters.size == parameters.size)
+    )
 }
 
 fn total(a: Int, b: Int) -> Int { a.checked_add(b) else panic("no search counts that high") }
 
-fn is_outdone(report: Report, other: Report, tolerance: F64) -> Bool {
-  other.log_likelihood - report.log_likelihood > tolerance
+// Returns true if a report was measured from a worse fit than `base`, whose fit the join keeps.
+// Then nothing in it counts, just as when a search starts again.
+fn is_stale(report: Report, base: Report) -> Bool {
+  report.log_likelihood < base.log_likelihood - base.tolerance
 }
 
-// Returns what's left of an interval once it's measured from `center`, the joined report's best fit.
-fn carry_over(interval: Interval, center: Point, is_stale: Bool) -> Interval {
-  if is_stale or center.value.is_nan() {
-    reason: Reason = if interval.lower.label == :open(:not_asked) { :not_asked } else { :out_of_calls }
-    end = End { label: :open(reason), reached: center.value }
-    return Interval { name: interval.name, estimate: center.value, lower: end, upper: end, curve: [center] }
+// Returns the points of a report's curves that are clearly above the cutoff of `base`.
+fn good_fits_of(report: Report, base: Report) -> List<Point> {
+  if is_stale(report, base) { return [] }
+
+  report.intervals.flat_map(interval => interval.curve).filter(point => {
+    base.log_likelihood - point.log_likelihood - base.required_drop < -base.tolerance
+  })
+}
+
+// Returns what still stands of a report's interval, measured from the best fit of `base`.
+fn carry_over(
+  report: Report,
+  index: Size,
+  base: Report,
+  derived: [Derived],
+  good_fits: [Point],
+) -> Interval {
+  interval = report.intervals[index]
+  center = Point {
+    value: value_at(index, derived, base.parameters),
+    log_likelihood: base.log_likelihood,
+    parameters: base.parameters,
+    is_settled: true,
   }
 
+  if is_stale(report, base) or center.value.is_nan() { return unfinished(interval, center) }
+
   var kept = copy interval
+  admit(edit kept, good_fits.map(fit => Point {
+    ..fit,
+    value: value_at(index, derived, fit.parameters),
+    is_settled: false,
+  }))
+
   kept.estimate = center.value
   add_point(edit kept, center)
   kept
+}
+
+fn value_at(index: Size, derived: [Derived], values: [F64]) -> F64 {
+  if index < values.size { values[index] } else { derived[index - values.size].formula(values) }
+}
+
+fn unfinished(interval: Interval, center: Point) -> Interval {
+  reason: Reason = if interval.lower.label == :open(:not_asked) {
+    :not_asked
+  } else {
+    :out_of_calls
+  }
+
+  end = End { label: :open(reason), reached: center.value }
+  Interval { name: interval.name, estimate: center.value, lower: end, upper: end, curve: [center] }
+}
+
+// Two walks place the same jump or bound to well within this fraction of an interval's width.
+const resolution = 1e-6
+
+// Rule 6. Withdraws each limit that a good fit is past, unless that only places it more finely.
+fn admit(edit interval: Interval, good_fits: [Point]) {
+  (lower, upper) = (interval.lower.limit(), interval.upper.limit())
+  margin = resolution * ((upper else interval.estimate) - (lower else interval.estimate))
+  for fit in good_fits {
+    is_finer = (lower is some(limit) and limit - margin <= fit.value < limit)
+      or (upper is some(limit) and limit < fit.value <= limit + margin)
+    if is_finer and margin.is_finite() { add_point(edit interval, fit) }
+  }
+
+  if interval.lower.limit() is some(limit) and good_fits.any(fit => fit.value < limit) {
+    withdraw(edit interval.lower, interval.curve.first())
+  }
+
+  if interval.upper.limit() is some(limit) and good_fits.any(fit => fit.value > limit) {
+    withdraw(edit interval.upper, interval.curve.last())
+  }
+}
+
+// Only a bound may lie past the last point of its curve, so an open end goes back to that.
+fn withdraw(edit end: End, tip: Point?) {
+  end.label = :open(:out_of_calls)
+  if tip is some(point) { end.reached = point.value }
 }
 
 // Puts a point on the curve, in place of any at the same value. An end that it's past moves to it.

@@ -1,6 +1,7 @@
 // Joins in which one run has found something that bears on the other's limits.
 import likelihood { Derived, Options, join }
-import ./helpers { bell, crosses_at, free, is_left, z }
+import random
+import ./helpers { bell, crosses_at, free, is_left, labels, z }
 import ./models { Model, example }
 
 // Only the second parameter's walk comes across the higher peak, where the first is less well
@@ -54,4 +55,57 @@ test "a quantity that has no value at the later best fit is left unfinished" {
   (earlier, later) = (elsewhere.search(), model.search(Options { only: ["a"] }))
   it = join(earlier, later, model.parameters, model.derived).intervals[2]
   expect it.estimate.is_nan() and is_left(it, :out_of_calls)
+}
+
+// The second parameter's walk leads onto a shelf, where the first is far past its own walk's limit.
+fn shelf(p: [F64]) -> F64 {
+  bell(p[1]) + if p[1] < 1.0 { bell(p[0]) } else { bell((p[0] - 3.0) * p[1]) }
+}
+
+test "a limit that a good fit of the other run's is past is left unfinished" {
+  model = two_of(shelf)
+  (narrow, other) =
+    (model.search(Options { only: ["a", "twice"] }), model.search(Options { only: ["b"] }))
+  expect crosses_at(narrow.intervals[0], -z, z)
+
+  report = if each(false, true) { model.join(narrow, other) } else { model.join(other, narrow) }
+  for index in [0, 2] {
+    expect report.intervals[index].lower == narrow.intervals[index].lower
+    expect report.intervals[index].upper.label == :open(:out_of_calls)
+  }
+
+  expect report.intervals[1] == other.intervals[1] and report.is_cut_short
+
+  // A run that walks all three moves those limits. Its intervals then win, even if it's the
+  // earlier.
+  full = model.search()
+  expect full.intervals[0].upper.limit() is some(limit) and limit > 3.0
+  expect model.join(report, full).intervals == full.intervals
+  expect model.join(full, narrow).intervals == full.intervals
+}
+
+fn walled(p: [F64], peak: F64, slant: F64) -> F64 {
+  if p[0] < slant * p[1] { -1e10 } else { bell(p[0] - peak) + bell(p[1] - p[0] / 2.0) }
+}
+
+fn clearance(p: [F64], slant: F64) -> F64 { p[0] - slant * p[1] }
+
+test "a limit at a penalty is kept when another run places the same jump more finely" {
+  var rng = random.new(each(0..60))
+  (peak, slant) = (0.5 + rng.normal(), each(0.0, 0.7))
+  model = Model {
+    parameters: [free("a", 1.0), free("b", 0.0)],
+    score: walled(_, peak, slant),
+    derived: [Derived { name: "clearance", formula: clearance(_, slant) }],
+  }
+
+  earlier = model.search(Options { only: ["clearance"] })
+  later = model.after(earlier).search(Options { only: ["a", "b"] })
+  report = model.join(earlier, later)
+  for index, interval in report.intervals {
+    own = (if index < 2 { later } else { earlier }).intervals[index]
+    expect labels(interval) == labels(own)
+    expect interval.lower.reached.is_near(own.lower.reached, 1e-9)
+    expect interval.upper.reached.is_near(own.upper.reached, 1e-9)
+  }
 }
