@@ -51,6 +51,6 @@
 - `unknown_name` and `repeated_name` hold the first name in `only` that's at fault.
 - In a join, the later report's tolerance says whether the best fits are equally good. If they aren't, nothing counts from the report with the worse one, and what it had finished becomes `out_of_calls`.
 - If they're equally good but not the same, the earlier report's intervals keep their limits. They take their estimates from the later fit, which is added to their curves.
-- Before a join counts finished ends, it withdraws each limit that a good fit on any curve of either report is past. If that fit only places the same jump or bound more finely, the limit moves to it instead.
-- It also withdraws a crossing if a lesser peak that only the other run passed over seems to fit beyond it, going by that peak's curvature.
+- Before a join counts finished ends, it withdraws each limit that a good fit is past, whether that's on a curve or is a lesser peak of either report. If that fit only places the same jump or bound more finely, the limit moves to it instead.
+- It also withdraws a crossing if a lesser peak that only the other run passed over seems to fit beyond it, going by that peak's curvature. That doesn't apply to a crossing at a jump.
 - Reports whose names match, but that divide them differently into parameters and derived quantities, are `different_searches`.

@@ -7,6 +7,7 @@ import ./src/derived
 import ./src/join as joining
 import ./src/options
 import ./src/parameters
+import ./src/peak
 import ./src/problem
 import ./src/report
 import ./src/restarts { survey_from_best }
@@ -24,6 +25,7 @@ pub type Label = report.Label
 pub type Reason = report.Reason
 pub type Compensation = report.Compensation
 pub type Point = report.Point
+pub type Peak = peak.Peak
 
 // Returns an interval for each parameter and each derived quantity. Its ends are open if the option
 // `only` leaves it out, or if `max_calls` runs out first.

@@ -3,7 +3,8 @@
 // Neither run has seen what the other found, so each interval is checked against both before one is
 // chosen. Mending a limit would take calls of the model, so one that fails is left unfinished.
 import ./derived { Derived }
-import ./parameters { Parameter }
+import ./parameters { Parameter, ranges_of }
+import ./peak { Peak }
 import ./problem { Problem }
 import ./report { End, Interval, Point, Reason, Report }
 
@@ -15,19 +16,20 @@ pub fn join(earlier: Report, later: Report, parameters: [Parameter], derived: [D
     fail Problem.different_searches
   }
 
-  // Rule 4. The later run may not have started from the earlier one's best fit.
-  base = if later.log_likelihood < earlier.log_likelihood - later.tolerance {
+  // Rule 4. `base` has the best fit, which the later run may not have started from.
+  var base = if later.log_likelihood < earlier.log_likelihood - later.tolerance {
     Report { ..earlier, tolerance: later.tolerance }
   } else {
     later
   }
 
+  if not is_stale(earlier, base) { base.peaks += peaks_new_to(base, earlier.peaks) }
   good_fits = good_fits_of(earlier, base) + good_fits_of(later, base)
   intervals = List.filled_by(
     base.intervals.size,
     index => choose(
-      carry_over(earlier, index, base, derived, good_fits),
-      carry_over(later, index, base, derived, good_fits),
+      carry_over(earlier, index, base, parameters, derived, good_fits),
+      carry_over(later, index, base, parameters, derived, good_fits),
     ),
   )
 
@@ -49,6 +51,7 @@ fn is_for(report: Report, parameters: [Parameter], derived: [Derived]) -> Bool {
     and report.intervals.all(
       interval => interval.curve.all(point => point.parameters.size == parameters.size)
     )
+    and report.peaks.all(peak => peak.has_size(parameters.size))
 }
 
 fn total(a: Int, b: Int) -> Int { a.checked_add(b) else panic("no search counts that high") }
@@ -59,13 +62,28 @@ fn is_stale(report: Report, base: Report) -> Bool {
   report.log_likelihood < base.log_likelihood - base.tolerance
 }
 
-// Returns the points of a report's curves that are clearly above the cutoff of `base`.
+// Returns the good fits among a report's curves and peaks.
 fn good_fits_of(report: Report, base: Report) -> List<Point> {
   if is_stale(report, base) { return [] }
 
-  report.intervals.flat_map(interval => interval.curve).filter(point => {
-    base.log_likelihood - point.log_likelihood - base.required_drop < -base.tolerance
+  tops = report.peaks.map(peak => Point {
+    value: 0.0,
+    log_likelihood: peak.log_likelihood,
+    parameters: peak.parameters,
+    is_settled: true,
   })
+
+  (report.intervals.flat_map(interval => interval.curve) + tops).filter(
+    point => is_above_cutoff(point, base)
+  )
+}
+
+fn is_above_cutoff(point: Point, base: Report) -> Bool {
+  base.log_likelihood - point.log_likelihood - base.required_drop < -base.tolerance
+}
+
+fn peaks_new_to(report: Report, peaks: [Peak]) -> List<Peak> {
+  peaks.filter(peak => not report.peaks.any(known => known.is_same_as(peak)))
 }
 
 // Returns what still stands of a report's interval, measured from the best fit of `base`.
@@ -73,6 +91,7 @@ fn carry_over(
   report: Report,
   index: Size,
   base: Report,
+  parameters: [Parameter],
   derived: [Derived],
   good_fits: [Point],
 ) -> Interval {
@@ -92,6 +111,11 @@ fn carry_over(
     value: value_at(index, derived, fit.parameters),
     is_settled: false,
   }))
+
+  for peak in peaks_new_to(report, base.peaks) {
+    values = peak.likely_values(ranges_of(parameters), fit => value_at(index, derived, fit))
+    allow_for_peak(edit kept, values, report)
+  }
 
   kept.estimate = center.value
   add_point(edit kept, center)
@@ -119,11 +143,11 @@ const resolution = 1e-6
 // Rule 6. Withdraws each limit that a good fit is past, unless that only places it more finely.
 fn admit(edit interval: Interval, good_fits: [Point]) {
   (lower, upper) = (interval.lower.limit(), interval.upper.limit())
-  margin = resolution * ((upper else interval.estimate) - (lower else interval.estimate))
+  margin = resolution * width_of(interval)
   for fit in good_fits {
     is_finer = (lower is some(limit) and limit - margin <= fit.value < limit)
       or (upper is some(limit) and limit < fit.value <= limit + margin)
-    if is_finer and margin.is_finite() { add_point(edit interval, fit) }
+    if is_finer { add_point(edit interval, fit) }
   }
 
   if interval.lower.limit() is some(limit) and good_fits.any(fit => fit.value < limit) {
@@ -133,6 +157,36 @@ fn admit(edit interval: Interval, good_fits: [Point]) {
   if interval.upper.limit() is some(limit) and good_fits.any(fit => fit.value > limit) {
     withdraw(edit interval.upper, interval.curve.last())
   }
+}
+
+// Rule 8. Withdraws each crossing that a lesser peak, where it takes these values, seems to fit
+// past.
+fn allow_for_peak(edit interval: Interval, values: [F64], report: Report) {
+  // A peak on the ridge that a walk followed leads to the same crossing, give or take a little.
+  margin = 1e-3 * width_of(interval)
+  (first, last) = (interval.curve.first(), interval.curve.last())
+  if is_smooth_crossing(interval.lower, first, report)
+      and values.any(value => value < interval.lower.reached - margin) {
+    withdraw(edit interval.lower, first)
+  }
+
+  if is_smooth_crossing(interval.upper, last, report)
+      and values.any(value => value > interval.upper.reached + margin) {
+    withdraw(edit interval.upper, last)
+  }
+}
+
+// A peak's curvature takes no account of a penalty, so it says nothing of a crossing at a jump.
+fn is_smooth_crossing(end: End, tip: Point?, report: Report) -> Bool {
+  end.label == :crossing and tip is some(point) and not is_above_cutoff(point, report)
+}
+
+// Returns the distance between the limits, with the estimate in place of an open end. Beside an
+// infinite estimate, the size of the one limit stands for that.
+fn width_of(interval: Interval) -> F64 {
+  lower = interval.lower.limit() else interval.estimate
+  upper = interval.upper.limit() else interval.estimate
+  if (upper - lower).is_finite() { upper - lower } else { min(lower.abs(), upper.abs()) }
 }
 
 // Only a bound may lie past the last point of its curve, so an open end goes back to that.

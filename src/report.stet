@@ -1,4 +1,5 @@
 // What a search returns.
+import ./peak { Peak }
 
 // One point of a profile: the best fit that was found with a quantity held at a value.
 pub data Point {
@@ -96,6 +97,8 @@ pub data Report {
   calls: Int = 0,
   // True if the search wanted more calls than `max_calls` allowed.
   is_cut_short: Bool = false,
+  // The lesser peaks that the limits were checked against. Only joining needs them.
+  peaks: List<Peak> = [],
 }
 
 pub fn Report.interval(self, name: Str) -> read Interval? {

@@ -7,6 +7,7 @@ import ./derived { Derived }
 import ./inputs { inputs_of }
 import ./options { Options }
 import ./parameters { Parameter, are_ranges_of }
+import ./peak { Peak }
 import ./problem { Problem, find_wanted }
 import ./promises {
   admits, can_move, ends_with_curve, has_true_bounds, is_centered, is_complete, is_good, is_sound,
@@ -16,7 +17,7 @@ import ./region { Trial }
 import ./report { End, Interval, Point, Reason, Report, have_parameters, is_same_end }
 import ./summit { Summit }
 import ./terrain { Lead, add_leads, all_suit, have_real_peaks }
-import ./vectors { moved, toward }
+import ./vectors { moved, scaled, toward }
 import ./walk { Walk }
 
 // A walk that has ended, and how.
@@ -59,7 +60,7 @@ internal fn survey<E>(
 
   names = parameters.map(parameter => parameter.name) + derived.map(quantity => quantity.name)
   wanted = find_wanted(names, options.only)
-  (traced, is_cut_short) = finish_in_order(summit, wanted, derived, options, objective)
+  (traced, peaks, is_cut_short) = finish_in_order(summit, wanted, derived, options, objective)
   spec whole = traced
   var tracks = traced
   unwanted = List.filled_by(tracks.size, i => Size(i)).filter(index => not wanted.has(index))
@@ -71,7 +72,7 @@ internal fn survey<E>(
     fail Problem.bad_derived(interval.name)
   }
 
-  Report { ..report, is_cut_short }
+  Report { ..report, is_cut_short, peaks }
 }
 
 // Returns true if a derived quantity that was asked for is NaN at the best fit, or was finished
@@ -83,22 +84,22 @@ fn has_no_value(interval: Interval) -> Bool {
   not interval.curve.any(point => point.value.is_finite())
 }
 
-// Also returns whether the calls ran out. The tracks are then as they were when the last quantity
-// was finished, since no curve that's newer has had its checks.
+// Also returns the lesser peaks, and whether the calls ran out. The tracks and the peaks are then
+// as they were when the last quantity was finished, since no curve that's newer has had its checks.
 fn finish_in_order<E>(
   summit: Summit,
   wanted: [Size],
   derived: [Derived],
   options: Options,
   objective: fn([F64]) -> F64 fails E | OutOfCalls,
-) -> (List<Track>, Bool) {
+) -> (List<Track>, List<Peak>, Bool) {
   proved require every index in wanted { index < summit.size() + derived.size }
   claim if succeeds {
     are_ready(result.0, summit, derived) and are_real(result.0, summit, objective)
   }
 
   var tracks = first_tracks(summit, derived), leads = List<Lead>()
-  var finished = copy tracks
+  var finished = copy tracks, peaks = List<Peak>()
   for done, index in wanted {
     invariant are_ready(tracks, summit, derived) and are_real(tracks, summit, objective)
     invariant are_ready(finished, summit, derived) and are_real(finished, summit, objective)
@@ -121,14 +122,26 @@ fn finish_in_order<E>(
       spec withdrawn = finished
       set_aside(summit, edit finished, wanted[done..], :out_of_calls)
       proof still_ready(finished, withdrawn, summit, derived)
-      return (finished, true)
+      return (finished, peaks, true)
     }
+
+    peaks = leads.filter_map(peak_of)
 
     // A copy doubles the memory, so it's only kept if it may be needed.
     if options.max_calls is not none { finished = tracks }
   }
 
-  (tracks, false)
+  (tracks, peaks, false)
+}
+
+fn peak_of(lead: Lead) -> Peak? {
+  :peak(peak) = lead else return none
+  factor = peak.cutoff_depth() / peak.effort.probe_length()
+  Peak {
+    parameters: peak.best.values,
+    log_likelihood: peak.best.score,
+    axes: peak.directions.map(axis => scaled(axis, factor)),
+  }
 }
 
 // Returns the points of the walks, and the peaks that they've passed.

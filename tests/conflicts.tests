@@ -1,5 +1,5 @@
 // Joins in which one run has found something that bears on the other's limits.
-import likelihood { Derived, Options, join }
+import likelihood { Derived, Options, Report, join }
 import random
 import ./helpers { bell, crosses_at, free, is_left, labels, z }
 import ./models { Model, example }
@@ -107,5 +107,60 @@ test "a limit at a penalty is kept when another run places the same jump more fi
     expect labels(interval) == labels(own)
     expect interval.lower.reached.is_near(own.lower.reached, 1e-9)
     expect interval.upper.reached.is_near(own.upper.reached, 1e-9)
+  }
+}
+
+// Only the second parameter's curve passes over the lesser peak. It never shows how wide that is.
+fn lesser_peak(p: [F64], spread: F64) -> F64 {
+  max(bell(p[0]) + bell(p[1]), -0.3 + bell((p[0] - 0.5) / spread) + bell((p[1] - 1.4) / 0.2))
+}
+
+test "a crossing that a peak on the other run's curve fits beyond is left unfinished" {
+  (spread, is_low_wider, is_high_wider) =
+    each((0.5, false, false), (1.0, false, true), (2.0, true, true))
+  model = two_of(lesser_peak(_, spread))
+  (narrow, other) =
+    (model.search(Options { only: ["a", "twice"] }), model.search(Options { only: ["b"] }))
+  expect crosses_at(narrow.intervals[0], -z, z)
+
+  // The peak is remembered by a report that's joined again.
+  report = match each(0..3) {
+    0 => model.join(narrow, other)
+    1 => model.join(other, narrow)
+    else => model.join(model.join(other, model.search(Options { only: ["twice"] })), narrow)
+  }
+
+  full = model.search()
+  for index in [0, 2] {
+    (joined, own, true_one) =
+      (report.intervals[index], narrow.intervals[index], full.intervals[index])
+    expect (true_one.lower.reached < own.lower.reached - 0.01) == is_low_wider
+    expect (true_one.upper.reached > own.upper.reached + 0.01) == is_high_wider
+    expect joined.lower.label == if is_low_wider { :open(:out_of_calls) } else { :crossing }
+    expect joined.upper.label == if is_high_wider { :open(:out_of_calls) } else { :crossing }
+  }
+
+  expect model.join(report, full) == Report { ..full, calls: report.calls + full.calls }
+}
+
+// The lesser peak is steeper than its curvature suggests.
+fn steep_peak(p: [F64]) -> F64 {
+  max(bell(p[0]) + bell(p[1]), -0.3 + bell(p[0] / 2.0) - p[0].powi(4) + bell((p[1] - 1.4) / 0.2))
+}
+
+test "a crossing that its own run has checked against the same peak is kept" {
+  model = two_of(steep_peak)
+  earlier = model.search(Options { only: ["a", "b"] })
+  later = model.search(Options { only: ["b"], points_per_side: 7 })
+  expect crosses_at(model.join(earlier, later).intervals[0], -z, z)
+}
+
+test "a peak that a run had no calls left to follow isn't taken as checked" {
+  model = two_of(lesser_peak(_, 2.0))
+  (least, other) =
+    (model.search(Options { only: ["a"] }).calls, model.search(Options { only: ["b"] }))
+  for max_calls in least..model.search(Options { only: ["a", "b"] }).calls by 7 {
+    cut = model.search(Options { only: ["a", "b"], max_calls })
+    expect is_left(model.join(cut, other).intervals[0], :out_of_calls)
   }
 }
