@@ -60,7 +60,7 @@ demo/main.stet has a model that its data can't pin down. Run it with `stet run d
 | `max_calls` | `none` | The most calls of the log-likelihood in the whole search, whatever they're for |
 
 ## What comes out
-A `Report` has the best fit's `parameters` and `log_likelihood`, and the `intervals`: the parameters' first, and then the derived quantities'. If the search found a better fit than your start, `is_improved` is true, and every interval is measured from that fit. `calls` is how often your model was called, and `is_cut_short` is true if the search wanted more than `max_calls`. If the fit keeps improving ever further out along a ridge, the estimate is a point on it past which there's next to nothing to gain. Its size then means nothing, and the end on that side is open.
+A `Report` has the best fit's `parameters` and `log_likelihood`, and the `intervals`: the parameters' first, and then the derived quantities'. If the search found a better fit than your start, `is_improved` is true, and every interval is measured from that fit. `calls` is how often your model was called, and `is_cut_short` is true if the search wanted more than `max_calls`. Its `peaks` are the lesser peaks that it passed over, which only `join` needs. If the fit keeps improving ever further out along a ridge, the estimate is a point on it past which there's next to nothing to gain. Its size then means nothing, and the end on that side is open.
 
 An `Interval` has an `estimate`, a `lower` and an `upper` end, and the `curve` between them, whose points each hold a value, its score and all the refitted parameters. An end's `limit()` is none if it's open, `reached` is where its walk stopped, and `label` says why:
 
@@ -73,7 +73,7 @@ An `Interval` has an `estimate`, a `lower` and an `upper` end, and the `curve` b
 | `:open(:stalled)` | A derived quantity couldn't be pulled any further |
 | `:open(:out_of_steps)`, `:open(:unsettled)` | The walk ran out of steps, or a refit ran out of iterations |
 | `:open(:not_asked)` | `only` doesn't name this quantity |
-| `:open(:out_of_calls)` | `max_calls` ran out before this end was finished |
+| `:open(:out_of_calls)` | `max_calls` ran out before this end was finished, or a join found that it needs more calls |
 
 A derived quantity may be infinite at the best fit, as a risk ratio is when one arm had no events. That infinity is then its estimate, the end on that side is `out_of_reach`, and the other end is found as usual.
 
@@ -82,26 +82,55 @@ An end's `compensations` name the other parameters that moved on the way, strong
 `profile` fails with a `Problem` if the input is invalid, if it finds no maximum, if the calls run out before it has a best fit, or if a derived quantity that you asked for is NaN at the best fit or finite at no good fit that it finds (src/problem.stet).
 
 ## Fewer intervals, or fewer calls
-`only` and `max_calls` work alone or together. With the parameters above, and its closure and list named `model` and `derived`:
+`only` and `max_calls` work alone or together. To finish a report that was cut short, run again from its best fit, naming what's left, and join the two:
 
 ```stet
-only: List<Text> = ["spread", "variation"]
-report = likelihood.profile(parameters, model, derived, Options { only, max_calls: 1500 })
+import math
+import stats/likelihood { Derived, Options, Parameter }
 
-// To finish a report that was cut short, run again from its best fit, naming what's left.
-if report.is_cut_short {
-  fitted = List.filled_by(parameters.size, i => {
-    Parameter { ..parameters[i], start: report.parameters[i] }
-  })
+const readings: List<F64> = [4.0, 7.0, 5.0, 8.0]
 
-  left = only.filter(name => {
-    report.interval(name) is some(found)
-      and [found.lower.label, found.upper.label].has(:open(:out_of_calls))
-  })
-
-  rest = likelihood.profile(fitted, model, derived, Options { only: left })
-  Console.print(likelihood.summary(rest))
+fn model(p: [F64]) -> F64 {
+  math.sum_of(readings, x => -((x - p[0]) / p[1]).powi(2) / 2.0 - p[1].ln())
 }
+
+fn variation(p: [F64]) -> F64 { p[1] / p[0] }
+
+fn main() {
+  parameters = [
+    Parameter { name: "mean", start: 6.0 },
+    Parameter { name: "spread", start: 1.6, lower: 0.0 },
+  ]
+
+  derived = [Derived { name: "variation", formula: variation }]
+  var report = likelihood.profile(parameters, model, derived, Options { max_calls: 1500 })
+
+  if report.is_cut_short {
+    fitted = List.filled_by(parameters.size, i => {
+      Parameter { ..parameters[i], start: report.parameters[i] }
+    })
+
+    left = report.intervals
+      .filter(it => [it.lower.label, it.upper.label].has(:open(:out_of_calls)))
+      .map(it => it.name)
+    Console.print("Still to do: {left.join(", ")}")
+
+    rest = likelihood.profile(fitted, model, derived, Options { only: left })
+    report = likelihood.join(report, rest, parameters, derived)
+  }
+
+  Console.print(likelihood.summary(report).trim_end())
+}
+```
+```
+Still to do: variation
+           estimate  end    limit   ended by  compensated by
+mean       6         lower  3.992   crossing  spread up
+                     upper  8.008   crossing  spread up
+spread     1.581     lower  0.8998  crossing
+                     upper  3.877   crossing
+variation  0.2635    lower  0.1466  crossing  spread down, mean up
+                     upper  0.7674  crossing  spread up, mean down
 ```
 
 The report still lists every quantity in its usual place. One that you didn't name has its estimate, a curve of just the best fit, and both ends open as `not_asked`, and the summary leaves it out. A parameter that you didn't name is still refitted, and a fixed one keeps its one-point interval. A derived quantity also costs the walks of the parameters in its formula, since those show what its own can't, such as a denominator that may be zero.
@@ -109,6 +138,15 @@ The report still lists every quantity in its usual place. One that you didn't na
 Quantities are finished in your order, each with all of its checks, so a later one never takes calls that an earlier one needs. A report that's cut short keeps those that were finished, and leaves each other end open as `out_of_calls`. A finished limit becomes `out_of_calls` too, if a later good fit lies past it and no calls are left to move it. Its summary ends with a line such as "Stopped after 1500 calls." A budget that's enough changes nothing.
 
 If the calls run out before there's a settled best fit, at first or after a better score has been seen, `profile` fails with `out_of_calls`. That holds the best parameters so far, which you can start from.
+
+## Joining two reports
+`join(earlier, later, parameters, derived = [])` makes one ordinary report of two runs, and that can be joined again. It never calls your model. It fails with `different_searches` if the reports' required drops differ, or if either one's quantities aren't those given, in that order. It can't tell whether the runs had the same model, bounds and fixed values, so that's up to you.
+
+An end is finished unless it's `not_asked` or `out_of_calls`. Each quantity takes its interval, with its curve and compensations, from the report that finished more of its ends, and a tie goes to the later one. One with no finished end is `out_of_calls` if either report says so, and otherwise `not_asked`. The best fit and the tolerance are the later report's. `calls` and `restarts` are the sums, `is_improved` is true if it is in either, and `is_cut_short` is true if some end is still `out_of_calls`.
+
+One run may undo what the other finished. Mending that would take calls, so those ends become `out_of_calls`, even if you set no budget:
+- If one run's best fit is better by more than the tolerance, the joined report has that fit, and none of the other run's limits. Run again from it, naming what's left.
+- A limit is withdrawn if either run found a good fit past it, or if the other run passed over a lesser peak that seems to fit beyond it. Naming that quantity alone would only find the same limit again. Name it together with the other run's quantities, or name nothing.
 
 ## Limits
 The fits are local. A peak that any returned curve passes over counts for every interval, those of derived quantities included. A peak that no curve passes over may be missed, and an interval may then be too narrow. To pass over a peak, a curve's own refitted parameters have to lead across it, so that the score rises again on the way out by more than the tolerance (or 30 times the model's noise, if that's more). That's looked for at each of the curve's points and at 15 places between each pair, so a rise that fits between two of those isn't seen. A higher `points_per_side` looks more closely. A peak that's on none of the curves, and only appears while a quantity is held near its limit, may be missed too. That can happen beside a kink, such as a broken line has wherever its knot passes a reading.

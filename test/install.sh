@@ -1,5 +1,5 @@
 #!/bin/sh
-# A new user adds the package to a new project, and releases README.md's example. Neither step may
+# A new user adds the package to a new project, and releases README.md's examples. Neither step may
 # repeat the package's proofs, which a warm cache would hide.
 set -eu
 
@@ -21,12 +21,14 @@ stet new "$work/app" tool empty
 cd "$work/app"
 within 30s stet add "$package" stats/likelihood
 
-# Prints the README's first block of code, or its second, which is what the first one prints.
+# Prints the README's block of code with this number. Each program is followed by what it prints.
 readme_block() {
   awk -v wanted="$1" '/^```/ { fences += 1; next } fences == 2 * wanted - 1' "$package/README.md"
 }
 
-readme_block 1 > src/main.stet
-within 60s stet release
-out/main > "$work/printed"
-readme_block 2 | diff - "$work/printed"
+for program in 1 3; do
+  readme_block "$program" > src/main.stet
+  within 60s stet release
+  out/main > "$work/printed"
+  readme_block "$((program + 1))" | diff - "$work/printed"
+done
