@@ -127,7 +127,7 @@ fn find_summit<E>(
   is_lost = noise > options.tolerance
   from = if is_lost { first } else { copy summit.best }
   lowest = if is_lost { first.score - luck * noise } else { first.score }
-  find_quiet_summit(
+  quiet = find_quiet_summit(
     summit,
     from,
     noise,
@@ -135,6 +135,11 @@ fn find_summit<E>(
     options,
     trial => noted_score(edit highest, parameters, trial, log_likelihood),
   )
+
+  // Rule 9. Starting again from a score that was just given up as luck would only lead back here.
+  is_luck = highest.score - quiet.best.score < luck * max(summit.effort.usual_noise, noise)
+  if is_luck and quiet.best.values != summit.best.values { highest = copy quiet.best }
+  quiet
 }
 
 fn noted_score<E>(

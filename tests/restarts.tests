@@ -95,3 +95,14 @@ test "a start that isn't lost in rounding is never given up for a lower score" {
   report = profile([free("a", start)], p => noisy_top(p, gap))
   expect report.log_likelihood >= noisy_top([start], gap)
 }
+
+test "a noisy top that was given up as luck doesn't keep starting the search again" {
+  (start, gap) = each(
+    (-0.10090478574325086, 1.4398455751975079),
+    (-0.06026495896596937, 0.9832516645413414),
+    (-0.002258153709118055, 1.0200698849331886),
+  )
+
+  report = profile([free("a", start), free("b", 1.0)], p => noisy_top(p, gap) + bell(p[1]))
+  expect report.log_likelihood.is_near(0.0, 0.02) and report.restarts < 10
+}
