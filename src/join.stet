@@ -2,14 +2,60 @@
 //
 // Neither run has seen what the other found, so each interval is checked against both before one is
 // chosen. Mending a limit would take calls of the model, so one that fails is left unfinished.
+part joined
+
 import ./derived { Derived }
 import ./parameters { Parameter, ranges_of }
 import ./peak { Peak }
 import ./problem { Problem }
-import ./report { End, Interval, Point, Reason, Report }
+import ./promises { admits, admits_good_fits, is_centered, is_good, rules_out }
+import ./report { End, Interval, Point, Reason, Report, have_parameters }
+import ./vectors { have_size }
 
 pub fn join(earlier: Report, later: Report, parameters: [Parameter], derived: [Derived]) -> Report
     fails Problem {
+  claim fails
+    == not (earlier.required_drop == later.required_drop
+      and is_for(earlier, parameters, derived)
+      and is_for(later, parameters, derived))
+  claim if succeeds {
+    result.calls == earlier.calls + later.calls
+      and result.restarts == earlier.restarts + later.restarts
+      and result.is_improved == (earlier.is_improved or later.is_improved)
+      and result.is_cut_short == any interval in result.intervals {
+        interval.lower.label is :open(:out_of_calls) or interval.upper.label is :open(:out_of_calls)
+      }
+  }
+
+  // Rule 4.
+  claim if succeeds {
+    best = if later.log_likelihood < earlier.log_likelihood - later.tolerance {
+      earlier
+    } else {
+      later
+    }
+
+    identical(result.parameters, best.parameters)
+      and identical(result.log_likelihood, best.log_likelihood)
+      and identical(result.tolerance, later.tolerance)
+      and result.required_drop == later.required_drop
+  }
+
+  claim if succeeds {
+    every interval in result.intervals { is_centered(result, interval) }
+  }
+
+  // Rule 6.
+  claim if succeeds { admits_good_fits(result, parameters, derived) }
+
+  // Rules 4 and 16.
+  claim if succeeds {
+    result.intervals.size == earlier.intervals.size == later.intervals.size
+      and every i, interval in result.intervals {
+        comes_from(interval, earlier, i, result) or comes_from(interval, later, i, result)
+      }
+  }
+
   if not (earlier.required_drop == later.required_drop
       and is_for(earlier, parameters, derived)
       and is_for(later, parameters, derived)) {
@@ -33,7 +79,8 @@ pub fn join(earlier: Report, later: Report, parameters: [Parameter], derived: [D
     ),
   )
 
-  Report {
+  spec before = base
+  joined = Report {
     ..base,
     is_improved: earlier.is_improved or later.is_improved,
     restarts: total(earlier.restarts, later.restarts),
@@ -41,10 +88,15 @@ pub fn join(earlier: Report, later: Report, parameters: [Parameter], derived: [D
     calls: total(earlier.calls, later.calls),
     is_cut_short: intervals.any(is_out_of_calls),
   }
+
+  proof all_stand(joined, before, parameters, derived, good_fits)
+  joined
 }
 
 // Returns true if a report has these quantities, in this order.
 fn is_for(report: Report, parameters: [Parameter], derived: [Derived]) -> Bool {
+  claim if result { has_sizes(report, parameters, derived) }
+
   names = parameters.map(parameter => parameter.name) + derived.map(quantity => quantity.name)
   report.intervals.map(interval => interval.name) == names
     and report.parameters.size == parameters.size
@@ -64,6 +116,16 @@ fn is_stale(report: Report, base: Report) -> Bool {
 
 // Returns the good fits among a report's curves and peaks.
 fn good_fits_of(report: Report, base: Report) -> List<Point> {
+  proved require are_peaks_in(report.peaks, report.parameters.size)
+  proved require every interval in report.intervals {
+    have_parameters(interval.curve, report.parameters.size)
+  }
+
+  claim have_parameters(result, report.parameters.size)
+  claim if not is_stale(report, base) {
+    every interval in report.intervals { shows_only(interval.curve, result, base) }
+  }
+
   if is_stale(report, base) { return [] }
 
   tops = report.peaks.map(peak => Point {
@@ -83,6 +145,10 @@ fn is_above_cutoff(point: Point, base: Report) -> Bool {
 }
 
 fn peaks_new_to(report: Report, peaks: [Peak]) -> List<Peak> {
+  proved require are_peaks_in(report.peaks, report.parameters.size)
+    and are_peaks_in(peaks, report.parameters.size)
+  claim are_peaks_in(result, report.parameters.size)
+
   peaks.filter(peak => not report.peaks.any(known => known.is_same_as(peak)))
 }
 
@@ -95,6 +161,14 @@ fn carry_over(
   derived: [Derived],
   good_fits: [Point],
 ) -> Interval {
+  proved require has_sizes(report, parameters, derived) and index < report.intervals.size
+  proved require base.parameters.size == parameters.size
+    and are_peaks_in(base.peaks, parameters.size)
+  proved require have_parameters(good_fits, parameters.size)
+  proved require is_stale(report, base)
+    or shows_only(report.intervals[index].curve, good_fits, base)
+  claim stands(result, index, base, derived, good_fits) and comes_from(result, report, index, base)
+
   interval = report.intervals[index]
   center = Point {
     value: value_at(index, derived, base.parameters),
@@ -123,6 +197,8 @@ fn carry_over(
 }
 
 fn value_at(index: Size, derived: [Derived], values: [F64]) -> F64 {
+  proved require index < values.size + derived.size
+
   if index < values.size { values[index] } else { derived[index - values.size].formula(values) }
 }
 
@@ -142,6 +218,12 @@ const resolution = 1e-6
 
 // Rule 6. Withdraws each limit that a good fit is past, unless that only places it more finely.
 fn admit(edit interval: Interval, good_fits: [Point]) {
+  claim every fit in good_fits { not rules_out(interval, fit.value) }
+  claim keeps_labels(interval, old interval) and is_no_narrower(interval, old interval)
+  claim every point in interval.curve {
+    any other in old interval.curve + good_fits { identical(point, other) }
+  }
+
   (lower, upper) = (interval.lower.limit(), interval.upper.limit())
   margin = resolution * width_of(interval)
   for fit in good_fits {
@@ -162,17 +244,19 @@ fn admit(edit interval: Interval, good_fits: [Point]) {
 // Rule 8. Withdraws each crossing that a lesser peak, where it takes these values, seems to fit
 // past.
 fn allow_for_peak(edit interval: Interval, values: [F64], report: Report) {
+  claim keeps_labels(interval, old interval) and is_no_narrower(interval, old interval)
+  claim identical(interval.curve, old interval.curve)
+
   // A peak on the ridge that a walk followed leads to the same crossing, give or take a little.
   margin = 1e-3 * width_of(interval)
-  (first, last) = (interval.curve.first(), interval.curve.last())
-  if is_smooth_crossing(interval.lower, first, report)
+  if is_smooth_crossing(interval.lower, interval.curve.first(), report)
       and values.any(value => value < interval.lower.reached - margin) {
-    withdraw(edit interval.lower, first)
+    withdraw(edit interval.lower, interval.curve.first())
   }
 
-  if is_smooth_crossing(interval.upper, last, report)
+  if is_smooth_crossing(interval.upper, interval.curve.last(), report)
       and values.any(value => value > interval.upper.reached + margin) {
-    withdraw(edit interval.upper, last)
+    withdraw(edit interval.upper, interval.curve.last())
   }
 }
 
@@ -197,6 +281,13 @@ fn withdraw(edit end: End, tip: Point?) {
 
 // Puts a point on the curve, in place of any at the same value. An end that it's past moves to it.
 fn add_point(edit interval: Interval, point: Point) {
+  claim keeps_labels(interval, old interval) and is_no_narrower(interval, old interval)
+  claim not rules_out(interval, point.value)
+    and any other in interval.curve { identical(other, point) }
+  claim every kept in interval.curve {
+    identical(kept, point) or any other in old interval.curve { identical(kept, other) }
+  }
+
   below = interval.curve.filter(other => other.value < point.value)
   above = interval.curve.filter(other => other.value > point.value)
   interval.curve = below + [point] + above
@@ -205,6 +296,13 @@ fn add_point(edit interval: Interval, point: Point) {
 }
 
 fn choose(earlier: Interval, later: Interval) -> Interval {
+  claim identical(result, earlier)
+    or (keeps_labels(result, later) and identical(result, Interval {
+      ..later,
+      lower: End { ..later.lower, label: result.lower.label },
+      upper: End { ..later.upper, label: result.upper.label },
+    }))
+
   if finished_ends(earlier) > finished_ends(later) { return earlier }
 
   var chosen = copy later

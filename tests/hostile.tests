@@ -1,5 +1,5 @@
 // Whatever the model returns, the search keeps to the bounds and ends.
-import likelihood { Derived, Options, Parameter, Problem, profile }
+import likelihood { Derived, Options, Parameter, Problem, Report, join, profile }
 import random
 import ./helpers { expect_sound, is_allowed }
 
@@ -90,4 +90,26 @@ test "so it does if some quantities are named, and the calls run out" {
 
   expect report.calls == calls and (calls == max_calls or not report.is_cut_short)
   expect_sound(report, parameters, p => erratic(p, kind), [derived])
+}
+
+test "several such runs join into a sound report, whichever has the best fit" {
+  var rng = random.new(each(0..400))
+  parameters = ["a", "b", "c"].map(name => awkward_parameter(edit rng, name))
+  kind = rng.below(8)
+  derived = [Derived { name: "d", formula: erratic(_, rng.below(8)) }]
+  names: List<Text> = ["a", "b", "c", "d"]
+  var next = copy parameters, so_far: Report? = none
+  for _ in 0..3 {
+    only = rng.sample(names, rng.between(0, 2))
+    max_calls = F64.pow(10.0, 3.0 + 2.0 * rng.float()).to_int_clamped(1, 100_000)
+    options = Options { max_steps: 40, max_iterations: 20, max_restarts: 5, only, max_calls }
+    run = profile(next, p => erratic(p, kind), derived, options) catch Problem(_) { continue }
+    report = join(so_far else run, run, parameters, derived)
+    expect_sound(report, parameters, p => erratic(p, kind), derived)
+    if rng.chance(0.5) {
+      for index, edit parameter in next { parameter.start = report.parameters[index] }
+    }
+
+    so_far = report
+  }
 }
