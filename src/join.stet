@@ -179,21 +179,39 @@ fn carry_over(
 
   if is_stale(report, base) or center.value.is_nan() { return unfinished(interval, center) }
 
+  fits = with_values(good_fits, index, derived)
+  peak_values = peaks_new_to(report, base.peaks).flat_map(peak => {
+    peak.likely_values(ranges_of(parameters), fit => value_at(index, derived, fit))
+  })
+
   var kept = copy interval
-  admit(edit kept, good_fits.map(fit => Point {
+  admit(edit kept, fits)
+  allow_for_peaks(edit kept, peak_values, report)
+  kept.estimate = center.value
+  add_point(edit kept, center)
+  prove every i, fit in good_fits {
+    not rules_out(kept, fits[i].value) and allows(kept, index, derived, fit.parameters)
+  }
+
+  prove every fit in fits { is_among(fit.parameters, good_fits) }
+  prove shows_only(kept.curve, good_fits, base)
+  kept
+}
+
+// Returns the fits as points for the curve of the quantity at `index`.
+fn with_values(fits: [Point], index: Size, derived: [Derived]) -> List<Point> {
+  proved require every fit in fits { index < fit.parameters.size + derived.size }
+  claim result.size == fits.size and every i, fit in fits {
+    identical(result[i].parameters, fit.parameters)
+      and value_at(index, derived, fit.parameters) returns _
+      and identical(result[i].value, value_at(index, derived, fit.parameters))
+  }
+
+  fits.map(fit => Point {
     ..fit,
     value: value_at(index, derived, fit.parameters),
     is_settled: false,
-  }))
-
-  for peak in peaks_new_to(report, base.peaks) {
-    values = peak.likely_values(ranges_of(parameters), fit => value_at(index, derived, fit))
-    allow_for_peak(edit kept, values, report)
-  }
-
-  kept.estimate = center.value
-  add_point(edit kept, center)
-  kept
+  })
 }
 
 fn value_at(index: Size, derived: [Derived], values: [F64]) -> F64 {
@@ -241,9 +259,8 @@ fn admit(edit interval: Interval, good_fits: [Point]) {
   }
 }
 
-// Rule 8. Withdraws each crossing that a lesser peak, where it takes these values, seems to fit
-// past.
-fn allow_for_peak(edit interval: Interval, values: [F64], report: Report) {
+// Rule 8. Withdraws each crossing that's short of a value that seems to fit on a lesser peak.
+fn allow_for_peaks(edit interval: Interval, values: [F64], report: Report) {
   claim keeps_labels(interval, old interval) and is_no_narrower(interval, old interval)
   claim identical(interval.curve, old interval.curve)
 
