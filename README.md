@@ -153,6 +153,8 @@ The fits are local. A peak that any returned curve passes over counts for every 
 
 A peak or a separate piece that only a skipped curve would find may be missed, whether `only` left that curve out or the calls ran out first. A limit may then be narrower than a full search's. That's likeliest with kinks and jumps, or a best fit that's far out on a ridge: naming one quantity at a time gave some narrower limit in about one random dose-response fit of 14, and one broken line or change point of 4. A formula's parameters are found by trying it on 128 scattered values of each, within your bounds and out to billions of standard errors. One that only matters in a narrow window may be missed, and its curve is then skipped.
 
+A joined report has those limits too, since no run saw all of the curves. A join can only judge the other run's lesser peaks by their curvature. In 300 random change points, that caught 40 of the 49 limits that were too narrow where the other run had passed a peak. In 300 broken lines, it withdrew 3 limits that were right.
+
 The search doesn't look past a crossing for good fits in a separate piece. A change point's good fits often lie in separate pieces, so in up to one random fit of 20, some interval was too narrow.
 
 A derived quantity is pulled outward from its estimate, and from any other curve's end that's past its limit or that its formula bends toward. That finds the second branch of a formula such as `abs(a) + b`. A branch with no curve's end on it may be missed, and so may one across a jump in the formula: with one `if`, about one random fit of 12 had too narrow an interval. An infinite estimate has the sign that the formula gives it. `ln(1 - p1) / ln(1 - p0)` is minus infinity at a `p0` of 0, though it's positive beside that, so both of its ends are open. A formula that rounds its answer ends as `stalled` or `out_of_steps`.
@@ -168,7 +170,7 @@ A ridge that runs on for ever costs far more, since it's followed until rounding
 ## What's proved and what's tested
 `stet prove` checks these in this folder. Neither `stet add` nor your own release repeats them, so those count as unproved the guards that only the proofs rule out. The proofs take your model's scores as they come. None of them shows that a refit finds the maximum, so none shows that a limit is right, and none shows that a search succeeds.
 
-Proved of every report, whole or not (src/promises.stet and src/restarts.stet):
+Proved of every report from `profile`, whole or not (src/promises.stet and src/restarts.stet):
 - No interval rules out a fit that's on any curve and above the cutoff by more than the tolerance. That covers derived quantities, and every parameter that can move. It holds because the search goes on until it finds no such fit, and leaves an end open if it can't walk on.
 - Each curve passes through the best fit at its interval's estimate. An end that isn't a bound is at its curve's last point.
 - A parameter that can move only ends in a bound at the finite bound that you gave it. That the score hadn't already dropped too far on the way there is only tested.
@@ -176,6 +178,14 @@ Proved of every report, whole or not (src/promises.stet and src/restarts.stet):
 - At each point of a curve but the best fit, your model gives that score for those parameters, and the score is between the cutoff and the best fit's, to within the tolerance. That the best fit's own score is real is only tested, and so is each point's `value`.
 
 The last two are for a model that has no side effects and always gives the same score for the same values. Counting calls is a side effect, so they're proved of the search that runs inside the counter, and the counter is proved apart to pass each score on as it is.
+
+Proved of every joined report (src/join.stet and src/joined.stet):
+- No interval rules out a fit that's on any of its curves and above the cutoff by more than the tolerance, and each curve passes through the best fit at its interval's estimate.
+- The best fit is the later report's, unless the earlier one's is better by more than the tolerance. Then it's that one.
+- Each finished end has the label that it had in one of the two reports, and that report's best fit is as good as the joined one's, to within the tolerance. A limit is no narrower than it was there. So an end that neither run finished is open, as `not_asked` or `out_of_calls`.
+- `calls` and `restarts` are the sums, `is_improved` is true if it is in either, and `is_cut_short` is true just when some end is `out_of_calls`.
+
+`join` isn't given your model, so it can't call it. Which report an interval comes from, which of the two reasons an unfinished end has, and which reports are refused are only tested. So are the check against lesser peaks, and that no limit is widened or withdrawn without cause.
 
 Proved of each walk (src/labels.stet), about the scores that its refits return:
 - A crossing is a converged refit whose drop is within the tolerance of the required one, or else a jump. At a jump, a converged refit that was aimed right beside the end has a finite score below the cutoff. Where a derived quantity can't be pulled over the jump, that score is of a fit that wasn't refitted, and it's only tested that refits find nothing good past it. "Right beside" is the next float, or within a billionth of the quantity's scale or of the walk's length, if that's finite. So a fall to minus infinity or NaN is never a crossing. Rounding error can look like a jump, and telling the two apart is only tested.
@@ -186,7 +196,7 @@ Proved of each walk (src/labels.stet), about the scores that its refits return:
 Proved of the whole search:
 - The counter (src/budget.stet) counts each call that it makes of your model, and makes none past `max_calls`. For a stand-in model, a report's `calls` is proved to be within the budget. That every call goes through the counter is only tested.
 - It ends if your model and formulas do. Each loop's bound is proved for any model, and proved.stet puts them together for a stand-in. Nothing is proved of how long it takes, but tests limit the calls on smooth models and on ridges.
-- No index is out of range and no integer overflows, apart from one count that would take 2^56 steps. Six `panic` calls remain: the check below, and five that only a bug in this package could reach. That they aren't reached is only tested.
+- No index is out of range and no integer overflows, apart from one count that would take 2^56 steps. Seven `panic` calls remain: the check below, five that only a bug in this package could reach, and one for joining reports whose counts add up past 2^63. That they aren't reached is only tested.
 - The step that confines trial values to their ranges moves no fixed parameter and breaks no bound.
 
 Checked on every call of your log-likelihood after the first, which is at your start: its values are within their bounds and the fixed ones are unchanged. During the walks, a score that beats the best fit by more than the tolerance either starts the search again or, if it may be only rounding error, is thrown away.
