@@ -49,7 +49,8 @@ pub fn profile<E>(
 }
 
 // Returns one report for two runs on the same model, with these parameters and derived quantities.
-// Each interval comes from the report that finished more of its ends, or else from the later one.
+// Each interval comes from the report that finished more of its ends, or else from the later one. A
+// limit that the other run's findings undo is left open, as `out_of_calls`.
 pub fn join(
   earlier: Report,
   later: Report,

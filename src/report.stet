@@ -37,7 +37,8 @@ pub type Reason =
   | stalled
   // The option `only` left this quantity out.
   | not_asked
-  // The option `max_calls` stopped the search before this end was finished.
+  // The option `max_calls` stopped the search before this end was finished, or a join found that
+  // it needs more calls.
   | out_of_calls
 
 // A parameter that moved to make up for the quantity that was being walked.
@@ -95,7 +96,8 @@ pub data Report {
   intervals: List<Interval>,
   // How many times the log-likelihood was called, for any purpose.
   calls: Int = 0,
-  // True if the search wanted more calls than `max_calls` allowed.
+  // True if the search wanted more calls than `max_calls` allowed. In a joined report, it's true if
+  // some end is `out_of_calls`.
   is_cut_short: Bool = false,
   // The lesser peaks that the limits were checked against. Only joining needs them.
   peaks: List<Peak> = [],
