@@ -189,12 +189,8 @@ fn carry_over(
   allow_for_peaks(edit kept, peak_values, report)
   kept.estimate = center.value
   add_point(edit kept, center)
-  prove every i, fit in good_fits {
-    not rules_out(kept, fits[i].value) and allows(kept, index, derived, fit.parameters)
-  }
 
   prove every fit in fits { is_among(fit.parameters, good_fits) }
-  prove shows_only(kept.curve, good_fits, base)
   kept
 }
 

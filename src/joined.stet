@@ -99,6 +99,8 @@ proof fn all_stand(
   claim every interval in report.intervals { is_centered(report, interval) }
 
   all_admit(report, parameters, derived, base.parameters)
+
+  // Any other good fit on a curve is one of `fits`, which every interval allows.
   prove every fit in fits { admits(report, parameters, derived, fit.parameters) } by {
     all_admit(report, parameters, derived, fit.parameters)
   }
