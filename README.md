@@ -168,37 +168,46 @@ A smooth model takes about 8,000 calls of the log-likelihood for 5 parameters, 2
 A ridge that runs on for ever costs far more, since it's followed until rounding sets in. A decay with 4 parameters and a derived half-life took 390,000 calls, and a dose-response curve with 5 parameters took 760,000. Writing the decay's amplitude as a logarithm makes its ridge thin and curved. It gets the same ends, typically in 200,000 calls, and the worst of 2,000 random fits took 1 million, or 1.6 million with the rate as a logarithm too. With two such amplitudes and one rate it's typically 1 million, but one fit of 30 took over 6 million.
 
 ## What's proved and what's tested
-`stet prove` checks these in this folder. Neither `stet add` nor your own release repeats them, so those count as unproved the guards that only the proofs rule out. The proofs take your model's scores as they come. None of them shows that a refit finds the maximum, so none shows that a limit is right, and none shows that a search succeeds.
+The proofs are about how a report is put together. None shows that a limit is right, that an open end has no limit, or that a search succeeds. That's because none shows that a refit finds the maximum, and because they take your model's scores as they come, rounding error and all. REVIEWS.md has cases that go wrong in these ways.
+
+Below, the cutoff is the best fit's score less the report's `required_drop`, and the tolerance is the report's. A good fit is one that's above the cutoff by more than the tolerance. That `required_drop` matches your confidence level is only tested.
 
 Proved of every report from `profile`, whole or not (src/promises.stet and src/restarts.stet):
-- No interval rules out a fit that's on any curve and above the cutoff by more than the tolerance. That covers derived quantities, and every parameter that can move. It holds because the search goes on until it finds no such fit, and leaves an end open if it can't walk on.
+- No interval rules out a good fit that's on one of the report's curves. That covers derived quantities, and every parameter that can move. An open end rules out nothing. A good fit that's on none of those curves may be ruled out, even if it's your start, or was the best fit before a restart.
 - Each curve passes through the best fit at its interval's estimate. An end that isn't a bound is at its curve's last point.
-- A parameter that can move only ends in a bound at the finite bound that you gave it. That the score hadn't already dropped too far on the way there is only tested.
+- If a parameter that can move ends in a `bound`, that's the finite bound that you gave it. That the score hadn't already dropped too far on the way there is only tested.
 - The best fit's score is at least your start's. The one exception is a start whose rounding error was measured to be above the tolerance, and then the score is lower by at most ten times that error. The measuring is only tested.
-- At each point of a curve but the best fit, your model gives that score for those parameters, and the score is between the cutoff and the best fit's, to within the tolerance. That the best fit's own score is real is only tested, and so is each point's `value`.
+- At each point of a curve but the best fit, your model gives that score for those parameters, and the score is between the cutoff and the best fit's, to within the tolerance. That your model gives the best fit's own score is only tested, and so are the estimates and each point's `value`.
 
-The last two are for a model that has no side effects and always gives the same score for the same values. Counting calls is a side effect, so they're proved of the search that runs inside the counter, and the counter is proved apart to pass each score on as it is.
+The last two are for a model that has no side effects and always gives the same score for the same values.
 
 Proved of every joined report (src/join.stet and src/joined.stet):
-- No interval rules out a fit that's on any of its curves and above the cutoff by more than the tolerance, and each curve passes through the best fit at its interval's estimate.
+- No interval rules out a good fit that's on one of the joined report's curves, and each curve passes through the best fit at its interval's estimate. Checking the curves that the join leaves out is only tested. If one run's best fit is worse by more than the tolerance, its curves aren't checked at all.
 - The best fit is the later report's, unless the earlier one's is better by more than the tolerance. Then it's that one.
 - Each finished end has the label that it had in one of the two reports, and that report's best fit is as good as the joined one's, to within the tolerance. A limit is no narrower than it was there. So an end that neither run finished is open, as `not_asked` or `out_of_calls`.
 - `calls` and `restarts` are the sums, `is_improved` is true if it is in either, and `is_cut_short` is true just when some end is `out_of_calls`.
 
-`join` isn't given your model, so it can't call it. Which report an interval comes from, which of the two reasons an unfinished end has, and which reports are refused are only tested. So are the check against lesser peaks, and that no limit is widened or withdrawn without cause.
+It isn't proved that a join keeps any limit: that none is withdrawn or widened without cause is only tested. So are which report an interval comes from, which of the two reasons an unfinished end has, which reports are refused, and the check against lesser peaks. A limit is only as exact as its own run's tolerance, whatever the joined report's is. `join` isn't given your model, so it can't call it.
 
-Proved of each walk (src/labels.stet), about the scores that its refits return:
-- A crossing is a converged refit whose drop is within the tolerance of the required one, or else a jump. At a jump, a converged refit that was aimed right beside the end has a finite score below the cutoff. Where a derived quantity can't be pulled over the jump, that score is of a fit that wasn't refitted, and it's only tested that refits find nothing good past it. "Right beside" is the next float, or within a billionth of the quantity's scale or of the walk's length, if that's finite. So a fall to minus infinity or NaN is never a crossing. Rounding error can look like a jump, and telling the two apart is only tested.
-- A derived quantity's walk only ends in a bound where some free parameter is on a bound, or within a hundred-thousandth of its scale of one. That this bound is what stops it, and that a bound is never missed, are only tested.
-- Each reason for an open end needs its own evidence. `out_of_steps` has no steps left, and `unsettled` has a refit that didn't converge. `no_score` met parameters with no score or no derived value, and `stalled` is a derived quantity that no bound was found to stop. `out_of_reach` is past `reach`, has run out of floats, met too much noise, or is a derived quantity that stopped with a parameter on a bound or at the edge of the noise. For walls and noise, the proof only shows that the test for one said yes at some point in the walk. No walk ends as `not_asked` or `out_of_calls`. A limit that's withdrawn later, as `out_of_reach`, `out_of_steps` or `out_of_calls`, is only tested.
-- Before a quantity counts as finished, each stretch of each curve so far has been searched for peaks, and each limit short of a parameter's own bound has been tried against each peak that was found. That's proved of the survey's counts of its progress. Finding the peaks, and following them, are only tested, and so is it that a cut-short report has limits only for what was finished.
+Proved of the labels that a walk gives (src/labels.stet):
+- A `crossing` is a converged refit whose drop is within the tolerance of the required one, or else it's at a jump.
+- At a jump, a converged refit that was aimed right beside the end has a finite score below the cutoff. So a fall to minus infinity or NaN is never a crossing. "Right beside" is the next float, or within a billionth of the quantity's scale or of the walk's length. Where a derived quantity can't be pulled over the jump, the low score is of a fit that wasn't refitted, and it's only tested that refits find nothing good past it. Rounding error can look like a jump, and telling the two apart is only tested.
+- A derived quantity only ends in a `bound` where some free parameter is on a bound, or within a hundred-thousandth of its scale of one. That this bound is what stops it, the limit's value, and that a bound is never missed, are only tested.
+- An `out_of_steps` walk has no steps left, and an `unsettled` one has a refit that didn't converge. No walk ends as `not_asked` or `out_of_calls`.
+- A `no_score` walk met parameters with no score or no derived value at some point, though maybe not at its end.
+- An `out_of_reach` walk went past `reach`, ran out of floats, or met too much noise at some point. Or it's of a derived quantity that stopped with a parameter on a bound, or at the edge of the noise. It isn't proved that the score had leveled off, so the data may still give a limit there.
+
+Of `stalled`, it's only proved that the walk looked for a bound to explain the stop. The quantity may still have further values, and a limit. The label of a limit that's withdrawn after its walk is only tested.
 
 Proved of the whole search:
-- The counter (src/budget.stet) counts each call that it makes of your model, and makes none past `max_calls`. For a stand-in model, a report's `calls` is proved to be within the budget. That every call goes through the counter is only tested.
+- Before a quantity counts as finished, each stretch of each curve so far has been ticked off as searched for peaks. Each limit short of a parameter's own bound has been ticked off as tried against each peak that was found. The searching and the trying are only tested, and so is it that a cut-short report has limits only for what was finished.
+- The counter (src/budget.stet) counts each call that it makes of your model, passes the score on as it is, and makes no call past `max_calls`. For a stand-in model, a report's `calls` is proved to be within the budget. That every call goes through the counter is only tested.
 - It ends if your model and formulas do. Each loop's bound is proved for any model, and proved.stet puts them together for a stand-in. Nothing is proved of how long it takes, but tests limit the calls on smooth models and on ridges.
 - No index is out of range and no integer overflows, apart from one count that would take 2^56 steps. Seven `panic` calls remain: the check below, five that only a bug in this package could reach, and one for joining reports whose counts add up past 2^63. That they aren't reached is only tested.
 - The step that confines trial values to their ranges moves no fixed parameter and breaks no bound.
 
-Checked on every call of your log-likelihood after the first, which is at your start: its values are within their bounds and the fixed ones are unchanged. During the walks, a score that beats the best fit by more than the tolerance either starts the search again or, if it may be only rounding error, is thrown away.
+Checked on every call of your log-likelihood after the first, which is at your start: its values are within their bounds and the fixed ones are unchanged. During the walks, a score that beats the best fit by more than the tolerance either starts the search again or, if it's judged to be rounding error, is thrown away.
 
 Only tested, besides the above: that the limits are right and unbounded ends are open; that a penalty's limit is found; that an infinite estimate gets its one limit, and is open on its own side; telling rounding error from a real gain or drop; which quantities `only` picks, and which parameters are in a formula; the order in which they're finished; that running out of calls makes up no limit and loses no better fit; the compensations; and the summary. The tests try every budget on some small models, compare with closed forms, with plain profiles of random models and with the same models written so that nothing cancels, and try erratic models on extreme values.
+
+`stet prove` checks the proofs in this folder. `stet add` and your own release don't repeat them, so they count some guards as unproved that are proved here.
